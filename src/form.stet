@@ -1,0 +1,19 @@
+// What the caller chooses: the kind of plant, and each season's weather.
+
+// Up to a kilometre, which is more than any plant needs and keeps the arithmetic in range.
+pub type Millimetres = Int where 1 <= it <= 1_000_000
+pub type Percent = Int where 0 <= it <= 100
+pub type Degrees = F64 where 0.0 <= it <= 360.0
+
+// An amount of growth. One unit makes a millimetre of shoot.
+pub type Units = Int where 0 <= it <= 1_000_000_000
+
+// The habits of one kind of plant. The defaults make something like an apple tree.
+pub data Form {
+  // The angle between a side shoot and the branch that it grows from.
+  branch_angle: Degrees = 55.0,
+  // How far round the stem each bud is from the one before. 180 makes flat fans.
+  bud_turn: Degrees = 137.5,
+  // The usual length of a branch, which runs from one bud to the next.
+  bud_spacing: Millimetres = 100,
+}

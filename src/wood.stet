@@ -1,0 +1,90 @@
+// The branches of a tree, and the buds on them.
+//
+// A tree's wood is a list in which a branch's id is its position. A branch always comes after the
+// one that it grew from, so a forward pass runs from the trunk to the twigs, and a backward pass
+// from the twigs to the trunk. A removed branch keeps its place, so an id is never used twice.
+
+import vectors { Vec3, vec3 }
+
+// A position in millimetres, or a direction. The tree stands at the origin, and y is up.
+pub type Point = Vec3<F64>
+
+pub const up: Point = vec3(0.0, 1.0, 0.0)
+
+// The thickness of a new shoot, in micrometres.
+pub const shoot_thickness = 3000
+
+pub type BranchId = Size
+
+// A branch starts with a bud at its end that points sideways, and is dormant. The last branch of a
+// shoot also has a tip bud, which carries it onward.
+pub type BudKind = tip | side
+
+pub data Bud { branch: BranchId, kind: BudKind }
+
+pub type Fate = living | cut | shed
+
+// One straight piece of wood, from one bud to the next.
+pub data Branch {
+  id: BranchId,
+  // The bud that it grew from. Only the foot of the trunk has none.
+  origin: Bud?,
+  fate: Fate = :living,
+  start: Point,
+  end: Point,
+  // The way that its side bud faces: a unit vector at a right angle to the branch.
+  facing: Point,
+  // In millimetres.
+  length: Size,
+  // How many millimetres of wood lie between the ground and its end.
+  distance: Size,
+  // Its diameter, in micrometres.
+  thickness: Size = shoot_thickness,
+  // How many seasons have passed since the one in which it grew.
+  age: Size = 0,
+  // These turn false when the bud grows or dies.
+  has_tip_bud: Bool,
+  has_side_bud: Bool = true,
+}
+
+pub fn Branch.is_living(self) -> Bool { @fate is :living }
+
+// The unit vector from its start to its end.
+pub fn Branch.direction(self) -> Point { (@end - @start).normalize_or_zero() }
+
+// In millimetres, as positions are, for drawing.
+pub fn Branch.radius(self) -> F64 { F64(@thickness) / 2000.0 }
+
+// Whether it's living, and has a bud of this kind that has neither grown nor died.
+pub fn Branch.has_bud(self, kind: BudKind) -> Bool {
+  @is_living() and match kind {
+    :tip => @has_tip_bud
+    :side => @has_side_bud
+  }
+}
+
+// The upright stem that a tree starts as.
+pub fn seedling(length: Size) -> Branch {
+  Branch {
+    id: 0,
+    origin: none,
+    start: Point.zero(),
+    end: up.scale(F64(length)),
+    facing: vec3(1.0, 0.0, 0.0),
+    length,
+    distance: length,
+    has_tip_bud: true,
+  }
+}
+
+// Each branch is at its own id and comes after its parent, and no living one has a removed parent.
+pub spec fn is_connected(wood: [Branch]) -> Bool {
+  every id, branch in wood {
+    branch.id == id
+      and if branch.origin is some(bud) {
+        bud.branch < id and (wood[bud.branch].is_living() or not branch.is_living())
+      } else {
+        id == 0
+      }
+  }
+}
