@@ -16,4 +16,9 @@ pub data Form {
   bud_turn: Degrees = 137.5,
   // The usual length of a branch, which runs from one bud to the next.
   bud_spacing: Millimetres = 100,
+  // How strongly a leading shoot dominates. At 0 it's the equal of a side shoot, and at 100 an
+  // upright one takes everything.
+  dominance: Percent = 25,
+  // How far sap can travel from the ground, along the wood. This sets the plant's mature size.
+  reach: Millimetres = 5000,
 }

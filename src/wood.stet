@@ -14,6 +14,9 @@ pub const up: Point = vec3(0.0, 1.0, 0.0)
 // The thickness of a new shoot, in micrometres.
 pub const shoot_thickness = 3000
 
+// How many seasons new wood keeps its leaves for.
+const leafy_seasons = 2
+
 pub type BranchId = Size
 
 // A branch starts with a bud at its end that points sideways, and is dormant. The last branch of a
@@ -62,6 +65,9 @@ pub fn Branch.has_bud(self, kind: BudKind) -> Bool {
     :side => @has_side_bud
   }
 }
+
+// Leaves grow on young wood, and at every living tip, even one that has stopped growing.
+pub fn Branch.has_leaves(self) -> Bool { @is_living() and (@age < leafy_seasons or @has_tip_bud) }
 
 // The upright stem that a tree starts as.
 pub fn seedling(length: Size) -> Branch {

@@ -1,0 +1,122 @@
+// The two flows of a season: light from the leaves to the trunk, and growth back out to the buds.
+//
+// This follows the extended Borchert-Honda model, from Palubicki and others, "Self-organizing tree
+// models for image synthesis" (2009). In each function, `light` has an item for every branch.
+
+import ./form { Form, Percent, Units }
+import ./shade { Light, full_light }
+import ./wood { Branch, BudKind }
+
+// How hard a dormant bud draws, compared with a tip in the same place.
+const young_bud_draw = 0.6
+const old_bud_draw = 0.03
+
+// What a limb carries, in millimetres of leafy shoot. `light` counts each millimetre by how well
+// it's lit, in thousandths.
+pub data Load { leaves: Size = 0, light: Size = 0 }
+
+// The growth that reaches each of a branch's buds.
+pub data Shares { tip: Units, side: Units }
+
+// How hard each side of the fork at a branch's end draws, counting all the buds beyond it.
+data Draws { tip: F64 = 0.0, side: F64 = 0.0 }
+
+pub fn Shares.of(self, kind: BudKind) -> Units {
+  match kind {
+    :tip => @tip
+    :side => @side
+  }
+}
+
+// Returns the load of the limb that starts at each branch. The first is the whole tree's.
+pub fn gather(wood: [Branch], light: [Light]) -> List<Load> {
+  var loads = List.filled(wood.size, Load {})
+  for id, branch in reverse wood {
+    if branch.has_leaves() {
+      loads[id].leaves += branch.length
+      loads[id].light += branch.length * light[id]
+    }
+
+    if branch.origin is some(bud) {
+      load = loads[id]
+      loads[bud.branch].leaves += load.leaves
+      loads[bud.branch].light += load.light
+    }
+  }
+
+  loads
+}
+
+// Sends growth up the trunk, dividing it at each fork, and returns what ends up at each branch.
+pub fn share_out(wood: [Branch], light: [Light], form: Form, units: Units) -> List<Shares> {
+  proved require wood.size > 0 and wood[0].origin is none
+  claim result.size == wood.size
+  claim result.sum(shares => shares.tip + shares.side) == units
+
+  draws = find_draws(wood, light, form)
+  var shares = List<Shares>(), in_roots = units
+  for id, branch in wood {
+    invariant shares.size == id and (id == 0 or in_roots == 0)
+    invariant shares.sum(each => each.tip + each.side) + in_roots == units
+
+    // A branch takes over all that was sent to the bud that it grew from.
+    inflow = match branch.origin {
+      none => replace(edit in_roots, 0)
+      some(_) if not branch.is_living() => 0
+      some(bud) => match bud.kind {
+        :tip => replace(edit shares[bud.branch].tip, 0)
+        :side => replace(edit shares[bud.branch].side, 0)
+      }
+    }
+
+    shares.push(divide(inflow, draws[id], dominance_at(branch, form.dominance)))
+  }
+
+  shares
+}
+
+// Divides growth at a fork by how hard each side draws, after the leader has held the side back.
+fn divide(units: Units, draws: Draws, dominance: F64) -> Shares {
+  claim result.tip + result.side == units
+
+  if draws.tip == 0.0 { return Shares { tip: 0, side: units } }
+  side_draw = draws.side * (1.0 - dominance)
+  part = side_draw / (draws.tip + side_draw)
+  side = (F64(units) * part).round().to_int(0, units) else panic("a part is from 0 to 1")
+  Shares { tip: units - side, side }
+}
+
+// A leader dominates less the further it leans, which is why a limb that's tied flat breaks into
+// side shoots.
+fn dominance_at(branch: Branch, dominance: Percent) -> F64 {
+  F64(dominance) / 100.0 * branch.direction().y.clamp(0.0, 1.0)
+}
+
+fn find_draws(wood: [Branch], light: [Light], form: Form) -> List<Draws> {
+  var draws = List.filled(wood.size, Draws {})
+  for id, branch in reverse wood {
+    if not branch.is_living() { continue }
+    draw = tip_draw(branch, light[id], form)
+    if branch.has_tip_bud { draws[id].tip = draw }
+    if branch.has_side_bud {
+      draws[id].side = draw * if branch.has_leaves() { young_bud_draw } else { old_bud_draw }
+    }
+
+    bud = branch.origin else continue
+    total = draws[id].tip + draws[id].side
+    match bud.kind {
+      :tip => draws[bud.branch].tip = total
+      :side => draws[bud.branch].side = total
+    }
+  }
+
+  draws
+}
+
+// A tip draws harder the brighter it is, the nearer the roots, and the more upright.
+fn tip_draw(branch: Branch, light: Light, form: Form) -> F64 {
+  brightness = F64(light) / F64(full_light)
+  nearness = F64(max(form.reach - branch.distance, 0)) / F64(form.reach)
+  uprightness = 0.7 + 0.3 * branch.direction().y
+  brightness * brightness * nearness.sqrt() * uprightness
+}

@@ -1,0 +1,47 @@
+import ./wood as woods { Bud }
+
+// An old upright stem, with a leader (1) and a side shoot (2) that are alike in every other way.
+fn fork() -> List<Branch> {
+  stem = woods.seedling(100)
+  shoot = Branch { ..stem, distance: 200, has_side_bud: false }
+  [
+    Branch { ..stem, age: 5, has_tip_bud: false, has_side_bud: false },
+    Branch { ..shoot, id: 1, origin: Bud { branch: 0, kind: :tip } },
+    Branch { ..shoot, id: 2, origin: Bud { branch: 0, kind: :side } },
+  ]
+}
+
+fn tip_shares(wood: [Branch], light: [Light], dominance: Percent) -> List<Int> {
+  share_out(wood, light, Form { dominance }, 900).map(shares => Int(shares.tip))
+}
+
+test "the light from every leaf reaches the trunk, and bare wood adds none" {
+  expect gather(fork(), [1000, 900, 500]) == [
+    Load { leaves: 200, light: 140_000 },
+    Load { leaves: 100, light: 90_000 },
+    Load { leaves: 100, light: 50_000 },
+  ]
+}
+
+test "dominance moves growth from a side shoot to the leader" {
+  expect tip_shares(fork(), [1000, 1000, 1000], 0) == [0, 450, 450]
+  expect tip_shares(fork(), [1000, 1000, 1000], 50) == [0, 600, 300]
+  expect tip_shares(fork(), [1000, 1000, 1000], 100) == [0, 900, 0]
+}
+
+test "a shaded bud gets less" {
+  expect tip_shares(fork(), [1000, 500, 1000], 0) == [0, 180, 720]
+}
+
+test "a stem that lies flat has no dominance" {
+  var wood = fork()
+  wood[0].end = wood[0].facing.scale(100.0)
+  expect tip_shares(wood, [1000, 1000, 1000], 100) == [0, 450, 450]
+}
+
+test "a removed leader gathers nothing, and leaves everything to the side shoot" {
+  var wood = fork()
+  wood[1].fate = :cut
+  expect gather(wood, [1000, 1000, 1000])[0].leaves == 100
+  expect tip_shares(wood, [1000, 1000, 1000], each(0, 100)) == [0, 0, 900]
+}
