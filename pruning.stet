@@ -6,6 +6,8 @@ pub module
 import ./src/form as forms
 import ./src/wood as woods
 
+pub type Lean = forms.Lean
+
 pub type Form = forms.Form
 pub type Millimetres = forms.Millimetres
 pub type Percent = forms.Percent

@@ -3,6 +3,7 @@
 // Up to a kilometre, which is more than any plant needs and keeps the arithmetic in range.
 pub type Millimetres = Int where 1 <= it <= 1_000_000
 pub type Percent = Int where 0 <= it <= 100
+pub type Lean = Int where -100 <= it <= 100
 pub type Degrees = F64 where 0.0 <= it <= 360.0
 
 // An amount of growth. One unit makes a millimetre of shoot.
@@ -21,4 +22,12 @@ pub data Form {
   dominance: Percent = 25,
   // How far sap can travel from the ground, along the wood. This sets the plant's mature size.
   reach: Millimetres = 5000,
+  // A dormant bud wakes when its share of a season's growth is more than this.
+  wake_threshold: Units = 120,
+  // The most that one bud can grow in a season.
+  longest_shoot: Millimetres = 600,
+  // How strongly shoots curve upward. Below 0 they weep.
+  climb: Lean = 20,
+  // How far chance turns each branch from its course. At 0, the seeds make no difference.
+  wobble: Percent = 30,
 }

@@ -66,6 +66,13 @@ pub fn Branch.has_bud(self, kind: BudKind) -> Bool {
   }
 }
 
+internal fn Branch.use_up(edit self, kind: BudKind) {
+  match kind {
+    :tip => @has_tip_bud = false
+    :side => @has_side_bud = false
+  }
+}
+
 // Leaves grow on young wood, and at every living tip, even one that has stopped growing.
 pub fn Branch.has_leaves(self) -> Bool { @is_living() and (@age < leafy_seasons or @has_tip_bud) }
 

@@ -1,0 +1,107 @@
+// Which buds grow, and the wood that they make.
+
+import random { Rng }
+import vectors { vec3 }
+import ./form { Form, Units }
+import ./sap { Shares }
+import ./shade { Shade }
+import ./turning { square_to, turned }
+import ./wood { Branch, BranchId, Bud, BudKind, Point, up }
+
+// How far a branch turns toward the brighter side, and with the most climb or wobble.
+const light_pull = 0.4
+const climb_pull = 0.5
+const wobble_pull = 0.4
+
+// One bud's growth in one season. It used `length` units of its share, and the rest was stored.
+pub data Shoot { bud: Bud, share: Units, length: Units }
+
+pub data Plan { shoots: List<Shoot> = [], unused: Size = 0 }
+
+// Decides what each bud makes of its share.
+pub fn plan(wood: [Branch], shares: [Shares], form: Form) -> Plan {
+  var result = Plan {}
+  for id, branch in wood {
+    result.offer(branch, Bud { branch: id, kind: :tip }, shares[id].tip, form)
+    result.offer(branch, Bud { branch: id, kind: :side }, shares[id].side, form)
+  }
+
+  result
+}
+
+fn Plan.offer(edit self, branch: Branch, bud: Bud, share: Units, form: Form) {
+  length = shoot_length(branch, bud.kind, share, form)
+  if length > 0 { @shoots.push(Shoot { bud, share, length }) }
+  @unused += share - length
+}
+
+fn shoot_length(branch: Branch, kind: BudKind, share: Units, form: Form) -> Units {
+  is_enough = match kind {
+    :tip => share * 2 >= form.bud_spacing
+    :side => share > form.wake_threshold
+  }
+
+  if not (is_enough and branch.has_bud(kind)) { return 0 }
+  room = max(form.reach - branch.distance, 0)
+  min(share, min(form.longest_shoot, room))
+}
+
+// Adds a shoot to the wood, as a chain of branches of about the same length.
+pub fn sprout(edit wood: List<Branch>, shoot: Shoot, form: Form, shade: Shade, edit rng: Rng) {
+  count = max(shoot.length / form.bud_spacing, 1)
+  var bud = shoot.bud, left = shoot.length
+  for pieces_left in reverse 1..count + 1 {
+    length = left / pieces_left
+    id = wood.size
+    branch = new_branch(id, wood[bud.branch], bud, length, form, shade, edit rng)
+    wood[bud.branch].use_up(bud.kind)
+    wood.push(branch)
+    bud = Bud { branch: id, kind: :tip }
+    left -= length
+  }
+}
+
+fn new_branch(
+  id: BranchId,
+  parent: Branch,
+  bud: Bud,
+  length: Units,
+  form: Form,
+  shade: Shade,
+  edit rng: Rng,
+) -> Branch {
+  chance = vec3(rng.float() - 0.5, rng.float() - 0.5, rng.float() - 0.5).scale(2.0)
+  pull = up.scale(climb_pull * F64(form.climb) / 100.0)
+    + chance.scale(wobble_pull * F64(form.wobble) / 100.0)
+    + shade.toward_light(parent.end).scale(light_pull)
+
+  course = course_from(parent, bud.kind, form)
+  wanted = (course + pull).normalize() else course
+  direction = clear_of_ground(wanted, parent.end, F64(length))
+  Branch {
+    id,
+    origin: bud,
+    start: parent.end,
+    end: parent.end + direction.scale(F64(length)),
+    facing: turned(square_to(direction, parent.facing), direction, form.bud_turn.to_radians()),
+    length,
+    distance: parent.distance + length,
+    has_tip_bud: true,
+  }
+}
+
+// The way that a bud points.
+fn course_from(parent: Branch, kind: BudKind, form: Form) -> Point {
+  angle = match kind {
+    :tip => 0.0
+    :side => form.branch_angle.to_radians()
+  }
+
+  parent.direction().scale(angle.cos()) + parent.facing.scale(angle.sin())
+}
+
+// A shoot that would come within its own length of the ground runs level instead.
+fn clear_of_ground(direction: Point, start: Point, length: F64) -> Point {
+  if direction.y >= 0.0 or start.y + direction.y * length >= length { return direction }
+  square_to(up, direction)
+}
