@@ -3,12 +3,17 @@
 
 pub module
 
+import random
 import ./src/form as forms
+import ./src/sap
+import ./src/shade { Leaves, Shade }
+import ./src/shoots as sprouting
 import ./src/wood as woods
 
 pub type Lean = forms.Lean
 
 pub type Form = forms.Form
+pub type Season = forms.Season
 pub type Millimetres = forms.Millimetres
 pub type Percent = forms.Percent
 pub type Degrees = forms.Degrees
@@ -19,11 +24,35 @@ pub type BranchId = woods.BranchId
 pub type Fate = woods.Fate
 pub type Bud = woods.Bud
 pub type BudKind = woods.BudKind
+pub type Shoot = sprouting.Shoot
+
+// What happened in one season.
+pub data Report {
+  // What the leaves gathered, in whole units.
+  gathered: Units,
+  // That, plus what was in store.
+  available: Units,
+  // What the buds turned into wood.
+  handed_out: Units,
+  // What's kept for next season.
+  stored: Units,
+  // All of the season's new shoots, from tips and from dormant buds.
+  shoots: List<Shoot>,
+  // The dormant buds that woke.
+  woke: List<Bud>,
+}
 
 // A tree is a plain value, so a copy of it can be kept for undo, or grown to preview a cut.
-pub type Tree { pub readonly form: Form, wood: List<Branch> }
+pub type Tree {
+  pub readonly form: Form,
+  // How many seasons it has grown for.
+  pub readonly age: Size = 0,
+  // Growth that it has gathered and not yet used.
+  pub readonly stored: Units = 0,
+  wood: List<Branch>,
+}
   // No branch floats in the air.
-  claim woods.is_connected(@wood)
+  claim @wood.size > 0 and woods.is_connected(@wood)
 
 // Returns a seedling, which is one upright branch whose id is 0.
 pub fn Tree.plant(form: Form = Form {}) -> Tree {
@@ -42,4 +71,47 @@ pub fn Tree.branch(self, id: Int) -> Branch? {
   claim identical(result, @wood.get(id))
 
   @wood.get(id)
+}
+
+// Grows the tree for one season.
+pub fn Tree.grow(edit self, season: Season) -> Report {
+  shade = cast_shade(@wood, @form)
+  light = @wood.map(branch => shade.light_at(branch.end))
+  loads = sap.gather(@wood, light)
+  gathered = sap.harvest(loads[0], season, @stored)
+  available = @stored + gathered
+
+  reserve = sap.reserve(available)
+  shares = sap.share_out(@wood, light, @form, available - reserve)
+  plan = sprouting.plan(@wood, shares, @form)
+
+  woods.add_rings(edit @wood, loads.map(load => load.leaves))
+
+  // Each season has its own stream, so a caller may use one seed for them all.
+  var rng = random.stream(season.seed, @age)
+  for shoot in plan.shoots { sprouting.sprout(edit @wood, shoot, @form, shade, edit rng) }
+
+  @age += 1
+  @stored = reserve + plan.unused
+  Report {
+    gathered,
+    available,
+    handed_out: plan.shoots.sum(shoot => shoot.length),
+    stored: @stored,
+    woke: plan.shoots.filter(shoot => shoot.bud.kind is :side).map(shoot => shoot.bud),
+    shoots: plan.shoots,
+  }
+}
+
+// Leaves make a strip along their branch that's one bud spacing wide. The grid's cells are two bud
+// spacings across, or more if it would take over 64 of them to span the plant's reach.
+fn cast_shade(wood: [Branch], form: Form) -> Shade {
+  var foliage = List<Leaves>()
+  for branch in wood {
+    if branch.has_leaves() {
+      foliage.push(Leaves { at: branch.end, area: F64(branch.length) * F64(form.bud_spacing) })
+    }
+  }
+
+  Shade.cast(foliage, max(2.0 * F64(form.bud_spacing), F64(form.reach) / 64.0))
 }

@@ -31,3 +31,13 @@ pub data Form {
   // How far chance turns each branch from its course. At 0, the seeds make no difference.
   wobble: Percent = 30,
 }
+
+pub data Season {
+  // The random number that bends this season's shoots.
+  seed: u64,
+  // 100 is a full growing season, and at 0 the leaves gather nothing.
+  sunlight: Percent = 100,
+  // The most growth that the roots can supply. The leaves top the tree's store up to this, and no
+  // further, so a lower number makes a sparser tree.
+  sap: Units = 150_000,
+}

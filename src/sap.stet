@@ -3,9 +3,12 @@
 // This follows the extended Borchert-Honda model, from Palubicki and others, "Self-organizing tree
 // models for image synthesis" (2009). In each function, `light` has an item for every branch.
 
-import ./form { Form, Percent, Units }
+import ./form { Form, Percent, Season, Units }
 import ./shade { Light, full_light }
 import ./wood { Branch, BudKind }
+
+// The units that a millimetre of leafy shoot gathers in a full season under the open sky.
+const leaf_yield = 4
 
 // How hard a dormant bud draws, compared with a tip in the same place.
 const young_bud_draw = 0.6
@@ -46,6 +49,17 @@ pub fn gather(wood: [Branch], light: [Light]) -> List<Load> {
 
   loads
 }
+
+// Returns the whole units of growth that the light at the trunk adds to the store.
+pub fn harvest(trunk: Load, season: Season, stored: Units) -> Units {
+  claim result == 0 or stored + result <= season.sap
+
+  from_light = trunk.light * leaf_yield * season.sunlight / (full_light * 100)
+  min(from_light, max(season.sap - stored, 0))
+}
+
+// A tree holds back a quarter of what it has, which is what it regrows from after a hard cut.
+pub fn reserve(available: Units) -> Units { available / 4 }
 
 // Sends growth up the trunk, dividing it at each fork, and returns what ends up at each branch.
 pub fn share_out(wood: [Branch], light: [Light], form: Form, units: Units) -> List<Shares> {

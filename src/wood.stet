@@ -14,6 +14,10 @@ pub const up: Point = vec3(0.0, 1.0, 0.0)
 // The thickness of a new shoot, in micrometres.
 pub const shoot_thickness = 3000
 
+// What each millimetre of leafy shoot adds in a season to the wood that carries it, as the square
+// of a diameter in micrometres. Wood is a bundle of pipes, and every leaf needs one to the roots.
+const pipe_size = 12_000
+
 // How many seasons new wood keeps its leaves for.
 const leafy_seasons = 2
 
@@ -87,6 +91,15 @@ pub fn seedling(length: Size) -> Branch {
     length,
     distance: length,
     has_tip_bud: true,
+  }
+}
+
+// Adds a season's age to each living branch, and a ring of wood for the leaves that it carries.
+pub fn add_rings(edit wood: [Branch], leaves: [Size]) {
+  for id, edit branch in wood {
+    if not branch.is_living() { continue }
+    branch.age += 1
+    branch.thickness = (branch.thickness * branch.thickness + leaves[id] * pipe_size).isqrt()
   }
 }
 
