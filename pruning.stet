@@ -8,6 +8,7 @@ import ./src/form as forms
 import ./src/sap
 import ./src/shade { Leaves, Shade }
 import ./src/shoots as sprouting
+import ./src/withering
 import ./src/wood as woods
 
 pub type Lean = forms.Lean
@@ -40,6 +41,10 @@ pub data Report {
   shoots: List<Shoot>,
   // The dormant buds that woke.
   woke: List<Bud>,
+  // The buds that died of shade or of age, or were on wood that was shed.
+  died: List<Bud>,
+  // The branches that the tree dropped.
+  shed: List<BranchId>,
 }
 
 // A tree is a plain value, so a copy of it can be kept for undo, or grown to preview a cut.
@@ -81,11 +86,14 @@ pub fn Tree.grow(edit self, season: Season) -> Report {
   gathered = sap.harvest(loads[0], season, @stored)
   available = @stored + gathered
 
+  leaves = loads.map(load => load.leaves)
+  withered = withering.wither(edit @wood, leaves, light, @form)
+
   reserve = sap.reserve(available)
   shares = sap.share_out(@wood, light, @form, available - reserve)
   plan = sprouting.plan(@wood, shares, @form)
 
-  woods.add_rings(edit @wood, loads.map(load => load.leaves))
+  woods.add_rings(edit @wood, leaves)
 
   // Each season has its own stream, so a caller may use one seed for them all.
   var rng = random.stream(season.seed, @age)
@@ -100,16 +108,21 @@ pub fn Tree.grow(edit self, season: Season) -> Report {
     stored: @stored,
     woke: plan.shoots.filter(shoot => shoot.bud.kind is :side).map(shoot => shoot.bud),
     shoots: plan.shoots,
+    died: withered.buds,
+    shed: withered.branches,
   }
 }
 
-// Leaves make a strip along their branch that's one bud spacing wide. The grid's cells are two bud
-// spacings across, or more if it would take over 64 of them to span the plant's reach.
+// Leaves make a strip along their branch that's two bud spacings wide. The grid's cells are as
+// wide, or wider if it would take over 64 of them to span the plant's reach.
 fn cast_shade(wood: [Branch], form: Form) -> Shade {
   var foliage = List<Leaves>()
   for branch in wood {
     if branch.has_leaves() {
-      foliage.push(Leaves { at: branch.end, area: F64(branch.length) * F64(form.bud_spacing) })
+      foliage.push(Leaves {
+        at: branch.end,
+        area: 2.0 * F64(branch.length) * F64(form.bud_spacing),
+      })
     }
   }
 

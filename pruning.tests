@@ -16,35 +16,37 @@ fn grown(seasons: Int, form: Form = Form {}, seed: u64 = 1) -> Tree {
 }
 
 test "a seedling's first season, worked by hand" {
-  // Its leaves cover a quarter of their cell, so they get 90% of the light: 100 mm * 0.9 * 4 = 360.
-  // A quarter is held back, and the tip and the side bud divide 270 as 1 to 0.6 * 0.75.
+  // Its leaves cover half of their cell, so they get 5/6 of the light: 100 mm * 0.833 * 4 = 333.
+  // A quarter is held back, and the tip and the side bud divide 250 as 1 to 0.8 * 0.7.
   var tree = Tree.plant()
   expect tree.grow(Season { seed: 1 }) == Report {
-    gathered: 360,
-    available: 360,
-    handed_out: 186,
-    stored: 174,
-    shoots: [Shoot { bud: Bud { branch: 0, kind: :tip }, share: 186, length: 186 }],
+    gathered: 333,
+    available: 333,
+    handed_out: 160,
+    stored: 173,
+    shoots: [Shoot { bud: Bud { branch: 0, kind: :tip }, share: 160, length: 160 }],
     woke: [],
+    died: [],
+    shed: [],
   }
 
-  expect tree.age == 1 and tree.stored == 174
+  expect tree.age == 1 and tree.stored == 173
   expect tree.branches().map(branch => (Int(branch.age), Int(branch.thickness)))
-    == [(1, 3193), (0, 3000)]
+    == [(1, 3130), (0, 3000)]
 }
 
 test "the side bud wakes at a threshold just under its share, and not at its share" {
-  var tree = Tree.plant(Form { wake_threshold: 83 })
+  var tree = Tree.plant(Form { wake_threshold: 89 })
   expect tree.grow(Season { seed: 1 }).woke == [Bud { branch: 0, kind: :side }]
 
-  tree = Tree.plant(Form { wake_threshold: 84 })
+  tree = Tree.plant(Form { wake_threshold: 90 })
   expect tree.grow(Season { seed: 1 }).woke == []
 }
 
 test "what's gathered is limited by the sun and by the sap, and rounds down" {
   var tree = Tree.plant()
   (season, gathered) = each(
-    (Season { seed: 1, sunlight: 33 }, 118),
+    (Season { seed: 1, sunlight: 33 }, 109),
     (Season { seed: 1, sunlight: 0 }, 0),
     (Season { seed: 1, sap: 200 }, 200),
   )
@@ -63,4 +65,13 @@ test "the same seeds give the same tree, and others matter only if it wobbles" {
   expect grown(5, seed: 7).branches() == grown(5, seed: 7).branches()
   expect grown(5, seed: 7).branches() != grown(5, seed: 8).branches()
   expect grown(5, Form { wobble: 0 }, 7).branches() == grown(5, Form { wobble: 0 }, 8).branches()
+}
+
+test "a crowded tree sheds the limbs that its crown has shaded" {
+  var tree = grown(12)
+  report = tree.grow(Season { seed: 1 })
+  expect report.shed.size > 0 and report.shed.all(id => tree.branch(id)?.fate == :shed)
+
+  var tolerant = grown(12, Form { least_light: 0 })
+  expect tolerant.grow(Season { seed: 1 }).died == []
 }

@@ -19,7 +19,7 @@ pub data Form {
   bud_spacing: Millimetres = 100,
   // How strongly a leading shoot dominates. At 0 it's the equal of a side shoot, and at 100 an
   // upright one takes everything.
-  dominance: Percent = 25,
+  dominance: Percent = 30,
   // How far sap can travel from the ground, along the wood. This sets the plant's mature size.
   reach: Millimetres = 5000,
   // A dormant bud wakes when its share of a season's growth is more than this.
@@ -27,9 +27,14 @@ pub data Form {
   // The most that one bud can grow in a season.
   longest_shoot: Millimetres = 600,
   // How strongly shoots curve upward. Below 0 they weep.
-  climb: Lean = 20,
+  climb: Lean = 15,
   // How far chance turns each branch from its course. At 0, the seeds make no difference.
-  wobble: Percent = 30,
+  wobble: Percent = 45,
+  // A tip dies if it gets less than this much of the open sky's light.
+  least_light: Percent = 40,
+  // The age at which dormant buds die, for a plant that won't regrow from old wood, as a pine
+  // won't.
+  bud_life: Size? = none,
 }
 
 pub data Season {
@@ -39,5 +44,5 @@ pub data Season {
   sunlight: Percent = 100,
   // The most growth that the roots can supply. The leaves top the tree's store up to this, and no
   // further, so a lower number makes a sparser tree.
-  sap: Units = 150_000,
+  sap: Units = 300_000,
 }

@@ -11,8 +11,8 @@ import ./wood { Branch, BudKind }
 const leaf_yield = 4
 
 // How hard a dormant bud draws, compared with a tip in the same place.
-const young_bud_draw = 0.6
-const old_bud_draw = 0.03
+const young_bud_draw = 0.8
+const old_bud_draw = 0.02
 
 // What a limb carries, in millimetres of leafy shoot. `light` counts each millimetre by how well
 // it's lit, in thousandths.
@@ -111,7 +111,10 @@ fn find_draws(wood: [Branch], light: [Light], form: Form) -> List<Draws> {
   for id, branch in reverse wood {
     if not branch.is_living() { continue }
     draw = tip_draw(branch, light[id], form)
-    if branch.has_tip_bud { draws[id].tip = draw }
+
+    // A tip weakens with each season that it rests, so growth goes to a few strong shoots that
+    // branch, and not to many thin whips.
+    if branch.has_tip_bud { draws[id].tip = draw / F64(1 + branch.age) }
     if branch.has_side_bud {
       draws[id].side = draw * if branch.has_leaves() { young_bud_draw } else { old_bud_draw }
     }

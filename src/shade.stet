@@ -12,7 +12,7 @@ pub type Light = Int where 0 <= it <= 1000
 pub const full_light = 1000
 
 // How much of a shadow is left one layer down. Light from the sides fills in the rest.
-const persistence = 0.9
+const persistence = 0.95
 
 // How many cells the grid runs past the outermost leaves. A shadow is faint beyond that.
 const margin = 3

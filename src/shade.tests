@@ -12,16 +12,16 @@ test "a shadow falls downward, and widens and fades as it goes" {
   expect shade.light_at(middle(2, 6, -7)) == 1000
   expect shade.light_at(middle(3, 5, -7)) == 1000
   expect shade.light_at(middle(2, 5, -7)) == 750
-  expect shade.light_at(middle(each(1..=3), 4, each(-8..=-6))) == 950
+  expect shade.light_at(middle(each(1..=3), 4, each(-8..=-6))) == 947
   expect shade.light_at(middle(4, 4, -7)) == 1000
-  expect shade.light_at(middle(2, 3, -7)) == 955
-  expect shade.light_at(middle(4, 3, -7)) == 985
+  expect shade.light_at(middle(2, 3, -7)) == 950
+  expect shade.light_at(middle(4, 3, -7)) == 983
 }
 
 test "the brighter side is away from the leaves overhead" {
   shade = Shade.cast([clump(0, 5, 0)], 100.0)
-  expect shade.toward_light(middle(1, 4, 0)) == vec3(0.05, 0.0, 0.0)
-  expect shade.toward_light(middle(0, 4, -1)) == vec3(0.0, 0.0, -0.05)
+  expect shade.toward_light(middle(1, 4, 0)) == vec3(0.053, 0.0, 0.0)
+  expect shade.toward_light(middle(0, 4, -1)) == vec3(0.0, 0.0, -0.053)
   expect shade.toward_light(middle(0, 4, 0)) == Point.zero()
 }
 

@@ -16,7 +16,7 @@ pub const shoot_thickness = 3000
 
 // What each millimetre of leafy shoot adds in a season to the wood that carries it, as the square
 // of a diameter in micrometres. Wood is a bundle of pipes, and every leaf needs one to the roots.
-const pipe_size = 12_000
+const pipe_size = 8000
 
 // How many seasons new wood keeps its leaves for.
 const leafy_seasons = 2
@@ -49,6 +49,8 @@ pub data Branch {
   thickness: Size = shoot_thickness,
   // How many seasons have passed since the one in which it grew.
   age: Size = 0,
+  // How many seasons running it has carried no leaves, either on it or beyond it.
+  bare_seasons: Size = 0,
   // These turn false when the bud grows or dies.
   has_tip_bud: Bool,
   has_side_bud: Bool = true,
@@ -101,6 +103,28 @@ pub fn add_rings(edit wood: [Branch], leaves: [Size]) {
     branch.age += 1
     branch.thickness = (branch.thickness * branch.thickness + leaves[id] * pipe_size).isqrt()
   }
+}
+
+// The branches that were removed, and the living buds that went with them.
+pub data Removal { branches: List<BranchId> = [], buds: List<Bud> = [] }
+
+// Removes each living branch that's chosen, with all that grows from it.
+pub fn remove(edit wood: [Branch], fate: Fate, is_chosen: pure fn(Branch) -> Bool) -> Removal {
+  var removal = Removal {}
+  for id in 0..wood.size {
+    if not wood[id].is_living() { continue }
+    has_fallen = wood[id].origin is some(bud) and not wood[bud.branch].is_living()
+    if not (has_fallen or is_chosen(wood[id])) { continue }
+
+    removal.branches.push(id)
+    for kind in BudKind.all {
+      if wood[id].has_bud(kind) { removal.buds.push(Bud { branch: id, kind }) }
+    }
+
+    wood[id].fate = fate
+  }
+
+  removal
 }
 
 // Each branch is at its own id and comes after its parent, and no living one has a removed parent.

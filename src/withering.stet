@@ -1,0 +1,37 @@
+// What a tree gives up by itself: buds that are shaded or old, and wood that carries no leaves.
+
+import ./form { Form }
+import ./shade { Light, full_light }
+import ./wood as woods { Branch, Bud, BudKind, Removal }
+
+// How many seasons bare wood has in which to sprout, before it's shed.
+const grace_seasons = 3
+
+// Returns the branches that were shed, and all the buds that died. For each branch, `leaves` is
+// what its limb carries, and `light` is what reaches its end.
+pub fn wither(edit wood: [Branch], leaves: [Size], light: [Light], form: Form) -> Removal {
+  for id, edit branch in wood {
+    if not branch.is_living() { continue }
+    branch.bare_seasons = if leaves[id] == 0 { branch.bare_seasons + 1 } else { 0 }
+  }
+
+  var removal = woods.remove(edit wood, :shed, branch => branch.bare_seasons > grace_seasons)
+  for id, edit branch in wood {
+    for kind in BudKind.all {
+      if branch.has_bud(kind) and bud_dies(branch, kind, light[id], form) {
+        branch.use_up(kind)
+        removal.buds.push(Bud { branch: id, kind })
+      }
+    }
+  }
+
+  removal
+}
+
+// A dormant bud survives any shade, so that a tree can regrow from its trunk.
+fn bud_dies(branch: Branch, kind: BudKind, light: Light, form: Form) -> Bool {
+  match kind {
+    :tip => light * 100 < form.least_light * full_light
+    :side => form.bud_life is some(life) and branch.age >= life
+  }
+}

@@ -1,0 +1,32 @@
+fn seedling() -> List<Branch> { [woods.seedling(100)] }
+
+test "a tip dies below the least light, and a dormant bud survives the dark" {
+  var wood = seedling()
+  expect wither(edit wood, [100], [400], Form { least_light: 40 }) == Removal {}
+  expect wither(edit wood, [100], [399], Form { least_light: 40 })
+    == Removal { buds: [Bud { branch: 0, kind: :tip }] }
+
+  expect wither(edit wood, [100], [0], Form { least_light: 40 }) == Removal {}
+  expect wood[0].has_bud(:side) and not wood[0].has_bud(:tip)
+}
+
+test "a dormant bud dies of age only if the form gives it a life" {
+  var wood = seedling()
+  wood[0].age = 5
+  expect wither(edit wood, [100], [1000], Form { bud_life: each(none, some(6)) }) == Removal {}
+  expect wither(edit wood, [100], [1000], Form { bud_life: 5 }).buds
+    == [Bud { branch: 0, kind: :side }]
+}
+
+test "wood is shed in its fourth bare season running, and its buds die with it" {
+  var wood = seedling()
+  wood[0].has_tip_bud = false
+  for leaves in [0, 0, 0, 100, 0, 0, 0] {
+    expect wither(edit wood, [leaves], [1000], Form {}) == Removal {}
+  }
+
+  expect wither(edit wood, [0], [1000], Form {})
+    == Removal { branches: [0], buds: [Bud { branch: 0, kind: :side }] }
+
+  expect wood[0].fate is :shed
+}
