@@ -17,29 +17,29 @@ fn grown(seasons: Int, form: Form = Form {}, seed: u64 = 1) -> Tree {
 
 test "a seedling's first season, worked by hand" {
   // Its leaves cover half of their cell, so they get 5/6 of the light: 100 mm * 0.833 * 4 = 333.
-  // A quarter is held back, and the tip and the side bud divide 250 as 1 to 0.8 * 0.7.
+  // A quarter is held back, and the tip and the weak bud divide 250 as 1 to 0.02 * 0.7.
   var tree = Tree.plant()
   expect tree.grow(Season { seed: 1 }) == Report {
     gathered: 333,
     available: 333,
-    handed_out: 160,
-    stored: 173,
-    shoots: [Shoot { bud: Bud { branch: 0, kind: :tip }, share: 160, length: 160 }],
+    handed_out: 247,
+    stored: 86,
+    shoots: [Shoot { bud: Bud { branch: 0, kind: :tip }, share: 247, length: 247 }],
     woke: [],
     died: [],
     shed: [],
   }
 
-  expect tree.age == 1 and tree.stored == 173
+  expect tree.age == 1 and tree.stored == 86
   expect tree.branches().map(branch => (Int(branch.age), Int(branch.thickness)))
-    == [(1, 3130), (0, 3000)]
+    == [(1, 3130), (0, 3000), (0, 3000)]
 }
 
 test "the side bud wakes at a threshold just under its share, and not at its share" {
-  var tree = Tree.plant(Form { wake_threshold: 89 })
+  var tree = Tree.plant(Form { wake_threshold: 2 })
   expect tree.grow(Season { seed: 1 }).woke == [Bud { branch: 0, kind: :side }]
 
-  tree = Tree.plant(Form { wake_threshold: 90 })
+  tree = Tree.plant(Form { wake_threshold: 3 })
   expect tree.grow(Season { seed: 1 }).woke == []
 }
 

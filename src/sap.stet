@@ -10,9 +10,10 @@ import ./wood { Branch, BudKind }
 // The units that a millimetre of leafy shoot gathers in a full season under the open sky.
 const leaf_yield = 4
 
-// How hard a dormant bud draws, compared with a tip in the same place.
-const young_bud_draw = 0.8
-const old_bud_draw = 0.02
+// How hard a dormant bud draws, compared with a tip in the same place. Any bud is weak once its
+// branch has lost its leaves.
+const strong_bud_draw = 0.9
+const weak_bud_draw = 0.02
 
 // What a limb carries, in millimetres of leafy shoot. `light` counts each millimetre by how well
 // it's lit, in thousandths.
@@ -116,7 +117,8 @@ fn find_draws(wood: [Branch], light: [Light], form: Form) -> List<Draws> {
     // branch, and not to many thin whips.
     if branch.has_tip_bud { draws[id].tip = draw / F64(1 + branch.age) }
     if branch.has_side_bud {
-      draws[id].side = draw * if branch.has_leaves() { young_bud_draw } else { old_bud_draw }
+      is_strong = branch.has_leaves() and not branch.is_bud_weak
+      draws[id].side = draw * if is_strong { strong_bud_draw } else { weak_bud_draw }
     }
 
     bud = branch.origin else continue

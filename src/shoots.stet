@@ -46,14 +46,16 @@ fn shoot_length(branch: Branch, kind: BudKind, share: Units, form: Form) -> Unit
   min(share, min(form.longest_shoot, room))
 }
 
-// Adds a shoot to the wood, as a chain of branches of about the same length.
+// Adds a shoot to the wood, as a chain of branches of about the same length. The buds on its
+// lowest third are weak.
 pub fn sprout(edit wood: List<Branch>, shoot: Shoot, form: Form, shade: Shade, edit rng: Rng) {
   count = max(shoot.length / form.bud_spacing, 1)
   var bud = shoot.bud, left = shoot.length
-  for pieces_left in reverse 1..count + 1 {
-    length = left / pieces_left
+  for piece in 0..count {
+    length = left / (count - piece)
     id = wood.size
-    branch = new_branch(id, wood[bud.branch], bud, length, form, shade, edit rng)
+    var branch = new_branch(id, wood[bud.branch], bud, length, form, shade, edit rng)
+    branch.is_bud_weak = count > 1 and piece * 3 < count
     wood[bud.branch].use_up(bud.kind)
     wood.push(branch)
     bud = Bud { branch: id, kind: :tip }
@@ -87,6 +89,7 @@ fn new_branch(
     length,
     distance: parent.distance + length,
     has_tip_bud: true,
+    is_bud_weak: false,
   }
 }
 

@@ -41,6 +41,7 @@ test "a tip grows straight on, and each bud is further round than the last" {
   branches = grown_from(:tip, 350, Form { bud_turn: 90.0 })
   expect branches.map(branch => Int(branch.length)) == [116, 117, 117]
   expect branches.map(branch => branch.has_tip_bud) == [false, false, true]
+  expect branches.map(branch => branch.is_bud_weak) == [true, false, false]
   expect is_near(branches[2].end, vec3(0.0, 450.0, 0.0)) and branches[2].distance == 450
   expect is_near(branches[0].facing, vec3(0.0, 0.0, -1.0))
   expect is_near(branches[1].facing, vec3(-1.0, 0.0, 0.0))

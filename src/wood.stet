@@ -54,6 +54,8 @@ pub data Branch {
   // These turn false when the bud grows or dies.
   has_tip_bud: Bool,
   has_side_bud: Bool = true,
+  // The buds low on each season's shoot are weak, so most of them sleep until a cut wakes them.
+  is_bud_weak: Bool,
 }
 
 pub fn Branch.is_living(self) -> Bool { @fate is :living }
@@ -93,6 +95,7 @@ pub fn seedling(length: Size) -> Branch {
     length,
     distance: length,
     has_tip_bud: true,
+    is_bud_weak: true,
   }
 }
 
