@@ -25,6 +25,7 @@ pub type BranchId = woods.BranchId
 pub type Fate = woods.Fate
 pub type Bud = woods.Bud
 pub type BudKind = woods.BudKind
+pub type Removal = woods.Removal
 pub type Shoot = sprouting.Shoot
 
 // What happened in one season.
@@ -45,6 +46,17 @@ pub data Report {
   died: List<Bud>,
   // The branches that the tree dropped.
   shed: List<BranchId>,
+}
+
+pub type Refusal = no_such_branch(Int) | already_removed(Int)
+
+Refusal is Shown {
+  fn text(self) -> Text {
+    match self {
+      :no_such_branch(id) => "the tree has no branch {id}"
+      :already_removed(id) => "branch {id} has been cut or shed"
+    }
+  }
 }
 
 // A tree is a plain value, so a copy of it can be kept for undo, or grown to preview a cut.
@@ -111,6 +123,22 @@ pub fn Tree.grow(edit self, season: Season) -> Report {
     died: withered.buds,
     shed: withered.branches,
   }
+}
+
+// Cuts a branch off at its start, with all that grows from it. Cutting branch 0 fells the tree.
+pub fn Tree.cut(edit self, id: Int) -> Removal fails Refusal {
+  check_living(@wood, id)
+  woods.remove(edit @wood, :cut, branch => branch.id == id)
+}
+
+// Cuts every living branch that's chosen, as shears do along a hedge.
+pub fn Tree.cut_where(edit self, is_chosen: pure fn(Branch) -> Bool) -> Removal {
+  woods.remove(edit @wood, :cut, is_chosen)
+}
+
+fn check_living(wood: [Branch], id: Int) fails Refusal {
+  branch = wood.get(id) else fail :no_such_branch(id)
+  if not branch.is_living() { fail :already_removed(id) }
 }
 
 // Leaves make a strip along their branch that's two bud spacings wide. The grid's cells are as

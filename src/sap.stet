@@ -5,7 +5,7 @@
 
 import ./form { Form, Percent, Season, Units }
 import ./shade { Light, full_light }
-import ./wood { Branch, BudKind }
+import ./wood { Branch, BudKind, shoot_thickness }
 
 // The units that a millimetre of leafy shoot gathers in a full season under the open sky.
 const leaf_yield = 4
@@ -14,6 +14,11 @@ const leaf_yield = 4
 // branch has lost its leaves.
 const strong_bud_draw = 0.9
 const weak_bud_draw = 0.02
+
+// How hard the bud just below a cut draws, compared with a tip, if the cut is through a new shoot.
+// Thicker wood gives more, and each bud further down gets this part of what the one above got.
+const cut_draw = 3.0
+const cut_falloff = 0.6
 
 // What a limb carries, in millimetres of leafy shoot. `light` counts each millimetre by how well
 // it's lit, in thousandths.
@@ -108,6 +113,7 @@ fn dominance_at(branch: Branch, dominance: Percent) -> F64 {
 }
 
 fn find_draws(wood: [Branch], light: [Light], form: Form) -> List<Draws> {
+  surges = find_surges(wood)
   var draws = List.filled(wood.size, Draws {})
   for id, branch in reverse wood {
     if not branch.is_living() { continue }
@@ -118,7 +124,8 @@ fn find_draws(wood: [Branch], light: [Light], form: Form) -> List<Draws> {
     if branch.has_tip_bud { draws[id].tip = draw / F64(1 + branch.age) }
     if branch.has_side_bud {
       is_strong = branch.has_leaves() and not branch.is_bud_weak
-      draws[id].side = draw * if is_strong { strong_bud_draw } else { weak_bud_draw }
+      usual = if is_strong { strong_bud_draw } else { weak_bud_draw }
+      draws[id].side = draw * (usual + surges[id])
     }
 
     bud = branch.origin else continue
@@ -130,6 +137,23 @@ fn find_draws(wood: [Branch], light: [Light], form: Form) -> List<Draws> {
   }
 
   draws
+}
+
+// When a leader is cut, the sap that fed it surges into the buds just below, until a side shoot
+// takes over. A cut at the base of a side shoot, or just above one, makes no surge.
+fn find_surges(wood: [Branch]) -> List<F64> {
+  var surges = List.filled(wood.size, 0.0), has_side_shoot = List.filled(wood.size, false)
+  for id, branch in reverse wood {
+    bud = branch.origin else continue
+    match (bud.kind, branch.fate) {
+      (:tip, :cut) => surges[bud.branch] = cut_draw * F64(branch.thickness) / F64(shoot_thickness)
+      (:tip, :living) if not has_side_shoot[id] => surges[bud.branch] = surges[id] * cut_falloff
+      (:side, :living) => has_side_shoot[bud.branch] = true
+      else => {}
+    }
+  }
+
+  surges
 }
 
 // A tip draws harder the brighter it is, the nearer the roots, and the more upright.

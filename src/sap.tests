@@ -45,3 +45,34 @@ test "a removed leader gathers nothing, and leaves everything to the side shoot"
   expect gather(wood, [1000, 1000, 1000])[0].leaves == 100
   expect tip_shares(wood, [1000, 1000, 1000], each(0, 100)) == [0, 0, 900]
 }
+
+// A stem of four branches, whose last was cut.
+fn headed_stem() -> List<Branch> {
+  stem = Branch { ..woods.seedling(100), has_tip_bud: false }
+  var wood: List<Branch> = [stem]
+  for id in 1..4 {
+    wood.push(Branch { ..stem, id, origin: Bud { branch: id - 1, kind: :tip } })
+  }
+
+  wood[3].fate = :cut
+  wood
+}
+
+test "a cut's surge fades down the stem, and is greater from thicker wood" {
+  var wood = headed_stem()
+  expect find_surges(wood).map(surge => surge.to_fixed(2)) == ["1.08", "1.80", "3.00", "0.00"]
+
+  wood[3].thickness = 6000
+  expect find_surges(wood)[2] == 6.0
+}
+
+test "there's no surge below a side shoot, from a thinning cut or from shed wood" {
+  var wood = headed_stem()
+  match each(1, 2, 3) {
+    1 => wood.push(Branch { ..wood[0], id: 4, origin: Bud { branch: 2, kind: :side } })
+    2 => wood[3].origin = Bud { branch: 2, kind: :side }
+    else => wood[3].fate = :shed
+  }
+
+  expect find_surges(wood)[..2] == [0.0, 0.0]
+}

@@ -1,0 +1,93 @@
+// What an orchard lesson would teach, tried on trees from several seeds.
+
+import pruning { Bud, Form, Removal, Season, Tree }
+import ./orchard { child, grown, height, next_season, spread, stem_from, trunk }
+
+fn any_seed() -> u64 { u64(each(1..=5)) }
+
+test "more dominance makes a taller and narrower tree" {
+  seed = any_seed()
+  bush = grown(7, seed, Form { dominance: 0 })
+  spire = grown(7, seed, Form { dominance: 70 })
+  expect height(spire) > height(bush) and spread(spire) < spread(bush)
+}
+
+test "a pole with full dominance has no side shoots until it's topped" {
+  var tree = grown(4, 1, Form { dominance: 100, wobble: 0 })
+  expect trunk(tree).size == tree.branches().size
+  expect next_season(tree, 1).woke == []
+
+  stem = trunk(tree)
+  _ = tree.cut(stem[8].id)
+  expect next_season(tree, 1).woke == [Bud { branch: stem[7].id, kind: :side }]
+}
+
+test "heading back a limb wakes old buds below the cut" {
+  seed = any_seed()
+  var tree = grown(7, seed)
+  stem = trunk(tree)
+  at = stem.find_last_where(branch => branch.age >= 2 and branch.has_bud(:side))
+    else panic("the trunk has no old bud")
+  bud = Bud { branch: stem[at].id, kind: :side }
+  expect not next_season(tree, seed).woke.has(bud)
+
+  _ = tree.cut(stem[at + 1].id)
+  expect next_season(tree, seed).shoots.any(shoot => shoot.bud == bud and shoot.length == 600)
+}
+
+test "a pollarded tree regrows from its store" {
+  seed = any_seed()
+  var tree = grown(11, seed)
+  _ = tree.cut_where(branch => branch.distance > 1500 or branch.age < 4 or branch.has_tip_bud)
+  before = tree.branches().size
+  report = tree.grow(Season { seed })
+  expect report.gathered == 0 and report.woke.size >= 5
+
+  for _ in 0..4 { _ = tree.grow(Season { seed }) }
+  expect tree.branches().size > 10 * before
+}
+
+test "a plant whose old buds have died doesn't survive a hard cut" {
+  var tree = grown(8, any_seed(), Form { bud_life: 3 })
+  _ = tree.cut_where(branch => branch.age < 4 or branch.has_tip_bud)
+  for _ in 0..4 { expect tree.grow(Season { seed: 1 }).shoots == [] }
+  expect tree.branches() == []
+}
+
+test "a hedge that's clipped each year is denser than one that's left" {
+  seed = any_seed()
+  var hedge = Tree.plant()
+  for _ in 0..9 {
+    _ = hedge.grow(Season { seed })
+    _ = hedge.cut_where(branch => branch.end.y > 1000.0)
+  }
+
+  expect height(hedge) <= 1000.0
+  expect hedge.branches().size
+    > 2 * grown(9, seed).branches().count(branch => branch.end.y <= 1000.0)
+}
+
+test "a cut is refused for a branch that isn't there" {
+  var tree = grown(1, 1)
+  expect tree.cut(1) == Removal {
+    branches: [1, 2],
+    buds: [
+      Bud { branch: 1, kind: :side },
+      Bud { branch: 2, kind: :tip },
+      Bud { branch: 2, kind: :side },
+    ],
+  }
+
+  expect tree.cut(1) fails :already_removed(1)
+  expect tree.cut(2) fails :already_removed(2)
+  expect tree.cut(3) fails :no_such_branch(3)
+  expect tree.cut(-1) fails :no_such_branch(-1)
+}
+
+test "a felled tree grows nothing, and keeps its store" {
+  var tree = grown(4, 1)
+  stored = tree.stored
+  _ = tree.cut(0)
+  report = tree.grow(Season { seed: 1 })
+  expect tree.branches() == [] and report.shoots == [] and report.stored == stored
+}

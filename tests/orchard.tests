@@ -1,0 +1,46 @@
+// Helpers that the tests in this folder share.
+
+import pruning { Branch, BudKind, Form, Report, Season, Tree }
+
+pub fn grown(seasons: Int, seed: u64, form: Form = Form {}) -> Tree {
+  var tree = Tree.plant(form)
+  for _ in 0..seasons { _ = tree.grow(Season { seed }) }
+  tree
+}
+
+// What would happen in the next season. The tree itself is left as it is.
+pub fn next_season(tree: Tree, seed: u64) -> Report {
+  var future = copy tree
+  future.grow(Season { seed })
+}
+
+// The living branch that grew from one of a branch's buds.
+pub fn child(tree: Tree, parent: Branch, kind: BudKind) -> Branch? {
+  tree.branches().first_where(branch => {
+    branch.origin is some(bud) and bud.branch == parent.id and bud.kind == kind
+  })
+}
+
+// A branch, and the chain of leaders beyond it.
+pub fn stem_from(tree: Tree, first: Branch) -> List<Branch> {
+  var stem: List<Branch> = [first]
+  while child(tree, stem[stem.size - 1], :tip) is some(next) { stem.push(next) }
+  stem
+}
+
+pub fn trunk(tree: Tree) -> List<Branch> { stem_from(tree, tree.branches()[0]) }
+
+pub fn height(tree: Tree) -> F64 {
+  var top = 0.0
+  for branch in tree.branches() { top = max(top, branch.end.y) }
+  top
+}
+
+// How far its branches are from the upright through their middle, on average.
+pub fn spread(tree: Tree) -> F64 {
+  places = tree.branches().map(branch => branch.end.xz())
+  var middle = places[0].scale(0.0), mean = 0.0
+  for place in places { middle += place.scale(1.0 / F64(places.size)) }
+  for place in places { mean += (place - middle).length() / F64(places.size) }
+  mean
+}
