@@ -8,6 +8,7 @@ import ./src/form as forms
 import ./src/sap
 import ./src/shade { Leaves, Shade }
 import ./src/shoots as sprouting
+import ./src/turning { Swing }
 import ./src/withering
 import ./src/wood as woods
 
@@ -48,13 +49,15 @@ pub data Report {
   shed: List<BranchId>,
 }
 
-pub type Refusal = no_such_branch(Int) | already_removed(Int)
+pub type Refusal = no_such_branch(Int) | already_removed(Int) | no_direction | into_ground
 
 Refusal is Shown {
   fn text(self) -> Text {
     match self {
       :no_such_branch(id) => "the tree has no branch {id}"
       :already_removed(id) => "branch {id} has been cut or shed"
+      :no_direction => "a direction has to be finite, and not zero"
+      :into_ground => "the tie would push wood into the ground"
     }
   }
 }
@@ -134,6 +137,28 @@ pub fn Tree.cut(edit self, id: Int) -> Removal fails Refusal {
 // Cuts every living branch that's chosen, as shears do along a hedge.
 pub fn Tree.cut_where(edit self, is_chosen: pure fn(Branch) -> Bool) -> Removal {
   woods.remove(edit @wood, :cut, is_chosen)
+}
+
+// Swings a branch about its start until it points along `direction`, and all that grows from it
+// swings too. It stays there until it's tied again.
+pub fn Tree.tie(edit self, id: Int, direction: Point) fails Refusal {
+  ids = @limb(id)
+  toward = turning.unit(direction) else fail :no_direction
+  swing = Swing.between(@wood[id].direction(), toward, @wood[id].start)
+  if ids.any(each => swing.move(@wood[each].end).y < 0.0) { fail :into_ground }
+
+  for each in ids {
+    edit branch = @wood[each]
+    branch.start = swing.move(branch.start)
+    branch.end = swing.move(branch.end)
+    branch.facing = swing.turn(branch.facing)
+  }
+}
+
+// Returns the ids of a branch and all that grows from it, which a cut would take or a tie move.
+pub fn Tree.limb(self, id: Int) -> List<BranchId> fails Refusal {
+  check_living(@wood, id)
+  woods.limb(@wood, id)
 }
 
 fn check_living(wood: [Branch], id: Int) fails Refusal {

@@ -106,8 +106,8 @@ fn divide(units: Units, draws: Draws, dominance: F64) -> Shares {
   Shares { tip: units - side, side }
 }
 
-// A leader dominates less the further it leans, which is why a limb that's tied flat breaks into
-// side shoots.
+// A leader dominates less the further it leans, which is why a limb that's tied flat grows
+// more evenly along its length.
 fn dominance_at(branch: Branch, dominance: Percent) -> F64 {
   F64(dominance) / 100.0 * branch.direction().y.clamp(0.0, 1.0)
 }

@@ -16,3 +16,23 @@ pub fn square_to(direction: Point, hint: Point) -> Point {
   square = if across.length() > 1e-6 { across.normalize() } else { direction.unit_perpendicular() }
   square else panic("a direction is a unit vector")
 }
+
+// A turn about the line through `pivot` that runs along `axis`.
+pub data Swing { pivot: Point, axis: Point, angle: F64 }
+
+// Returns the smallest swing that takes one unit vector to another.
+pub fn Swing.between(from: Point, to: Point, pivot: Point) -> Swing {
+  across = from.cross(to)
+  Swing { pivot, axis: square_to(from, across), angle: across.length().atan2(from.dot(to)) }
+}
+
+pub fn Swing.turn(self, direction: Point) -> Point { turned(direction, @axis, @angle) }
+
+pub fn Swing.move(self, point: Point) -> Point { @pivot + @turn(point - @pivot) }
+
+// Returns the unit vector along any finite vector but zero, however long or short it is.
+pub fn unit(direction: Point) -> Point? {
+  if not direction.is_finite() { return none }
+  longest = direction.max_abs_component()
+  if longest == 0.0 { none } else { direction.map(part => part / longest).normalize() }
+}

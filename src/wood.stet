@@ -108,6 +108,20 @@ pub fn add_rings(edit wood: [Branch], leaves: [Size]) {
   }
 }
 
+// Returns the ids of a living branch and all the living wood that grows from it, in order.
+pub fn limb(wood: [Branch], first: BranchId) -> List<BranchId> {
+  var ids = List<BranchId>(), is_in_limb = List.filled(wood.size, false)
+  for id in first..wood.size {
+    is_attached = id == first or (wood[id].origin is some(bud) and is_in_limb[bud.branch])
+    if is_attached and wood[id].is_living() {
+      is_in_limb[id] = true
+      ids.push(id)
+    }
+  }
+
+  ids
+}
+
 // The branches that were removed, and the living buds that went with them.
 pub data Removal { branches: List<BranchId> = [], buds: List<Bud> = [] }
 

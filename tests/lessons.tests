@@ -1,6 +1,7 @@
 // What an orchard lesson would teach, tried on trees from several seeds.
 
-import pruning { Bud, Form, Removal, Season, Tree }
+import pruning { Bud, Form, Removal, Report, Season, Tree }
+import vectors { vec3 }
 import ./orchard { child, grown, height, next_season, spread, stem_from, trunk }
 
 fn any_seed() -> u64 { u64(each(1..=5)) }
@@ -90,4 +91,48 @@ test "a felled tree grows nothing, and keeps its store" {
   _ = tree.cut(0)
   report = tree.grow(Season { seed: 1 })
   expect tree.branches() == [] and report.shoots == [] and report.stored == stored
+}
+
+test "a leader that's tied flat slows down, and its lower side shoots catch up" {
+  seed = any_seed()
+  upright = grown(4, seed, Form { dominance: 80 })
+  first = trunk(upright)[8]
+  var tied = copy upright
+  tied.tie(first.id, vec3(1.0, 0.0, 0.0))
+
+  stem = stem_from(upright, first).map(branch => branch.id)
+  tip = Bud { branch: stem[stem.size - 1], kind: :tip }
+  before = next_season(upright, seed)
+  after = next_season(tied, seed)
+  expect share_of(after, tip) < share_of(before, tip)
+
+  lowest =
+    before.woke.first_where(bud => stem.has(bud.branch)) else panic("no bud woke on the stem")
+
+  // A flat limb draws less as a whole, so the side shoot's gain is measured against the tip.
+  expect share_of(after, lowest) * share_of(before, tip)
+    > 2 * share_of(before, lowest) * share_of(after, tip)
+}
+
+fn share_of(report: Report, bud: Bud) -> Int {
+  report.shoots.filter(shoot => shoot.bud == bud).sum(shoot => shoot.share)
+}
+
+test "a tie takes a direction of any length, even the one it has or the opposite" {
+  var tree = grown(1, 1, Form { wobble: 0 })
+  toward = each(vec3(0.6, 0.0, -0.8), vec3(0.0, 1.0, 0.0), vec3(0.0, -1.0, 0.0))
+  tree.tie(2, toward.scale(each(1e-300, 1.0, 1e300)))
+  expect (tree.branches()[2].direction() - toward).length() < 1e-9
+}
+
+test "a tie is refused if it has no direction, or would bury the limb" {
+  var tree = grown(3, 1)
+  before = tree.branches()
+  expect tree.tie(1, vec3(each(0.0, 0.0 / 0.0, F64.infinity()), 0.0, 0.0)) fails :no_direction
+  expect tree.tie(1, vec3(0.0, -1.0, 0.0)) fails :into_ground
+  expect tree.tie(-1, vec3(0.0, 1.0, 0.0)) fails :no_such_branch(-1)
+  expect tree.branches() == before
+
+  _ = tree.cut(1)
+  expect tree.tie(1, vec3(0.0, 1.0, 0.0)) fails :already_removed(1)
 }
