@@ -1,0 +1,193 @@
+// Tries the rules in NOTES.md on generated forms and histories, through what a caller can see.
+
+import pruning { Branch, Bud, BudKind, Form, Point, Removal, Report, Season, Tree }
+import vectors { vec3 }
+
+type Small = Int where -2 <= it <= 2
+
+// A branch is picked by its number, counting round all that the tree has ever had.
+type Step = grow(Season) | grow_well(u64) | cut(u16) | clip(u16) | tie(u16, Small, Small, Small)
+type Steps = List<Step> where it.size <= 24
+
+test "the rules hold for any form" (form: Form, steps: Steps) { follow(form, steps) }
+
+test "the rules hold for an ordinary tree" (dominance: pruning.Percent, seed: u64, steps: Steps) {
+  follow(Form { dominance }, List.filled(4, Step.grow_well(seed)) + steps)
+}
+
+test "the rules hold through a long life of shedding and clipping" {
+  var steps = List<Step>()
+  for year in 0..40 {
+    steps.push(:grow(Season { seed: 3, sap: 15_000 }))
+    if year % 9 == 8 { steps.extend([Step.clip(900), :tie(7, 1, 1, 0)]) }
+  }
+
+  follow(Form { reach: 1500, least_light: 55, bud_life: 12 }, steps)
+}
+
+// Takes each step on two trees, which have to stay the same.
+fn follow(form: Form, steps: [Step]) {
+  var tree = Tree.plant(form), twin = Tree.plant(form)
+  for step in steps {
+    before = history(tree)
+
+    // A tree can be four times larger each season, so the walk ends before it gets slow.
+    if before.size > 3000 { return }
+    take_step(edit tree, step, before)
+    take_step(edit twin, step, before)
+    expect history(twin) == history(tree) and twin.stored == tree.stored
+    check_wood_endures(before, history(tree))
+    check_shape(tree, history(tree))
+  }
+}
+
+fn history(tree: Tree) -> List<Branch> {
+  var all = List<Branch>()
+  while tree.branch(all.size) is some(branch) { all.push(branch) }
+  all
+}
+
+fn take_step(edit tree: Tree, step: Step, before: [Branch]) {
+  match step {
+    :grow(season) => check_season(edit tree, season, before)
+    :grow_well(seed) => check_season(edit tree, Season { seed }, before)
+    :cut(pick) => {
+      id = Int(pick) % before.size
+      expected = if before[id].is_living() { some(tree.limb(id)) } else { none }
+      removal = tree.cut(id) catch :already_removed(_) {
+        expect expected is none and history(tree) == before
+        return
+      }
+
+      expect expected == removal.branches
+      check_cut(before, history(tree), removal, branch => branch.id == id)
+    }
+    :clip(top) => {
+      removal = tree.cut_where(branch => branch.end.y > F64(top))
+      check_cut(before, history(tree), removal, branch => branch.end.y > F64(top))
+    }
+    :tie(pick, x, y, z) => {
+      check_tie(edit tree, Int(pick) % before.size, vec3(F64(x), F64(y), F64(z)), before)
+    }
+  }
+}
+
+fn check_season(edit tree: Tree, season: Season, before: [Branch]) {
+  stored = tree.stored
+  report = tree.grow(season)
+  after = history(tree)
+  new_wood = after[before.size..]
+
+  expect report.available == stored + report.gathered and report.stored == tree.stored
+  expect report.handed_out + report.stored == report.available
+  expect report.handed_out == new_wood.sum(branch => branch.length)
+  expect report.shoots.sum(shoot => shoot.share) <= report.available
+
+  // The report names just the buds that wood came from, and no dormant one had too small a share.
+  sprouted = new_wood.filter_map(branch => branch.origin).filter(bud => bud.branch < before.size)
+  expect report.shoots.map(shoot => shoot.bud) == sprouted
+  expect report.woke == sprouted.filter(bud => bud.kind is :side)
+  for shoot in report.shoots {
+    expect 0 < shoot.length <= min(shoot.share, tree.form.longest_shoot)
+    expect shoot.bud.kind is :tip or shoot.share > tree.form.wake_threshold
+    expect after[shoot.bud.branch].is_living()
+  }
+
+  // Each bud that's gone either grew or died, and not both.
+  gone = lost_buds(before, after)
+  expect Set.of(sprouted + report.died) == Set.of(gone)
+  expect sprouted.size + report.died.size == gone.size
+
+  expect report.shed == lost_branches(before, after)
+  expect report.shed.all(id => after[id].fate is :shed and not before[id].has_leaves())
+  expect new_wood.all(branch => branch.is_living() and branch.age == 0)
+  for branch in before {
+    now = after[branch.id]
+    expect now.start == branch.start and now.end == branch.end
+    expect not now.is_living() or now.age == branch.age + 1
+  }
+}
+
+fn check_cut(before: [Branch], after: [Branch], removal: Removal, is_chosen: fn(Branch) -> Bool) {
+  expect after.size == before.size
+  for branch in before {
+    is_cut = branch.is_living() and descends(before, branch, is_chosen)
+    expect after[branch.id] == if is_cut { Branch { ..branch, fate: :cut } } else { branch }
+  }
+
+  expect removal
+    == Removal { branches: lost_branches(before, after), buds: lost_buds(before, after) }
+}
+
+fn check_tie(edit tree: Tree, id: Int, direction: Point, before: [Branch]) {
+  tree.tie(id, direction) catch refusal {
+    expect history(tree) == before
+    expect (refusal is :already_removed(_)) == not before[id].is_living()
+    return
+  }
+
+  after = history(tree)
+  expect after.size == before.size
+  expect (after[id].direction() - direction.normalize_or_zero()).length() < 1e-5
+  for branch in before {
+    now = after[branch.id]
+    if branch.is_living() and descends(before, branch, each => each.id == id) {
+      // The limb keeps its shape.
+      was = (branch.end - before[id].start).length()
+      expect ((now.end - before[id].start).length() - was).abs() < 1e-6 * (1.0 + was)
+      expect now == Branch { ..branch, start: now.start, end: now.end, facing: now.facing }
+    } else {
+      expect now == branch
+    }
+  }
+}
+
+fn check_wood_endures(before: [Branch], after: [Branch]) {
+  for branch in before {
+    now = after[branch.id]
+    expect now.length == branch.length and now.thickness >= branch.thickness
+    expect branch.is_living() or now == branch
+  }
+}
+
+fn check_shape(tree: Tree, all: [Branch]) {
+  var used_buds = Set<Bud>()
+  for branch in tree.branches() {
+    length = F64(branch.length)
+    expect length > 0.0 and ((branch.end - branch.start).length() - length).abs() < 1e-6 * length
+    expect branch.end.y >= 0.0
+    expect (branch.facing.length() - 1.0).abs() < 1e-6
+    expect branch.facing.dot(branch.direction()).abs() < 1e-6
+
+    bud = branch.origin else continue
+    parent = all[bud.branch]
+    expect parent.is_living() and not parent.has_bud(bud.kind) and not used_buds.has(bud)
+    expect branch.start == parent.end and branch.thickness <= parent.thickness
+    expect branch.distance == parent.distance + branch.length and branch.distance <= tree.form.reach
+    used_buds.add(bud)
+  }
+}
+
+// Whether a branch is chosen, or grows from one that is, found by walking down to the ground.
+fn descends(all: [Branch], branch: Branch, is_chosen: fn(Branch) -> Bool) -> Bool {
+  var id = branch.id
+  while not is_chosen(all[id]) { id = all[id].origin?.branch else return false }
+  true
+}
+
+fn lost_branches(before: [Branch], after: [Branch]) -> List<Size> {
+  before.filter(was => was.is_living() and not after[was.id].is_living()).map(was => was.id)
+}
+
+fn lost_buds(before: [Branch], after: [Branch]) -> List<Bud> {
+  var buds = List<Bud>()
+  for was in before {
+    for kind in BudKind.all {
+      if was.has_bud(kind) and not after[was.id].has_bud(kind) {
+        buds.push(Bud { branch: was.id, kind })
+      }
+    }
+  }
+
+  buds
+}
