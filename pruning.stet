@@ -73,6 +73,8 @@ pub type Tree {
 }
   // No branch floats in the air.
   claim @wood.size > 0 and woods.is_connected(@wood)
+  // Wood never gets thinner or shorter, and what's removed stays as it was.
+  claim every pub method { woods.endures(old @wood, @wood) }
 
 // Returns a seedling, which is one upright branch whose id is 0.
 pub fn Tree.plant(form: Form = Form {}) -> Tree {
@@ -95,6 +97,18 @@ pub fn Tree.branch(self, id: Int) -> Branch? {
 
 // Grows the tree for one season.
 pub fn Tree.grow(edit self, season: Season) -> Report {
+  // No growth is lost or invented, and all that's handed out becomes wood.
+  claim result.available == old @stored + result.gathered
+  claim result.handed_out + result.stored == result.available and result.stored == @stored
+  claim woods.total_length(@wood) == woods.total_length(old @wood) + result.handed_out
+  claim result.shoots.sum(shoot => shoot.share) <= result.available
+
+  // All new wood comes from the shoots in the report, and each of those was allowed to grow.
+  claim every shoot in result.shoots { sprouting.is_allowed(shoot, old @wood, @form) }
+  claim sprouting.grew_from(result.shoots, old @wood.size, @wood)
+  claim result.woke
+    == result.shoots.filter(shoot => shoot.bud.kind is :side).map(shoot => shoot.bud)
+
   shade = cast_shade(@wood, @form)
   light = @wood.map(branch => shade.light_at(branch.end))
   loads = sap.gather(@wood, light)
@@ -112,7 +126,7 @@ pub fn Tree.grow(edit self, season: Season) -> Report {
 
   // Each season has its own stream, so a caller may use one seed for them all.
   var rng = random.stream(season.seed, @age)
-  for shoot in plan.shoots { sprouting.sprout(edit @wood, shoot, @form, shade, edit rng) }
+  sprouting.sprout_all(edit @wood, plan.shoots, @form, shade, edit rng)
 
   @age += 1
   @stored = reserve + plan.unused
@@ -130,18 +144,48 @@ pub fn Tree.grow(edit self, season: Season) -> Report {
 
 // Cuts a branch off at its start, with all that grows from it. Cutting branch 0 fells the tree.
 pub fn Tree.cut(edit self, id: Int) -> Removal fails Refusal {
+  claim succeeds == (0 <= id < @wood.size and (old @wood)[id].fate is :living)
+  claim if succeeds { @wood[id].fate is :cut } else { identical(self, old self) }
+  claim @stored == old @stored and @wood.size == old @wood.size
+
+  // Any other branch is left as it was, unless its parent has gone.
+  claim every other, was in old @wood {
+    other == id
+      or identical(@wood[other], was)
+      or (was.origin is some(bud) and @wood[bud.branch].fate is :cut)
+  }
+
   check_living(@wood, id)
   woods.remove(edit @wood, :cut, branch => branch.id == id)
 }
 
 // Cuts every living branch that's chosen, as shears do along a hedge.
 pub fn Tree.cut_where(edit self, is_chosen: pure fn(Branch) -> Bool) -> Removal {
+  claim every id, was in old @wood {
+    if was.fate is :living and is_chosen(was) { @wood[id].fate is :cut }
+  }
+
+  claim @stored == old @stored and @wood.size == old @wood.size
+
   woods.remove(edit @wood, :cut, is_chosen)
 }
 
 // Swings a branch about its start until it points along `direction`, and all that grows from it
 // swings too. It stays there until it's tied again.
 pub fn Tree.tie(edit self, id: Int, direction: Point) fails Refusal {
+  claim if fails { identical(self, old self) }
+  claim @stored == old @stored and @wood.size == old @wood.size
+
+  // A tie only moves wood.
+  claim every other, now in @wood {
+    identical(now, Branch {
+      ..(old @wood)[other],
+      start: now.start,
+      end: now.end,
+      facing: now.facing,
+    })
+  }
+
   ids = @limb(id)
   toward = turning.unit(direction) else fail :no_direction
   swing = Swing.between(@wood[id].direction(), toward, @wood[id].start)

@@ -6,7 +6,7 @@ import ./form { Form, Units }
 import ./sap { Shares }
 import ./shade { Shade }
 import ./turning { square_to, turned }
-import ./wood { Branch, BranchId, Bud, BudKind, Point, up }
+import ./wood { Branch, BranchId, Bud, BudKind, Point, endures, is_connected, total_length, up }
 
 // How far a branch turns toward the brighter side, and with the most climb or wobble.
 const light_pull = 0.4
@@ -20,13 +20,21 @@ pub data Plan { shoots: List<Shoot> = [], unused: Size = 0 }
 
 // Decides what each bud makes of its share.
 pub fn plan(wood: [Branch], shares: [Shares], form: Form) -> Plan {
-  var result = Plan {}
-  for id, branch in wood {
-    result.offer(branch, Bud { branch: id, kind: :tip }, shares[id].tip, form)
-    result.offer(branch, Bud { branch: id, kind: :side }, shares[id].side, form)
+  proved require shares.size == wood.size
+  claim result.shoots.sum(shoot => shoot.length) + result.unused
+    == shares.sum(each => each.tip + each.side)
+  claim result.shoots.sum(shoot => shoot.share) <= shares.sum(each => each.tip + each.side)
+  claim every shoot in result.shoots {
+    is_allowed(shoot, wood, form) and shoot.share == shares[shoot.bud.branch].of(shoot.bud.kind)
   }
 
-  result
+  var planned = Plan {}
+  for id, branch in wood {
+    planned.offer(branch, Bud { branch: id, kind: :tip }, shares[id].tip, form)
+    planned.offer(branch, Bud { branch: id, kind: :side }, shares[id].side, form)
+  }
+
+  planned
 }
 
 fn Plan.offer(edit self, branch: Branch, bud: Bud, share: Units, form: Form) {
@@ -36,6 +44,11 @@ fn Plan.offer(edit self, branch: Branch, bud: Bud, share: Units, form: Form) {
 }
 
 fn shoot_length(branch: Branch, kind: BudKind, share: Units, form: Form) -> Units {
+  // A dormant bud with sap to grow on wakes exactly when its share passes the threshold.
+  claim if kind is :side and branch.has_bud(:side) and branch.distance < form.reach {
+    (result > 0) == (share > form.wake_threshold)
+  }
+
   is_enough = match kind {
     :tip => share * 2 >= form.bud_spacing
     :side => share > form.wake_threshold
@@ -46,12 +59,59 @@ fn shoot_length(branch: Branch, kind: BudKind, share: Units, form: Form) -> Unit
   min(share, min(form.longest_shoot, room))
 }
 
+// Adds a season's shoots to the wood.
+pub fn sprout_all(
+  edit wood: List<Branch>,
+  shoots: [Shoot],
+  form: Form,
+  shade: Shade,
+  edit rng: Rng,
+) {
+  proved require is_connected(wood)
+  proved require every shoot in shoots {
+    shoot.bud.branch < wood.size and wood[shoot.bud.branch].fate is :living
+  }
+
+  claim is_connected(wood) and endures(old wood, wood)
+  claim total_length(wood) == total_length(old wood) + shoots.sum(shoot => shoot.length)
+  claim grew_from(shoots, old wood.size, wood)
+
+  for at, shoot in shoots {
+    invariant is_connected(wood) and endures(old wood, wood)
+    invariant every id, was in old wood { wood[id].fate == was.fate }
+    invariant total_length(wood) == total_length(old wood) + shoots[..at].sum(each => each.length)
+    invariant grew_from(shoots, old wood.size, wood)
+
+    sprout(edit wood, shoot, form, shade, edit rng)
+  }
+}
+
 // Adds a shoot to the wood, as a chain of branches of about the same length. The buds on its
 // lowest third are weak.
-pub fn sprout(edit wood: List<Branch>, shoot: Shoot, form: Form, shade: Shade, edit rng: Rng) {
+fn sprout(edit wood: List<Branch>, shoot: Shoot, form: Form, shade: Shade, edit rng: Rng) {
+  proved require is_connected(wood)
+  proved require shoot.bud.branch < wood.size and wood[shoot.bud.branch].fate is :living
+  claim is_connected(wood) and endures(old wood, wood)
+  claim every id, was in old wood { wood[id].fate == was.fate }
+  claim total_length(wood) == total_length(old wood) + shoot.length
+  claim every id in old wood.size..wood.size {
+    wood[id].origin
+      == if id == old wood.size { shoot.bud } else { Bud { branch: id - 1, kind: :tip } }
+  }
+
   count = max(shoot.length / form.bud_spacing, 1)
   var bud = shoot.bud, left = shoot.length
   for piece in 0..count {
+    invariant wood.size == old wood.size + piece and (piece < count or left == 0)
+    invariant bud == if piece == 0 { shoot.bud } else { Bud { branch: wood.size - 1, kind: :tip } }
+    invariant is_connected(wood) and endures(old wood, wood) and wood[bud.branch].fate is :living
+    invariant every id, was in old wood { wood[id].fate == was.fate }
+    invariant total_length(wood) + left == total_length(old wood) + shoot.length
+    invariant every id in old wood.size..wood.size {
+      wood[id].origin
+        == if id == old wood.size { shoot.bud } else { Bud { branch: id - 1, kind: :tip } }
+    }
+
     length = left / (count - piece)
     id = wood.size
     var branch = new_branch(id, wood[bud.branch], bud, length, form, shade, edit rng)
@@ -107,4 +167,24 @@ fn course_from(parent: Branch, kind: BudKind, form: Form) -> Point {
 fn clear_of_ground(direction: Point, start: Point, length: F64) -> Point {
   if direction.y >= 0.0 or start.y + direction.y * length >= length { return direction }
   square_to(up, direction)
+}
+
+// The shoot comes from a living bud on living wood, and uses no more than its share. If the bud was
+// dormant, its share passed the threshold.
+pub spec fn is_allowed(shoot: Shoot, wood: [Branch], form: Form) -> Bool {
+  branch = wood.get(shoot.bud.branch) else return false
+  branch.fate is :living and 0 < shoot.length <= shoot.share and match shoot.bud.kind {
+    :tip => branch.has_tip_bud
+    :side => branch.has_side_bud and shoot.share > form.wake_threshold
+  }
+}
+
+// Each branch from `first_new` on either starts one of these shoots, or carries on a new branch.
+pub spec fn grew_from(shoots: [Shoot], first_new: Int, wood: [Branch]) -> Bool {
+  every id, branch in wood {
+    id < first_new
+      or branch.origin is some(bud)
+        and ((bud.branch >= first_new and bud.kind is :tip)
+          or shoots.any(shoot => shoot.bud == bud))
+  }
 }

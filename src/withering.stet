@@ -10,6 +10,13 @@ const grace_seasons = 3
 // Returns the branches that were shed, and all the buds that died. For each branch, `leaves` is
 // what its limb carries, and `light` is what reaches its end.
 pub fn wither(edit wood: [Branch], leaves: [Size], light: [Light], form: Form) -> Removal {
+  proved require woods.is_connected(wood)
+  claim woods.is_connected(wood) and woods.endures(old wood, wood)
+  claim every id, was in old wood {
+    (was.has_tip_bud or not wood[id].has_tip_bud)
+      and (was.has_side_bud or not wood[id].has_side_bud)
+  }
+
   for id, edit branch in wood {
     if not branch.is_living() { continue }
     branch.bare_seasons = if leaves[id] == 0 { branch.bare_seasons + 1 } else { 0 }

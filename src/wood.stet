@@ -101,6 +101,12 @@ pub fn seedling(length: Size) -> Branch {
 
 // Adds a season's age to each living branch, and a ring of wood for the leaves that it carries.
 pub fn add_rings(edit wood: [Branch], leaves: [Size]) {
+  claim every id, was in old wood {
+    identical(wood[id], Branch { ..was, age: wood[id].age, thickness: wood[id].thickness })
+  }
+
+  claim endures(old wood, wood)
+
   for id, edit branch in wood {
     if not branch.is_living() { continue }
     branch.age += 1
@@ -110,6 +116,8 @@ pub fn add_rings(edit wood: [Branch], leaves: [Size]) {
 
 // Returns the ids of a living branch and all the living wood that grows from it, in order.
 pub fn limb(wood: [Branch], first: BranchId) -> List<BranchId> {
+  claim every id in result { id < wood.size and wood[id].fate is :living }
+
   var ids = List<BranchId>(), is_in_limb = List.filled(wood.size, false)
   for id in first..wood.size {
     is_attached = id == first or (wood[id].origin is some(bud) and is_in_limb[bud.branch])
@@ -127,6 +135,15 @@ pub data Removal { branches: List<BranchId> = [], buds: List<Bud> = [] }
 
 // Removes each living branch that's chosen, with all that grows from it.
 pub fn remove(edit wood: [Branch], fate: Fate, is_chosen: pure fn(Branch) -> Bool) -> Removal {
+  proved require is_connected(wood) and fate is not :living
+  claim every id, was in old wood {
+    falls = was.fate is :living
+      and (is_chosen(was) or (was.origin is some(bud) and wood[bud.branch].fate is not :living))
+    identical(wood[id], if falls { Branch { ..was, fate } } else { was })
+  }
+
+  claim is_connected(wood) and endures(old wood, wood)
+
   var removal = Removal {}
   for id in 0..wood.size {
     if not wood[id].is_living() { continue }
@@ -155,3 +172,16 @@ pub spec fn is_connected(wood: [Branch]) -> Bool {
       }
   }
 }
+
+// No branch has become thinner or changed its length or its parent, and a removed one hasn't
+// changed at all.
+pub spec fn endures(before: [Branch], after: [Branch]) -> Bool {
+  after.size >= before.size and every id, was in before {
+    after[id].origin == was.origin
+      and after[id].length == was.length
+      and after[id].thickness >= was.thickness
+      and (was.fate is :living or identical(after[id], was))
+  }
+}
+
+pub spec fn total_length(wood: [Branch]) -> Int { wood.sum(branch => branch.length) }

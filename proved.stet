@@ -1,0 +1,30 @@
+// This file is only here for its proofs, and the package's users can't import it.
+
+import ./pruning { Point, Season, Tree }
+
+pub type Step = grow(Season) | cut(Int) | clip(F64) | tie(Int, Point)
+
+// Whatever is done to a tree, and for however long, a branch never gets thinner or shorter, and a
+// removed one never changes again.
+pub fn live_through(edit tree: Tree, steps: [Step], id: Int) {
+  claim keeps(old tree, tree, id)
+
+  for step in steps {
+    invariant keeps(old tree, tree, id)
+
+    match step {
+      :grow(season) => _ = tree.grow(season)
+      :cut(chosen) => _ = tree.cut(chosen) catch _ { continue }
+      :clip(top) => _ = tree.cut_where(branch => branch.end.y > top)
+      :tie(chosen, direction) => tree.tie(chosen, direction) catch _ { continue }
+    }
+  }
+}
+
+spec fn keeps(before: Tree, after: Tree, id: Int) -> Bool {
+  was = before.branch(id) else return true
+  now = after.branch(id) else return false
+  now.length >= was.length
+    and now.thickness >= was.thickness
+    and (was.fate is :living or identical(now, was))
+}
