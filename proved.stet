@@ -10,8 +10,6 @@ pub fn live_through(edit tree: Tree, steps: [Step], id: Int) {
   claim keeps(old tree, tree, id)
 
   for step in steps {
-    invariant keeps(old tree, tree, id)
-
     match step {
       :grow(season) => _ = tree.grow(season)
       :cut(chosen) => _ = tree.cut(chosen) catch _ { continue }

@@ -76,14 +76,7 @@ pub fn sprout_all(
   claim total_length(wood) == total_length(old wood) + shoots.sum(shoot => shoot.length)
   claim grew_from(shoots, old wood.size, wood)
 
-  for at, shoot in shoots {
-    invariant is_connected(wood) and endures(old wood, wood)
-    invariant every id, was in old wood { wood[id].fate == was.fate }
-    invariant total_length(wood) == total_length(old wood) + shoots[..at].sum(each => each.length)
-    invariant grew_from(shoots, old wood.size, wood)
-
-    sprout(edit wood, shoot, form, shade, edit rng)
-  }
+  for shoot in shoots { sprout(edit wood, shoot, form, shade, edit rng) }
 }
 
 // Adds a shoot to the wood, as a chain of branches of about the same length. The buds on its
@@ -105,12 +98,7 @@ fn sprout(edit wood: List<Branch>, shoot: Shoot, form: Form, shade: Shade, edit 
     invariant wood.size == old wood.size + piece and (piece < count or left == 0)
     invariant bud == if piece == 0 { shoot.bud } else { Bud { branch: wood.size - 1, kind: :tip } }
     invariant is_connected(wood) and endures(old wood, wood) and wood[bud.branch].fate is :living
-    invariant every id, was in old wood { wood[id].fate == was.fate }
     invariant total_length(wood) + left == total_length(old wood) + shoot.length
-    invariant every id in old wood.size..wood.size {
-      wood[id].origin
-        == if id == old wood.size { shoot.bud } else { Bud { branch: id - 1, kind: :tip } }
-    }
 
     length = left / (count - piece)
     id = wood.size
