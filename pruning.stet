@@ -118,8 +118,9 @@ pub fn Tree.grow(edit self, season: Season) -> Report {
   leaves = loads.map(load => load.leaves)
   withered = withering.wither(edit @wood, leaves, light, @form)
 
-  reserve = sap.reserve(available)
-  shares = sap.share_out(@wood, light, @form, available - reserve)
+  draws = sap.find_draws(@wood, light, @form)
+  outflow = sap.outflow(available, loads[0], draws[0], @form)
+  shares = sap.share_out(@wood, draws, @form, outflow)
   plan = sprouting.plan(@wood, shares, @form)
 
   woods.add_rings(edit @wood, leaves)
@@ -129,7 +130,7 @@ pub fn Tree.grow(edit self, season: Season) -> Report {
   sprouting.sprout_all(edit @wood, plan.shoots, @form, shade, edit rng)
 
   @age += 1
-  @stored = reserve + plan.unused
+  @stored = available - outflow + plan.unused
   Report {
     gathered,
     available,

@@ -75,3 +75,10 @@ test "a crowded tree sheds the limbs that its crown has shaded" {
   var tolerant = grown(12, Form { least_light: 0 })
   expect tolerant.grow(Season { seed: 1 }).died == []
 }
+
+test "a refusal says why" {
+  expect "{Refusal.no_such_branch(9)}" == "the tree has no branch 9"
+  expect "{Refusal.already_removed(9)}" == "branch 9 has been cut or shed"
+  expect "{Refusal.no_direction}" == "a direction has to be finite, and not zero"
+  expect "{Refusal.into_ground}" == "the tie would push wood into the ground"
+}

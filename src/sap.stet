@@ -20,6 +20,10 @@ const weak_bud_draw = 0.02
 const cut_draw = 3.0
 const cut_falloff = 0.6
 
+// The most that a tip in the best place can draw, as a multiple of what it takes to wake a bud and
+// grow the longest shoot.
+const appetite = 4.0
+
 // What a limb carries, in millimetres of leafy shoot. `light` counts each millimetre by how well
 // it's lit, in thousandths.
 pub data Load { leaves: Size = 0, light: Size = 0 }
@@ -28,9 +32,9 @@ pub data Load { leaves: Size = 0, light: Size = 0 }
 pub data Shares { tip: Units, side: Units }
 
 // How hard each side of the fork at a branch's end draws, counting all the buds beyond it.
-data Draws { tip: F64 = 0.0, side: F64 = 0.0 }
+pub data Draws { tip: F64 = 0.0, side: F64 = 0.0 }
 
-pub fn Shares.of(self, kind: BudKind) -> Units {
+pub spec fn Shares.of(self, kind: BudKind) -> Units {
   match kind {
     :tip => @tip
     :side => @side
@@ -64,16 +68,28 @@ pub fn harvest(trunk: Load, season: Season, stored: Units) -> Units {
   min(from_light, max(season.sap - stored, 0))
 }
 
-// A tree holds back a quarter of what it has, which is what it regrows from after a hard cut.
-pub fn reserve(available: Units) -> Units { available / 4 }
+// Returns how much of what's available goes up the trunk. A tree holds back a quarter, which is
+// what it regrows from after a hard cut.
+pub fn outflow(available: Units, trunk: Load, draws: Draws, form: Form) -> Units {
+  claim result <= available
+
+  spare = available - available / 4
+
+  // A tree with no leaves has to sprout or die.
+  if trunk.leaves == 0 { return spare }
+
+  // Without this limit, an old tree's surplus would force its weak buds awake, and leave it none
+  // with which to answer a cut.
+  wanted = (draws.tip + draws.side) * appetite * F64(form.longest_shoot + form.wake_threshold)
+  wanted.to_int_clamped(0, spare)
+}
 
 // Sends growth up the trunk, dividing it at each fork, and returns what ends up at each branch.
-pub fn share_out(wood: [Branch], light: [Light], form: Form, units: Units) -> List<Shares> {
+pub fn share_out(wood: [Branch], draws: [Draws], form: Form, units: Units) -> List<Shares> {
   proved require wood.size > 0 and wood[0].origin is none
   claim result.size == wood.size
   claim result.sum(shares => shares.tip + shares.side) == units
 
-  draws = find_draws(wood, light, form)
   var shares = List<Shares>(), in_roots = units
   for id, branch in wood {
     invariant shares.size == id and (id == 0 or in_roots == 0)
@@ -112,7 +128,8 @@ fn dominance_at(branch: Branch, dominance: Percent) -> F64 {
   F64(dominance) / 100.0 * branch.direction().y.clamp(0.0, 1.0)
 }
 
-fn find_draws(wood: [Branch], light: [Light], form: Form) -> List<Draws> {
+// Returns the draws at each branch's fork. The first covers the whole tree.
+pub fn find_draws(wood: [Branch], light: [Light], form: Form) -> List<Draws> {
   surges = find_surges(wood)
   var draws = List.filled(wood.size, Draws {})
   for id, branch in reverse wood {

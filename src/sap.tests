@@ -12,7 +12,8 @@ fn fork() -> List<Branch> {
 }
 
 fn tip_shares(wood: [Branch], light: [Light], dominance: Percent) -> List<Int> {
-  share_out(wood, light, Form { dominance }, 900).map(shares => Int(shares.tip))
+  form = Form { dominance }
+  share_out(wood, find_draws(wood, light, form), form, 900).map(shares => Int(shares.tip))
 }
 
 test "the light from every leaf reaches the trunk, and bare wood adds none" {
@@ -75,4 +76,11 @@ test "there's no surge below a side shoot, from a thinning cut or from shed wood
   }
 
   expect find_surges(wood)[..2] == [0.0, 0.0]
+}
+
+test "a quarter is held back, and a tree in leaf sends up no more than its buds draw" {
+  form = Form { longest_shoot: 600, wake_threshold: 150 }
+  expect outflow(1000, Load { leaves: 1 }, Draws { tip: 0.25, side: 0.25 }, form) == 750
+  expect outflow(8000, Load { leaves: 1 }, Draws { tip: 0.25, side: 0.25 }, form) == 1500
+  expect outflow(8000, Load { leaves: 0 }, Draws { tip: 0.25, side: 0.25 }, form) == 6000
 }

@@ -136,3 +136,22 @@ test "a tie is refused if it has no direction, or would bury the limb" {
   _ = tree.cut(1)
   expect tree.tie(1, vec3(0.0, 1.0, 0.0)) fails :already_removed(1)
 }
+
+test "an old tree that has come to rest grows again when it's cut" {
+  var tree = grown(80, 1, Form { reach: 1200 })
+  expect next_season(tree, 1).shoots == []
+
+  _ = tree.cut_where(branch => branch.end.y > 800.0)
+  expect next_season(tree, 1).woke.size > 0
+}
+
+test "a hedge survives thirty years of clipping" {
+  seed = any_seed()
+  var hedge = Tree.plant()
+  for _ in 0..30 {
+    _ = hedge.grow(Season { seed })
+    _ = hedge.cut_where(branch => branch.end.y > 1000.0 or branch.end.xz().length() > 600.0)
+  }
+
+  expect hedge.branches().count(branch => branch.has_leaves()) > 20
+}
