@@ -4,6 +4,7 @@
 pub module
 
 import random
+import ./src/cutting
 import ./src/form as forms
 import ./src/sap
 import ./src/shade { Leaves, Shade }
@@ -144,20 +145,21 @@ pub fn Tree.grow(edit self, season: Season) -> Report {
 }
 
 // Cuts a branch off at its start, with all that grows from it. Cutting branch 0 fells the tree.
+// If the branch is a side shoot, a weak new bud forms at the wound.
 pub fn Tree.cut(edit self, id: Int) -> Removal fails Refusal {
   claim succeeds == (0 <= id < @wood.size and (old @wood)[id].fate is :living)
   claim if succeeds { @wood[id].fate is :cut } else { identical(self, old self) }
   claim @stored == old @stored and @wood.size == old @wood.size
 
-  // Any other branch is left as it was, unless its parent has gone.
+  // Any other branch is left as it was, unless its parent has gone. The stub may gain a bud.
   claim every other, was in old @wood {
     other == id
-      or identical(@wood[other], was)
+      or cutting.differs_only_in_bud(@wood[other], was)
       or (was.origin is some(bud) and @wood[bud.branch].fate is :cut)
   }
 
   check_living(@wood, id)
-  woods.remove(edit @wood, :cut, branch => branch.id == id)
+  cutting.cut(edit @wood, @form, branch => branch.id == id)
 }
 
 // Cuts every living branch that's chosen, as shears do along a hedge.
@@ -168,7 +170,7 @@ pub fn Tree.cut_where(edit self, is_chosen: pure fn(Branch) -> Bool) -> Removal 
 
   claim @stored == old @stored and @wood.size == old @wood.size
 
-  woods.remove(edit @wood, :cut, is_chosen)
+  cutting.cut(edit @wood, @form, is_chosen)
 }
 
 // Swings a branch about its start until it points along `direction`, and all that grows from it

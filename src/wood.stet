@@ -51,7 +51,7 @@ pub data Branch {
   age: Size = 0,
   // How many seasons running it has carried no leaves, either on it or beyond it.
   bare_seasons: Size = 0,
-  // These turn false when the bud grows or dies.
+  // These turn false when the bud grows or dies. Cutting off a side shoot makes a new side bud.
   has_tip_bud: Bool,
   has_side_bud: Bool = true,
   // The buds low on each season's shoot are weak, so most of them sleep until a cut wakes them.

@@ -155,3 +155,15 @@ test "a hedge survives thirty years of clipping" {
 
   expect hedge.branches().count(branch => branch.has_leaves()) > 20
 }
+
+test "a pollard keeps its strength, though it's cut to the same wood each time" {
+  seed = any_seed()
+  var tree = grown(7, seed)
+  _ = tree.cut_where(branch => branch.distance > 1200 or branch.age < 3)
+  frame = Set.of(tree.branches().map(branch => branch.id))
+  for _ in 0..15 {
+    expect tree.grow(Season { seed }).woke.size > 0
+    for _ in 0..2 { _ = tree.grow(Season { seed }) }
+    _ = tree.cut_where(branch => not frame.has(branch.id))
+  }
+}

@@ -110,9 +110,16 @@ fn check_season(edit tree: Tree, season: Season, before: [Branch]) {
 
 fn check_cut(before: [Branch], after: [Branch], removal: Removal, is_chosen: fn(Branch) -> Bool) {
   expect after.size == before.size
+  wounds = Set.of(removal.branches.filter_map(id => before[id].origin))
   for branch in before {
-    is_cut = branch.is_living() and descends(before, branch, is_chosen)
-    expect after[branch.id] == if is_cut { Branch { ..branch, fate: :cut } } else { branch }
+    now = after[branch.id]
+    if branch.is_living() and descends(before, branch, is_chosen) {
+      expect now == Branch { ..branch, fate: :cut }
+    } else if wounds.has(Bud { branch: branch.id, kind: :side }) {
+      expect now == Branch { ..branch, has_side_bud: true, is_bud_weak: true, facing: now.facing }
+    } else {
+      expect now == branch
+    }
   }
 
   expect removal
