@@ -30,6 +30,10 @@ pub fn plan(wood: [Branch], shares: [Shares], form: Form) -> Plan {
 
   var planned = Plan {}
   for id, branch in wood {
+    // The prover can find this by itself, but only after a long search.
+    invariant planned.shoots.sum(shoot => shoot.length) + planned.unused
+      == shares[..id].sum(each => each.tip + each.side)
+
     planned.offer(branch, Bud { branch: id, kind: :tip }, shares[id].tip, form)
     planned.offer(branch, Bud { branch: id, kind: :side }, shares[id].side, form)
   }
