@@ -1,2 +1,82 @@
 # pruning
-A Stet package that grows woody plants season by season, so that cutting or tying a branch changes later growth.
+A Stet package that grows woody plants season by season, for gardening games and orchard lessons. Leaves cast shade into a coarse grid, the light that they gather flows to the trunk, and growth is shared back out among the buds. So cutting or tying a branch changes what grows later.
+
+Add it to a program with `stet add PATH/TO/THIS/FOLDER garden/pruning`. It uses no files, clock or randomness of its own.
+
+```stet
+import garden/pruning { Form, Season, Tree }
+import vectors { vec3 }
+
+fn main() {
+  var tree = Tree.plant(Form { branch_angle: 60.0, dominance: 40 })
+  for _ in 0..4 { _ = tree.grow(Season { seed: 7 }) }
+
+  // Top it at a metre and a half, and tie its highest branch out level.
+  _ = tree.cut_where(branch => branch.end.y > 1500.0)
+  if tree.branches().max_by(branch => branch.end.y) is some(top) {
+    tree.tie(top.id, vec3(1.0, 0.0, 0.0))
+  }
+
+  report = tree.grow(Season { seed: 7, sunlight: 80 })
+  Console.print("{report.woke.size} buds woke and {report.died.size} died")
+  for branch in tree.branches() {
+    Console.print("branch {branch.id}: age {branch.age}, {branch.thickness} micrometres thick")
+  }
+}
+```
+
+demo/ prints an SVG picture of six trees, among them a pollard, a clipped ball and an espalier:
+
+    stet build demo/main.stet -o tmp/demo && tmp/demo > tmp/trees.svg
+
+## Calls
+A `Branch` is one straight piece of wood, from one bud to the next. It has an `id`, the bud that was its `origin`, a `start` and an `end`, a `length`, a `thickness` and an `age`, and `radius()`, `has_leaves()` and `has_bud(kind)` for drawing it. Lengths and positions are in millimetres, thickness is in micrometres, and y is up. One unit of growth makes a millimetre of shoot.
+
+| Call | What it does |
+|-|-|
+| `Tree.plant(form)` | Returns a seedling. A tree is a plain value, so copy it to undo or to preview. |
+| `grow(season)` | Grows for one season, which stands for a year's growth. The `Report` has the growth that was `gathered`, `available`, `handed_out` and `stored`, the new `shoots`, the buds that `woke` or `died`, and the branches that were `shed`. |
+| `cut(id)` | Removes a branch and all that grows from it, and returns those branches and their buds. |
+| `cut_where(f)` | Does the same for every branch that `f` chooses. |
+| `tie(id, direction)` | Swings a branch and all that grows from it to point in a new direction. |
+| `limb(id)` | Returns the ids that a cut there would take, or a tie would move. |
+| `branches()` | Returns the living branches, each after its parent. |
+| `branch(id)` | Returns any branch, even one that was cut or shed. Ids are never reused. |
+
+`cut`, `tie` and `limb` fail with a `Refusal` if the branch is unknown or already removed. `tie` also fails if the direction is zero or not finite, or if wood would end up underground.
+
+| `Form` | Default | What it sets |
+|-|-|-|
+| `branch_angle` | 55° | The angle at which a side shoot leaves its parent |
+| `bud_turn` | 137.5° | How far round the stem each bud is from the last. 180° makes flat fans |
+| `dominance` | 30% | How strongly leading shoots dominate, from a bush at 0 to a pole at 100 |
+| `wake_threshold` | 120 | The share that a dormant bud has to exceed to wake |
+| `bud_spacing` | 100 mm | The usual length of a branch |
+| `longest_shoot` | 600 mm | The most that a bud grows in a season |
+| `reach` | 5000 mm | How far sap travels along the wood, which sets the mature size |
+| `climb` | 15 | How shoots curve, from drooping at -100 to upright at 100 |
+| `wobble` | 45% | How far chance bends each branch |
+| `least_light` | 40% | The light below which a tip dies |
+| `bud_life` | none | The age at which dormant buds die |
+
+A `Season` has a `seed`, which is your random number, `sunlight` (100% by default), and `sap` (300,000 units), which is the most that the leaves can fill the tree's store to. Less sap makes a sparser tree. Each setting's range is in its type (src/form.stet), and a value outside it is a panic, so check a player's with a call such as `pruning.Percent.of(n)`.
+
+## How a tree answers
+- Cut a leader, and the buds just below it wake, more strongly the thicker the wood was.
+- Cut a side shoot at its base, or cut back to one, and there's no such surge. The rest of the tree shares the growth, and a wound at the base forms a new dormant bud.
+- Cut hard, and the tree regrows from its store, if you leave it a bud.
+- Tie a leader flat, and it slows down while its side shoots catch up.
+- Leave it, and shaded tips die, bare limbs drop, and at its full size it comes to rest until it's cut.
+
+## Size and speed
+A default tree has about 9,000 branches after 20 seasons, and a season takes about a millisecond. A 30 m tree with 10 million units of sap has 700,000 after 60, and takes under 0.2 s. Removed branches are remembered, so time and memory follow all the wood that a tree has ever had, at about 300 bytes a branch while it grows. A season can add a branch for each `bud_spacing` of `sap`, or more with a low `wake_threshold`, and nothing else limits that.
+
+## What's proved
+These hold for every form, season and history, in each call that returns. For `cut_where`, the proof is checked with a test of height as its function.
+- Growth handed to buds plus growth stored equals what was available, which is the earlier store plus what was gathered. The new wood is exactly as long as what was handed out.
+- No branch ever gets thinner or changes its `length`.
+- All new wood comes from the shoots in the report. Each is from a living bud and is no longer than its share, and a dormant bud's share was over the threshold.
+- A removed branch never changes again, and nothing grows from it. Every living branch but the first has a living parent.
+- `cut` removes a living branch and what grows from it, and changes nothing in any other branch but side buds. A cut or a tie that's refused changes nothing.
+
+The rest is only tested: how much light is gathered and how large each share is, the report's lists of what died or was shed, what `cut` and `limb` return, which new buds a cut makes, that `cut_where` and `tie` touch only what you chose, that the same inputs give the same tree, the answers listed above, and all geometry, including that a branch's ends stay `length` apart. That no call panics isn't proved. Overflow and indexes are checked at run time.
