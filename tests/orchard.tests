@@ -44,3 +44,12 @@ pub fn spread(tree: Tree) -> F64 {
   for place in places { mean += (place - middle).length() / F64(places.size) }
   mean
 }
+
+pub fn living_length(tree: Tree) -> Int { tree.branches().sum(branch => branch.length) }
+
+// Grows the tree on, and returns what it handed out.
+pub fn grow_for(edit tree: Tree, seasons: Int, seed: u64) -> Int {
+  var handed_out = 0
+  for _ in 0..seasons { handed_out += tree.grow(Season { seed }).handed_out }
+  handed_out
+}
