@@ -26,3 +26,28 @@ spec fn keeps(before: Tree, after: Tree, id: Int) -> Bool {
     and now.thickness >= was.thickness
     and (was.fate is :living or identical(now, was))
 }
+
+// A tree that loses a fifth of its wood to cuts grows in the next season, if it has enough growth
+// to wake a bud. The only way out is to have no dormant bud left within reach.
+pub fn grows_back(tree: Tree, cuts: [Int], season: Season) -> ProofOnly<Bool> {
+  claim result
+
+  var pruned = copy tree
+  for id in cuts {
+    _ = pruned.cut(id) catch _ { continue }
+  }
+
+  var grown = copy pruned
+  report = grown.grow(season)
+
+  spec lost = wood_length(tree) - wood_length(pruned)
+  proof_only(
+    if lost > 0 and lost * 5 >= wood_length(tree) and report.available > tree.form.wake_threshold {
+      report.handed_out > 0 or every branch in grown.branches() {
+        not (branch.has_side_bud and branch.distance < tree.form.reach)
+      }
+    }
+  )
+}
+
+spec fn wood_length(tree: Tree) -> Int { tree.branches().sum(branch => branch.length) }

@@ -53,3 +53,22 @@ pub fn grow_for(edit tree: Tree, seasons: Int, seed: u64) -> Int {
   for _ in 0..seasons { handed_out += tree.grow(Season { seed }).handed_out }
   handed_out
 }
+
+// Whether it has a dormant bud within reach, which won't die of age before it can grow.
+pub fn has_bud_to_wake(tree: Tree) -> Bool {
+  tree.branches().any(branch => {
+    is_too_old = tree.form.bud_life is some(life) and branch.age >= life
+    branch.has_bud(:side) and branch.distance < tree.form.reach and not is_too_old
+  })
+}
+
+// A tree that has lost a fifth of its wood grows in the next season, if it has a bud and enough
+// growth to wake one.
+pub fn check_grows_back(tree: Tree, uncut_length: Int, season: Season) {
+  lost = uncut_length - living_length(tree)
+  if lost * 5 < uncut_length or not has_bud_to_wake(tree) { return }
+
+  var future = copy tree
+  report = future.grow(season)
+  expect report.handed_out > 0 or report.available <= tree.form.wake_threshold
+}

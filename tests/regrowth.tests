@@ -1,7 +1,8 @@
 // How a tree answers when it loses wood to cuts.
 
-import pruning { Branch, Form, Removal, Season, Tree }
-import ./orchard { grow_for, grown, living_length, next_season }
+import pruning { Branch, Form, Percent, Removal, Season, Tree }
+import random
+import ./orchard { check_grows_back, grow_for, grown, has_bud_to_wake, living_length, next_season }
 
 fn is_side_shoot(branch: Branch) -> Bool { branch.origin?.kind == :side }
 
@@ -57,4 +58,80 @@ test "an old tree whose dormant buds have died can't answer" {
     else panic("the tree has no side limb")
   expect tree.cut(limb.id).branches.size == 3563
   for _ in 0..10 { expect tree.grow(Season { seed: 7 }).woke == [] }
+}
+
+// Where the shears go: at a side limb's base, just above one, partway along a stem, or anywhere.
+type Place = base | above_limb | along_stem | anywhere
+type Age = Int where 20 <= it <= 60
+type HardPart = Int where 20 <= it <= 99
+
+// Cuts in such places, in a random order, until that percentage of the wood has gone. `in_bulk`
+// takes the thick branches first, so that a few cuts do it.
+fn prune(edit tree: Tree, place: Place, percent: Int, in_bulk: Bool, seed: u64) {
+  forks = Set.of(tree.branches().filter(is_side_shoot).filter_map(limb => limb.origin?.branch))
+  var sites = tree.branches().filter(branch => {
+    bud = branch.origin else return false
+    match place {
+      :base => bud.kind is :side
+      :above_limb => bud.kind is :tip and forks.has(bud.branch)
+      :along_stem => bud.kind is :tip and not forks.has(bud.branch)
+      :anywhere => true
+    }
+  })
+
+  var rng = random.new(seed)
+  rng.shuffle(edit sites)
+  if in_bulk { sites.sort_by(branch => branch.thickness < 20_000) }
+
+  var to_cut = (living_length(tree) * percent).ceil_div(100)
+  for site in sites {
+    if to_cut <= 0 { return }
+    removal = tree.cut(site.id) catch :already_removed(_) { continue }
+    to_cut -= measure(tree, removal).1
+  }
+}
+
+test "a grown tree regrows from any hard pruning, and rests again" (
+  seed: u64,
+  age: Age,
+  place: Place,
+  percent: HardPart,
+  in_bulk: Bool,
+) {
+  set_time_limit(120s)
+  var tree = grown(age, seed)
+  uncut_length = living_length(tree)
+  prune(edit tree, place, percent, in_bulk, seed)
+  lost = uncut_length - living_length(tree)
+  expect lost * 5 >= uncut_length
+  if not has_bud_to_wake(tree) { return }
+
+  expect next_season(tree, seed).woke.size > 0
+  expect grow_for(edit tree, 10, seed) * 10 >= lost
+
+  _ = grow_for(edit tree, 50, seed)
+  expect next_season(tree, seed).handed_out < 1000
+}
+
+type SmallAge = Int where 0 <= it <= 40
+type Threshold = Int where 0 <= it <= 2000
+type Sap = Int where 0 <= it <= 20_000
+
+test "a small tree of any habit and age grows back from a hard cut" (
+  seed: u64,
+  age: SmallAge,
+  dominance: Percent,
+  least_light: Percent,
+  wake_threshold: Threshold,
+  sap: Sap,
+  place: Place,
+  percent: HardPart,
+) {
+  season = Season { seed, sap }
+  var tree = Tree.plant(Form { reach: 1200, dominance, least_light, wake_threshold })
+  for _ in 0..age { _ = tree.grow(season) }
+
+  uncut_length = living_length(tree)
+  prune(edit tree, place, percent, false, seed)
+  check_grows_back(tree, uncut_length, season)
 }

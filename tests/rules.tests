@@ -2,6 +2,7 @@
 
 import pruning { Branch, Bud, BudKind, Form, Point, Removal, Report, Season, Tree }
 import vectors { vec3 }
+import ./orchard { check_grows_back, living_length }
 
 type Small = Int where -2 <= it <= 2
 
@@ -27,13 +28,18 @@ test "the rules hold through a long life of shedding and clipping" {
 
 // Takes each step on two trees, which have to stay the same.
 fn follow(form: Form, steps: [Step]) {
-  var tree = Tree.plant(form), twin = Tree.plant(form)
+  var tree = Tree.plant(form), twin = Tree.plant(form), uncut_length = living_length(tree)
   for step in steps {
     before = history(tree)
 
     // A tree can be four times larger each season, so the walk ends before it gets slow.
     if before.size > 3000 { return }
     take_step(edit tree, step, before)
+    match step {
+      :grow(_) | :grow_well(_) => uncut_length = living_length(tree)
+      else => check_grows_back(tree, uncut_length, Season { seed: 1 })
+    }
+
     take_step(edit twin, step, before)
     expect history(twin) == history(tree) and twin.stored == tree.stored
     check_wood_endures(before, history(tree))
