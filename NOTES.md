@@ -1,12 +1,7 @@
 # Notes
 
 ## Open questions
-SPEC.md is a brief, so these were decided here.
-- **What is a unit of growth?** A millimetre of new shoot. "Handed to buds" is what they turn into wood. A share that a bud can't use counts as stored, and is available again next season.
-- **Does a share that equals the threshold pass it?** No. It has to be greater.
-- **What is a branch?** One straight piece of wood, from one bud to the next. A limb is a branch and all that grows from it, and a cut takes a whole limb.
-- **May a new shoot grow where one was cut off?** Yes, from a new bud at the wound. It's a new branch with a new id, and the removed one stays removed.
-- **How are random numbers supplied?** As one seed with each season.
+- **Where does a light cut end?** Losing a fifth of the wood has to be answered, and losing a twig needn't be. The line was drawn at a tenth, since one new shoot on old wood can become a whole limb. So thinning out less than that from a resting tree may get no answer at all.
 
 ## Rules that must always hold
 1. No growth is lost or invented. What's handed to buds plus what's stored equals the whole units available that season, and the new wood is exactly as long as what was handed out.
@@ -16,11 +11,20 @@ SPEC.md is a brief, so these were decided here.
 5. No branch floats: each living one grows from a living one.
 6. A cut or a tie removes or moves only the limb that I chose, and one that's refused changes nothing.
 7. The same form, seasons, seeds, cuts and ties always give the same tree.
+8. A tree that I cut hard grows back, if I leave it a bud and growth to spend. That's a dormant bud within reach that isn't dying of age, and more growth available than the threshold. Regrowth is paid for from what's available, and rule 3 holds for it too.
 
 ## Other rules
+- A unit of growth is a millimetre of new shoot. "Handed to buds" is what they turn into wood. A share that a bud can't use counts as stored, and is available again next season.
+- A share passes the threshold only if it's greater.
+- A branch is one straight piece of wood, from one bud to the next. A limb is a branch and all that grows from it, and a cut takes a whole limb.
+- A new shoot may grow where one was cut off, from a new bud at the wound. It's a new branch with a new id, and the removed one stays removed.
+- Random numbers are supplied as one seed with each season.
 - Leaves grow on wood for its first two seasons, and at every living tip. `sunlight` changes what they gather, but not which tips count as shaded.
 - What the leaves gather is rounded down to whole units, and the fraction isn't carried over. A store that's already above the season's `sap` is kept, and nothing is added to it.
-- A quarter of what's available is held back each season, before the rest is shared out. A tree in leaf holds back more if its buds draw too weakly to take it, so an old tree keeps its dormant buds.
+- A quarter of what's available is held back each season, before the rest is shared out. A tree in leaf holds back more if its buds draw too weakly to take it, so an old tree keeps its dormant buds. Regrowth may spend that extra, and takes from the quarter only if the rest is too little to wake one bud.
+- A tree counts the length that's cut from it, over any number of cuts and seasons, and all new growth makes that loss up. Shed wood doesn't count.
+- While the loss is over a tenth of the living wood and the loss together, dormant buds grow at least an eighth of the excess each season, as far as buds and growth allow. If too few wake by themselves, those nearest the wounds are given full shares, whatever their light or the leader's dominance. A thick wound goes before a thin one.
+- A default tree of 20 seasons or more, in default seasons, that loses a fifth or more of its wood by length wakes dormant buds in the next season, and grows at least a tenth of that length within ten. It then comes to rest again.
 - A tip rests if its share is under half a `bud_spacing`, and draws less for each season that it has rested.
 - A bud at the end of the form's `reach` doesn't grow or wake, whatever its share.
 - Each branch has one side bud, which grows at most once. Cutting a side shoot off at its base makes a new weak one there, a `bud_turn` further round. A shed shoot leaves none.

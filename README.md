@@ -64,9 +64,9 @@ A `Season` has a `seed`, which is your random number, `sunlight` (100% by defaul
 ## How a tree answers
 - Cut a leader, and the buds just below it wake, more strongly the thicker the wood was.
 - Cut a side shoot at its base, or cut back to one, and there's no such surge. The rest of the tree shares the growth, and a wound at the base forms a new dormant bud.
-- Cut hard, and the tree regrows from its store, if you leave it a bud.
+- Cut hard, and the tree regrows from its store, at any age and wherever the cuts fall, if you leave it a dormant bud within reach. Once it's missing over a tenth of its wood, by one cut or many, it sends up strong shoots around the wounds. It may grow back denser than it was.
 - Tie a leader flat, and it slows down while its side shoots catch up.
-- Leave it, and shaded tips die, bare limbs drop, and at its full size it comes to rest until it's cut.
+- Leave it, and shaded tips die, bare limbs drop, and at its full size it comes to rest until it's cut. Thinning out a little may not rouse it, and after regrowing it rests again.
 
 ## Size and speed
 A default tree has about 9,000 branches after 20 seasons, and a season takes about a millisecond. A 30 m tree with 10 million units of sap has 700,000 after 60, and takes under 0.2 s. Removed branches are remembered, so time and memory follow all the wood that a tree has ever had, at about 300 bytes a branch while it grows. A season can add a branch for each `bud_spacing` of `sap`, or more with a low `wake_threshold`, and nothing else limits that.

@@ -6,6 +6,7 @@ pub module
 import random
 import ./src/cutting
 import ./src/form as forms
+import ./src/regrowth { Loss }
 import ./src/sap
 import ./src/shade { Leaves, Shade }
 import ./src/shoots as sprouting
@@ -71,6 +72,7 @@ pub type Tree {
   // Growth that it has gathered and not yet used.
   pub readonly stored: Units = 0,
   wood: List<Branch>,
+  loss: Loss = Loss {},
 }
   // No branch floats in the air.
   claim @wood.size > 0 and woods.is_connected(@wood)
@@ -116,6 +118,7 @@ pub fn Tree.grow(edit self, season: Season) -> Report {
   gathered = sap.harvest(loads[0], season, @stored)
   available = @stored + gathered
 
+  wanted = @loss.wanted(@wood)
   leaves = loads.map(load => load.leaves)
   withered = withering.wither(edit @wood, leaves, light, @form)
 
@@ -123,22 +126,26 @@ pub fn Tree.grow(edit self, season: Season) -> Report {
   outflow = sap.outflow(available, loads[0], draws[0], @form)
   shares = sap.share_out(@wood, draws, @form, outflow)
   plan = sprouting.plan(@wood, shares, @form)
+  regrown = regrowth.plan(@wood, @loss, wanted, plan.shoots, available, @form)
+  shoots = plan.shoots + regrown
 
   woods.add_rings(edit @wood, leaves)
 
   // Each season has its own stream, so a caller may use one seed for them all.
   var rng = random.stream(season.seed, @age)
-  sprouting.sprout_all(edit @wood, plan.shoots, @form, shade, edit rng)
+  sprouting.sprout_all(edit @wood, shoots, @form, shade, edit rng)
 
   @age += 1
-  @stored = available - outflow + plan.unused
+  @stored = available - outflow + plan.unused - regrown.sum(shoot => shoot.length)
+  handed_out = shoots.sum(shoot => shoot.length)
+  @loss.make_up(handed_out)
   Report {
     gathered,
     available,
-    handed_out: plan.shoots.sum(shoot => shoot.length),
+    handed_out,
     stored: @stored,
-    woke: plan.shoots.filter(shoot => shoot.bud.kind is :side).map(shoot => shoot.bud),
-    shoots: plan.shoots,
+    woke: shoots.filter(shoot => shoot.bud.kind is :side).map(shoot => shoot.bud),
+    shoots,
     died: withered.buds,
     shed: withered.branches,
   }
@@ -159,7 +166,7 @@ pub fn Tree.cut(edit self, id: Int) -> Removal fails Refusal {
   }
 
   check_living(@wood, id)
-  cutting.cut(edit @wood, @form, branch => branch.id == id)
+  @cut_where(branch => branch.id == id)
 }
 
 // Cuts every living branch that's chosen, as shears do along a hedge.
@@ -170,7 +177,9 @@ pub fn Tree.cut_where(edit self, is_chosen: pure fn(Branch) -> Bool) -> Removal 
 
   claim @stored == old @stored and @wood.size == old @wood.size
 
-  cutting.cut(edit @wood, @form, is_chosen)
+  removal = cutting.cut(edit @wood, @form, is_chosen)
+  @loss.add(@wood, removal.branches)
+  removal
 }
 
 // Swings a branch about its start until it points along `direction`, and all that grows from it

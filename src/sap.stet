@@ -68,20 +68,21 @@ pub fn harvest(trunk: Load, season: Season, stored: Units) -> Units {
   min(from_light, max(season.sap - stored, 0))
 }
 
-// Returns how much of what's available goes up the trunk. A tree holds back a quarter, which is
-// what it regrows from after a hard cut.
+// A tree holds back a quarter of what's available, so that it has a store to regrow from if it's
+// cut hard.
+pub fn spare(available: Units) -> Units { available - available / 4 }
+
+// Returns how much of what's available goes up the trunk.
 pub fn outflow(available: Units, trunk: Load, draws: Draws, form: Form) -> Units {
   claim result <= available
 
-  spare = available - available / 4
-
   // A tree with no leaves has to sprout or die.
-  if trunk.leaves == 0 { return spare }
+  if trunk.leaves == 0 { return spare(available) }
 
   // Without this limit, an old tree's surplus would force its weak buds awake, and leave it none
   // with which to answer a cut.
   wanted = (draws.tip + draws.side) * appetite * F64(form.longest_shoot + form.wake_threshold)
-  wanted.to_int_clamped(0, spare)
+  wanted.to_int_clamped(0, spare(available))
 }
 
 // Sends growth up the trunk, dividing it at each fork, and returns what ends up at each branch.

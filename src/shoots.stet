@@ -47,7 +47,12 @@ fn Plan.offer(edit self, branch: Branch, bud: Bud, share: Units, form: Form) {
   @unused += share - length
 }
 
-fn shoot_length(branch: Branch, kind: BudKind, share: Units, form: Form) -> Units {
+// Whether a branch has a dormant bud that sap can reach.
+pub fn can_wake(branch: Branch, form: Form) -> Bool {
+  branch.has_bud(:side) and branch.distance < form.reach
+}
+
+pub fn shoot_length(branch: Branch, kind: BudKind, share: Units, form: Form) -> Units {
   // A dormant bud with sap to grow on wakes exactly when its share passes the threshold.
   claim if kind is :side and branch.has_bud(:side) and branch.distance < form.reach {
     (result > 0) == (share > form.wake_threshold)

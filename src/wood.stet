@@ -184,4 +184,8 @@ pub spec fn endures(before: [Branch], after: [Branch]) -> Bool {
   }
 }
 
+pub fn living_length(wood: [Branch]) -> Int {
+  wood.sum(branch => if branch.is_living() { branch.length } else { 0 })
+}
+
 pub spec fn total_length(wood: [Branch]) -> Int { wood.sum(branch => branch.length) }

@@ -1,6 +1,6 @@
 // How a tree answers when it loses wood to cuts.
 
-import pruning { Branch, Form, Percent, Removal, Season, Tree }
+import pruning { Branch, Bud, Form, Percent, Removal, Season, Tree }
 import random
 import ./orchard { check_grows_back, grow_for, grown, has_bud_to_wake, living_length, next_season }
 
@@ -52,12 +52,67 @@ test "an old tree that's never cut stays at rest" {
   expect grow_for(edit tree, 30, 7) == 0
 }
 
+test "a tree that's never cut grows just these amounts" {
+  (form, branches, handed_out) = each(
+    (Form {}, 8370, 1_390_980),
+    (Form { dominance: 80, wake_threshold: 40, bud_life: 6 }, 18_252, 2_073_471),
+    (Form { reach: 1500, least_light: 55 }, 134, 16_217),
+  )
+
+  var tree = Tree.plant(form)
+  expect grow_for(edit tree, 30, 5) == handed_out and tree.branches().size == branches
+}
+
 test "an old tree whose dormant buds have died can't answer" {
   var tree = grown(40, 7, Form { bud_life: 3 })
   limb = tree.branches().filter(is_side_shoot).max_by(branch => branch.thickness)
     else panic("the tree has no side limb")
   expect tree.cut(limb.id).branches.size == 3563
   for _ in 0..10 { expect tree.grow(Season { seed: 7 }).woke == [] }
+}
+
+test "regrowth starts at the wound, with strong shoots" {
+  var tree = grown(40, 7)
+  wound = tree.branch(14)?.origin else panic("branch 14 is a side limb")
+  _ = tree.cut(14)
+  shoots = next_season(tree, 7).shoots
+  expect shoots.any(shoot => shoot.bud == wound and shoot.length == 600)
+  expect shoots.count(shoot => shoot.length == 600) * 2 > shoots.size
+}
+
+test "heading a young shoot wakes the bud below the cut, and thinning it out is quieter" {
+  seed = u64(each(1..=5))
+  tree = grown(each(5, 12), seed)
+  first = tree.branches().last_where(branch => {
+    is_side_shoot(branch) and branch.age == 0 and tree.limb(branch.id).size >= 3
+  }) else panic("the tree has no long young shoot")
+
+  var headed = copy tree, thinned = copy tree
+  _ = headed.cut(first.id + 2)
+  _ = thinned.cut(first.id)
+  expect next_season(headed, seed).woke.has(Bud { branch: first.id + 1, kind: :side })
+  expect not next_season(thinned, seed).woke.any(bud => first.origin == bud)
+}
+
+test "light cuts add up over the winters, and are answered once they pass a tenth" {
+  var tree = grown(40, 7), lost = 0
+  uncut_length = living_length(tree)
+  for percent in [4, 4, 4] {
+    was = living_length(tree)
+    prune(edit tree, :base, percent, false, 1)
+    lost += was - living_length(tree)
+    expect (tree.grow(Season { seed: 7 }).handed_out > 1000) == (lost * 10 > uncut_length)
+  }
+}
+
+test "a tree that has nothing to spend regrows once it has" {
+  var tree = Tree.plant(Form { reach: 2000 })
+  for _ in 0..30 { _ = tree.grow(Season { seed: 7, sap: 5000 }) }
+  prune(edit tree, :base, 50, false, 1)
+
+  drought = Season { seed: 7, sap: 0 }
+  for _ in 0..15 { _ = tree.grow(drought) }
+  expect tree.stored <= tree.form.wake_threshold and next_season(tree, 7).woke.size > 0
 }
 
 // Where the shears go: at a side limb's base, just above one, partway along a stem, or anywhere.

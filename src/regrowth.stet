@@ -1,0 +1,111 @@
+// How a tree makes up for wood that was cut.
+//
+// The usual flow of sap follows what the buds draw, and old buds draw next to nothing, however much
+// was cut. So the tree counts its loss, and spends its store directly on the buds by the wounds.
+
+import ./form { Form, Units }
+import ./sap
+import ./shoots as sprouting { Shoot }
+import ./wood as woods { Branch, BranchId, Bud }
+
+// A tree puts up with the loss of one part in this many. One new shoot on old wood can become a
+// whole limb, so any answer to less would be out of proportion.
+const tolerated_part = 10
+
+// Each season it regrows at least one part in this many of the rest.
+const yearly_part = 8
+
+// How much of a wound's pull reaches the next bud along the wood.
+const wound_falloff = 0.6
+
+// The millimetres of wood that were cut and haven't been made up by growth since, and the branches
+// that were cut since there were none.
+pub data Loss { length: Size = 0, branches: List<BranchId> = [] }
+
+pub fn Loss.add(edit self, wood: [Branch], cut: [BranchId]) {
+  @length += cut.sum(id => wood[id].length)
+  @branches.extend(cut)
+}
+
+pub fn Loss.make_up(edit self, grown: Units) {
+  @length = max(@length - grown, 0)
+  if @length == 0 { @branches.clear() }
+}
+
+// Returns how many millimetres the tree wants its dormant buds to grow this season.
+pub fn Loss.wanted(self, wood: [Branch]) -> Size {
+  claim if @length > 0 and @length * 4 >= woods.living_length(wood) { result > 0 }
+
+  if @length == 0 { return 0 }
+  tolerated = (woods.living_length(wood) + @length) / tolerated_part
+  max(@length - tolerated, 0).ceil_div(yearly_part)
+}
+
+// Returns the shoots that it takes, besides the `usual` ones, for dormant buds to grow what's
+// wanted. A few buds get full shares, since thin ones for them all might wake none.
+pub fn plan(
+  wood: [Branch],
+  loss: Loss,
+  wanted: Size,
+  usual: [Shoot],
+  available: Units,
+  form: Form,
+) -> List<Shoot> {
+  proved require usual.sum(shoot => shoot.share) <= available
+  claim usual.sum(shoot => shoot.share) + result.sum(shoot => shoot.share) <= available
+  claim every shoot in result { sprouting.is_allowed(shoot, wood, form) }
+  claim if wanted > 0
+      and available > form.wake_threshold
+      and usual.is_empty()
+      and result.is_empty() {
+    every branch in wood { not sprouting.can_wake(branch, form) }
+  }
+
+  woken = usual.filter(shoot => shoot.bud.kind is :side)
+  var still_wanted = wanted - woken.sum(shoot => shoot.length)
+  if still_wanted <= 0 { return [] }
+
+  // The tree keeps its reserve, unless the rest is too little to wake even one bud.
+  least_share = form.wake_threshold + 1
+  budget = max(sap.spare(available), min(least_share, available))
+  var unspent = budget - usual.sum(shoot => shoot.share)
+
+  awake = Set.of(woken.map(shoot => shoot.bud.branch))
+  pulls = find_pulls(wood, loss.branches)
+  var asleep = List<BranchId>()
+  for id, branch in wood {
+    if sprouting.can_wake(branch, form) and not awake.has(id) { asleep.push(id) }
+  }
+
+  asleep.sort_by(id => -pulls[id])
+
+  var shoots = List<Shoot>()
+  for id in asleep {
+    if still_wanted <= 0 or unspent < least_share { break }
+    share = min(max(min(still_wanted, form.longest_shoot), least_share), unspent)
+    length = sprouting.shoot_length(wood[id], :side, share, form)
+    shoots.push(Shoot { bud: Bud { branch: id, kind: :side }, share, length })
+    unspent -= share
+    still_wanted -= length
+  }
+
+  shoots
+}
+
+// Returns the strongest pull of any wound on each branch. A thick wound pulls harder than a thin
+// one, and each fades along the wood, both toward the roots and away from them.
+fn find_pulls(wood: [Branch], cut: [BranchId]) -> List<F64> {
+  var pulls = List.filled(wood.size, 0.0)
+  for id in cut { pulls[id] = F64(wood[id].thickness) }
+  for id, branch in reverse wood {
+    bud = branch.origin else continue
+    pulls[bud.branch] = max(pulls[bud.branch], pulls[id] * wound_falloff)
+  }
+
+  for id, branch in wood {
+    bud = branch.origin else continue
+    pulls[id] = max(pulls[id], pulls[bud.branch] * wound_falloff)
+  }
+
+  pulls
+}

@@ -1,0 +1,55 @@
+// A stem of five old branches of 100 mm, whose last was cut.
+fn stem() -> List<Branch> {
+  first = Branch { ..woods.seedling(100), age: 9, has_tip_bud: false }
+  var wood: List<Branch> = [first]
+  for id in 1..5 {
+    origin = Bud { branch: id - 1, kind: :tip }
+    wood.push(Branch { ..first, id, origin, distance: 100 * (id + 1) })
+  }
+
+  wood[4].fate = :cut
+  wood
+}
+
+fn wanted_after(length: Size) -> Int { Loss { length }.wanted(stem()) }
+
+test wanted_after {
+  0    => 0
+  44   => 0
+  45   => 1
+  9600 => 1075
+}
+
+// Returns the branch, the share and the length of each new shoot.
+fn regrown(wanted: Size, available: Units, usual: [Shoot] = []) -> List<(Int, Int, Int)> {
+  plan(stem(), Loss { length: 100, branches: [4] }, wanted, usual, available, Form {})
+    .map(shoot => (Int(shoot.bud.branch), Int(shoot.share), Int(shoot.length)))
+}
+
+test "the buds nearest the wound wake first, and no more than are wanted" {
+  expect regrown(0, 9000) == []
+  expect regrown(1, 9000) == [(3, 121, 121)]
+  expect regrown(1400, 9000) == [(3, 600, 600), (2, 600, 600), (1, 200, 200)]
+}
+
+test "regrowth leaves the reserve, unless it's needed to wake one bud" {
+  expect regrown(5000, 1000) == [(3, 600, 600), (2, 150, 150)]
+  expect regrown(5000, each(121, 160)) == [(3, 121, 121)]
+  expect regrown(5000, 120) == []
+}
+
+test "a bud that woke by itself counts, and doesn't wake twice" {
+  usual = [Shoot { bud: Bud { branch: 3, kind: :side }, share: 900, length: 600 }]
+  expect regrown(600, 9000, usual) == []
+  expect regrown(1000, 9000, usual) == [(2, 400, 400)]
+  expect regrown(1000, 1600, usual) == [(2, 300, 300)]
+}
+
+test "growth makes up a loss, and then its wounds are forgotten" {
+  var loss = Loss {}
+  loss.add(stem(), [4])
+  loss.make_up(60)
+  expect loss == Loss { length: 40, branches: [4] }
+  loss.make_up(60)
+  expect loss == Loss {}
+}
