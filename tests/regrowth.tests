@@ -190,3 +190,22 @@ test "a small tree of any habit and age grows back from a hard cut" (
   prune(edit tree, place, percent, false, seed)
   check_grows_back(tree, uncut_length, season)
 }
+
+test "a tree that's dying of shade grows back from any one hard cut, in any year" {
+  season = Season { seed: 1, sap: each(400, 1200, 2300) }
+  var tree = Tree.plant(Form {
+    reach: each(400, 1200),
+    least_light: each(80, 90),
+    wake_threshold: each(0, 250, 400),
+    bud_life: each(none, some(6)),
+  })
+
+  for _ in 0..20 {
+    _ = tree.grow(season)
+    for branch in tree.branches() {
+      var pruned = copy tree
+      _ = pruned.cut(branch.id)
+      check_grows_back(pruned, living_length(tree), season)
+    }
+  }
+}
