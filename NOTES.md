@@ -29,7 +29,7 @@
 - A bud at the end of the form's `reach` doesn't grow or wake, whatever its share.
 - Each branch has one side bud, which grows at most once. Cutting a side shoot off at its base makes a new weak one there, a `bud_turn` further round. A shed shoot leaves none.
 - The side buds on the lowest third of a shoot, on the seedling and on leafless wood are weak, and mostly sleep until a cut wakes them. Shade never kills a dormant bud.
-- A limb with no leaves is shed in its fourth bare season running. That includes the trunk.
+- A limb with no leaves is shed in its fourth bare season running. That includes the trunk. But a tree that's about to regrow from a cut sheds nothing in a season when that would take its last dormant buds.
 - Cutting branch 0 fells the tree for good. A dead tree still accepts seasons, and grows nothing.
 - A tie sets the wood at once, and doesn't hold the shoots that grow afterward. There's no untying, only another tie.
 - A shoot that's heading for the ground runs level above it. Branches can pass through each other, and one tree doesn't shade another.

@@ -119,8 +119,9 @@ pub fn Tree.grow(edit self, season: Season) -> Report {
   available = @stored + gathered
 
   wanted = @loss.wanted(@wood)
+  is_regrowing = wanted > 0 and available > @form.wake_threshold
   leaves = loads.map(load => load.leaves)
-  withered = withering.wither(edit @wood, leaves, light, @form)
+  withered = withering.wither(edit @wood, leaves, light, @form, is_regrowing)
 
   draws = sap.find_draws(@wood, light, @form)
   outflow = sap.outflow(available, loads[0], draws[0], @form)

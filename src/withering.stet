@@ -2,14 +2,22 @@
 
 import ./form { Form }
 import ./shade { Light, full_light }
+import ./shoots { can_wake }
 import ./wood as woods { Branch, Bud, BudKind, Removal }
 
 // How many seasons bare wood has in which to sprout, before it's shed.
 const grace_seasons = 3
 
 // Returns the branches that were shed, and all the buds that died. For each branch, `leaves` is
-// what its limb carries, and `light` is what reaches its end.
-pub fn wither(edit wood: [Branch], leaves: [Size], light: [Light], form: Form) -> Removal {
+// what its limb carries, and `light` is what reaches its end. A tree that's about to regrow sheds
+// nothing if that would take the last buds that it could regrow from.
+pub fn wither(
+  edit wood: [Branch],
+  leaves: [Size],
+  light: [Light],
+  form: Form,
+  is_regrowing: Bool = false,
+) -> Removal {
   proved require woods.is_connected(wood)
   claim woods.is_connected(wood) and woods.endures(old wood, wood)
   claim every id, was in old wood {
@@ -22,7 +30,8 @@ pub fn wither(edit wood: [Branch], leaves: [Size], light: [Light], form: Form) -
     branch.bare_seasons = if leaves[id] == 0 { branch.bare_seasons + 1 } else { 0 }
   }
 
-  var removal = woods.remove(edit wood, :shed, branch => branch.bare_seasons > grace_seasons)
+  is_spared = is_regrowing and would_lose_last_buds(wood, form)
+  var removal = woods.remove(edit wood, :shed, branch => is_overdue(branch) and not is_spared)
   for id, edit branch in wood {
     for kind in BudKind.all {
       if branch.has_bud(kind) and bud_dies(branch, kind, light[id], form) {
@@ -35,10 +44,28 @@ pub fn wither(edit wood: [Branch], leaves: [Size], light: [Light], form: Form) -
   removal
 }
 
+fn is_overdue(branch: Branch) -> Bool { branch.bare_seasons > grace_seasons }
+
+// Whether there are dormant buds that could wake this season, and all are on wood that's overdue.
+fn would_lose_last_buds(wood: [Branch], form: Form) -> Bool {
+  var has_buds = false
+  for branch in wood {
+    if not can_wake(branch, form) or is_bud_too_old(branch, form) { continue }
+    if not is_overdue(branch) { return false }
+    has_buds = true
+  }
+
+  has_buds
+}
+
 // A dormant bud survives any shade, so that a tree can regrow from its trunk.
 fn bud_dies(branch: Branch, kind: BudKind, light: Light, form: Form) -> Bool {
   match kind {
     :tip => light * 100 < form.least_light * full_light
-    :side => form.bud_life is some(life) and branch.age >= life
+    :side => is_bud_too_old(branch, form)
   }
+}
+
+fn is_bud_too_old(branch: Branch, form: Form) -> Bool {
+  form.bud_life is some(life) and branch.age >= life
 }

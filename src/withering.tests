@@ -30,3 +30,18 @@ test "wood is shed in its fourth bare season running, and its buds die with it" 
 
   expect wood[0].fate is :shed
 }
+
+test "a tree that's regrowing keeps bare wood only for the last buds that it could use" {
+  bare = Branch { ..woods.seedling(100), has_tip_bud: false, age: 5, bare_seasons: 3 }
+  limb = Branch { ..bare, id: 1, origin: Bud { branch: 0, kind: :tip } }
+  (trunk_has_bud, form, is_shed) = each(
+    (false, Form {}, false),
+    (true, Form {}, true),
+    (false, Form { bud_life: 5 }, true),
+    (false, Form { reach: 100 }, true),
+  )
+
+  var wood: List<Branch> = [Branch { ..bare, has_side_bud: trunk_has_bud }, limb]
+  _ = wither(edit wood, [100, 0], [1000, 1000], form, is_regrowing: true)
+  expect (wood[1].fate is :shed) == is_shed
+}
