@@ -34,6 +34,8 @@ pub fn grows_back(tree: Tree, cuts: [Int], season: Season) -> ProofOnly<Bool> {
 
   var pruned = copy tree
   for id in cuts {
+    invariant pruned.missing() + wood_length(pruned) == tree.missing() + wood_length(tree)
+
     _ = pruned.cut(id) catch _ { continue }
   }
 

@@ -112,6 +112,14 @@ pub fn Tree.grow(edit self, season: Season) -> Report {
   claim result.woke
     == result.shoots.filter(shoot => shoot.bud.kind is :side).map(shoot => shoot.bud)
 
+  // A tree that's missing a fifth of its wood grows, unless it lacks the growth or a bud.
+  claim if (old self).missing() > 0
+      and (old self).missing() * 4 >= woods.standing_length(old @wood)
+      and result.available > @form.wake_threshold
+      and result.handed_out == 0 {
+    every branch in @wood { not sprouting.can_wake(branch, @form) }
+  }
+
   shade = cast_shade(@wood, @form)
   light = @wood.map(branch => shade.light_at(branch.end))
   loads = sap.gather(@wood, light)
@@ -139,6 +147,8 @@ pub fn Tree.grow(edit self, season: Season) -> Report {
   @age += 1
   @stored = available - outflow + plan.unused - regrown.sum(shoot => shoot.length)
   handed_out = shoots.sum(shoot => shoot.length)
+  prove every shoot in shoots { shoot.length > 0 }
+  prove handed_out >= shoots.size
   @loss.make_up(handed_out)
   Report {
     gathered,
@@ -177,6 +187,8 @@ pub fn Tree.cut_where(edit self, is_chosen: pure fn(Branch) -> Bool) -> Removal 
   }
 
   claim @stored == old @stored and @wood.size == old @wood.size
+  claim @missing() + woods.standing_length(@wood)
+    == (old self).missing() + woods.standing_length(old @wood)
 
   removal = cutting.cut(edit @wood, @form, is_chosen)
   @loss.add(@wood, removal.branches)
@@ -217,6 +229,9 @@ pub fn Tree.limb(self, id: Int) -> List<BranchId> fails Refusal {
   check_living(@wood, id)
   woods.limb(@wood, id)
 }
+
+// The length that was cut, and hasn't been made up by growth since.
+internal spec fn Tree.missing(self) -> Int { @loss.length }
 
 fn check_living(wood: [Branch], id: Int) fails Refusal {
   branch = wood.get(id) else fail :no_such_branch(id)

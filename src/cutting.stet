@@ -11,6 +11,8 @@ import ./wood as woods { Branch, Removal, endures, is_connected }
 pub fn cut(edit wood: [Branch], form: Form, is_chosen: pure fn(Branch) -> Bool) -> Removal {
   proved require is_connected(wood)
   claim is_connected(wood) and endures(old wood, wood)
+  claim woods.standing_length(wood) + woods.length_of(result.branches, wood)
+    == woods.standing_length(old wood)
   claim every id, was in old wood {
     falls = was.fate is :living
       and (is_chosen(was) or (was.origin is some(bud) and wood[bud.branch].fate is not :living))

@@ -23,6 +23,8 @@ const wound_falloff = 0.6
 pub data Loss { length: Size = 0, branches: List<BranchId> = [] }
 
 pub fn Loss.add(edit self, wood: [Branch], cut: [BranchId]) {
+  claim @length == old @length + woods.length_of(cut, wood)
+
   @length += cut.sum(id => wood[id].length)
   @branches.extend(cut)
 }
@@ -34,7 +36,7 @@ pub fn Loss.make_up(edit self, grown: Units) {
 
 // Returns how many millimetres the tree wants its dormant buds to grow this season.
 pub fn Loss.wanted(self, wood: [Branch]) -> Size {
-  claim if @length > 0 and @length * 4 >= woods.living_length(wood) { result > 0 }
+  claim if @length > 0 and @length * 4 >= woods.standing_length(wood) { result > 0 }
 
   if @length == 0 { return 0 }
   tolerated = (woods.living_length(wood) + @length) / tolerated_part
@@ -70,17 +72,8 @@ pub fn plan(
   budget = max(sap.spare(available), min(least_share, available))
   var unspent = budget - usual.sum(shoot => shoot.share)
 
-  awake = Set.of(woken.map(shoot => shoot.bud.branch))
-  pulls = find_pulls(wood, loss.branches)
-  var asleep = List<BranchId>()
-  for id, branch in wood {
-    if sprouting.can_wake(branch, form) and not awake.has(id) { asleep.push(id) }
-  }
-
-  asleep.sort_by(id => -pulls[id])
-
   var shoots = List<Shoot>()
-  for id in asleep {
+  for id in next_to_wake(wood, loss, woken, form) {
     if still_wanted <= 0 or unspent < least_share { break }
     share = min(max(min(still_wanted, form.longest_shoot), least_share), unspent)
     length = sprouting.shoot_length(wood[id], :side, share, form)
@@ -90,6 +83,24 @@ pub fn plan(
   }
 
   shoots
+}
+
+// Returns the branches whose dormant buds could wake and haven't, with those by the wounds first.
+fn next_to_wake(wood: [Branch], loss: Loss, woken: [Shoot], form: Form) -> List<BranchId> {
+  claim every id in result { id < wood.size and sprouting.can_wake(wood[id], form) }
+  claim if woken.is_empty() and result.is_empty() {
+    every branch in wood { not sprouting.can_wake(branch, form) }
+  }
+
+  awake = Set.of(woken.map(shoot => shoot.bud.branch))
+  var ids = List<BranchId>()
+  for id, branch in wood {
+    if sprouting.can_wake(branch, form) and not awake.has(id) { ids.push(id) }
+  }
+
+  pulls = find_pulls(wood, loss.branches)
+  ids.sort_by(id => -pulls[id])
+  ids
 }
 
 // Returns the strongest pull of any wound on each branch. A thick wound pulls harder than a thin

@@ -84,6 +84,7 @@ pub fn sprout_all(
   claim is_connected(wood) and endures(old wood, wood)
   claim total_length(wood) == total_length(old wood) + shoots.sum(shoot => shoot.length)
   claim grew_from(shoots, old wood.size, wood)
+  claim if shoots.is_empty() { identical(wood, old wood) }
 
   for shoot in shoots { sprout(edit wood, shoot, form, shade, edit rng) }
 }

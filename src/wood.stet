@@ -143,9 +143,13 @@ pub fn remove(edit wood: [Branch], fate: Fate, is_chosen: pure fn(Branch) -> Boo
   }
 
   claim is_connected(wood) and endures(old wood, wood)
+  claim standing_length(wood) + length_of(result.branches, old wood) == standing_length(old wood)
 
   var removal = Removal {}
   for id in 0..wood.size {
+    invariant standing_length(wood) + length_of(removal.branches, old wood)
+      == standing_length(old wood)
+
     if not wood[id].is_living() { continue }
     has_fallen = wood[id].origin is some(bud) and not wood[bud.branch].is_living()
     if not (has_fallen or is_chosen(wood[id])) { continue }
@@ -185,7 +189,17 @@ pub spec fn endures(before: [Branch], after: [Branch]) -> Bool {
 }
 
 pub fn living_length(wood: [Branch]) -> Int {
+  claim result == standing_length(wood)
+
   wood.sum(branch => if branch.is_living() { branch.length } else { 0 })
+}
+
+pub spec fn standing_length(wood: [Branch]) -> Int {
+  wood.filter(branch => branch.fate is :living).sum(branch => branch.length)
+}
+
+pub spec fn length_of(ids: [BranchId], wood: [Branch]) -> Int {
+  ids.sum(id => wood.get(id)?.length else 0)
 }
 
 pub spec fn total_length(wood: [Branch]) -> Int { wood.sum(branch => branch.length) }
