@@ -69,14 +69,15 @@ A `Season` has a `seed`, which is your random number, `sunlight` (100% by defaul
 - Leave it, and shaded tips die, bare limbs drop, and at its full size it comes to rest until it's cut. Thinning out a little may not rouse it, and after regrowing it rests again.
 
 ## Size and speed
-A default tree has about 9,000 branches after 20 seasons, and a season takes about a millisecond. A 30 m tree with 10 million units of sap has 700,000 after 60, and takes under 0.2 s. Removed branches are remembered, so time and memory follow all the wood that a tree has ever had, at about 300 bytes a branch while it grows. A season can add a branch for each `bud_spacing` of `sap`, or more with a low `wake_threshold`, and nothing else limits that.
+A default tree has about 9,000 branches after 20 seasons, and a season takes about a millisecond. A 30 m tree with 10 million units of sap has 700,000 after 60, and takes under 0.2 s, or about half as long again while it regrows from a hard cut. Removed branches are remembered, so time and memory follow all the wood that a tree has ever had, at about 300 bytes a branch while it grows. A season can add a branch for each `bud_spacing` of `sap`, or more with a low `wake_threshold`, and nothing else limits that.
 
 ## What's proved
 These hold for every form, season and history, in each call that returns. For `cut_where`, the proof is checked with a test of height as its function.
 - Growth handed to buds plus growth stored equals what was available, which is the earlier store plus what was gathered. The new wood is exactly as long as what was handed out.
 - No branch ever gets thinner or changes its `length`.
 - All new wood comes from the shoots in the report. Each is from a living bud and is no longer than its share, and a dormant bud's share was over the threshold.
+- If calls of `cut` take a fifth or more of a tree's wood by length, and the next season has more growth available than the threshold, the tree grows in that season, unless it ends the season with no dormant bud within reach. That the tree doesn't shed or kill the last buds that you left it is only tested.
 - A removed branch never changes again, and nothing grows from it. Every living branch but the first has a living parent.
 - `cut` removes a living branch and what grows from it, and changes nothing in any other branch but side buds. A cut or a tie that's refused changes nothing.
 
-The rest is only tested: how much light is gathered and how large each share is, the report's lists of what died or was shed, what `cut` and `limb` return, which new buds a cut makes, that `cut_where` and `tie` touch only what you chose, that the same inputs give the same tree, the answers listed above, and all geometry, including that a branch's ends stay `length` apart. That no call panics isn't proved. Overflow and indexes are checked at run time.
+The rest is only tested: how much light is gathered and how large each share is, the report's lists of what died or was shed, what `cut` and `limb` return, which new buds a cut makes, how much regrows and where, that it stops, that `cut_where` and `tie` touch only what you chose, that the same inputs give the same tree, the answers listed above, and all geometry, including that a branch's ends stay `length` apart. That no call panics isn't proved. Overflow and indexes are checked at run time.

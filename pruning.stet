@@ -72,6 +72,7 @@ pub type Tree {
   // Growth that it has gathered and not yet used.
   pub readonly stored: Units = 0,
   wood: List<Branch>,
+  // What it has lost to cuts, and has yet to regrow.
   loss: Loss = Loss {},
 }
   // No branch floats in the air.

@@ -18,9 +18,12 @@ const yearly_part = 8
 // How much of a wound's pull reaches the next bud along the wood.
 const wound_falloff = 0.6
 
-// The millimetres of wood that were cut and haven't been made up by growth since, and the branches
-// that were cut since there were none.
-pub data Loss { length: Size = 0, branches: List<BranchId> = [] }
+pub data Loss {
+  // The millimetres of wood that were cut, and that growth hasn't made up since.
+  length: Size = 0,
+  // The branches that were cut, which are forgotten once the whole length is made up.
+  branches: List<BranchId> = [],
+}
 
 pub fn Loss.add(edit self, wood: [Branch], cut: [BranchId]) {
   claim @length == old @length + woods.length_of(cut, wood)
