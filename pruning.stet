@@ -200,16 +200,26 @@ pub fn Tree.cut_where(edit self, is_chosen: pure fn(Branch) -> Bool) -> Removal 
 // swings too. It stays there until it's tied again.
 pub fn Tree.tie(edit self, id: Int, direction: Point) fails Refusal {
   claim if fails { identical(self, old self) }
-  claim @stored == old @stored and @wood.size == old @wood.size
+  claim @stored == old @stored and @age == old @age and identical(@loss, old @loss)
+  claim @wood.size == old @wood.size
 
-  // A tie only moves wood.
-  claim every other, now in @wood {
-    identical(now, Branch {
-      ..(old @wood)[other],
-      start: now.start,
-      end: now.end,
-      facing: now.facing,
-    })
+  // A tie only moves wood, and only the limb that was chosen.
+  claim every other, was in old @wood {
+    now = @wood[other]
+    identical(now, Branch { ..was, start: now.start, end: now.end, facing: now.facing })
+      and (woods.is_in_limb(old @wood, other, id) or identical(now, was))
+  }
+
+  // The whole limb makes the same swing, and the tie is only refused if it can't.
+  claim if is_standing(old @wood, id) and turning.unit(direction) is some(unit) {
+    turn = Swing.between((old @wood)[id].direction(), unit, (old @wood)[id].start)
+    if succeeds {
+      is_swung(old @wood, @wood, id, turn) and not hits_ground(old @wood, id, turn)
+    } else {
+      hits_ground(old @wood, id, turn)
+    }
+  } else {
+    fails
   }
 
   ids = @limb(id)
@@ -217,7 +227,23 @@ pub fn Tree.tie(edit self, id: Int, direction: Point) fails Refusal {
   swing = Swing.between(@wood[id].direction(), toward, @wood[id].start)
   if ids.any(each => swing.move(@wood[each].end).y < 0.0) { fail :into_ground }
 
-  for each in ids {
+  for at, each in ids {
+    invariant @wood.size == old @wood.size and every other, was in old @wood {
+      identical(
+        @wood[other],
+        if ids[..at].has(other) {
+          Branch {
+            ..was,
+            start: swing.move(was.start),
+            end: swing.move(was.end),
+            facing: swing.turn(was.facing),
+          }
+        } else {
+          was
+        },
+      )
+    }
+
     edit branch = @wood[each]
     branch.start = swing.move(branch.start)
     branch.end = swing.move(branch.end)
@@ -227,12 +253,37 @@ pub fn Tree.tie(edit self, id: Int, direction: Point) fails Refusal {
 
 // Returns the ids of a branch and all that grows from it, which a cut would take or a tie move.
 pub fn Tree.limb(self, id: Int) -> List<BranchId> fails Refusal {
+  claim succeeds == is_standing(@wood, id)
+  claim if succeeds {
+    woods.is_rising(result)
+      and every other: BranchId { result.has(other) == woods.is_in_limb(@wood, other, id) }
+  }
+
   check_living(@wood, id)
   woods.limb(@wood, id)
 }
 
 // The length that was cut, and hasn't been made up by growth since.
 internal spec fn Tree.missing(self) -> Int { @loss.length }
+
+spec fn is_standing(wood: [Branch], id: Int) -> Bool {
+  wood.get(id) is some(branch) and branch.fate is :living
+}
+
+spec fn is_swung(before: [Branch], after: [Branch], first: Int, swing: Swing) -> Bool {
+  after.size == before.size and every id, was in before {
+    if woods.is_in_limb(before, id, first) {
+      identical(after[id].end, swing.move(was.end))
+        and identical(after[id].facing, swing.turn(was.facing))
+    }
+  }
+}
+
+spec fn hits_ground(wood: [Branch], first: Int, swing: Swing) -> Bool {
+  any id, branch in wood {
+    woods.is_in_limb(wood, id, first) and swing.move(branch.end).y < 0.0
+  }
+}
 
 fn check_living(wood: [Branch], id: Int) fails Refusal {
   branch = wood.get(id) else fail :no_such_branch(id)

@@ -116,13 +116,23 @@ pub fn add_rings(edit wood: [Branch], leaves: [Size]) {
 
 // Returns the ids of a living branch and all the living wood that grows from it, in order.
 pub fn limb(wood: [Branch], first: BranchId) -> List<BranchId> {
+  proved require is_connected(wood) and first < wood.size
+  claim is_rising(result)
   claim every id in result { id < wood.size and wood[id].fate is :living }
+  claim every id in 0..wood.size { result.has(id) == is_in_limb(wood, id, first) }
 
-  var ids = List<BranchId>(), is_in_limb = List.filled(wood.size, false)
+  var ids = List<BranchId>(), is_taken = List.filled(wood.size, false)
   for id in first..wood.size {
-    is_attached = id == first or (wood[id].origin is some(bud) and is_in_limb[bud.branch])
+    invariant is_taken.size == wood.size and is_rising(ids)
+    invariant every each in ids { each < id and wood[each].fate is :living }
+    invariant every each in 0..wood.size {
+      is_taken[each] == (each < id and is_in_limb(wood, each, first))
+        and ids.has(each) == is_taken[each]
+    }
+
+    is_attached = id == first or (wood[id].origin is some(bud) and is_taken[bud.branch])
     if is_attached and wood[id].is_living() {
-      is_in_limb[id] = true
+      is_taken[id] = true
       ids.push(id)
     }
   }
@@ -174,6 +184,24 @@ pub spec fn is_connected(wood: [Branch]) -> Bool {
       } else {
         id == 0
       }
+  }
+}
+
+// Whether a branch is living, and the way from it down to the ground passes through `first`.
+pub spec fn is_in_limb(wood: [Branch], id: Int, first: Int) -> Bool {
+  decreases max(id, 0)
+  claim if result { first <= id }
+
+  branch = wood.get(id) else return false
+  branch.fate is :living
+    and (id == first
+      or (branch.origin is some(bud) and bud.branch < id and is_in_limb(wood, bud.branch, first)))
+}
+
+// The ids are in order, and none is there twice.
+pub spec fn is_rising(ids: [BranchId]) -> Bool {
+  every later in 0..ids.size {
+    every earlier in 0..later { ids[earlier] < ids[later] }
   }
 }
 
