@@ -2,7 +2,9 @@
 
 import ./pruning { Point, Season, Tree }
 
-pub type Step = grow(Season) | cut(Int) | clip(F64) | tie(Int, Point)
+// `cut_where` is proved for the functions that it's given here. A list of ids stands for them all,
+// since any function chooses some list of a tree's branches.
+pub type Step = grow(Season) | cut(Int) | clip(List<Int>) | tie(Int, Point)
 
 // Whatever is done to a tree, and for however long, a branch never gets thinner or shorter, and a
 // removed one never changes again.
@@ -13,7 +15,7 @@ pub fn live_through(edit tree: Tree, steps: [Step], id: Int) {
     match step {
       :grow(season) => _ = tree.grow(season)
       :cut(chosen) => _ = tree.cut(chosen) catch _ { continue }
-      :clip(top) => _ = tree.cut_where(branch => branch.end.y > top)
+      :clip(chosen) => _ = tree.cut_where(branch => chosen.has(branch.id))
       :tie(chosen, direction) => tree.tie(chosen, direction) catch _ { continue }
     }
   }

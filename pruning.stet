@@ -166,28 +166,45 @@ pub fn Tree.grow(edit self, season: Season) -> Report {
 // Cuts a branch off at its start, with all that grows from it. Cutting branch 0 fells the tree.
 // If the branch is a side shoot, a weak new bud forms at the wound.
 pub fn Tree.cut(edit self, id: Int) -> Removal fails Refusal {
-  claim succeeds == (0 <= id < @wood.size and (old @wood)[id].fate is :living)
+  claim succeeds == woods.is_standing(old @wood, id)
   claim if succeeds { @wood[id].fate is :cut } else { identical(self, old self) }
-  claim @stored == old @stored and @wood.size == old @wood.size
+  claim @stored == old @stored and @age == old @age and @wood.size == old @wood.size
 
-  // Any other branch is left as it was, unless its parent has gone. The stub may gain a bud.
-  claim every other, was in old @wood {
-    other == id
-      or cutting.differs_only_in_bud(@wood[other], was)
-      or (was.origin is some(bud) and @wood[bud.branch].fate is :cut)
+  // Just that limb falls. Nothing else changes, but for the new bud where a side shoot was.
+  claim if succeeds {
+    every other, was in old @wood {
+      heals = (old @wood)[id].origin == Bud { branch: other, kind: :side }
+      cutting.is_left_by_cut(@wood[other], was, woods.is_in_limb(old @wood, other, id), heals)
+    }
+  }
+
+  claim if succeeds {
+    woods.lists_lost_branches(result.branches, old @wood, @wood)
+      and woods.lists_lost_buds(result.buds, old @wood, @wood)
   }
 
   check_living(@wood, id)
-  @cut_where(branch => branch.id == id)
+  removal = @cut_where(branch => branch.id == id)
+  prove every other in 0..@wood.size {
+    woods.is_in_limb(old @wood, other, id)
+      == (woods.is_standing(old @wood, other) and not woods.is_standing(@wood, other))
+  }
+
+  removal
 }
 
 // Cuts every living branch that's chosen, as shears do along a hedge.
 pub fn Tree.cut_where(edit self, is_chosen: pure fn(Branch) -> Bool) -> Removal {
+  // A branch falls just if it's chosen or its parent falls. Nothing else changes but the stubs.
   claim every id, was in old @wood {
-    if was.fate is :living and is_chosen(was) { @wood[id].fate is :cut }
+    falls = was.fate is :living
+      and (is_chosen(was) or (was.origin is some(bud) and @wood[bud.branch].fate is not :living))
+    cutting.is_left_by_cut(@wood[id], was, falls, cutting.is_stub(old @wood, @wood, id))
   }
 
-  claim @stored == old @stored and @wood.size == old @wood.size
+  claim woods.lists_lost_branches(result.branches, old @wood, @wood)
+  claim woods.lists_lost_buds(result.buds, old @wood, @wood)
+  claim @stored == old @stored and @age == old @age and @wood.size == old @wood.size
   claim @missing() + woods.standing_length(@wood)
     == (old self).missing() + woods.standing_length(old @wood)
 
@@ -211,7 +228,7 @@ pub fn Tree.tie(edit self, id: Int, direction: Point) fails Refusal {
   }
 
   // The whole limb makes the same swing, and the tie is only refused if it can't.
-  claim if is_standing(old @wood, id) and turning.unit(direction) is some(unit) {
+  claim if woods.is_standing(old @wood, id) and turning.unit(direction) is some(unit) {
     turn = Swing.between((old @wood)[id].direction(), unit, (old @wood)[id].start)
     if succeeds {
       is_swung(old @wood, @wood, id, turn) and not hits_ground(old @wood, id, turn)
@@ -253,7 +270,7 @@ pub fn Tree.tie(edit self, id: Int, direction: Point) fails Refusal {
 
 // Returns the ids of a branch and all that grows from it, which a cut would take or a tie move.
 pub fn Tree.limb(self, id: Int) -> List<BranchId> fails Refusal {
-  claim succeeds == is_standing(@wood, id)
+  claim succeeds == woods.is_standing(@wood, id)
   claim if succeeds {
     woods.is_rising(result)
       and every other: BranchId { result.has(other) == woods.is_in_limb(@wood, other, id) }
@@ -265,10 +282,6 @@ pub fn Tree.limb(self, id: Int) -> List<BranchId> fails Refusal {
 
 // The length that was cut, and hasn't been made up by growth since.
 internal spec fn Tree.missing(self) -> Int { @loss.length }
-
-spec fn is_standing(wood: [Branch], id: Int) -> Bool {
-  wood.get(id) is some(branch) and branch.fate is :living
-}
 
 spec fn is_swung(before: [Branch], after: [Branch], first: Int, swing: Swing) -> Bool {
   after.size == before.size and every id, was in before {

@@ -2,7 +2,7 @@
 
 import ./form { Form }
 import ./turning { turned }
-import ./wood as woods { Branch, Removal, endures, is_connected }
+import ./wood as woods { Branch, Bud, Removal, endures, is_connected }
 
 // Removes each living branch that's chosen, with all that grows from it.
 //
@@ -13,14 +13,28 @@ pub fn cut(edit wood: [Branch], form: Form, is_chosen: pure fn(Branch) -> Bool) 
   claim is_connected(wood) and endures(old wood, wood)
   claim woods.standing_length(wood) + woods.length_of(result.branches, wood)
     == woods.standing_length(old wood)
+  claim woods.lists_lost_branches(result.branches, old wood, wood)
+  claim woods.lists_lost_buds(result.buds, old wood, wood)
   claim every id, was in old wood {
     falls = was.fate is :living
       and (is_chosen(was) or (was.origin is some(bud) and wood[bud.branch].fate is not :living))
-    differs_only_in_bud(wood[id], if falls { Branch { ..was, fate: :cut } } else { was })
+    is_left_by_cut(wood[id], was, falls, is_stub(old wood, wood, id))
   }
 
   removal = woods.remove(edit wood, :cut, is_chosen)
-  for id in removal.branches {
+  spec felled = wood
+  for at, id in removal.branches {
+    invariant wood.size == felled.size and every other, was in felled {
+      is_left_by_cut(
+        wood[other],
+        was,
+        false,
+        was.fate is :living and any each in removal.branches[..at] {
+          felled[each].origin == Bud { branch: other, kind: :side }
+        },
+      )
+    }
+
     bud = wood[id].origin else continue
     edit stub = wood[bud.branch]
     if bud.kind is :side and stub.is_living() {
@@ -33,11 +47,24 @@ pub fn cut(edit wood: [Branch], form: Form, is_chosen: pure fn(Branch) -> Bool) 
   removal
 }
 
-pub spec fn differs_only_in_bud(now: Branch, was: Branch) -> Bool {
-  identical(now, Branch {
-    ..was,
-    has_side_bud: now.has_side_bud,
-    is_bud_weak: now.is_bud_weak,
-    facing: now.facing,
-  })
+// Whether a branch is still living, and has lost the shoot that grew from its side bud.
+pub spec fn is_stub(before: [Branch], after: [Branch], id: Int) -> Bool {
+  woods.is_standing(after, id) and any other, was in before {
+    was.fate is :living
+      and not woods.is_standing(after, other)
+      and was.origin is some(bud)
+      and bud.branch == id
+      and bud.kind is :side
+  }
+}
+
+// A branch that falls is marked as cut, a stub has a new weak bud, and any other is as it was.
+pub spec fn is_left_by_cut(now: Branch, was: Branch, falls: Bool, heals: Bool) -> Bool {
+  if falls {
+    identical(now, Branch { ..was, fate: :cut })
+  } else if heals {
+    identical(now, Branch { ..was, has_side_bud: true, is_bud_weak: true, facing: now.facing })
+  } else {
+    identical(now, was)
+  }
 }

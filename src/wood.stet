@@ -154,9 +154,15 @@ pub fn remove(edit wood: [Branch], fate: Fate, is_chosen: pure fn(Branch) -> Boo
 
   claim is_connected(wood) and endures(old wood, wood)
   claim standing_length(wood) + length_of(result.branches, old wood) == standing_length(old wood)
+  claim lists_lost_branches(result.branches, old wood, wood)
+  claim lists_lost_buds(result.buds, old wood, wood)
 
   var removal = Removal {}
   for id in 0..wood.size {
+    invariant every other in id..wood.size { identical(wood[other], (old wood)[other]) }
+    invariant every other in removal.branches { other < id }
+    invariant lists_lost_branches(removal.branches, old wood, wood)
+    invariant lists_lost_buds(removal.buds, old wood, wood)
     invariant standing_length(wood) + length_of(removal.branches, old wood)
       == standing_length(old wood)
 
@@ -165,10 +171,8 @@ pub fn remove(edit wood: [Branch], fate: Fate, is_chosen: pure fn(Branch) -> Boo
     if not (has_fallen or is_chosen(wood[id])) { continue }
 
     removal.branches.push(id)
-    for kind in BudKind.all {
-      if wood[id].has_bud(kind) { removal.buds.push(Bud { branch: id, kind }) }
-    }
-
+    if wood[id].has_tip_bud { removal.buds.push(Bud { branch: id, kind: :tip }) }
+    if wood[id].has_side_bud { removal.buds.push(Bud { branch: id, kind: :side }) }
     wood[id].fate = fate
   }
 
@@ -196,6 +200,32 @@ pub spec fn is_in_limb(wood: [Branch], id: Int, first: Int) -> Bool {
   branch.fate is :living
     and (id == first
       or (branch.origin is some(bud) and bud.branch < id and is_in_limb(wood, bud.branch, first)))
+}
+
+pub spec fn is_standing(wood: [Branch], id: Int) -> Bool {
+  wood.get(id) is some(branch) and branch.fate is :living
+}
+
+// Whether a bud is on living wood, and has neither grown nor died.
+pub spec fn bears(wood: [Branch], bud: Bud) -> Bool {
+  wood.get(bud.branch) is some(branch) and branch.fate is :living and match bud.kind {
+    :tip => branch.has_tip_bud
+    :side => branch.has_side_bud
+  }
+}
+
+// The ids are just those of the branches that were living and no longer are, in order.
+pub spec fn lists_lost_branches(ids: [BranchId], before: [Branch], after: [Branch]) -> Bool {
+  is_rising(ids) and every id: BranchId {
+    ids.has(id) == (is_standing(before, id) and not is_standing(after, id))
+  }
+}
+
+// The buds are just those that were there and no longer are, once each.
+pub spec fn lists_lost_buds(buds: [Bud], before: [Branch], after: [Branch]) -> Bool {
+  every bud: Bud {
+    buds.count_of(bud) == if bears(before, bud) and not bears(after, bud) { 1 } else { 0 }
+  }
 }
 
 // The ids are in order, and none is there twice.
