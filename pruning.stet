@@ -77,6 +77,8 @@ pub type Tree {
 }
   // No branch floats in the air.
   claim @wood.size > 0 and woods.is_connected(@wood)
+  // The rule on shedding rests on these.
+  claim woods.has_length(@wood) and withering.is_bare_outward(@wood)
   // Wood never gets thinner or shorter, and what's removed stays as it was.
   claim every pub method { woods.endures(old @wood, @wood) }
 
@@ -113,6 +115,20 @@ pub fn Tree.grow(edit self, season: Season) -> Report {
   claim result.woke
     == result.shoots.filter(shoot => shoot.bud.kind is :side).map(shoot => shoot.bud)
 
+  // Only wood that has long been bare is shed, and the report lists just that.
+  spec is_short =
+    (old self).missing() * 10 > woods.standing_length(old @wood) + (old self).missing()
+  claim withering.sheds_by_rule(
+    old @wood,
+    @wood,
+    @form,
+    is_short and result.available > @form.wake_threshold,
+  )
+  claim woods.lists_lost_branches(result.shed, old @wood, @wood)
+  claim every id, was in old @wood {
+    if was.has_leaves() { @wood[id].fate is :living }
+  }
+
   // A tree that's missing a fifth of its wood grows, unless it lacks the growth or a bud.
   claim if (old self).missing() > 0
       and (old self).missing() * 4 >= woods.standing_length(old @wood)
@@ -148,7 +164,6 @@ pub fn Tree.grow(edit self, season: Season) -> Report {
   @age += 1
   @stored = available - outflow + plan.unused - regrown.sum(shoot => shoot.length)
   handed_out = shoots.sum(shoot => shoot.length)
-  prove every shoot in shoots { shoot.length > 0 }
   prove handed_out >= shoots.size
   @loss.make_up(handed_out)
   Report {

@@ -39,7 +39,7 @@ pub fn Loss.make_up(edit self, grown: Units) {
 
 // Returns how many millimetres the tree wants its dormant buds to grow this season.
 pub fn Loss.wanted(self, wood: [Branch]) -> Size {
-  claim if @length > 0 and @length * 4 >= woods.standing_length(wood) { result > 0 }
+  claim (result > 0) == (@length * 10 > woods.standing_length(wood) + @length)
 
   if @length == 0 { return 0 }
   tolerated = (woods.living_length(wood) + @length) / tolerated_part

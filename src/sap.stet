@@ -5,7 +5,7 @@
 
 import ./form { Form, Percent, Season, Units }
 import ./shade { Light, full_light }
-import ./wood { Branch, BudKind, shoot_thickness }
+import ./wood as woods { Branch, BudKind, shoot_thickness }
 
 // The units that a millimetre of leafy shoot gathers in a full season under the open sky.
 const leaf_yield = 4
@@ -43,21 +43,61 @@ pub spec fn Shares.of(self, kind: BudKind) -> Units {
 
 // Returns the load of the limb that starts at each branch. The first is the whole tree's.
 pub fn gather(wood: [Branch], light: [Light]) -> List<Load> {
+  proved require woods.is_connected(wood) and woods.has_length(wood)
+  claim result.size == wood.size
+  claim every id, load in result { (load.leaves > 0) == woods.carries_leaves(wood, id) }
+
   var loads = List.filled(wood.size, Load {})
   for id, branch in reverse wood {
+    invariant loads.size == wood.size and is_gathered(loads, wood, id)
+    invariant every other, load in loads {
+      if load.leaves > 0 { woods.carries_leaves(wood, other) }
+    }
+
     if branch.has_leaves() {
       loads[id].leaves += branch.length
       loads[id].light += branch.length * light[id]
     }
 
     if branch.origin is some(bud) {
+      proof woods.parent_carries_leaves(wood, id, bud.branch)
       load = loads[id]
       loads[bud.branch].leaves += load.leaves
       loads[bud.branch].light += load.light
     }
   }
 
+  prove every first in 0..wood.size {
+    every id in 0..wood.size {
+      if woods.is_in_limb(wood, id, first) { loads[id].leaves <= loads[first].leaves }
+    }
+  } by {
+    limb_bears_load(loads, wood, id, first)
+  }
+
   loads
+}
+
+// Each branch from `first` on counts its own leaves, and has passed its load to its parent.
+spec fn is_gathered(loads: [Load], wood: [Branch], first: Int) -> Bool {
+  loads.size == wood.size and every id, branch in wood {
+    if id >= first {
+      (loads[id].leaves > 0 or not branch.has_leaves())
+        and if branch.origin is some(bud) {
+          bud.branch < id and loads[id].leaves <= loads[bud.branch].leaves
+        }
+    }
+  }
+}
+
+proof fn limb_bears_load(loads: [Load], wood: [Branch], id: Int, first: Int) {
+  require is_gathered(loads, wood, 0) and woods.is_in_limb(wood, id, first)
+  decreases max(id, 0)
+  claim first >= 0 and loads[id].leaves <= loads[first].leaves
+
+  if id != first and wood[id].origin is some(bud) {
+    limb_bears_load(loads, wood, bud.branch, first)
+  }
 }
 
 // Returns the whole units of growth that the light at the trunk adds to the store.

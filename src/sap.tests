@@ -1,4 +1,4 @@
-import ./wood as woods { Bud }
+import ./wood { Bud }
 
 // An old upright stem, with a leader (1) and a side shoot (2) that are alike in every other way.
 fn fork() -> List<Branch> {

@@ -78,12 +78,13 @@ pub fn sprout_all(
 ) {
   proved require is_connected(wood)
   proved require every shoot in shoots {
-    shoot.bud.branch < wood.size and wood[shoot.bud.branch].fate is :living
+    shoot.bud.branch < wood.size and wood[shoot.bud.branch].fate is :living and shoot.length > 0
   }
 
   claim is_connected(wood) and endures(old wood, wood)
   claim total_length(wood) == total_length(old wood) + shoots.sum(shoot => shoot.length)
   claim grew_from(shoots, old wood.size, wood)
+  claim only_adds_wood(old wood, wood)
   claim if shoots.is_empty() { identical(wood, old wood) }
 
   for shoot in shoots { sprout(edit wood, shoot, form, shade, edit rng) }
@@ -94,8 +95,9 @@ pub fn sprout_all(
 fn sprout(edit wood: List<Branch>, shoot: Shoot, form: Form, shade: Shade, edit rng: Rng) {
   proved require is_connected(wood)
   proved require shoot.bud.branch < wood.size and wood[shoot.bud.branch].fate is :living
+  proved require shoot.length > 0
   claim is_connected(wood) and endures(old wood, wood)
-  claim every id, was in old wood { wood[id].fate == was.fate }
+  claim only_adds_wood(old wood, wood)
   claim total_length(wood) == total_length(old wood) + shoot.length
   claim every id in old wood.size..wood.size {
     wood[id].origin
@@ -108,6 +110,7 @@ fn sprout(edit wood: List<Branch>, shoot: Shoot, form: Form, shade: Shade, edit 
     invariant wood.size == old wood.size + piece and (piece < count or left == 0)
     invariant bud == if piece == 0 { shoot.bud } else { Bud { branch: wood.size - 1, kind: :tip } }
     invariant is_connected(wood) and endures(old wood, wood) and wood[bud.branch].fate is :living
+    invariant only_adds_wood(old wood, wood) and left >= count - piece
     invariant total_length(wood) + left == total_length(old wood) + shoot.length
 
     length = left / (count - piece)
@@ -184,5 +187,20 @@ pub spec fn grew_from(shoots: [Shoot], first_new: Int, wood: [Branch]) -> Bool {
       or branch.origin is some(bud)
         and ((bud.branch >= first_new and bud.kind is :tip)
           or shoots.any(shoot => shoot.bud == bud))
+  }
+}
+
+// The old wood has changed in nothing but its buds, and the rest is new and living.
+pub spec fn only_adds_wood(before: [Branch], after: [Branch]) -> Bool {
+  after.size >= before.size and every id, now in after {
+    if id < before.size {
+      identical(now, Branch {
+        ..before[id],
+        has_tip_bud: now.has_tip_bud,
+        has_side_bud: now.has_side_bud,
+      })
+    } else {
+      now.fate is :living and now.length > 0 and now.age == 0 and now.bare_seasons == 0
+    }
   }
 }

@@ -18,20 +18,28 @@ pub fn wither(
   form: Form,
   is_regrowing: Bool = false,
 ) -> Removal {
-  proved require woods.is_connected(wood)
+  proved require woods.is_connected(wood) and is_bare_outward(wood)
+  proved require leaves.size == wood.size and light.size == wood.size
+  proved require every id, length in leaves { (length > 0) == woods.carries_leaves(wood, id) }
   claim woods.is_connected(wood) and woods.endures(old wood, wood)
+  claim every branch in wood { is_as_bare_as_parent(branch, wood) }
+  claim sheds_by_rule(old wood, wood, form, is_regrowing)
+  claim woods.lists_lost_branches(result.branches, old wood, wood)
   claim every id, was in old wood {
     (was.has_tip_bud or not wood[id].has_tip_bud)
       and (was.has_side_bud or not wood[id].has_side_bud)
   }
 
-  for id, edit branch in wood {
-    if not branch.is_living() { continue }
-    branch.bare_seasons = if leaves[id] == 0 { branch.bare_seasons + 1 } else { 0 }
+  count_bare_seasons(edit wood, leaves)
+  is_spared = is_regrowing and would_lose_last_buds(wood, form)
+  prove is_spared == (is_regrowing and needs_bare_wood(old wood, form))
+  var removal = woods.remove(edit wood, :shed, branch => is_overdue(branch) and not is_spared)
+  prove every id in 0..wood.size {
+    if woods.is_standing(old wood, id) {
+      (wood[id].fate is :shed) == (is_due(old wood, id) and not is_spared)
+    }
   }
 
-  is_spared = is_regrowing and would_lose_last_buds(wood, form)
-  var removal = woods.remove(edit wood, :shed, branch => is_overdue(branch) and not is_spared)
   for id, edit branch in wood {
     for kind in BudKind.all {
       if branch.has_bud(kind) and bud_dies(branch, kind, light[id], form) {
@@ -44,10 +52,40 @@ pub fn wither(
   removal
 }
 
+fn count_bare_seasons(edit wood: [Branch], leaves: [Size]) {
+  proved require woods.is_connected(wood) and is_bare_outward(wood) and leaves.size == wood.size
+  proved require every id, length in leaves { (length > 0) == woods.carries_leaves(wood, id) }
+  claim every id, was in old wood {
+    identical(wood[id], Branch { ..was, bare_seasons: wood[id].bare_seasons })
+      and wood[id].bare_seasons
+        == if was.fate is :living { next_bare_seasons(old wood, id) } else { was.bare_seasons }
+  }
+
+  claim every branch in wood { is_as_bare_as_parent(branch, wood) }
+
+  prove every id, branch in wood {
+    if branch.fate is :living and branch.origin is some(bud) {
+      next_bare_seasons(wood, id) >= next_bare_seasons(wood, bud.branch)
+    }
+  } by {
+    if branch.origin is some(bud) { woods.parent_carries_leaves(wood, id, bud.branch) }
+  }
+
+  for id, edit branch in wood {
+    if not branch.is_living() { continue }
+    branch.bare_seasons = if leaves[id] == 0 { branch.bare_seasons + 1 } else { 0 }
+  }
+}
+
 fn is_overdue(branch: Branch) -> Bool { branch.bare_seasons > grace_seasons }
 
 // Whether there are dormant buds that could wake this season, and all are on wood that's overdue.
 fn would_lose_last_buds(wood: [Branch], form: Form) -> Bool {
+  claim result
+    == (wood.any(branch => has_bud_to_wake(branch, form)) and every branch in wood {
+      if has_bud_to_wake(branch, form) { branch.bare_seasons >= 4 }
+    })
+
   var has_buds = false
   for branch in wood {
     if not can_wake(branch, form) or is_bud_too_old(branch, form) { continue }
@@ -68,4 +106,58 @@ fn bud_dies(branch: Branch, kind: BudKind, light: Light, form: Form) -> Bool {
 
 fn is_bud_too_old(branch: Branch, form: Form) -> Bool {
   form.bud_life is some(life) and branch.age >= life
+}
+
+// A branch has been bare for at least as long as its parent, unless it's new. So wood is never shed
+// early for being on a limb that's due.
+pub spec fn is_bare_outward(wood: [Branch]) -> Bool {
+  every branch in wood { branch.age == 0 or is_as_bare_as_parent(branch, wood) }
+}
+
+spec fn is_as_bare_as_parent(branch: Branch, wood: [Branch]) -> Bool {
+  if branch.fate is :living and branch.origin is some(bud) {
+    bud.branch < wood.size and branch.bare_seasons >= wood[bud.branch].bare_seasons
+  }
+}
+
+// A branch is shed just if this is its fourth bare season running, or a later one. A tree that's
+// regrowing sheds nothing if its last buds are on such wood.
+pub spec fn sheds_by_rule(
+  before: [Branch],
+  after: [Branch],
+  form: Form,
+  is_regrowing: Bool,
+) -> Bool {
+  is_spared = is_regrowing and needs_bare_wood(before, form)
+  after.size >= before.size and every id, was in before {
+    if was.fate is :living {
+      after[id].bare_seasons == next_bare_seasons(before, id)
+        and if is_due(before, id) and not is_spared {
+          after[id].fate is :shed
+        } else {
+          after[id].fate is :living
+        }
+    }
+  }
+}
+
+spec fn next_bare_seasons(wood: [Branch], id: Int) -> Int {
+  branch = wood.get(id) else return 0
+  if woods.carries_leaves(wood, id) { 0 } else { branch.bare_seasons + 1 }
+}
+
+spec fn is_due(wood: [Branch], id: Int) -> Bool { next_bare_seasons(wood, id) >= 4 }
+
+spec fn needs_bare_wood(wood: [Branch], form: Form) -> Bool {
+  wood.any(branch => has_bud_to_wake(branch, form)) and every id, branch in wood {
+    if has_bud_to_wake(branch, form) { is_due(wood, id) }
+  }
+}
+
+// Whether it has a dormant bud within reach that isn't dying of age.
+pub spec fn has_bud_to_wake(branch: Branch, form: Form) -> Bool {
+  branch.fate is :living
+    and branch.has_side_bud
+    and branch.distance < form.reach
+    and not (form.bud_life is some(life) and branch.age >= life)
 }

@@ -123,7 +123,6 @@ pub fn limb(wood: [Branch], first: BranchId) -> List<BranchId> {
 
   var ids = List<BranchId>(), is_taken = List.filled(wood.size, false)
   for id in first..wood.size {
-    invariant is_taken.size == wood.size and is_rising(ids)
     invariant every each in ids { each < id and wood[each].fate is :living }
     invariant every each in 0..wood.size {
       is_taken[each] == (each < id and is_in_limb(wood, each, first))
@@ -202,6 +201,17 @@ pub spec fn is_in_limb(wood: [Branch], id: Int, first: Int) -> Bool {
       or (branch.origin is some(bud) and bud.branch < id and is_in_limb(wood, bud.branch, first)))
 }
 
+// Whether there are leaves on a branch, or on any that grows from it.
+pub spec fn carries_leaves(wood: [Branch], first: Int) -> Bool {
+  any id, branch in wood {
+    is_in_limb(wood, id, first) and (branch.age < 2 or branch.has_tip_bud)
+  }
+}
+
+pub spec fn has_length(wood: [Branch]) -> Bool {
+  every branch in wood { branch.length > 0 }
+}
+
 pub spec fn is_standing(wood: [Branch], id: Int) -> Bool {
   wood.get(id) is some(branch) and branch.fate is :living
 }
@@ -261,3 +271,13 @@ pub spec fn length_of(ids: [BranchId], wood: [Branch]) -> Int {
 }
 
 pub spec fn total_length(wood: [Branch]) -> Int { wood.sum(branch => branch.length) }
+
+pub proof fn parent_carries_leaves(wood: [Branch], child: Int, parent: Int) {
+  require is_connected(wood) and 0 <= child < wood.size
+  require wood[child].origin is some(bud) and bud.branch == parent
+  claim if carries_leaves(wood, child) { carries_leaves(wood, parent) }
+
+  prove every id in 0..wood.size {
+    if is_in_limb(wood, id, child) { is_in_limb(wood, id, parent) }
+  }
+}
