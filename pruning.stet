@@ -129,6 +129,31 @@ pub fn Tree.grow(edit self, season: Season) -> Report {
     if was.has_leaves() { @wood[id].fate is :living }
   }
 
+  // A bud dies just if its wood is shed, or of shade or age, and the report lists each once.
+  claim every bud: Bud {
+    if woods.bears(old @wood, bud) {
+      was = (old @wood)[bud.branch]
+      brightness = cast_shade(old @wood, @form).light_at(was.end)
+      is_shed = @wood[bud.branch].fate is :shed
+      dies = is_shed or withering.is_doomed(was, bud.kind, brightness, @form)
+      result.died.count_of(bud) == if dies { 1 } else { 0 }
+    } else {
+      not result.died.has(bud)
+    }
+  }
+
+  // Any bud that neither died nor grew is still there.
+  claim every bud: Bud {
+    if bud.branch < old @wood.size {
+      woods.bears(@wood, bud)
+        == (woods.bears(old @wood, bud)
+          and not result.died.has(bud)
+          and not sprouting.grows(result.shoots, bud))
+    }
+  }
+
+  claim every shoot in result.shoots { not result.died.has(shoot.bud) }
+
   // A tree that's missing a fifth of its wood grows, unless it lacks the growth or a bud.
   claim if (old self).missing() > 0
       and (old self).missing() * 4 >= woods.standing_length(old @wood)

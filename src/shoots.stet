@@ -6,7 +6,9 @@ import ./form { Form, Units }
 import ./sap { Shares }
 import ./shade { Shade }
 import ./turning { square_to, turned }
-import ./wood { Branch, BranchId, Bud, BudKind, Point, endures, is_connected, total_length, up }
+import ./wood {
+  Branch, BranchId, Bud, BudKind, Point, bears, endures, is_connected, total_length, up,
+}
 
 // How far a branch turns toward the brighter side, and with the most climb or wobble.
 const light_pull = 0.4
@@ -84,10 +86,14 @@ pub fn sprout_all(
   claim is_connected(wood) and endures(old wood, wood)
   claim total_length(wood) == total_length(old wood) + shoots.sum(shoot => shoot.length)
   claim grew_from(shoots, old wood.size, wood)
-  claim only_adds_wood(old wood, wood)
+  claim only_adds_wood(old wood, wood) and uses_buds(shoots, old wood, wood)
   claim if shoots.is_empty() { identical(wood, old wood) }
 
-  for shoot in shoots { sprout(edit wood, shoot, form, shade, edit rng) }
+  for at, shoot in shoots {
+    invariant only_adds_wood(old wood, wood) and uses_buds(shoots[..at], old wood, wood)
+
+    sprout(edit wood, shoot, form, shade, edit rng)
+  }
 }
 
 // Adds a shoot to the wood, as a chain of branches of about the same length. The buds on its
@@ -97,7 +103,7 @@ fn sprout(edit wood: List<Branch>, shoot: Shoot, form: Form, shade: Shade, edit 
   proved require shoot.bud.branch < wood.size and wood[shoot.bud.branch].fate is :living
   proved require shoot.length > 0
   claim is_connected(wood) and endures(old wood, wood)
-  claim only_adds_wood(old wood, wood)
+  claim only_adds_wood(old wood, wood) and uses_buds([shoot], old wood, wood)
   claim total_length(wood) == total_length(old wood) + shoot.length
   claim every id in old wood.size..wood.size {
     wood[id].origin
@@ -111,6 +117,7 @@ fn sprout(edit wood: List<Branch>, shoot: Shoot, form: Form, shade: Shade, edit 
     invariant bud == if piece == 0 { shoot.bud } else { Bud { branch: wood.size - 1, kind: :tip } }
     invariant is_connected(wood) and endures(old wood, wood) and wood[bud.branch].fate is :living
     invariant only_adds_wood(old wood, wood) and left >= count - piece
+    invariant uses_buds(if piece == 0 { [] } else { [shoot] }, old wood, wood)
     invariant total_length(wood) + left == total_length(old wood) + shoot.length
 
     length = left / (count - piece)
@@ -201,6 +208,19 @@ pub spec fn only_adds_wood(before: [Branch], after: [Branch]) -> Bool {
       })
     } else {
       now.fate is :living and now.length > 0 and now.age == 0 and now.bare_seasons == 0
+    }
+  }
+}
+
+pub spec fn grows(shoots: [Shoot], bud: Bud) -> Bool {
+  any shoot in shoots { shoot.bud == bud }
+}
+
+// The buds that these shoots came from are gone, and the old wood's other buds are as they were.
+pub spec fn uses_buds(shoots: [Shoot], before: [Branch], after: [Branch]) -> Bool {
+  every bud: Bud {
+    if bud.branch < before.size {
+      bears(after, bud) == (bears(before, bud) and not grows(shoots, bud))
     }
   }
 }

@@ -25,9 +25,23 @@ pub fn wither(
   claim every branch in wood { is_as_bare_as_parent(branch, wood) }
   claim sheds_by_rule(old wood, wood, form, is_regrowing)
   claim woods.lists_lost_branches(result.branches, old wood, wood)
+  claim woods.lists_lost_buds(result.buds, old wood, wood)
+  claim every bud: Bud {
+    woods.bears(wood, bud)
+      == (woods.bears(old wood, bud)
+        and woods.is_standing(wood, bud.branch)
+        and not is_doomed((old wood)[bud.branch], bud.kind, light[bud.branch], form))
+  }
+
   claim every id, was in old wood {
-    (was.has_tip_bud or not wood[id].has_tip_bud)
-      and (was.has_side_bud or not wood[id].has_side_bud)
+    now = wood[id]
+    identical(now, Branch {
+      ..was,
+      fate: now.fate,
+      bare_seasons: now.bare_seasons,
+      has_tip_bud: now.has_tip_bud,
+      has_side_bud: now.has_side_bud,
+    })
   }
 
   count_bare_seasons(edit wood, leaves)
@@ -40,16 +54,41 @@ pub fn wither(
     }
   }
 
+  removal.buds.append(kill_buds(edit wood, light, form))
+  removal
+}
+
+fn kill_buds(edit wood: [Branch], light: [Light], form: Form) -> List<Bud> {
+  proved require light.size == wood.size
+  claim woods.lists_lost_buds(result, old wood, wood)
+  claim every id, was in old wood {
+    identical(wood[id], without_doomed_buds(was, light[id], form))
+  }
+
+  var died = List<Bud>()
   for id, edit branch in wood {
-    for kind in BudKind.all {
-      if branch.has_bud(kind) and bud_dies(branch, kind, light[id], form) {
-        branch.use_up(kind)
-        removal.buds.push(Bud { branch: id, kind })
-      }
+    invariant every other, was in old wood {
+      identical(
+        wood[other],
+        if other < id { without_doomed_buds(was, light[other], form) } else { was },
+      )
+    }
+
+    invariant woods.lists_lost_buds(died, old wood, wood)
+
+    if branch.has_bud(:tip) and is_too_dark(light[id], form) {
+      branch.use_up(:tip)
+      died.push(Bud { branch: id, kind: :tip })
+    }
+
+    // A dormant bud survives any shade, so that a tree can regrow from its trunk.
+    if branch.has_bud(:side) and is_bud_too_old(branch, form) {
+      branch.use_up(:side)
+      died.push(Bud { branch: id, kind: :side })
     }
   }
 
-  removal
+  died
 }
 
 fn count_bare_seasons(edit wood: [Branch], leaves: [Size]) {
@@ -96,13 +135,7 @@ fn would_lose_last_buds(wood: [Branch], form: Form) -> Bool {
   has_buds
 }
 
-// A dormant bud survives any shade, so that a tree can regrow from its trunk.
-fn bud_dies(branch: Branch, kind: BudKind, light: Light, form: Form) -> Bool {
-  match kind {
-    :tip => light * 100 < form.least_light * full_light
-    :side => is_bud_too_old(branch, form)
-  }
-}
+fn is_too_dark(light: Light, form: Form) -> Bool { light * 100 < form.least_light * full_light }
 
 fn is_bud_too_old(branch: Branch, form: Form) -> Bool {
   form.bud_life is some(life) and branch.age >= life
@@ -160,4 +193,21 @@ pub spec fn has_bud_to_wake(branch: Branch, form: Form) -> Bool {
     and branch.has_side_bud
     and branch.distance < form.reach
     and not (form.bud_life is some(life) and branch.age >= life)
+}
+
+// A tip dies only of shade, and a dormant bud only of age. The light is in thousandths.
+pub spec fn is_doomed(branch: Branch, kind: BudKind, light: Int, form: Form) -> Bool {
+  match kind {
+    :tip => light < form.least_light * 10
+    :side => form.bud_life is some(life) and branch.age >= life
+  }
+}
+
+spec fn without_doomed_buds(branch: Branch, light: Int, form: Form) -> Branch {
+  if branch.fate is not :living { return branch }
+  Branch {
+    ..branch,
+    has_tip_bud: branch.has_tip_bud and not is_doomed(branch, :tip, light, form),
+    has_side_bud: branch.has_side_bud and not is_doomed(branch, :side, light, form),
+  }
 }
