@@ -112,6 +112,10 @@ pub fn Tree.grow(edit self, season: Season) -> Report {
   // All new wood comes from the shoots in the report, and each of those was allowed to grow.
   claim every shoot in result.shoots { sprouting.is_allowed(shoot, old @wood, @form) }
   claim sprouting.grew_from(result.shoots, old @wood.size, @wood)
+
+  // No bud grows twice, and each shoot's own wood is as long as the report says.
+  claim sprouting.has_no_bud_twice(result.shoots)
+  claim sprouting.has_lengths_of(result.shoots, old @wood.size, @wood)
   claim result.woke
     == result.shoots.filter(shoot => shoot.bud.kind is :side).map(shoot => shoot.bud)
 

@@ -59,6 +59,11 @@ pub fn plan(
   proved require usual.sum(shoot => shoot.share) <= available
   claim usual.sum(shoot => shoot.share) + result.sum(shoot => shoot.share) <= available
   claim every shoot in result { sprouting.is_allowed(shoot, wood, form) }
+  claim sprouting.has_no_bud_twice(result)
+  claim every shoot in result {
+    shoot.bud.kind is :side and not sprouting.grows(usual, shoot.bud)
+  }
+
   claim if wanted > 0
       and available > form.wake_threshold
       and usual.is_empty()
@@ -76,7 +81,11 @@ pub fn plan(
   var unspent = budget - usual.sum(shoot => shoot.share)
 
   var shoots = List<Shoot>()
-  for id in next_to_wake(wood, loss, woken, form) {
+  ids = next_to_wake(wood, loss, woken, form)
+  for at, id in ids {
+    invariant shoots.size == at
+      and every each, shoot in shoots { shoot.bud == Bud { branch: ids[each], kind: :side } }
+
     if still_wanted <= 0 or unspent < least_share { break }
     share = min(max(min(still_wanted, form.longest_shoot), least_share), unspent)
     length = sprouting.shoot_length(wood[id], :side, share, form)
@@ -91,6 +100,14 @@ pub fn plan(
 // Returns the branches whose dormant buds could wake and haven't, with those by the wounds first.
 fn next_to_wake(wood: [Branch], loss: Loss, woken: [Shoot], form: Form) -> List<BranchId> {
   claim every id in result { id < wood.size and sprouting.can_wake(wood[id], form) }
+  claim every later in 0..result.size {
+    every earlier in 0..later { result[earlier] != result[later] }
+  }
+
+  claim every id in result {
+    every shoot in woken { shoot.bud.branch != id }
+  }
+
   claim if woken.is_empty() and result.is_empty() {
     every branch in wood { not sprouting.can_wake(branch, form) }
   }

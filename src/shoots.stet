@@ -26,6 +26,7 @@ pub fn plan(wood: [Branch], shares: [Shares], form: Form) -> Plan {
   claim result.shoots.sum(shoot => shoot.length) + result.unused
     == shares.sum(each => each.tip + each.side)
   claim result.shoots.sum(shoot => shoot.share) <= shares.sum(each => each.tip + each.side)
+  claim has_no_bud_twice(result.shoots)
   claim every shoot in result.shoots {
     is_allowed(shoot, wood, form) and shoot.share == shares[shoot.bud.branch].of(shoot.bud.kind)
   }
@@ -35,6 +36,8 @@ pub fn plan(wood: [Branch], shares: [Shares], form: Form) -> Plan {
     // The prover can find this by itself, but only after a long search.
     invariant planned.shoots.sum(shoot => shoot.length) + planned.unused
       == shares[..id].sum(each => each.tip + each.side)
+    invariant has_no_bud_twice(planned.shoots)
+      and every shoot in planned.shoots { shoot.bud.branch < id }
 
     planned.offer(branch, Bud { branch: id, kind: :tip }, shares[id].tip, form)
     planned.offer(branch, Bud { branch: id, kind: :side }, shares[id].side, form)
@@ -78,21 +81,23 @@ pub fn sprout_all(
   shade: Shade,
   edit rng: Rng,
 ) {
-  proved require is_connected(wood)
+  proved require is_connected(wood) and has_no_bud_twice(shoots)
   proved require every shoot in shoots {
     shoot.bud.branch < wood.size and wood[shoot.bud.branch].fate is :living and shoot.length > 0
   }
 
   claim is_connected(wood) and endures(old wood, wood)
   claim total_length(wood) == total_length(old wood) + shoots.sum(shoot => shoot.length)
-  claim grew_from(shoots, old wood.size, wood)
+  claim grew_from(shoots, old wood.size, wood) and has_lengths_of(shoots, old wood.size, wood)
   claim only_adds_wood(old wood, wood) and uses_buds(shoots, old wood, wood)
   claim if shoots.is_empty() { identical(wood, old wood) }
 
   for at, shoot in shoots {
-    invariant only_adds_wood(old wood, wood) and uses_buds(shoots[..at], old wood, wood)
+    invariant has_lengths_of(shoots[..at], old wood.size, wood)
 
+    spec before = wood
     sprout(edit wood, shoot, form, shade, edit rng)
+    proof shoot_adds_its_length(before, wood, old wood.size, shoot)
   }
 }
 
@@ -105,10 +110,7 @@ fn sprout(edit wood: List<Branch>, shoot: Shoot, form: Form, shade: Shade, edit 
   claim is_connected(wood) and endures(old wood, wood)
   claim only_adds_wood(old wood, wood) and uses_buds([shoot], old wood, wood)
   claim total_length(wood) == total_length(old wood) + shoot.length
-  claim every id in old wood.size..wood.size {
-    wood[id].origin
-      == if id == old wood.size { shoot.bud } else { Bud { branch: id - 1, kind: :tip } }
-  }
+  claim is_chain(wood, old wood.size, shoot.bud)
 
   count = max(shoot.length / form.bud_spacing, 1)
   var bud = shoot.bud, left = shoot.length
@@ -223,4 +225,58 @@ pub spec fn uses_buds(shoots: [Shoot], before: [Branch], after: [Branch]) -> Boo
       bears(after, bud) == (bears(before, bud) and not grows(shoots, bud))
     }
   }
+}
+
+pub spec fn has_no_bud_twice(shoots: [Shoot]) -> Bool {
+  every later in 0..shoots.size {
+    every earlier in 0..later { shoots[earlier].bud != shoots[later].bud }
+  }
+}
+
+// The bud on older wood that a new branch comes from, found by walking down its shoot.
+spec fn source(wood: [Branch], first_new: Int, id: Int) -> Bud? {
+  decreases max(id, 0)
+
+  bud = wood.get(id)?.origin else return none
+  if first_new <= bud.branch < id { source(wood, first_new, bud.branch) } else { bud }
+}
+
+// How much of the wood from `first_new` on comes from this bud.
+pub spec fn length_from(bud: Bud, first_new: Int, wood: [Branch]) -> Int {
+  range_list(first_new, wood.size)
+    .sum(id => if source(wood, first_new, id) == bud { wood.get(id)?.length else 0 } else { 0 })
+}
+
+// Each shoot's wood is as long as it says, and no other bud has any new wood.
+pub spec fn has_lengths_of(shoots: [Shoot], first_new: Int, wood: [Branch]) -> Bool {
+  (every shoot in shoots { length_from(shoot.bud, first_new, wood) == shoot.length })
+    and every bud: Bud { grows(shoots, bud) or length_from(bud, first_new, wood) == 0 }
+}
+
+// The wood from `start` on is one unforked shoot, which comes from the bud `first`.
+spec fn is_chain(wood: [Branch], start: Int, first: Bud) -> Bool {
+  0 <= start and every id in start..wood.size {
+    wood[id].origin is some(bud)
+      and if id == start { bud == first } else { bud.branch == id - 1 and bud.kind is :tip }
+  }
+}
+
+// A new shoot adds its length to its own bud's wood, and to no other's.
+proof fn shoot_adds_its_length(before: [Branch], after: [Branch], first_new: Int, shoot: Shoot) {
+  require endures(before, after) and shoot.bud.branch < first_new <= before.size
+  require is_chain(after, before.size, shoot.bud)
+  require total_length(after) == total_length(before) + shoot.length
+  claim every bud: Bud {
+    length_from(bud, first_new, after)
+      == length_from(bud, first_new, before) + if bud == shoot.bud { shoot.length } else { 0 }
+  } by {
+    prove range_list(before.size, after.size).sum(id => if source(after, first_new, id) == bud {
+      after.get(id)?.length else 0
+    } else {
+      0
+    }) == if bud == shoot.bud { shoot.length } else { 0 }
+  }
+
+  prove every id in before.size..after.size { source(after, first_new, id) == shoot.bud }
+  prove total_length(after[before.size..]) == shoot.length
 }

@@ -74,8 +74,6 @@ fn kill_buds(edit wood: [Branch], light: [Light], form: Form) -> List<Bud> {
       )
     }
 
-    invariant woods.lists_lost_buds(died, old wood, wood)
-
     if branch.has_bud(:tip) and is_too_dark(light[id], form) {
       branch.use_up(:tip)
       died.push(Bud { branch: id, kind: :tip })

@@ -123,7 +123,6 @@ pub fn limb(wood: [Branch], first: BranchId) -> List<BranchId> {
 
   var ids = List<BranchId>(), is_taken = List.filled(wood.size, false)
   for id in first..wood.size {
-    invariant every each in ids { each < id and wood[each].fate is :living }
     invariant every each in 0..wood.size {
       is_taken[each] == (each < id and is_in_limb(wood, each, first))
         and ids.has(each) == is_taken[each]
