@@ -1,6 +1,8 @@
 // This file is only here for its proofs, and the package's users can't import it.
 
-import ./pruning { Point, Season, Tree }
+import ./pruning { Bud, Point, Season, Tree }
+import ./src/regrowth { is_spent, woken_length }
+import ./src/withering { has_bud_to_wake }
 
 // `cut_where` is proved for the functions that it's given here. A list of ids stands for them all,
 // since any function chooses some list of a tree's branches.
@@ -29,27 +31,48 @@ spec fn keeps(before: Tree, after: Tree, id: Int) -> Bool {
     and (was.fate is :living or identical(now, was))
 }
 
-// A tree that loses a fifth of its wood to cuts grows in the next season, if it has enough growth
-// to wake a bud. The only way out is to have no dormant bud left within reach.
-pub fn grows_back(tree: Tree, cuts: [Int], season: Season) -> ProofOnly<Bool> {
+// A tree grows back from hard cuts, however they're spread over calls and seasons. `lost` is
+// counted as a caller would count it: all the wood that cuts took, less what has grown since.
+pub fn grows_back(tree: Tree, steps: [Step], season: Season) -> ProofOnly<Bool> {
   claim result
 
   var pruned = copy tree
-  for id in cuts {
-    invariant pruned.missing() + wood_length(pruned) == tree.missing() + wood_length(tree)
+  spec var lost = 0
+  for step in steps {
+    invariant 0 <= lost <= pruned.missing()
 
-    _ = pruned.cut(id) catch _ { continue }
+    spec was = wood_length(pruned)
+    match step {
+      :grow(earlier) => {
+        growth = pruned.grow(earlier)
+        spec lost = max(lost - growth.handed_out, 0)
+        continue
+      }
+      :cut(chosen) => _ = pruned.cut(chosen) catch _ { continue }
+      :clip(chosen) => _ = pruned.cut_where(branch => chosen.has(branch.id))
+      :tie(chosen, direction) => {
+        pruned.tie(chosen, direction) catch _ {}
+        continue
+      }
+    }
+
+    spec lost += was - wood_length(pruned)
   }
 
   var grown = copy pruned
   report = grown.grow(season)
 
-  spec lost = wood_length(tree) - wood_length(pruned)
+  // This is ten times the part of the loss that's over a tenth.
+  spec excess = lost * 10 - (wood_length(pruned) + lost)
+  spec buds = pruned.branches().filter(branch => has_bud_to_wake(branch, pruned.form))
   proof_only(
-    if lost > 0 and lost * 5 >= wood_length(tree) and report.available > tree.form.wake_threshold {
-      report.handed_out > 0 or every branch in grown.branches() {
-        not (branch.has_side_bud and branch.distance < tree.form.reach)
-      }
+    if excess > 0 and report.available > pruned.form.wake_threshold and buds.size > 0 {
+      report.handed_out > 0
+        and (woken_length(report.shoots) * 8 * 10 >= excess
+          or is_spent(report.shoots.sum(shoot => shoot.share), report.available, pruned.form)
+          or every branch in buds {
+            report.shed.has(branch.id) or report.woke.has(Bud { branch: branch.id, kind: :side })
+          })
     }
   )
 }

@@ -8,8 +8,8 @@ import ./src/cutting
 import ./src/form as forms
 import ./src/regrowth { Loss }
 import ./src/sap
-import ./src/shade { Leaves, Shade }
-import ./src/shoots as sprouting
+import ./src/shade { Leaves, Light, Shade }
+import ./src/shoots as sprouting { Plan }
 import ./src/turning { Swing }
 import ./src/withering
 import ./src/wood as woods
@@ -158,13 +158,27 @@ pub fn Tree.grow(edit self, season: Season) -> Report {
 
   claim every shoot in result.shoots { not result.died.has(shoot.bud) }
 
-  // A tree that's missing a fifth of its wood grows, unless it lacks the growth or a bud.
-  claim if (old self).missing() > 0
-      and (old self).missing() * 4 >= woods.standing_length(old @wood)
+  // A tree that's short of wood grows if it has a bud and the growth to wake one, and it doesn't
+  // shed or kill the last such bud.
+  claim if is_short
       and result.available > @form.wake_threshold
-      and result.handed_out == 0 {
-    every branch in @wood { not sprouting.can_wake(branch, @form) }
+      and (old @wood).any(branch => withering.has_bud_to_wake(branch, @form)) {
+    result.handed_out > 0 and any id, was in old @wood {
+      withering.has_bud_to_wake(was, @form) and @wood[id].fate is :living
+    }
   }
+
+  // Dormant buds grow an eighth of the loss that's over a tenth, unless buds or growth run out.
+  claim regrowth.woken_length(result.shoots) * 80
+      >= (old self).missing() * 9 - woods.standing_length(old @wood)
+    or regrowth.is_spent(result.shoots.sum(shoot => shoot.share), result.available, @form)
+    or every id, was in old @wood {
+      if withering.has_bud_to_wake(was, @form) and @wood[id].fate is :living {
+        result.woke.has(Bud { branch: id, kind: :side })
+      }
+    }
+
+  claim @missing() == max((old self).missing() - result.handed_out, 0)
 
   shade = cast_shade(@wood, @form)
   light = @wood.map(branch => shade.light_at(branch.end))
@@ -177,30 +191,35 @@ pub fn Tree.grow(edit self, season: Season) -> Report {
   leaves = loads.map(load => load.leaves)
   withered = withering.wither(edit @wood, leaves, light, @form, is_regrowing)
 
-  draws = sap.find_draws(@wood, light, @form)
-  outflow = sap.outflow(available, loads[0], draws[0], @form)
-  shares = sap.share_out(@wood, draws, @form, outflow)
-  plan = sprouting.plan(@wood, shares, @form)
-  regrown = regrowth.plan(@wood, @loss, wanted, plan.shoots, available, @form)
-  shoots = plan.shoots + regrown
+  spec withered_wood = @wood
+  Plan { shoots, unused } = plan_season(@wood, light, loads[0], @loss, wanted, available, @form)
+  prove every shoot in shoots {
+    woods.bears(@wood, shoot.bud) and not withered.buds.has(shoot.bud)
+  }
+
+  prove every id, was in old @wood {
+    if was.has_leaves() {
+      woods.is_in_limb(old @wood, id, id) and woods.carries_leaves(old @wood, id)
+    }
+  }
 
   woods.add_rings(edit @wood, leaves)
 
   // Each season has its own stream, so a caller may use one seed for them all.
   var rng = random.stream(season.seed, @age)
   sprouting.sprout_all(edit @wood, shoots, @form, shade, edit rng)
+  prove every id, was in withered_wood { @wood[id].fate == was.fate }
 
-  @age += 1
-  @stored = available - outflow + plan.unused - regrown.sum(shoot => shoot.length)
   handed_out = shoots.sum(shoot => shoot.length)
-  prove handed_out >= shoots.size
+  @age += 1
+  @stored = unused
   @loss.make_up(handed_out)
   Report {
     gathered,
     available,
     handed_out,
     stored: @stored,
-    woke: shoots.filter(shoot => shoot.bud.kind is :side).map(shoot => shoot.bud),
+    woke: sprouting.woken_buds(shoots),
     shoots,
     died: withered.buds,
     shed: withered.branches,
@@ -213,6 +232,8 @@ pub fn Tree.cut(edit self, id: Int) -> Removal fails Refusal {
   claim succeeds == woods.is_standing(old @wood, id)
   claim if succeeds { @wood[id].fate is :cut } else { identical(self, old self) }
   claim @stored == old @stored and @age == old @age and @wood.size == old @wood.size
+  claim @missing() + woods.standing_length(@wood)
+    == (old self).missing() + woods.standing_length(old @wood)
 
   // Just that limb falls. Nothing else changes, but for the new bud where a side shoot was.
   claim if succeeds {
@@ -345,6 +366,44 @@ spec fn hits_ground(wood: [Branch], first: Int, swing: Swing) -> Bool {
 fn check_living(wood: [Branch], id: Int) fails Refusal {
   branch = wood.get(id) else fail :no_such_branch(id)
   if not branch.is_living() { fail :already_removed(id) }
+}
+
+// Shares out what's available, first by the flow of sap, and then to make up the `wanted` part of a
+// loss.
+fn plan_season(
+  wood: [Branch],
+  light: [Light],
+  trunk: sap.Load,
+  loss: Loss,
+  wanted: Size,
+  available: Units,
+  form: Form,
+) -> Plan {
+  proved require wood.size > 0 and woods.is_connected(wood)
+  claim result.shoots.sum(shoot => shoot.share) <= available
+  claim result.shoots.sum(shoot => shoot.length) >= result.shoots.size
+  claim result.shoots.sum(shoot => shoot.length) + result.unused == available
+  claim sprouting.has_no_bud_twice(result.shoots)
+  claim every shoot in result.shoots { sprouting.is_allowed(shoot, wood, form) }
+  claim if wanted > 0 and available > form.wake_threshold and result.shoots.is_empty() {
+    every branch in wood { not sprouting.can_wake(branch, form) }
+  }
+
+  claim regrowth.woken_length(result.shoots) >= wanted
+    or regrowth.is_spent(result.shoots.sum(shoot => shoot.share), available, form)
+    or every id, branch in wood {
+      if sprouting.can_wake(branch, form) {
+        sprouting.grows(result.shoots, Bud { branch: id, kind: :side })
+      }
+    }
+
+  draws = sap.find_draws(wood, light, form)
+  outflow = sap.outflow(available, trunk, draws[0], form)
+  shares = sap.share_out(wood, draws, form, outflow)
+  usual = sprouting.plan(wood, shares, form)
+  regrown = regrowth.plan(wood, loss, wanted, usual.shoots, available, form)
+  unused = available - outflow + usual.unused - regrown.sum(shoot => shoot.length)
+  Plan { shoots: usual.shoots + regrown, unused }
 }
 
 // Leaves make a strip along their branch that's two bud spacings wide. The grid's cells are as

@@ -40,6 +40,7 @@ pub fn Loss.make_up(edit self, grown: Units) {
 // Returns how many millimetres the tree wants its dormant buds to grow this season.
 pub fn Loss.wanted(self, wood: [Branch]) -> Size {
   claim (result > 0) == (@length * 10 > woods.standing_length(wood) + @length)
+  claim result * 80 >= @length * 9 - woods.standing_length(wood)
 
   if @length == 0 { return 0 }
   tolerated = (woods.living_length(wood) + @length) / tolerated_part
@@ -64,12 +65,20 @@ pub fn plan(
     shoot.bud.kind is :side and not sprouting.grows(usual, shoot.bud)
   }
 
-  claim if wanted > 0
-      and available > form.wake_threshold
-      and usual.is_empty()
-      and result.is_empty() {
-    every branch in wood { not sprouting.can_wake(branch, form) }
+  claim if wanted == 0 { result.is_empty() }
+  claim every shoot in result {
+    shoot.share <= max(form.longest_shoot, form.wake_threshold + 1)
   }
+
+  // It stops short of what's wanted only when it runs out of buds or of growth.
+  claim woken_length(usual) + woken_length(result) >= wanted
+    or is_spent(usual.sum(shoot => shoot.share) + result.sum(shoot => shoot.share), available, form)
+    or every id, branch in wood {
+      bud = Bud { branch: id, kind: :side }
+      if sprouting.can_wake(branch, form) {
+        sprouting.grows(usual, bud) or sprouting.grows(result, bud)
+      }
+    }
 
   woken = usual.filter(shoot => shoot.bud.kind is :side)
   var still_wanted = wanted - woken.sum(shoot => shoot.length)
@@ -85,6 +94,7 @@ pub fn plan(
   for at, id in ids {
     invariant shoots.size == at
       and every each, shoot in shoots { shoot.bud == Bud { branch: ids[each], kind: :side } }
+    invariant still_wanted == wanted - woken_length(usual) - woken_length(shoots)
 
     if still_wanted <= 0 or unspent < least_share { break }
     share = min(max(min(still_wanted, form.longest_shoot), least_share), unspent)
@@ -108,8 +118,10 @@ fn next_to_wake(wood: [Branch], loss: Loss, woken: [Shoot], form: Form) -> List<
     every shoot in woken { shoot.bud.branch != id }
   }
 
-  claim if woken.is_empty() and result.is_empty() {
-    every branch in wood { not sprouting.can_wake(branch, form) }
+  claim every id, branch in wood {
+    if sprouting.can_wake(branch, form) {
+      result.has(id) or any shoot in woken { shoot.bud.branch == id }
+    }
   }
 
   awake = Set.of(woken.map(shoot => shoot.bud.branch))
@@ -139,4 +151,16 @@ fn find_pulls(wood: [Branch], cut: [BranchId]) -> List<F64> {
   }
 
   pulls
+}
+
+// How much the dormant buds among these shoots grew.
+pub spec fn woken_length(shoots: [Shoot]) -> Int {
+  shoots.filter(shoot => shoot.bud.kind is :side).sum(shoot => shoot.length)
+}
+
+// Whether these shares leave too little to wake one more bud. A quarter of what's available may be
+// held back, but not if nothing has been shared out.
+pub spec fn is_spent(shared: Int, available: Int, form: Form) -> Bool {
+  held_back = if shared == 0 { 0 } else { available / 4 }
+  available - held_back - shared <= form.wake_threshold
 }

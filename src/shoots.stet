@@ -73,6 +73,14 @@ pub fn shoot_length(branch: Branch, kind: BudKind, share: Units, form: Form) -> 
   min(share, min(form.longest_shoot, room))
 }
 
+pub fn woken_buds(shoots: [Shoot]) -> List<Bud> {
+  claim every shoot in shoots {
+    if shoot.bud.kind is :side { result.has(shoot.bud) }
+  }
+
+  shoots.filter(shoot => shoot.bud.kind is :side).map(shoot => shoot.bud)
+}
+
 // Adds a season's shoots to the wood.
 pub fn sprout_all(
   edit wood: List<Branch>,
@@ -179,14 +187,18 @@ fn clear_of_ground(direction: Point, start: Point, length: F64) -> Point {
   square_to(up, direction)
 }
 
-// The shoot comes from a living bud on living wood, and uses no more than its share. If the bud was
-// dormant, its share passed the threshold.
+// The shoot comes from a living bud on living wood, and uses all of its share that the form allows.
+// If the bud was dormant, its share passed the threshold.
 pub spec fn is_allowed(shoot: Shoot, wood: [Branch], form: Form) -> Bool {
   branch = wood.get(shoot.bud.branch) else return false
-  branch.fate is :living and 0 < shoot.length <= shoot.share and match shoot.bud.kind {
-    :tip => branch.has_tip_bud
-    :side => branch.has_side_bud and shoot.share > form.wake_threshold
-  }
+  most = min(form.longest_shoot, form.reach - branch.distance)
+  branch.fate is :living
+    and 0 < shoot.length
+    and shoot.length == min(shoot.share, most)
+    and match shoot.bud.kind {
+      :tip => branch.has_tip_bud
+      :side => branch.has_side_bud and shoot.share > form.wake_threshold
+    }
 }
 
 // Each branch from `first_new` on either starts one of these shoots, or carries on a new branch.

@@ -44,6 +44,17 @@ pub fn wither(
     })
   }
 
+  // Only shedding can take a bud that could wake, and it leaves one to a tree that's regrowing.
+  claim every id, was in old wood {
+    can_wake(wood[id], form) == (has_bud_to_wake(was, form) and wood[id].fate is :living)
+  } by {
+    prove woods.bears(wood, Bud { branch: id, kind: :side }) == wood[id].has_bud(:side)
+  }
+
+  claim if is_regrowing and (old wood).any(branch => has_bud_to_wake(branch, form)) {
+    any id, was in old wood { has_bud_to_wake(was, form) and wood[id].fate is :living }
+  }
+
   count_bare_seasons(edit wood, leaves)
   is_spared = is_regrowing and would_lose_last_buds(wood, form)
   prove is_spared == (is_regrowing and needs_bare_wood(old wood, form))
