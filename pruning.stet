@@ -76,7 +76,9 @@ pub type Tree {
   loss: Loss = Loss {},
 }
   // No branch floats in the air.
-  claim @wood.size > 0 and woods.is_connected(@wood)
+  claim @wood.size > 0 and woods.is_connected(@wood) and woods.is_joined(@wood)
+  // A bud that has grown is used up for as long as its shoot lives.
+  claim woods.has_one_shoot_per_bud(@wood)
   // The rule on shedding rests on these.
   claim woods.has_length(@wood) and withering.is_bare_outward(@wood)
   // Wood never gets thinner or shorter, and what's removed stays as it was.
@@ -118,6 +120,13 @@ pub fn Tree.grow(edit self, season: Season) -> Report {
   claim sprouting.has_lengths_of(result.shoots, old @wood.size, @wood)
   claim result.woke
     == result.shoots.filter(shoot => shoot.bud.kind is :side).map(shoot => shoot.bud)
+
+  // A season moves no wood, and ages what's living by one.
+  claim @age == old @age + 1 and every id, was in old @wood {
+    now = @wood[id]
+    identical((now.start, now.end), (was.start, was.end))
+      and (now.fate is not :living or now.age == was.age + 1)
+  }
 
   // Only wood that has long been bare is shed, and the report lists just that.
   spec is_short =
@@ -316,7 +325,7 @@ pub fn Tree.tie(edit self, id: Int, direction: Point) fails Refusal {
         if ids[..at].has(other) {
           Branch {
             ..was,
-            start: swing.move(was.start),
+            start: if other == id { was.start } else { swing.move(was.start) },
             end: swing.move(was.end),
             facing: swing.turn(was.facing),
           }
@@ -327,7 +336,7 @@ pub fn Tree.tie(edit self, id: Int, direction: Point) fails Refusal {
     }
 
     edit branch = @wood[each]
-    branch.start = swing.move(branch.start)
+    if each != id { branch.start = swing.move(branch.start) }
     branch.end = swing.move(branch.end)
     branch.facing = swing.turn(branch.facing)
   }

@@ -7,7 +7,8 @@ import ./sap { Shares }
 import ./shade { Shade }
 import ./turning { square_to, turned }
 import ./wood {
-  Branch, BranchId, Bud, BudKind, Point, bears, endures, is_connected, total_length, up,
+  Branch, BranchId, Bud, BudKind, Point, bears, endures, has_one_shoot_per_bud, is_connected,
+  is_joined, total_length, up,
 }
 
 // How far a branch turns toward the brighter side, and with the most climb or wobble.
@@ -90,17 +91,19 @@ pub fn sprout_all(
   edit rng: Rng,
 ) {
   proved require is_connected(wood) and has_no_bud_twice(shoots)
-  proved require every shoot in shoots {
-    shoot.bud.branch < wood.size and wood[shoot.bud.branch].fate is :living and shoot.length > 0
-  }
+  proved require is_joined(wood) and has_one_shoot_per_bud(wood)
+  proved require every shoot in shoots { bears(wood, shoot.bud) and shoot.length > 0 }
 
   claim is_connected(wood) and endures(old wood, wood)
   claim total_length(wood) == total_length(old wood) + shoots.sum(shoot => shoot.length)
   claim grew_from(shoots, old wood.size, wood) and has_lengths_of(shoots, old wood.size, wood)
   claim only_adds_wood(old wood, wood) and uses_buds(shoots, old wood, wood)
+  claim is_joined(wood) and has_one_shoot_per_bud(wood)
   claim if shoots.is_empty() { identical(wood, old wood) }
 
   for at, shoot in shoots {
+    invariant only_adds_wood(old wood, wood) and uses_buds(shoots[..at], old wood, wood)
+    invariant is_joined(wood) and has_one_shoot_per_bud(wood)
     invariant has_lengths_of(shoots[..at], old wood.size, wood)
 
     spec before = wood
@@ -112,12 +115,12 @@ pub fn sprout_all(
 // Adds a shoot to the wood, as a chain of branches of about the same length. The buds on its
 // lowest third are weak.
 fn sprout(edit wood: List<Branch>, shoot: Shoot, form: Form, shade: Shade, edit rng: Rng) {
-  proved require is_connected(wood)
-  proved require shoot.bud.branch < wood.size and wood[shoot.bud.branch].fate is :living
-  proved require shoot.length > 0
+  proved require is_connected(wood) and is_joined(wood) and has_one_shoot_per_bud(wood)
+  proved require bears(wood, shoot.bud) and shoot.length > 0
   claim is_connected(wood) and endures(old wood, wood)
   claim only_adds_wood(old wood, wood) and uses_buds([shoot], old wood, wood)
   claim total_length(wood) == total_length(old wood) + shoot.length
+  claim is_joined(wood) and has_one_shoot_per_bud(wood)
   claim is_chain(wood, old wood.size, shoot.bud)
 
   count = max(shoot.length / form.bud_spacing, 1)
@@ -125,7 +128,8 @@ fn sprout(edit wood: List<Branch>, shoot: Shoot, form: Form, shade: Shade, edit 
   for piece in 0..count {
     invariant wood.size == old wood.size + piece and (piece < count or left == 0)
     invariant bud == if piece == 0 { shoot.bud } else { Bud { branch: wood.size - 1, kind: :tip } }
-    invariant is_connected(wood) and endures(old wood, wood) and wood[bud.branch].fate is :living
+    invariant is_connected(wood) and endures(old wood, wood) and bears(wood, bud)
+    invariant is_joined(wood) and has_one_shoot_per_bud(wood)
     invariant only_adds_wood(old wood, wood) and left >= count - piece
     invariant uses_buds(if piece == 0 { [] } else { [shoot] }, old wood, wood)
     invariant total_length(wood) + left == total_length(old wood) + shoot.length

@@ -105,6 +105,10 @@ pub fn add_rings(edit wood: [Branch], leaves: [Size]) {
     identical(wood[id], Branch { ..was, age: wood[id].age, thickness: wood[id].thickness })
   }
 
+  claim every id, was in old wood {
+    wood[id].age == was.age + if was.fate is :living { 1 } else { 0 }
+  }
+
   claim endures(old wood, wood)
 
   for id, edit branch in wood {
@@ -186,6 +190,25 @@ pub spec fn is_connected(wood: [Branch]) -> Bool {
       } else {
         id == 0
       }
+  }
+}
+
+// Each living branch starts exactly where its parent ends.
+pub spec fn is_joined(wood: [Branch]) -> Bool {
+  every branch in wood {
+    if branch.fate is :living and branch.origin is some(bud) {
+      bud.branch < wood.size and identical(branch.start, wood[bud.branch].end)
+    }
+  }
+}
+
+// The bud that a living branch grew from is gone, and no other living branch grew from it.
+pub spec fn has_one_shoot_per_bud(wood: [Branch]) -> Bool {
+  every id, branch in wood {
+    if branch.fate is :living and branch.origin is some(bud) {
+      not bears(wood, bud)
+        and every other in 0..id { wood[other].fate is not :living or wood[other].origin != bud }
+    }
   }
 }
 
