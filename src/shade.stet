@@ -20,41 +20,53 @@ const margin = 3
 // The area is in square millimetres.
 pub data Leaves { at: Point, area: F64 }
 
-data Cell { x: Int, y: Int, z: Int }
+// A tree's cells are sized so that it reaches about 64 of them from the origin, at most.
+type Coordinate = Int where -1000 <= it <= 1000
 
-// The grid covers the cells from `low` to `high`, and all else is in full light. A cell's darkness
-// runs from 0 to 1.
-pub type Shade { cell_size: F64, low: Cell, high: Cell, darkness: List<F64> }
+data Cell { x: Coordinate, y: Coordinate, z: Coordinate }
+
+// The grid covers the cells from `low` to `high`, with a margin at the sides, and all else is in
+// full light. A cell's darkness runs from 0 to 1.
+pub type Shade { cell_size: F64, grid: Grid, darkness: List<F64> }
+  claim @darkness.size == @grid.size()
+
+data Grid { low: Cell, high: Cell } where low.x <= high.x and low.y <= high.y and low.z <= high.z
 
 pub fn Shade.cast(foliage: [Leaves], cell_size: F64) -> Shade {
-  var shade = Shade.around(foliage, cell_size)
-  var cover = List.filled(shade.darkness.size, 0.0)
-  for leaves in foliage {
-    index = shade.index_of(leaves.at) else panic("the grid was sized to hold all the leaves")
+  claim never panics except [coordinate_of]
+
+  cells = foliage.map(leaves => cell_of(leaves.at, cell_size))
+  grid = Grid.around(cells)
+  var cover = List.filled(grid.size(), 0.0)
+  for at, leaves in foliage {
+    index = grid.index_of(cells[at]) else panic("the grid was sized to hold all the leaves")
     cover[index] += leaves.area / (cell_size * cell_size)
   }
 
-  width = shade.width()
-  layer_size = width * shade.depth()
+  var darkness = List.filled(grid.size(), 0.0)
+  width = grid.width()
+  layer_size = width * grid.depth()
   var shadow = List.filled(layer_size, 0.0)
-  for layer in reverse 0..shade.height() {
+  for layer in reverse 0..grid.height() {
     for at, edit falling in shadow {
       index = layer * layer_size + at
       blocked = (1.0 - falling) * cover[index] / (1.0 + cover[index])
 
       // A typical leaf is under half of the others in its cell.
-      shade.darkness[index] = falling + blocked / 2.0
+      darkness[index] = falling + blocked / 2.0
       falling += blocked
     }
 
     shadow = spread(shadow, width)
   }
 
-  shade
+  Shade { cell_size, grid, darkness }
 }
 
 pub fn Shade.light_at(self, point: Point) -> Light {
-  index = @index_of(point) else return full_light
+  claim never panics except [coordinate_of]
+
+  index = @grid.index_of(cell_of(point, @cell_size)) else return full_light
   ((1.0 - @darkness[index]) * F64(full_light)).round().to_int_clamped(0, full_light)
 }
 
@@ -72,53 +84,57 @@ fn Shade.brightening(self, point: Point, step: Point) -> F64 {
   F64(@light_at(point + step) - @light_at(point - step)) / F64(full_light)
 }
 
-// Returns a grid with no shade in it yet, which reaches from the ground to the highest leaves.
-fn Shade.around(foliage: [Leaves], cell_size: F64) -> Shade {
-  var least = Point.zero(), most = Point.zero()
-  for leaves in foliage {
-    least = least.min(leaves.at)
-    most = most.max(leaves.at)
+// Returns the grid that reaches from the ground to all of these cells.
+fn Grid.around(cells: [Cell]) -> Grid {
+  claim every cell in cells { result.has(cell) }
+
+  var low = Cell { x: 0, y: 0, z: 0 }, high = low
+  for cell in cells {
+    low = Cell { x: min(low.x, cell.x), y: min(low.y, cell.y), z: min(low.z, cell.z) }
+    high = Cell { x: max(high.x, cell.x), y: max(high.y, cell.y), z: max(high.z, cell.z) }
   }
 
-  low = cell_of(least, cell_size)
-  high = cell_of(most, cell_size)
-  var shade = Shade {
-    cell_size,
-    low: Cell { x: low.x - margin, y: low.y, z: low.z - margin },
-    high: Cell { x: high.x + margin, y: high.y, z: high.z + margin },
-    darkness: [],
-  }
-
-  shade.darkness = List.filled(shade.width() * shade.depth() * shade.height(), 0.0)
-  shade
+  Grid { low, high }
 }
 
-fn Shade.width(self) -> Int { @high.x - @low.x + 1 }
-fn Shade.height(self) -> Int { @high.y - @low.y + 1 }
-fn Shade.depth(self) -> Int { @high.z - @low.z + 1 }
+fn Grid.width(self) -> Int { @high.x - @low.x + 1 + 2 * margin }
+fn Grid.height(self) -> Int { @high.y - @low.y + 1 }
+fn Grid.depth(self) -> Int { @high.z - @low.z + 1 + 2 * margin }
+fn Grid.size(self) -> Int { @width() * @depth() * @height() }
 
-fn Shade.index_of(self, point: Point) -> Int? {
-  Cell { x, y, z } = cell_of(point, @cell_size)
-  if not (@low.x <= x <= @high.x and @low.y <= y <= @high.y and @low.z <= z <= @high.z) {
-    return none
-  }
+fn Grid.has(self, cell: Cell) -> Bool {
+  @low.x - margin <= cell.x <= @high.x + margin
+    and @low.y <= cell.y <= @high.y
+    and @low.z - margin <= cell.z <= @high.z + margin
+}
 
-  ((y - @low.y) * @depth() + z - @low.z) * @width() + x - @low.x
+fn Grid.index_of(self, cell: Cell) -> Int? {
+  claim if result is some(index) { 0 <= index < @size() } else { not @has(cell) }
+
+  if not @has(cell) { return none }
+  row = (cell.y - @low.y) * @depth() + cell.z - @low.z + margin
+  row * @width() + cell.x - @low.x + margin
 }
 
 // The trunk runs up the middle of a column of cells, so that no side of the tree is favored.
 fn cell_of(point: Point, cell_size: F64) -> Cell {
   Cell {
-    x: nearest_int(point.x / cell_size),
-    y: nearest_int(point.y / cell_size),
-    z: nearest_int(point.z / cell_size),
+    x: coordinate_of(point.x / cell_size),
+    y: coordinate_of(point.y / cell_size),
+    z: coordinate_of(point.z / cell_size),
   }
 }
 
-fn nearest_int(number: F64) -> Int { number.round().to_int() else panic("positions are finite") }
+fn coordinate_of(cells: F64) -> Coordinate {
+  cells.round().to_int(-1000, 1000) else panic("wood lies within the plant's reach")
+}
 
 // Returns the shadow one layer further down, where each cell's is shared among the nine below it.
 fn spread(shadow: [F64], width: Int) -> List<F64> {
+  proved require width > 0
+  claim never panics
+  claim result.size == shadow.size
+
   depth = shadow.size / width
   var below = List.filled(shadow.size, 0.0)
   for at, darkness in shadow {
