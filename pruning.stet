@@ -8,7 +8,7 @@ import ./src/cutting
 import ./src/form as forms
 import ./src/regrowth { Loss }
 import ./src/sap
-import ./src/shade { Leaves, Light, Shade }
+import ./src/shade as shading { Leaves, Light, Shade }
 import ./src/shoots as sprouting { Plan }
 import ./src/turning { Swing }
 import ./src/withering
@@ -74,6 +74,8 @@ pub type Tree {
   wood: List<Branch>,
   // What it has lost to cuts, and has yet to regrow.
   loss: Loss = Loss {},
+  // The length of all the wood that it has ever had.
+  total_length: Size,
 }
   // No branch floats in the air.
   claim @wood.size > 0 and woods.is_connected(@wood) and woods.is_joined(@wood)
@@ -81,16 +83,24 @@ pub type Tree {
   claim woods.has_one_shoot_per_bud(@wood)
   // The rule on shedding rests on these.
   claim woods.has_length(@wood) and withering.is_bare_outward(@wood)
+  // These keep its arithmetic and its indexes in range.
+  claim @total_length == woods.total_length(@wood) and @total_length <= woods.most_wood
+  claim @loss.length + woods.standing_length(@wood) <= @total_length
+  claim every id in @loss.branches { id < @wood.size }
+  claim every branch in @wood { branch.bare_seasons <= @age and branch.age <= @age }
   // Wood never gets thinner or shorter, and what's removed stays as it was.
   claim every pub method { woods.endures(old @wood, @wood) }
 
 // Returns a seedling, which is one upright branch whose id is 0.
 pub fn Tree.plant(form: Form = Form {}) -> Tree {
-  Tree { form, wood: [woods.seedling(form.bud_spacing)] }
+  claim never panics
+
+  Tree { form, wood: [woods.seedling(form.bud_spacing)], total_length: form.bud_spacing }
 }
 
 // Returns the living branches. Each comes after the one that it grew from.
 pub fn Tree.branches(self) -> List<Branch> {
+  claim never panics
   claim identical(result, @wood.filter(branch => branch.fate is :living))
 
   @wood.filter(branch => branch.is_living())
@@ -98,6 +108,7 @@ pub fn Tree.branches(self) -> List<Branch> {
 
 // Returns any branch that the tree has ever had. A removed one is as it was when it was removed.
 pub fn Tree.branch(self, id: Int) -> Branch? {
+  claim never panics
   claim identical(result, @wood.get(id))
 
   @wood.get(id)
@@ -105,6 +116,9 @@ pub fn Tree.branch(self, id: Int) -> Branch? {
 
 // Grows the tree for one season.
 pub fn Tree.grow(edit self, season: Season) -> Report {
+  // Apart from a tree that's too large, the exceptions are three checks on floats.
+  claim never panics except [woods.outgrown, shading.coordinate_of, sap.part_of, turning.square_to]
+
   // No growth is lost or invented, and all that's handed out becomes wood.
   claim result.available == old @stored + result.gathered
   claim result.handed_out + result.stored == result.available and result.stored == @stored
@@ -194,6 +208,7 @@ pub fn Tree.grow(edit self, season: Season) -> Report {
   loads = sap.gather(@wood, light)
   gathered = sap.harvest(loads[0], season, @stored)
   available = @stored + gathered
+  if @total_length + available > woods.most_wood or @age == Size.largest() { woods.outgrown() }
 
   wanted = @loss.wanted(@wood)
   is_regrowing = wanted > 0 and available > @form.wake_threshold
@@ -219,9 +234,12 @@ pub fn Tree.grow(edit self, season: Season) -> Report {
   sprouting.sprout_all(edit @wood, shoots, @form, shade, edit rng)
   prove every id, was in withered_wood { @wood[id].fate == was.fate }
 
+  prove 0 <= shoots.sum(shoot => shoot.length) <= available
   handed_out = shoots.sum(shoot => shoot.length)
   @age += 1
   @stored = unused
+  @total_length += handed_out
+  proof woods.removed_wood_stays(old @wood, @wood)
   @loss.make_up(handed_out)
   Report {
     gathered,
@@ -238,6 +256,7 @@ pub fn Tree.grow(edit self, season: Season) -> Report {
 // Cuts a branch off at its start, with all that grows from it. Cutting branch 0 fells the tree.
 // If the branch is a side shoot, a weak new bud forms at the wound.
 pub fn Tree.cut(edit self, id: Int) -> Removal fails Refusal {
+  claim never panics
   claim succeeds == woods.is_standing(old @wood, id)
   claim if succeeds { @wood[id].fate is :cut } else { identical(self, old self) }
   claim @stored == old @stored and @age == old @age and @wood.size == old @wood.size
@@ -269,6 +288,8 @@ pub fn Tree.cut(edit self, id: Int) -> Removal fails Refusal {
 
 // Cuts every living branch that's chosen, as shears do along a hedge.
 pub fn Tree.cut_where(edit self, is_chosen: pure fn(Branch) -> Bool) -> Removal {
+  claim never panics
+
   // A branch falls just if it's chosen or its parent falls. Nothing else changes but the stubs.
   claim every id, was in old @wood {
     falls = was.fate is :living
@@ -290,6 +311,7 @@ pub fn Tree.cut_where(edit self, is_chosen: pure fn(Branch) -> Bool) -> Removal 
 // Swings a branch about its start until it points along `direction`, and all that grows from it
 // swings too. It stays there until it's tied again.
 pub fn Tree.tie(edit self, id: Int, direction: Point) fails Refusal {
+  claim never panics except [turning.square_to]
   claim if fails { identical(self, old self) }
   claim @stored == old @stored and @age == old @age and identical(@loss, old @loss)
   claim @wood.size == old @wood.size
@@ -344,6 +366,7 @@ pub fn Tree.tie(edit self, id: Int, direction: Point) fails Refusal {
 
 // Returns the ids of a branch and all that grows from it, which a cut would take or a tie move.
 pub fn Tree.limb(self, id: Int) -> List<BranchId> fails Refusal {
+  claim never panics
   claim succeeds == woods.is_standing(@wood, id)
   claim if succeeds {
     woods.is_rising(result)
@@ -388,7 +411,9 @@ fn plan_season(
   available: Units,
   form: Form,
 ) -> Plan {
-  proved require wood.size > 0 and woods.is_connected(wood)
+  proved require wood.size > 0 and woods.is_connected(wood) and light.size == wood.size
+  proved require every id in loss.branches { id < wood.size }
+  claim never panics except [sap.part_of]
   claim result.shoots.sum(shoot => shoot.share) <= available
   claim result.shoots.sum(shoot => shoot.length) >= result.shoots.size
   claim result.shoots.sum(shoot => shoot.length) + result.unused == available
@@ -411,6 +436,8 @@ fn plan_season(
   shares = sap.share_out(wood, draws, form, outflow)
   usual = sprouting.plan(wood, shares, form)
   regrown = regrowth.plan(wood, loss, wanted, usual.shoots, available, form)
+  prove regrown.sum(shoot => shoot.length) <= regrown.sum(shoot => shoot.share)
+  prove usual.shoots.sum(shoot => shoot.length) <= usual.shoots.sum(shoot => shoot.share)
   unused = available - outflow + usual.unused - regrown.sum(shoot => shoot.length)
   Plan { shoots: usual.shoots + regrown, unused }
 }

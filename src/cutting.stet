@@ -10,7 +10,9 @@ import ./wood as woods { Branch, Bud, Removal, endures, is_connected }
 // Without those, a hedge or a pollard would run out of buds.
 pub fn cut(edit wood: [Branch], form: Form, is_chosen: pure fn(Branch) -> Bool) -> Removal {
   proved require is_connected(wood)
+  claim never panics
   claim is_connected(wood) and endures(old wood, wood)
+  claim woods.total_length(wood) == woods.total_length(old wood)
   claim woods.standing_length(wood) + woods.length_of(result.branches, wood)
     == woods.standing_length(old wood)
   claim woods.lists_lost_branches(result.branches, old wood, wood)

@@ -26,7 +26,10 @@ pub data Loss {
 }
 
 pub fn Loss.add(edit self, wood: [Branch], cut: [BranchId]) {
-  claim @length == old @length + woods.length_of(cut, wood)
+  proved require every id in cut { id < wood.size }
+  proved require @length + woods.length_of(cut, wood) <= woods.most_wood
+  claim never panics
+  claim @length == old @length + woods.length_of(cut, wood) and @branches == old @branches + cut
 
   @length += cut.sum(id => wood[id].length)
   @branches.extend(cut)
@@ -39,6 +42,8 @@ pub fn Loss.make_up(edit self, grown: Units) {
 
 // Returns how many millimetres the tree wants its dormant buds to grow this season.
 pub fn Loss.wanted(self, wood: [Branch]) -> Size {
+  proved require woods.total_length(wood) <= woods.most_wood and @length <= woods.most_wood
+  claim never panics
   claim (result > 0) == (@length * 10 > woods.standing_length(wood) + @length)
   claim result * 80 >= @length * 9 - woods.standing_length(wood)
 
@@ -58,6 +63,9 @@ pub fn plan(
   form: Form,
 ) -> List<Shoot> {
   proved require usual.sum(shoot => shoot.share) <= available
+  proved require every shoot in usual { shoot.length <= shoot.share }
+  proved require woods.is_connected(wood) and every id in loss.branches { id < wood.size }
+  claim never panics
   claim usual.sum(shoot => shoot.share) + result.sum(shoot => shoot.share) <= available
   claim every shoot in result { sprouting.is_allowed(shoot, wood, form) }
   claim sprouting.has_no_bud_twice(result)
@@ -109,6 +117,8 @@ pub fn plan(
 
 // Returns the branches whose dormant buds could wake and haven't, with those by the wounds first.
 fn next_to_wake(wood: [Branch], loss: Loss, woken: [Shoot], form: Form) -> List<BranchId> {
+  proved require woods.is_connected(wood) and every id in loss.branches { id < wood.size }
+  claim never panics
   claim every id in result { id < wood.size and sprouting.can_wake(wood[id], form) }
   claim every later in 0..result.size {
     every earlier in 0..later { result[earlier] != result[later] }
@@ -138,6 +148,10 @@ fn next_to_wake(wood: [Branch], loss: Loss, woken: [Shoot], form: Form) -> List<
 // Returns the strongest pull of any wound on each branch. A thick wound pulls harder than a thin
 // one, and each fades along the wood, both toward the roots and away from them.
 fn find_pulls(wood: [Branch], cut: [BranchId]) -> List<F64> {
+  proved require woods.is_connected(wood) and every id in cut { id < wood.size }
+  claim never panics
+  claim result.size == wood.size
+
   var pulls = List.filled(wood.size, 0.0)
   for id in cut { pulls[id] = F64(wood[id].thickness) }
   for id, branch in reverse wood {

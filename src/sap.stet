@@ -44,7 +44,13 @@ pub spec fn Shares.of(self, kind: BudKind) -> Units {
 // Returns the load of the limb that starts at each branch. The first is the whole tree's.
 pub fn gather(wood: [Branch], light: [Light]) -> List<Load> {
   proved require woods.is_connected(wood) and woods.has_length(wood)
+  proved require light.size == wood.size and woods.total_length(wood) <= woods.most_wood
+  claim never panics
   claim result.size == wood.size
+  claim every load in result {
+    load.leaves <= woods.most_wood and load.light <= load.leaves * full_light
+  }
+
   claim every id, load in result { (load.leaves > 0) == woods.carries_leaves(wood, id) }
 
   var loads = List.filled(wood.size, Load {})
@@ -52,6 +58,13 @@ pub fn gather(wood: [Branch], light: [Light]) -> List<Load> {
     invariant loads.size == wood.size and is_gathered(loads, wood, id)
     invariant every other, load in loads {
       if load.leaves > 0 { woods.carries_leaves(wood, other) }
+    }
+
+    // No leaf is counted twice in the loads that have yet to be passed on.
+    invariant loads[..id].sum(load => load.leaves) + woods.total_length(wood[..id])
+      <= woods.total_length(wood)
+    invariant every load in loads {
+      load.leaves <= woods.most_wood and load.light <= load.leaves * full_light
     }
 
     if branch.has_leaves() {
@@ -102,6 +115,8 @@ proof fn limb_bears_load(loads: [Load], wood: [Branch], id: Int, first: Int) {
 
 // Returns the whole units of growth that the light at the trunk adds to the store.
 pub fn harvest(trunk: Load, season: Season, stored: Units) -> Units {
+  proved require trunk.light <= woods.most_wood * full_light
+  claim never panics
   claim result == 0 or stored + result <= season.sap
 
   from_light = trunk.light * leaf_yield * season.sunlight / (full_light * 100)
@@ -127,7 +142,8 @@ pub fn outflow(available: Units, trunk: Load, draws: Draws, form: Form) -> Units
 
 // Sends growth up the trunk, dividing it at each fork, and returns what ends up at each branch.
 pub fn share_out(wood: [Branch], draws: [Draws], form: Form, units: Units) -> List<Shares> {
-  proved require wood.size > 0 and wood[0].origin is none
+  proved require wood.size > 0 and woods.is_connected(wood) and draws.size == wood.size
+  claim never panics except [part_of]
   claim result.size == wood.size
   claim result.sum(shares => shares.tip + shares.side) == units
 
@@ -159,8 +175,12 @@ fn divide(units: Units, draws: Draws, dominance: F64) -> Shares {
   if draws.tip == 0.0 { return Shares { tip: 0, side: units } }
   side_draw = draws.side * (1.0 - dominance)
   part = side_draw / (draws.tip + side_draw)
-  side = (F64(units) * part).round().to_int(0, units) else panic("a part is from 0 to 1")
+  side = part_of(units, part)
   Shares { tip: units - side, side }
+}
+
+pub fn part_of(units: Units, part: F64) -> Units {
+  (F64(units) * part).round().to_int(0, units) else panic("a part is from 0 to 1")
 }
 
 // A leader dominates less the further it leans, which is why a limb that's tied flat grows
@@ -171,6 +191,10 @@ fn dominance_at(branch: Branch, dominance: Percent) -> F64 {
 
 // Returns the draws at each branch's fork. The first covers the whole tree.
 pub fn find_draws(wood: [Branch], light: [Light], form: Form) -> List<Draws> {
+  proved require woods.is_connected(wood) and light.size == wood.size
+  claim never panics
+  claim result.size == wood.size
+
   surges = find_surges(wood)
   var draws = List.filled(wood.size, Draws {})
   for id, branch in reverse wood {
@@ -200,6 +224,10 @@ pub fn find_draws(wood: [Branch], light: [Light], form: Form) -> List<Draws> {
 // When a leader is cut, the sap that fed it surges into the buds just below, until a side shoot
 // takes over. A cut at the base of a side shoot, or just above one, makes no surge.
 fn find_surges(wood: [Branch]) -> List<F64> {
+  proved require woods.is_connected(wood)
+  claim never panics
+  claim result.size == wood.size
+
   var surges = List.filled(wood.size, 0.0), has_side_shoot = List.filled(wood.size, false)
   for id, branch in reverse wood {
     bud = branch.origin else continue

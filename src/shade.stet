@@ -21,7 +21,7 @@ const margin = 3
 pub data Leaves { at: Point, area: F64 }
 
 // A tree's cells are sized so that it reaches about 64 of them from the origin, at most.
-type Coordinate = Int where -1000 <= it <= 1000
+pub type Coordinate = Int where -1000 <= it <= 1000
 
 data Cell { x: Coordinate, y: Coordinate, z: Coordinate }
 
@@ -125,7 +125,7 @@ fn cell_of(point: Point, cell_size: F64) -> Cell {
   }
 }
 
-fn coordinate_of(cells: F64) -> Coordinate {
+pub fn coordinate_of(cells: F64) -> Coordinate {
   cells.round().to_int(-1000, 1000) else panic("wood lies within the plant's reach")
 }
 

@@ -4,7 +4,7 @@ import random { Rng }
 import vectors { vec3 }
 import ./form { Form, Units }
 import ./sap { Shares }
-import ./shade { Shade }
+import ./shade as shading { Shade }
 import ./turning { square_to, turned }
 import ./wood {
   Branch, BranchId, Bud, BudKind, Point, bears, endures, has_one_shoot_per_bud, is_connected,
@@ -24,6 +24,8 @@ pub data Plan { shoots: List<Shoot> = [], unused: Size = 0 }
 // Decides what each bud makes of its share.
 pub fn plan(wood: [Branch], shares: [Shares], form: Form) -> Plan {
   proved require shares.size == wood.size
+    and shares.sum(each => each.tip + each.side) <= 1_000_000_000
+  claim never panics
   claim result.shoots.sum(shoot => shoot.length) + result.unused
     == shares.sum(each => each.tip + each.side)
   claim result.shoots.sum(shoot => shoot.share) <= shares.sum(each => each.tip + each.side)
@@ -92,7 +94,8 @@ pub fn sprout_all(
 ) {
   proved require is_connected(wood) and has_no_bud_twice(shoots)
   proved require is_joined(wood) and has_one_shoot_per_bud(wood)
-  proved require every shoot in shoots { bears(wood, shoot.bud) and shoot.length > 0 }
+  proved require every shoot in shoots { is_allowed(shoot, wood, form) }
+  claim never panics except [shading.coordinate_of, square_to]
 
   claim is_connected(wood) and endures(old wood, wood)
   claim total_length(wood) == total_length(old wood) + shoots.sum(shoot => shoot.length)
@@ -117,6 +120,8 @@ pub fn sprout_all(
 fn sprout(edit wood: List<Branch>, shoot: Shoot, form: Form, shade: Shade, edit rng: Rng) {
   proved require is_connected(wood) and is_joined(wood) and has_one_shoot_per_bud(wood)
   proved require bears(wood, shoot.bud) and shoot.length > 0
+  proved require wood[shoot.bud.branch].distance + shoot.length <= form.reach
+  claim never panics except [shading.coordinate_of, square_to]
   claim is_connected(wood) and endures(old wood, wood)
   claim only_adds_wood(old wood, wood) and uses_buds([shoot], old wood, wood)
   claim total_length(wood) == total_length(old wood) + shoot.length
@@ -132,6 +137,7 @@ fn sprout(edit wood: List<Branch>, shoot: Shoot, form: Form, shade: Shade, edit 
     invariant is_joined(wood) and has_one_shoot_per_bud(wood)
     invariant only_adds_wood(old wood, wood) and left >= count - piece
     invariant uses_buds(if piece == 0 { [] } else { [shoot] }, old wood, wood)
+    invariant wood[bud.branch].distance + left <= form.reach
     invariant total_length(wood) + left == total_length(old wood) + shoot.length
 
     length = left / (count - piece)

@@ -21,6 +21,8 @@ pub fn wither(
   proved require woods.is_connected(wood) and is_bare_outward(wood)
   proved require leaves.size == wood.size and light.size == wood.size
   proved require every id, length in leaves { (length > 0) == woods.carries_leaves(wood, id) }
+  proved require every branch in wood { branch.bare_seasons < Size.largest() }
+  claim never panics
   claim woods.is_connected(wood) and woods.endures(old wood, wood)
   claim every branch in wood { is_as_bare_as_parent(branch, wood) }
   claim sheds_by_rule(old wood, wood, form, is_regrowing)
@@ -71,6 +73,7 @@ pub fn wither(
 
 fn kill_buds(edit wood: [Branch], light: [Light], form: Form) -> List<Bud> {
   proved require light.size == wood.size
+  claim never panics
   claim woods.lists_lost_buds(result, old wood, wood)
   claim every id, was in old wood {
     identical(wood[id], without_doomed_buds(was, light[id], form))
@@ -103,6 +106,8 @@ fn kill_buds(edit wood: [Branch], light: [Light], form: Form) -> List<Bud> {
 fn count_bare_seasons(edit wood: [Branch], leaves: [Size]) {
   proved require woods.is_connected(wood) and is_bare_outward(wood) and leaves.size == wood.size
   proved require every id, length in leaves { (length > 0) == woods.carries_leaves(wood, id) }
+  proved require every branch in wood { branch.bare_seasons < Size.largest() }
+  claim never panics
   claim every id, was in old wood {
     identical(wood[id], Branch { ..was, bare_seasons: wood[id].bare_seasons })
       and wood[id].bare_seasons

@@ -21,6 +21,13 @@ const pipe_size = 8000
 // How many seasons new wood keeps its leaves for.
 const leafy_seasons = 2
 
+// Past these limits, a season's arithmetic could overflow an Int. They're ten million kilometres
+// of wood, counting all that was removed, and a branch that's three kilometres thick.
+pub const most_wood = 10_000_000_000_000
+const most_thickness = 3_000_000_000
+
+pub fn outgrown() -> never { panic("the tree has outgrown the numbers that describe it") }
+
 pub type BranchId = Size
 
 // A branch starts with a bud at its end that points sideways, and is dormant. The last branch of a
@@ -101,6 +108,9 @@ pub fn seedling(length: Size) -> Branch {
 
 // Adds a season's age to each living branch, and a ring of wood for the leaves that it carries.
 pub fn add_rings(edit wood: [Branch], leaves: [Size]) {
+  proved require leaves.size == wood.size and every length in leaves { length <= most_wood }
+  proved require every branch in wood { branch.age < Size.largest() }
+  claim never panics except [outgrown]
   claim every id, was in old wood {
     identical(wood[id], Branch { ..was, age: wood[id].age, thickness: wood[id].thickness })
   }
@@ -113,6 +123,7 @@ pub fn add_rings(edit wood: [Branch], leaves: [Size]) {
 
   for id, edit branch in wood {
     if not branch.is_living() { continue }
+    if branch.thickness > most_thickness { outgrown() }
     branch.age += 1
     branch.thickness = (branch.thickness * branch.thickness + leaves[id] * pipe_size).isqrt()
   }
@@ -121,6 +132,7 @@ pub fn add_rings(edit wood: [Branch], leaves: [Size]) {
 // Returns the ids of a living branch and all the living wood that grows from it, in order.
 pub fn limb(wood: [Branch], first: BranchId) -> List<BranchId> {
   proved require is_connected(wood) and first < wood.size
+  claim never panics
   claim is_rising(result)
   claim every id in result { id < wood.size and wood[id].fate is :living }
   claim every id in 0..wood.size { result.has(id) == is_in_limb(wood, id, first) }
@@ -148,6 +160,7 @@ pub data Removal { branches: List<BranchId> = [], buds: List<Bud> = [] }
 // Removes each living branch that's chosen, with all that grows from it.
 pub fn remove(edit wood: [Branch], fate: Fate, is_chosen: pure fn(Branch) -> Bool) -> Removal {
   proved require is_connected(wood) and fate is not :living
+  claim never panics
   claim every id, was in old wood {
     falls = was.fate is :living
       and (is_chosen(was) or (was.origin is some(bud) and wood[bud.branch].fate is not :living))
@@ -279,6 +292,8 @@ pub spec fn endures(before: [Branch], after: [Branch]) -> Bool {
 }
 
 pub fn living_length(wood: [Branch]) -> Int {
+  proved require total_length(wood) <= most_wood
+  claim never panics
   claim result == standing_length(wood)
 
   wood.sum(branch => if branch.is_living() { branch.length } else { 0 })
@@ -302,4 +317,15 @@ pub proof fn parent_carries_leaves(wood: [Branch], child: Int, parent: Int) {
   prove every id in 0..wood.size {
     if is_in_limb(wood, id, child) { is_in_limb(wood, id, parent) }
   }
+}
+
+// What's removed stays removed, so there's never less of it.
+pub proof fn removed_wood_stays(before: [Branch], after: [Branch]) {
+  require endures(before, after)
+  claim total_length(after) - standing_length(after)
+    >= total_length(before) - standing_length(before)
+
+  prove total_length(after[..before.size]) == total_length(before)
+  prove standing_length(after[..before.size]) <= standing_length(before)
+  prove standing_length(after[before.size..]) <= total_length(after[before.size..])
 }
