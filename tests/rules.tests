@@ -1,8 +1,9 @@
 // Tries the rules in NOTES.md on generated forms and histories, through what a caller can see.
 
 import pruning { Branch, Bud, BudKind, Form, Point, Removal, Report, Season, Tree }
+import random
 import vectors { vec3 }
-import ./orchard { check_grows_back, living_length }
+import ./orchard { check_grows_back, grown, living_length }
 
 type Small = Int where -2 <= it <= 2
 
@@ -24,6 +25,67 @@ test "the rules hold through a long life of shedding and clipping" {
   }
 
   follow(Form { reach: 1500, least_light: 55, bud_life: 12 }, steps)
+}
+
+// The proof that nothing panics leaves out three checks on floats. These tests strain them.
+
+test "the rules hold for the smallest and largest plants, at the sharpest angles" {
+  (bud_spacing, reach) = each((1, 1), (1, 200), (1_000_000, 1), (20_000, 1_000_000))
+  form = Form {
+    bud_spacing,
+    reach,
+    branch_angle: each(0.0, 90.0, 180.0),
+    climb: each(-100, 100),
+    wobble: each(0, 100),
+    dominance: each(0, 100),
+    wake_threshold: bud_spacing / 4,
+    longest_shoot: 1_000_000,
+  }
+
+  season = Step.grow(Season { seed: 1, sap: 40 * bud_spacing })
+  follow(form, List.filled(5, season) + [Step.tie(1, 1, 0, 0), season, :cut(2), season])
+}
+
+test "a stem can run to the end of the longest reach, in any direction" {
+  var tree = Tree.plant(Form {
+    bud_spacing: 5000,
+    reach: 1_000_000,
+    longest_shoot: 1_000_000,
+    wake_threshold: 100_000_000,
+    climb: 0,
+    wobble: 0,
+    least_light: 0,
+  })
+
+  for _ in 0..20 { _ = tree.grow(Season { seed: 1, sap: 10_000_000 }) }
+  tree.tie(1, each(vec3(0.0, 1.0, 0.0), vec3(-1.0, 0.0, 0.0), vec3(0.0, 0.0, 1.0)))
+  check_season(edit tree, Season { seed: 1 }, history(tree))
+  expect tree.branches().any(branch => branch.end.length() > 950_000.0)
+}
+
+test "a tie takes any floats for its direction" (pick: u16, direction: Point) {
+  var tree = grown(3, 1)
+  check_tie(edit tree, Int(pick) % tree.branches().size, direction, history(tree))
+  check_season(edit tree, Season { seed: 1 }, history(tree))
+  check_shape(tree, history(tree))
+}
+
+test "rounding doesn't build up over thousands of ties" {
+  var tree = grown(3, 1), rng = random.new(1), tied = 0
+  count = tree.branches().size
+  for _ in 0..5000 {
+    id = rng.below(count)
+    wander = vec3(rng.float() - 0.5, rng.float() - 0.3, rng.float() - 0.5)
+
+    // The axis of a swing is least certain when it turns almost not at all, or almost right round.
+    along = tree.branches()[id].direction().scale(if rng.below(2) == 0 { 1.0 } else { -1.0 })
+    tree.tie(id, along + wander.scale(10.0.powi(2 - rng.below(12)))) catch :into_ground { continue }
+    tied += 1
+  }
+
+  expect tied > 2500
+  check_season(edit tree, Season { seed: 1 }, history(tree))
+  check_shape(tree, history(tree))
 }
 
 // Takes each step on two trees, which have to stay the same.
@@ -136,12 +198,16 @@ fn check_tie(edit tree: Tree, id: Int, direction: Point, before: [Branch]) {
   tree.tie(id, direction) catch refusal {
     expect history(tree) == before
     expect (refusal is :already_removed(_)) == not before[id].is_living()
+    is_direction = direction.is_finite() and direction != Point.zero()
+    expect (refusal is :no_direction) == (before[id].is_living() and not is_direction)
     return
   }
 
   after = history(tree)
   expect after.size == before.size
-  expect (after[id].direction() - direction.normalize_or_zero()).length() < 1e-5
+  longest = direction.max_abs_component()
+  toward = direction.map(part => part / longest).normalize_or_zero()
+  expect (after[id].direction() - toward).length() < 1e-5
   for branch in before {
     now = after[branch.id]
     if branch.is_living() and descends(before, branch, each => each.id == id) {
