@@ -54,6 +54,21 @@ test "what's gathered is limited by the sun and by the sap, and rounds down" {
   expect tree.grow(season).gathered == gathered
 }
 
+test "a seedling of any size gathers in proportion to its length and the sun" (
+  bud_spacing: Millimetres,
+  sunlight: Percent,
+) {
+  var tree = Tree.plant(Form { bud_spacing, reach: bud_spacing })
+  expect tree.grow(Season { seed: 1, sunlight, sap: 1_000_000_000 }).gathered
+    == bud_spacing * 833 * 4 * sunlight / 100_000
+}
+
+test "a plant with a long reach has coarser shade" {
+  // The cells are 400 mm wide, so the seedling's leaves cover an eighth of theirs.
+  var tree = Tree.plant(Form { reach: 64 * 400 })
+  expect tree.grow(Season { seed: 1 }).gathered == 100 * 944 * 4 / 1000
+}
+
 test "in a drought, a tree lives on its store" {
   var tree = grown(4)
   stored = tree.stored
@@ -71,6 +86,11 @@ test "a crowded tree sheds the limbs that its crown has shaded" {
   var tree = grown(12)
   report = tree.grow(Season { seed: 1 })
   expect report.shed.size > 0 and report.shed.all(id => tree.branch(id)?.fate == :shed)
+
+  id = report.shed[0]
+  expect tree.cut(id) fails :already_removed(id)
+  expect tree.tie(id, vec3(0.0, 1.0, 0.0)) fails :already_removed(id)
+  expect tree.limb(id) fails :already_removed(id)
 
   var tolerant = grown(12, Form { least_light: 0 })
   expect tolerant.grow(Season { seed: 1 }).died == []

@@ -32,6 +32,26 @@ test "the buds nearest the wound wake first, and no more than are wanted" {
   expect regrown(1400, 9000) == [(3, 600, 600), (2, 600, 600), (1, 200, 200)]
 }
 
+// The stem with both its top and a side shoot of its second branch cut off, in that order.
+fn waking_order(top_thickness: Size, side_thickness: Size) -> List<Int> {
+  var wood = stem(), loss = Loss {}
+  wood[4].thickness = top_thickness
+  origin = Bud { branch: 1, kind: :side }
+  wood.push(Branch { ..wood[4], id: 5, origin, thickness: side_thickness })
+  loss.add(wood, [4])
+  loss.add(wood, [5])
+  next_to_wake(wood, loss, [], Form {}).map(id => Int(id))
+}
+
+test "a thick wound goes before a thin one, whichever was cut last" {
+  expect waking_order(4000, 3000) == [3, 1, 2, 0]
+  expect waking_order(3000, 4000) == [1, 3, 0, 2]
+}
+
+test "a wound pulls on the buds above it as well as those below" {
+  expect waking_order(3000, 30_000) == [1, 0, 2, 3]
+}
+
 test "regrowth leaves the reserve, unless it's needed to wake one bud" {
   expect regrown(5000, 1000) == [(3, 600, 600), (2, 150, 150)]
   expect regrown(5000, each(121, 160)) == [(3, 121, 121)]

@@ -52,6 +52,15 @@ test "a side shoot leaves at the branching angle, the way that its bud faces" {
   expect is_near(shoot.end, vec3(50.0, 100.0 + 7500.0.sqrt(), 0.0))
 }
 
+test "a level shoot curves up or down as far as the form climbs" {
+  (climb, slope) = each((100, 0.5), (0, 0.0), (-40, -0.2))
+  var rng = random.new(1)
+  form = Form { branch_angle: 90.0, climb, wobble: 0 }
+  bud = Bud { branch: 0, kind: :side }
+  shoot = new_branch(1, woods.seedling(100), bud, 10, form, Shade.cast([], 200.0), edit rng)
+  expect is_near(shoot.direction(), vec3(1.0, slope, 0.0).normalize_or_zero())
+}
+
 test "a shoot that points at the ground runs along it" {
   for branch in grown_from(:side, 500, Form { branch_angle: each(150.0, 180.0) }) {
     expect (branch.end.y - 100.0).abs() < 1e-9

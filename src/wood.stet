@@ -121,6 +121,13 @@ pub fn add_rings(edit wood: [Branch], leaves: [Size]) {
 
   claim endures(old wood, wood)
 
+  // A ring's area is in proportion to the leaves, so bare wood doesn't thicken.
+  claim every id, was in old wood {
+    area = was.thickness * was.thickness + leaves[id] * pipe_size
+    now = wood[id].thickness
+    if was.fate is :living { now * now <= area < (now + 1) * (now + 1) }
+  }
+
   for id, edit branch in wood {
     if not branch.is_living() { continue }
     if branch.thickness > most_thickness { outgrown() }

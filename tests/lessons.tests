@@ -85,6 +85,17 @@ test "a cut is refused for a branch that isn't there" {
   expect tree.cut(-1) fails :no_such_branch(-1)
 }
 
+test "the new bud at a wound is one turn further round the stem" {
+  var tree = grown(1, 1, Form { wake_threshold: 2, bud_turn: 90.0 })
+  stem = tree.branches()[0]
+  shoot = child(tree, stem, :side) else panic("the seedling's side bud didn't wake")
+  _ = tree.cut(shoot.id)
+
+  stub = tree.branches()[0]
+  expect stem.facing == vec3(1.0, 0.0, 0.0) and not stem.has_bud(:side)
+  expect (stub.facing - vec3(0.0, 0.0, -1.0)).length() < 1e-9 and stub.has_bud(:side)
+}
+
 test "a felled tree grows nothing, and keeps its store" {
   var tree = grown(4, 1)
   stored = tree.stored

@@ -174,6 +174,44 @@ fn check_season(edit tree: Tree, season: Season, before: [Branch]) {
     expect now.start == branch.start and now.end == branch.end
     expect not now.is_living() or now.age == branch.age + 1
   }
+
+  check_rings(before, after)
+  check_pieces(report, new_wood, tree.form)
+}
+
+// Each millimetre of leafy wood adds the same area to all the wood between it and the ground.
+fn check_rings(before: [Branch], after: [Branch]) {
+  var areas = before.map(branch => branch.thickness * branch.thickness)
+  for leafy in before.filter(branch => branch.has_leaves()) {
+    var below = some(leafy.id)
+    while below is some(id) {
+      areas[id] += 8000 * leafy.length
+      below = before[id].origin?.branch
+    }
+  }
+
+  for id, area in areas { expect after[id].thickness == area.isqrt() }
+}
+
+// A shoot has a bud about every `bud_spacing`, and those on its lowest third are weak.
+fn check_pieces(report: Report, new_wood: [Branch], form: Form) {
+  var pieces = List<Branch>(), finished = 0
+  for branch in new_wood {
+    pieces.push(branch)
+    if not branch.has_bud(:tip) { continue }
+
+    expect pieces.sum(piece => piece.length) == report.shoots[finished].length
+    for at, piece in pieces {
+      expect piece.length < 2 * form.bud_spacing and piece.has_bud(:side)
+      expect pieces.size == 1 or piece.length >= form.bud_spacing
+      expect piece.is_bud_weak == (pieces.size > 1 and at * 3 < pieces.size)
+    }
+
+    pieces.clear()
+    finished += 1
+  }
+
+  expect finished == report.shoots.size
 }
 
 fn check_cut(before: [Branch], after: [Branch], removal: Removal, is_chosen: fn(Branch) -> Bool) {
