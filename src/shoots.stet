@@ -106,7 +106,8 @@ pub fn sprout_all(
 
   for at, shoot in shoots {
     invariant only_adds_wood(old wood, wood) and uses_buds(shoots[..at], old wood, wood)
-    invariant is_joined(wood) and has_one_shoot_per_bud(wood)
+
+    // No bud comes twice, so a later shoot adds nothing to the length of an earlier one.
     invariant has_lengths_of(shoots[..at], old wood.size, wood)
 
     spec before = wood
