@@ -35,3 +35,4 @@
 - A tie sets the wood at once, and doesn't hold the shoots that grow afterward. There's no untying, only another tie.
 - A shoot that's heading for the ground runs level above it. Branches can pass through each other, and one tree doesn't shade another.
 - Ages count seasons, so new wood has age 0. Wood thickens by the leaves that it carries, so bare wood doesn't.
+- A tree has a largest size, which the README gives, and `grow` panics past it. It comes from the range of an Int, and no real plant comes near it.

@@ -72,12 +72,36 @@ A `Season` has a `seed`, which is your random number, `sunlight` (100% by defaul
 A default tree has about 9,000 branches after 20 seasons, and a season takes about a millisecond. A 30 m tree with 10 million units of sap has 700,000 after 60, and takes under 0.2 s, or about half as long again while it regrows from a hard cut. Removed branches are remembered, so time and memory follow all the wood that a tree has ever had, at about 300 bytes a branch while it grows. A season can add a branch for each `bud_spacing` of `sap`, or more with a low `wake_threshold`, and nothing else limits that.
 
 ## What's proved
-These hold for every form, season and history, in each call that returns. For `cut_where`, the proof is checked with a test of height as its function.
-- Growth handed to buds plus growth stored equals what was available, which is the earlier store plus what was gathered. The new wood is exactly as long as what was handed out.
-- No branch ever gets thinner or changes its `length`.
-- All new wood comes from the shoots in the report. Each is from a living bud and is no longer than its share, and a dormant bud's share was over the threshold.
-- If calls of `cut` take a fifth or more of a tree's wood by length, and the next season has more growth available than the threshold, the tree grows in that season, unless it ends the season with no dormant bud within reach. That the tree doesn't shed or kill the last buds that you left it is only tested.
-- A removed branch never changes again, and nothing grows from it. Every living branch but the first has a living parent.
-- `cut` removes a living branch and what grows from it, and changes nothing in any other branch but side buds. A cut or a tie that's refused changes nothing.
+These hold for every form, season and history, in each call that returns.
 
-The rest is only tested: how much light is gathered and how large each share is, the report's lists of what died or was shed, what `cut` and `limb` return, which new buds a cut makes, how much regrows and where, that it stops, that `cut_where` and `tie` touch only what you chose, that the same inputs give the same tree, the answers listed above, and all geometry, including that a branch's ends stay `length` apart. That no call panics isn't proved. Overflow and indexes are checked at run time.
+**Growth**
+- Growth handed to buds plus growth stored equals what was available, which is the earlier store plus what was gathered. The new wood is exactly as long as what was handed out.
+- All new wood comes from the shoots in the report. Each is from a living bud, and a dormant bud's share was over the threshold. A shoot is as long as its share, unless `longest_shoot` or `reach` stops it.
+- No bud grows twice in a season, and the wood from each bud is exactly as long as its shoot in the report. No bud ever has two living shoots.
+- No branch ever gets thinner or changes its `length`. A season moves no wood, and adds one to the age of each branch that lives through it.
+- A removed branch never changes again, and nothing grows from it. Every living branch but the first has a living parent, and starts exactly where that ends.
+
+**Shedding and dying**
+- A branch is shed only when its limb has had no leaves for four seasons running. It's always shed then, unless the tree is regrowing and that would take its last dormant buds.
+- A bud dies just if its wood is shed, it's a tip with less than `least_light`, or it's a dormant bud that has reached `bud_life`. How much light a tip gets is only tested.
+- `shed`, `died` and `woke` list exactly those branches and buds, once each. Any other bud that didn't grow is still there.
+
+**Cuts and ties**
+- `cut` and `cut_where` remove exactly the branches that you chose and what grows from them, and return exactly those and their buds. The stub of a side shoot gains a weak bud, and no other branch changes. Which way that bud faces is only tested.
+- `limb` returns exactly what `cut` would take. `tie` gives all of that the same swing, and changes nothing else. That the swing keeps the limb's shape and points it your way is only tested.
+- `cut`, `tie` and `limb` are refused just for the reasons under Calls, and then change nothing. Which `Refusal` you get, and which directions count as zero or not finite, are only tested.
+
+**Regrowth**
+- Say that cuts have taken over a tenth of a tree's wood, in any number of calls and seasons, less what it has grown since. If it starts a season with a dormant bud within reach that isn't dying of age, and has more growth available than the threshold, it grows in that season. It doesn't shed or kill the last such bud.
+- Its dormant buds then grow at least an eighth of the loss that's over the tenth, unless all that weren't shed woke, or too little is left to wake another. What's left counts neither the quarter that's held back nor shares that buds couldn't use, so a hard-cut tree often grows less than the eighth (see NOTES.md).
+
+**Panics**
+- `plant`, `branches`, `branch`, `limb`, `cut` and `cut_where` never panic, unless your own function does. Running out of memory isn't covered.
+- In `grow` and `tie`, every index and every whole number is in range. They can panic only at the checks below.
+
+### Checked at run time
+- `grow` panics if a tree is too large for an Int's arithmetic: about ten million kilometres of wood, counting what was removed, a branch 3 km thick, or 2^56 seasons.
+- Three checks on floats would panic: that a position is near enough to the origin for the shade grid, that a fork's part of the sap is from 0 to 1, and that a direction can be normalized. `tie` has only the last. That they always pass is only tested, with extreme forms, arbitrary directions and thousands of ties.
+
+### Only tested
+Besides what's named above: how much light is gathered, how large each share is, how much wood thickens, how a shoot is divided into branches, where regrowth comes and that it stops, the answers under "How a tree answers", and the rest of the geometry, including that a branch's ends stay `length` apart and above the ground. That the same inputs give the same tree is tested too, and the compiler checks that no call uses a clock or outside randomness.
