@@ -39,6 +39,20 @@ test "an old tree answers when it's cut back to one low side limb" {
   expect grow_for(edit tree, 10, 3) >= 82_856
 }
 
+test "an old tree that's topped regrows its eighth in the next season" {
+  seed = u64(each(1, 7))
+  var tree = grown(40, seed)
+  uncut_length = living_length(tree)
+  _ = match each(1, 2) {
+    1 => tree.cut(18)
+    else => tree.cut_where(branch => branch.end.y > 2000.0)
+  }
+
+  excess = uncut_length - living_length(tree) - uncut_length / 10
+  woken = next_season(tree, seed).shoots.filter(shoot => shoot.bud.kind is :side)
+  expect woken.sum(shoot => shoot.length) >= excess / 8 > 40_000
+}
+
 test "an old tree hardly answers the loss of a twig" {
   var tree = grown(40, 7)
   removal = tree.cut(4685)
