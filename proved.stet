@@ -69,7 +69,7 @@ pub fn grows_back(tree: Tree, steps: [Step], season: Season) -> ProofOnly<Bool> 
     if excess > 0 and report.available > pruned.form.wake_threshold and buds.size > 0 {
       report.handed_out > 0
         and (woken_length(report.shoots) * 8 * 10 >= excess
-          or is_spent(report.shoots.sum(shoot => shoot.share), report.available, pruned.form)
+          or is_spent(report.shoots, report.available, pruned.form)
           or every branch in buds {
             report.shed.has(branch.id) or report.woke.has(Bud { branch: branch.id, kind: :side })
           })

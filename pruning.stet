@@ -196,7 +196,7 @@ pub fn Tree.grow(edit self, season: Season) -> Report {
   // Dormant buds grow an eighth of the loss that's over a tenth, unless buds or growth run out.
   claim regrowth.woken_length(result.shoots) * 80
       >= (old self).missing() * 9 - woods.standing_length(old @wood)
-    or regrowth.is_spent(result.shoots.sum(shoot => shoot.share), result.available, @form)
+    or regrowth.is_spent(result.shoots, result.available, @form)
     or every id, was in old @wood {
       if withering.has_bud_to_wake(was, @form) and @wood[id].fate is :living {
         result.woke.has(Bud { branch: id, kind: :side })
@@ -426,7 +426,7 @@ fn plan_season(
   }
 
   claim regrowth.woken_length(result.shoots) >= wanted
-    or regrowth.is_spent(result.shoots.sum(shoot => shoot.share), available, form)
+    or regrowth.is_spent(result.shoots, available, form)
     or every id, branch in wood {
       if sprouting.can_wake(branch, form) {
         sprouting.grows(result.shoots, Bud { branch: id, kind: :side })

@@ -80,7 +80,7 @@ pub fn plan(
 
   // It stops short of what's wanted only when it runs out of buds or of growth.
   claim woken_length(usual) + woken_length(result) >= wanted
-    or is_spent(usual.sum(shoot => shoot.share) + result.sum(shoot => shoot.share), available, form)
+    or is_spent(usual + result, available, form)
     or every id, branch in wood {
       bud = Bud { branch: id, kind: :side }
       if sprouting.can_wake(branch, form) {
@@ -172,9 +172,18 @@ pub spec fn woken_length(shoots: [Shoot]) -> Int {
   shoots.filter(shoot => shoot.bud.kind is :side).sum(shoot => shoot.length)
 }
 
-// Whether these shares leave too little to wake one more bud. A quarter of what's available may be
-// held back, but not if nothing has been shared out.
-pub spec fn is_spent(shared: Int, available: Int, form: Form) -> Bool {
-  held_back = if shared == 0 { 0 } else { available / 4 }
-  available - held_back - shared <= form.wake_threshold
+// Whether these shoots leave too little to wake one more bud. A quarter of what's available may be
+// held back, but not if nothing grows.
+pub spec fn is_spent(shoots: [Shoot], available: Int, form: Form) -> Bool {
+  held_back = if shoots.size == 0 { 0 } else { available / 4 }
+  available - held_back - shoots.sum(shoot => cost(shoot, form)) <= form.wake_threshold
+}
+
+// A shoot costs its length, or the least share that its bud grows on if that's more. Whatever else
+// the bud was sent hasn't been spent.
+pub spec fn cost(shoot: Shoot, form: Form) -> Int {
+  match shoot.bud.kind {
+    :tip => max(shoot.length, (form.bud_spacing + 1) / 2)
+    :side => max(shoot.length, form.wake_threshold + 1)
+  }
 }

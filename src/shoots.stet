@@ -199,7 +199,7 @@ fn clear_of_ground(direction: Point, start: Point, length: F64) -> Point {
 }
 
 // The shoot comes from a living bud on living wood, and uses all of its share that the form allows.
-// If the bud was dormant, its share passed the threshold.
+// If the bud was dormant, its share passed the threshold, and a tip's was enough not to rest.
 pub spec fn is_allowed(shoot: Shoot, wood: [Branch], form: Form) -> Bool {
   branch = wood.get(shoot.bud.branch) else return false
   most = min(form.longest_shoot, form.reach - branch.distance)
@@ -207,7 +207,7 @@ pub spec fn is_allowed(shoot: Shoot, wood: [Branch], form: Form) -> Bool {
     and 0 < shoot.length
     and shoot.length == min(shoot.share, most)
     and match shoot.bud.kind {
-      :tip => branch.has_tip_bud
+      :tip => branch.has_tip_bud and shoot.share * 2 >= form.bud_spacing
       :side => branch.has_side_bud and shoot.share > form.wake_threshold
     }
 }
