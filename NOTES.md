@@ -2,7 +2,6 @@
 
 ## Open questions
 - **Where does a light cut end?** Losing a fifth of the wood has to be answered, and losing a twig needn't be. The line was drawn at a tenth, since one new shoot on old wood can become a whole limb. So thinning out less than that from a resting tree may get no answer at all.
-- **May regrowth spend a share that another bud couldn't use?** Today it may not, since that share is only available again next season. So when a few buds by the wounds draw nearly all the sap, a tree grows less than its eighth with buds and growth to spare. A default tree of 40 seasons (seed 7) that's stripped of every side shoot grows 50 m where its eighth is 93 m, and keeps 542 buds and 250,000 units. Spending them would regrow it sooner, but use up the last buds on a pollard.
 
 ## Rules that must always hold
 1. No growth is lost or invented. What's handed to buds plus what's stored equals the whole units available that season, and the new wood is exactly as long as what was handed out.
@@ -24,7 +23,7 @@
 - What the leaves gather is rounded down to whole units, and the fraction isn't carried over. A store that's already above the season's `sap` is kept, and nothing is added to it.
 - A quarter of what's available is held back each season, before the rest is shared out. A tree in leaf holds back more if its buds draw too weakly to take it, so an old tree keeps its dormant buds. Regrowth may spend that extra, and takes from the quarter only if the rest is too little to wake one bud.
 - A tree counts the length that's cut from it, over any number of cuts and seasons, and all new growth makes that loss up. Shed wood doesn't count.
-- While the loss is over a tenth of the living wood and the loss together, dormant buds grow at least an eighth of the excess each season, as far as buds and growth allow. Growth runs out once it has all been shared out, even if the buds couldn't use their shares. If too few wake by themselves, those nearest the wounds are given full shares, whatever their light or the leader's dominance. A thick wound goes before a thin one. That can use up the buds low on a trunk, and a stump with none dies.
+- While the loss is over a tenth of the living wood and the loss together, dormant buds grow at least an eighth of the excess each season, as far as buds and growth allow. In such a season no bud is given more than it needs for its shoot, and the report shows those smaller shares. If too few wake by themselves, those nearest the wounds are given full shares, whatever their light or the leader's dominance. A thick wound goes before a thin one. That can use up the buds low on a trunk, and a stump with none dies.
 - A default tree of 20 seasons or more, in default seasons, that loses a fifth or more of its wood by length wakes dormant buds in the next season, and grows at least a tenth of that length within ten, if it's left a bud. It then comes to rest again.
 - A tip rests if its share is under half a `bud_spacing`, and draws less for each season that it has rested.
 - A bud at the end of the form's `reach` doesn't grow or wake, whatever its share.

@@ -93,7 +93,7 @@ These hold for every form, season and history, in each call that returns.
 
 **Regrowth**
 - Say that cuts have taken over a tenth of a tree's wood, in any number of calls and seasons, less what it has grown since. If it starts a season with a dormant bud within reach that isn't dying of age, and has more growth available than the threshold, it grows in that season. It doesn't shed or kill the last such bud.
-- Its dormant buds then grow at least an eighth of the loss that's over the tenth, unless all that weren't shed woke, or too little is left to wake another. What's left counts neither the quarter that's held back nor shares that buds couldn't use, so a hard-cut tree often grows less than the eighth (see NOTES.md).
+- Its dormant buds then grow at least an eighth of the loss that's over the tenth, unless all that weren't shed woke, or too little is left to wake another. What's left is what was available, less the quarter that's held back and the season's shoots. A very short shoot counts as the least share that its bud grows on.
 
 **Panics**
 - `plant`, `branches`, `branch`, `limb`, `cut` and `cut_where` never panic, unless your own function does. Running out of memory isn't covered.

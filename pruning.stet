@@ -437,11 +437,15 @@ fn plan_season(
   outflow = sap.outflow(available, trunk, draws[0], form)
   shares = sap.share_out(wood, draws, form, outflow)
   usual = sprouting.plan(wood, shares, form)
-  regrown = regrowth.plan(wood, loss, wanted, usual.shoots, available, form)
+  unused = available - outflow + usual.unused
+  if wanted == 0 { return Plan { shoots: usual.shoots, unused } }
+
+  // The bud below a thick cut can draw nearly all the sap, which would leave none to regrow with.
+  trimmed = usual.shoots.map(shoot => shoot.trimmed(form))
+  regrown = regrowth.plan(wood, loss, wanted, trimmed, available, form)
   prove regrown.sum(shoot => shoot.length) <= regrown.sum(shoot => shoot.share)
-  prove usual.shoots.sum(shoot => shoot.length) <= usual.shoots.sum(shoot => shoot.share)
-  unused = available - outflow + usual.unused - regrown.sum(shoot => shoot.length)
-  Plan { shoots: usual.shoots + regrown, unused }
+  prove trimmed.sum(shoot => shoot.length) <= trimmed.sum(shoot => shoot.share)
+  Plan { shoots: trimmed + regrown, unused: unused - regrown.sum(shoot => shoot.length) }
 }
 
 // Leaves make a strip along their branch that's two bud spacings wide. The grid's cells are as

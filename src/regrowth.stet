@@ -53,7 +53,8 @@ pub fn Loss.wanted(self, wood: [Branch]) -> Size {
 }
 
 // Returns the shoots that it takes, besides the `usual` ones, for dormant buds to grow what's
-// wanted. A few buds get full shares, since thin ones for them all might wake none.
+// wanted. A few buds get full shares, since thin ones for them all might wake none. The usual
+// shoots have to be trimmed, so that what they can't use is left for the others.
 pub fn plan(
   wood: [Branch],
   loss: Loss,
@@ -63,7 +64,7 @@ pub fn plan(
   form: Form,
 ) -> List<Shoot> {
   proved require usual.sum(shoot => shoot.share) <= available
-  proved require every shoot in usual { shoot.length <= shoot.share }
+  proved require every shoot in usual { shoot.share == cost(shoot, form) }
   proved require woods.is_connected(wood) and every id in loss.branches { id < wood.size }
   claim never panics
   claim usual.sum(shoot => shoot.share) + result.sum(shoot => shoot.share) <= available
@@ -74,9 +75,7 @@ pub fn plan(
   }
 
   claim if wanted == 0 { result.is_empty() }
-  claim every shoot in result {
-    shoot.share <= max(form.longest_shoot, form.wake_threshold + 1)
-  }
+  claim every shoot in result { shoot.share == cost(shoot, form) }
 
   // It stops short of what's wanted only when it runs out of buds or of growth.
   claim woken_length(usual) + woken_length(result) >= wanted
@@ -93,7 +92,7 @@ pub fn plan(
   if still_wanted <= 0 { return [] }
 
   // The tree keeps its reserve, unless the rest is too little to wake even one bud.
-  least_share = form.wake_threshold + 1
+  least_share = sprouting.least_share(:side, form)
   budget = max(sap.spare(available), min(least_share, available))
   var unspent = budget - usual.sum(shoot => shoot.share)
 
@@ -107,8 +106,9 @@ pub fn plan(
     if still_wanted <= 0 or unspent < least_share { break }
     share = min(max(min(still_wanted, form.longest_shoot), least_share), unspent)
     length = sprouting.shoot_length(wood[id], :side, share, form)
-    shoots.push(Shoot { bud: Bud { branch: id, kind: :side }, share, length })
-    unspent -= share
+    shoot = Shoot { bud: Bud { branch: id, kind: :side }, share, length }.trimmed(form)
+    shoots.push(shoot)
+    unspent -= shoot.share
     still_wanted -= length
   }
 

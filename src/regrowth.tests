@@ -59,10 +59,17 @@ test "regrowth leaves the reserve, unless it's needed to wake one bud" {
 }
 
 test "a bud that woke by itself counts, and doesn't wake twice" {
-  usual = [Shoot { bud: Bud { branch: 3, kind: :side }, share: 900, length: 600 }]
+  usual = [Shoot { bud: Bud { branch: 3, kind: :side }, share: 600, length: 600 }]
   expect regrown(600, 9000, usual) == []
   expect regrown(1000, 9000, usual) == [(2, 400, 400)]
-  expect regrown(1000, 1600, usual) == [(2, 300, 300)]
+  expect regrown(1000, 1200, usual) == [(2, 300, 300)]
+}
+
+test "a bud near the end of its reach takes no more than wakes it" {
+  loss = Loss { length: 100, branches: [4] }
+  shoots = plan(stem(), loss, 5000, [], 1000, Form { reach: 410 })
+  expect shoots.map(shoot => (Int(shoot.share), Int(shoot.length)))
+    == [(121, 10), (121, 110), (210, 210), (298, 298)]
 }
 
 test "growth makes up a loss, and then its wounds are forgotten" {

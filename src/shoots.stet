@@ -66,14 +66,22 @@ pub fn shoot_length(branch: Branch, kind: BudKind, share: Units, form: Form) -> 
     (result > 0) == (share > form.wake_threshold)
   }
 
-  is_enough = match kind {
-    :tip => share * 2 >= form.bud_spacing
-    :side => share > form.wake_threshold
-  }
-
-  if not (is_enough and branch.has_bud(kind)) { return 0 }
+  if share < least_share(kind, form) or not branch.has_bud(kind) { return 0 }
   room = max(form.reach - branch.distance, 0)
   min(share, min(form.longest_shoot, room))
+}
+
+// The smallest share that a bud grows on.
+pub fn least_share(kind: BudKind, form: Form) -> Size {
+  match kind {
+    :tip => form.bud_spacing.ceil_div(2)
+    :side => form.wake_threshold + 1
+  }
+}
+
+// Returns the same shoot, with no more of its share than the bud needs to grow it.
+pub fn Shoot.trimmed(self, form: Form) -> Shoot {
+  Shoot { ..self, share: min(@share, max(@length, least_share(@bud.kind, form))) }
 }
 
 pub fn woken_buds(shoots: [Shoot]) -> List<Bud> {
