@@ -148,6 +148,14 @@ test "a tie is refused if it has no direction, or would bury the limb" {
   expect tree.tie(1, vec3(0.0, 1.0, 0.0)) fails :already_removed(1)
 }
 
+test "a seedling that's leaning can be laid flat on the ground" {
+  var tree = Tree.plant()
+  tree.tie(0, vec3(F64(each(1..=9)), 3.0, 0.0))
+  tree.tie(0, vec3(1.0, 0.0, 0.0))
+  end = tree.branches()[0].end
+  expect (end - vec3(100.0, 0.0, 0.0)).length() < 1e-9 and end.y >= 0.0
+}
+
 test "an old tree that has come to rest grows again when it's cut" {
   var tree = grown(80, 1, Form { reach: 1200 })
   expect next_season(tree, 1).shoots == []
