@@ -27,6 +27,29 @@ test "the rules hold through a long life of shedding and clipping" {
   follow(Form { reach: 1500, least_light: 55, bud_life: 12 }, steps)
 }
 
+type Low = Int where 0 <= it <= 3
+
+// The ties go from the foot upward, so each swings a straight stem, whose tip is simple to find.
+test "a tie is refused just if wood would be under the ground, and not on it" (
+  ties: List<(Low, Small, Small, Small)>,
+) {
+  var tree = grown(3, 1, Form { dominance: 100, wobble: 0 })
+  for (id, x, y, z) in ties.sorted_by(tie => tie.0) {
+    direction = vec3(F64(x), F64(y), F64(z))
+    toward = direction.normalize() else continue
+    stem = tree.branches()[id..]
+    tip = stem[0].start + toward.scale(F64(stem.sum(branch => branch.length)))
+    if tip.y < -1e-9 {
+      expect tree.tie(id, direction) fails :into_ground
+    } else {
+      tree.tie(id, direction)
+      expect tree.branches().any(branch => (branch.end - tip).length() < 1e-6)
+    }
+
+    check_shape(tree, history(tree))
+  }
+}
+
 // The proof that nothing panics leaves out three checks on floats. These tests strain them.
 
 test "the rules hold for the smallest and largest plants, at the sharpest angles" {
