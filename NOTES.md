@@ -31,7 +31,7 @@
 - The side buds on the lowest third of a shoot, on the seedling and on leafless wood are weak, and mostly sleep until a cut wakes them. Shade never kills a dormant bud.
 - A limb with no leaves is shed in its fourth bare season running. That includes the trunk. But a tree that's about to regrow from a cut sheds nothing in a season when that would take its last dormant buds.
 - Cutting branch 0 fells the tree for good. A dead tree still accepts seasons, and grows nothing.
-- A tie sets the wood at once, and doesn't hold the shoots that grow afterward. There's no untying, only another tie.
+- A tie sets the wood at once, and doesn't hold the shoots that grow afterward. There's no untying, only another tie. Wood may be tied down onto the ground, but not under it.
 - A shoot that's heading for the ground runs level above it. Branches can pass through each other, and one tree doesn't shade another.
 - Ages count seasons, so new wood has age 0. Wood thickens by the leaves that it carries, so bare wood doesn't.
 - A tree has a largest size, which the README gives, and `grow` panics past it. It comes from the range of an Int, and no real plant comes near it.

@@ -2,6 +2,9 @@
 
 import ./wood { Point }
 
+// In millimetres. It's well over the error of swinging a stem that's a kilometre long.
+const rounding = 1e-7
+
 // Turns a point about an axis through the origin, which is a unit vector. The angle is in radians.
 pub fn turned(point: Point, axis: Point, angle: F64) -> Point {
   along = axis.scale(axis.dot(point))
@@ -28,7 +31,11 @@ pub fn Swing.between(from: Point, to: Point, pivot: Point) -> Swing {
 
 pub fn Swing.turn(self, direction: Point) -> Point { turned(direction, @axis, @angle) }
 
-pub fn Swing.move(self, point: Point) -> Point { @pivot + @turn(point - @pivot) }
+// A point that only rounding takes under the ground is left on it.
+pub fn Swing.move(self, point: Point) -> Point {
+  moved = @pivot + @turn(point - @pivot)
+  if -rounding < moved.y < 0.0 { Point { ..moved, y: 0.0 } } else { moved }
+}
 
 // Returns the unit vector along any finite vector but zero, however long or short it is.
 pub fn unit(direction: Point) -> Point? {
