@@ -156,6 +156,23 @@ test "a seedling that's leaning can be laid flat on the ground" {
   expect (end - vec3(100.0, 0.0, 0.0)).length() < 1e-9 and end.y >= 0.0
 }
 
+test "a stem that's tied again and again, the same way or back, stays where it's put" {
+  var tree = grown(3, 1, Form { dominance: 100, wobble: 0 })
+  (id, first, turn) = each(
+    (3, vec3(2.0, 1.0, 2.0), 1.0),
+    (0, vec3(2.0, 0.0, 1.0), 1.0),
+    (0, vec3(2.0, 0.0, 1.0), -1.0),
+    (3, vec3(9.0, 1.0, 2.0), -1.0),
+  )
+
+  var toward = first.normalize_or_zero()
+  for _ in 0..100 {
+    tree.tie(id, toward)
+    expect (tree.branches()[id].direction() - toward).length() < 1e-12
+    toward = toward.scale(turn)
+  }
+}
+
 test "an old tree that has come to rest grows again when it's cut" {
   var tree = grown(80, 1, Form { reach: 1200 })
   expect next_season(tree, 1).shoots == []
