@@ -26,7 +26,16 @@ pub data Swing { pivot: Point, axis: Point, angle: F64 }
 // Returns the smallest swing that takes one unit vector to another.
 pub fn Swing.between(from: Point, to: Point, pivot: Point) -> Swing {
   across = from.cross(to)
-  Swing { pivot, axis: square_to(from, across), angle: across.length().atan2(from.dot(to)) }
+
+  // Any error that the axis leaves would grow with each tie. So even the slightest turn has its own
+  // axis, and for a turn right round, where many would do, it leans equally to both directions.
+  axis = if from.dot(to) > 0.0 {
+    square_to(from, across.normalize_or_zero())
+  } else {
+    square_to((from - to).normalize_or_zero(), across)
+  }
+
+  Swing { pivot, axis, angle: axis.dot(across).atan2(from.dot(to)) }
 }
 
 pub fn Swing.turn(self, direction: Point) -> Point { turned(direction, @axis, @angle) }

@@ -268,7 +268,7 @@ fn check_tie(edit tree: Tree, id: Int, direction: Point, before: [Branch]) {
   expect after.size == before.size
   longest = direction.max_abs_component()
   toward = direction.map(part => part / longest).normalize_or_zero()
-  expect (after[id].direction() - toward).length() < 1e-5
+  expect (after[id].direction() - toward).length() < 1e-8
   for branch in before {
     now = after[branch.id]
     if branch.is_living() and descends(before, branch, each => each.id == id) {
