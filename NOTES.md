@@ -1,7 +1,9 @@
 # Notes
 
 ## Open questions
-- **Where does a light cut end?** Losing a fifth of the wood has to be answered, and losing a twig needn't be. The line was drawn at a tenth, since one new shoot on old wood can become a whole limb. So thinning out less than that from a resting tree may get no answer at all.
+- **Where does a light cut end?** Losing a fifth of the wood has to be answered, and losing a twig needn't be. The line was drawn at a tenth, since one new shoot on old wood can become a whole limb. So thinning out less than that from a resting tree may get no answer at all. A default tree of 40 seasons (seed 2) that loses branch 11, a limb of 95 m, grows 0.3 m in the next 60.
+- **Should regrowth leave some buds low on the trunk?** Today it wakes them all if its eighth needs them, and a shoot that's later shed leaves no bud. So one hard cut can make a later one fatal. Of 20 default trees cut back to 2 m at 30 seasons, 16 die when they're cut to 600 mm at 50, and none dies without the first cut. Sparing low buds would sometimes miss the eighth. A new bud where a shoot is shed would change how uncut trees grow.
+- **Should a seedling that has rested too long start again?** A resting tip draws less each season, whatever it rested for. So a default seedling that's kept dark for 50 seasons never grows, though it lives and fills its store. After 45 it recovers. Letting it start again would change how uncut trees grow.
 
 ## Rules that must always hold
 1. No growth is lost or invented. What's handed to buds plus what's stored equals the whole units available that season, and the new wood is exactly as long as what was handed out.

@@ -64,7 +64,7 @@ A `Season` has a `seed`, which is your random number, `sunlight` (100% by defaul
 ## How a tree answers
 - Cut a leader, and the buds just below it wake, more strongly the thicker the wood was.
 - Cut a side shoot at its base, or cut back to one, and there's no such surge. The rest of the tree shares the growth, and a wound at the base forms a new dormant bud.
-- Cut hard, and the tree regrows from its store, at any age and wherever the cuts fall, if you leave it a dormant bud within reach. Once it's missing over a tenth of its wood, by one cut or many, it sends up strong shoots around the wounds. It may grow back denser than it was.
+- Cut hard, and the tree regrows from its store, at any age and wherever the cuts fall, if you leave it a dormant bud within reach. Once it's missing over a tenth of its wood, by one cut or many, it sends up strong shoots around the wounds. It may grow back denser than it was. That can use up the buds low on the trunk, so look at `has_bud(:side)` before you cut it lower still.
 - Tie a leader flat, and it slows down while its side shoots catch up.
 - Leave it, and shaded tips die, bare limbs drop, and at its full size it comes to rest until it's cut. Thinning out a little may not rouse it, and after regrowing it rests again.
 
@@ -72,7 +72,7 @@ A `Season` has a `seed`, which is your random number, `sunlight` (100% by defaul
 A default tree has about 9,000 branches after 20 seasons, and a season takes about a millisecond. A 30 m tree with 10 million units of sap has 700,000 after 60, and takes under 0.2 s, or about half as long again while it regrows from a hard cut. Removed branches are remembered, so time and memory follow all the wood that a tree has ever had, at about 300 bytes a branch while it grows. A season can add a branch for each `bud_spacing` of `sap`, or more with a low `wake_threshold`, and nothing else limits that.
 
 ## What's proved
-These hold for every form, season and history, in each call that returns.
+These hold for every form, season and history, in each call that returns. The proofs trust the parts of Stet's own libraries that aren't proved.
 
 **Growth**
 - Growth handed to buds plus growth stored equals what was available, which is the earlier store plus what was gathered. The new wood is exactly as long as what was handed out.
@@ -89,7 +89,7 @@ These hold for every form, season and history, in each call that returns.
 **Cuts and ties**
 - `cut` and `cut_where` remove exactly the branches that you chose and what grows from them, and return exactly those and their buds. The stub of a side shoot gains a weak bud, and no other branch changes. Which way that bud faces is only tested.
 - `limb` returns exactly what `cut` would take. `tie` gives all of that the same swing, and changes nothing else. That the swing keeps the limb's shape and points it your way is only tested.
-- `cut`, `tie` and `limb` are refused just for the reasons under Calls, and then change nothing. Which `Refusal` you get, and which directions count as zero or not finite, are only tested.
+- `cut`, `tie` and `limb` are refused just for the reasons under Calls, and then change nothing. Which `Refusal` you get, which directions count as zero or not finite, and which ties would put wood underground are only tested.
 
 **Regrowth**
 - Say that cuts have taken over a tenth of a tree's wood, in any number of calls and seasons, less what it has grown since. If it starts a season with a dormant bud within reach that isn't dying of age, and has more growth available than the threshold, it grows in that season. It doesn't shed or kill the last such bud.
@@ -104,4 +104,4 @@ These hold for every form, season and history, in each call that returns.
 - Three checks on floats would panic: that a position is near enough to the origin for the shade grid, that a fork's part of the sap is from 0 to 1, and that a direction can be normalized. `tie` has only the last. That they always pass is only tested, with extreme forms, arbitrary directions and thousands of ties.
 
 ### Only tested
-Besides what's named above: how much light is gathered, how large each share is, how much wood thickens, how a shoot is divided into branches, where regrowth comes and that it stops, the answers under "How a tree answers", and the rest of the geometry, including that a branch's ends stay `length` apart and above the ground. That the same inputs give the same tree is tested too, and the compiler checks that no call uses a clock or outside randomness.
+Besides what's named above: how much light is gathered, how large each share is, that an uncut tree grows at all, how much wood thickens, how a shoot is divided into branches and buds, the `distance` by which a bud is judged to be within reach, where regrowth comes and that it stops, the answers under "How a tree answers", and the rest of the geometry, including that a branch's ends stay `length` apart and above the ground. That the same inputs give the same tree is tested too, and the compiler checks that no call uses a clock or outside randomness.
