@@ -54,6 +54,12 @@ pub fn grow_for(edit tree: Tree, seasons: Int, seed: u64) -> Int {
   handed_out
 }
 
+// Cuts every branch that ends above this height, and returns the ids of the head that's left.
+pub fn top_at(edit tree: Tree, millimetres: Int) -> Set<Size> {
+  _ = tree.cut_where(branch => branch.end.y > F64(millimetres))
+  Set.of(tree.branches().map(branch => branch.id))
+}
+
 // Whether it has a dormant bud within reach, which won't die of age before it can grow.
 pub fn has_bud_to_wake(tree: Tree) -> Bool {
   tree.branches().any(branch => {

@@ -1,0 +1,83 @@
+// What a shoot does for the tree when it's cut in its first winter, as a pollard's are.
+
+import pruning { Form, Season, Tree }
+import ./orchard { grow_for, grown, next_season, top_at }
+
+// Tops a tree, and cuts it back to that head at intervals for 30 seasons. Returns what it handed
+// out before each of those cuts.
+fn pollard(edit tree: Tree, height: Int, interval: Int, seed: u64) -> List<Int> {
+  head = top_at(edit tree, height)
+  var crops = List<Int>()
+  for _ in 0..30 / interval {
+    crops.push(grow_for(edit tree, interval, seed))
+    _ = tree.cut_where(branch => not head.has(branch.id))
+  }
+
+  crops
+}
+
+test "a pollard keeps its strength when it's cut every winter, or every second" {
+  (interval, least) = each((1, 15_000), (2, 75_000))
+  var tree = grown(8, 1)
+  crops = pollard(edit tree, 1500, interval, 1)
+  for crop in crops { expect crop * 2 >= crops[0] and crop >= least }
+}
+
+test "a pollard doesn't shed the wood that sprouted last summer" {
+  var tree = grown(8, 1), carriers = carriers_of_new_wood(tree)
+  head = top_at(edit tree, 1500)
+  expect head.size == 347
+  for _ in 0..30 {
+    expect tree.grow(Season { seed: 1 }).shed.filter(id => carriers.has(id)) == []
+    carriers = carriers_of_new_wood(tree)
+    _ = tree.cut_where(branch => not head.has(branch.id))
+  }
+}
+
+// The branches that have wood of age 0 anywhere beyond them.
+fn carriers_of_new_wood(tree: Tree) -> Set<Size> {
+  var carriers = Set<Size>()
+  for branch in tree.branches().reversed() {
+    bud = branch.origin else continue
+    if branch.age == 0 or carriers.has(branch.id) { carriers.add(bud.branch) }
+  }
+
+  carriers
+}
+
+// Its one branch is too old to sprout, so it has only the shoots that were cut to gather from.
+fn stump() -> Tree {
+  var tree = grown(5, 1, Form { bud_life: 3 })
+  expect tree.stored == 7255 and next_season(tree, 1).gathered == 48_477
+  _ = tree.cut(1)
+  expect tree.branches().size == 1 and tree.stored == 7255
+  tree
+}
+
+test "shoots that are cut in their first winter feed the tree once" {
+  var tree = stump()
+  expect 0 < tree.grow(Season { seed: 1 }).gathered <= 48_477
+  expect tree.grow(Season { seed: 1 }).gathered == 0
+}
+
+test "cut shoots gather nothing without sun or sap, and don't wait for a better season" {
+  var tree = stump()
+  expect tree.grow(each(Season { seed: 1, sunlight: 0 }, Season { seed: 1, sap: 0 })).gathered == 0
+  expect tree.grow(Season { seed: 1 }).gathered == 0
+}
+
+test "a felled tree gathers nothing, even for shoots that were cut before it fell" {
+  var tree = if each(true, false) { stump() } else { grown(5, 1, Form { bud_life: 3 }) }
+  _ = tree.cut(0)
+  for _ in 0..6 { expect tree.grow(Season { seed: 1 }).gathered == 0 }
+}
+
+test "wood that carried a cut shoot has four more bare seasons before it's shed" {
+  var tree = stump()
+  for bare_seasons in 0..4 {
+    expect tree.grow(Season { seed: 1 }).shed == []
+    expect tree.branches()[0].bare_seasons == bare_seasons
+  }
+
+  expect tree.grow(Season { seed: 1 }).shed == [0]
+}
