@@ -3,6 +3,7 @@
 import ./pruning { Bud, Point, Season, Tree }
 import ./src/regrowth { is_spent, woken_length }
 import ./src/withering { has_bud_to_wake }
+import ./src/wood { is_in_limb }
 
 // `cut_where` is proved for the functions that it's given here. A list of ids stands for them all,
 // since any function chooses some list of a tree's branches.
@@ -74,6 +75,34 @@ pub fn grows_back(tree: Tree, steps: [Step], season: Season) -> ProofOnly<Bool> 
             report.shed.has(branch.id) or report.woke.has(Bud { branch: branch.id, kind: :side })
           })
     }
+  )
+}
+
+// Whatever is cut or tied between two seasons, the second sheds no wood that carried a new shoot
+// in the first. It gathers no more than the first's leaves could, so no shoot that was cut before
+// then feeds the tree again.
+pub fn remembers_summer(tree: Tree, last: Season, steps: [Step], next: Season) -> ProofOnly<Bool> {
+  claim result
+
+  var pruned = copy tree
+  _ = pruned.grow(last)
+  spec summer = pruned.all_wood()
+  for step in steps {
+    match step {
+      :grow(_) => continue
+      :cut(chosen) => _ = pruned.cut(chosen) catch _ { continue }
+      :clip(chosen) => _ = pruned.cut_where(branch => chosen.has(branch.id))
+      :tie(chosen, direction) => pruned.tie(chosen, direction) catch _ { continue }
+    }
+  }
+
+  report = pruned.grow(next)
+  spec leaves = summer.sum(branch => if branch.has_leaves() { branch.length } else { 0 })
+  proof_only(
+    report.gathered * 100 <= leaves * 4 * next.sunlight and every id,
+    shoot in summer {
+      every carrier in report.shed { not (shoot.age == 0 and is_in_limb(summer, id, carrier)) }
+    },
   )
 }
 

@@ -382,6 +382,9 @@ pub fn Tree.limb(self, id: Int) -> List<BranchId> fails Refusal {
 // The length that was cut, and hasn't been made up by growth since.
 internal spec fn Tree.missing(self) -> Int { @loss.length }
 
+// Every branch that it has ever had, each at its own id.
+internal spec fn Tree.all_wood(self) -> [Branch] { @wood }
+
 spec fn is_swung(before: [Branch], after: [Branch], first: Int, swing: Swing) -> Bool {
   after.size == before.size and every id, was in before {
     if woods.is_in_limb(before, id, first) {

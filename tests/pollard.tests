@@ -1,6 +1,7 @@
 // What a shoot does for the tree when it's cut in its first winter, as a pollard's are.
 
 import pruning { Form, Season, Tree }
+import vectors { vec3 }
 import ./orchard { grow_for, grown, next_season, top_at }
 
 // Tops a tree, and cuts it back to that head at intervals for 30 seasons. Returns what it handed
@@ -21,6 +22,53 @@ test "a pollard keeps its strength when it's cut every winter, or every second" 
   var tree = grown(8, 1)
   crops = pollard(edit tree, 1500, interval, 1)
   for crop in crops { expect crop * 2 >= crops[0] and crop >= least }
+}
+
+type Age = Int where 5 <= it <= 30
+type Height = Int where 300 <= it <= 2000
+type Interval = Int where 1 <= it <= 2
+
+test "any pollard grows at least half as much between cuts as it did after its topping" (
+  seed: u64,
+  age: Age,
+  height: Height,
+  interval: Interval,
+) {
+  set_time_limit(120s)
+  var tree = grown(age, seed)
+  crops = pollard(edit tree, height, interval, seed)
+  for crop in crops { expect crop * 2 >= crops[0] > 0 }
+}
+
+type Small = Int where -2 <= it <= 2
+
+// A branch is picked by its number, counting round the living ones above the foot of the trunk.
+type Chore = cut(u16) | tie(u16, Small, Small, Small)
+
+test "cut shoots gather what they would have if left, whatever order they're cut and tied in" (
+  seed: u64,
+  chores: List<Chore>,
+  next: Season,
+) {
+  // After this, all of the tree's leaves are on new shoots.
+  var tree = grown(5, seed)
+  _ = tree.cut_where(branch => branch.has_leaves())
+  _ = tree.grow(Season { seed })
+
+  var untouched = copy tree
+  for chore in chores {
+    ids = tree.branches()[1..].map(branch => branch.id)
+    if ids.is_empty() { break }
+    match chore {
+      :cut(pick) => _ = tree.cut(ids[Int(pick) % ids.size])
+      :tie(pick, x, y, z) => {
+        tree.tie(ids[Int(pick) % ids.size], vec3(F64(x), F64(y), F64(z))) catch _ { continue }
+      }
+    }
+  }
+
+  _ = tree.cut_where(branch => branch.age == 0)
+  expect tree.grow(next).gathered == untouched.grow(next).gathered
 }
 
 test "a pollard doesn't shed the wood that sprouted last summer" {

@@ -114,18 +114,23 @@ test "rounding doesn't build up over thousands of ties" {
 // Takes each step on two trees, which have to stay the same.
 fn follow(form: Form, steps: [Step]) {
   var tree = Tree.plant(form), twin = Tree.plant(form), uncut_length = living_length(tree)
+  var summer = tree.branches()
   for step in steps {
     before = history(tree)
 
     // A tree can be four times larger each season, so the walk ends before it gets slow.
     if before.size > 3000 { return }
-    take_step(edit tree, step, before)
+    cut_shoots = summer.filter(was => was.age == 0 and before[was.id].fate is :cut)
+    take_step(edit tree, step, before, cut_shoots)
     match step {
-      :grow(_) | :grow_well(_) => uncut_length = living_length(tree)
+      :grow(_) | :grow_well(_) => {
+        uncut_length = living_length(tree)
+        summer = tree.branches()
+      }
       else => check_grows_back(tree, uncut_length, Season { seed: 1 })
     }
 
-    take_step(edit twin, step, before)
+    take_step(edit twin, step, before, cut_shoots)
     expect history(twin) == history(tree) and twin.stored == tree.stored
     check_wood_endures(before, history(tree))
     check_shape(tree, history(tree))
@@ -138,10 +143,10 @@ fn history(tree: Tree) -> List<Branch> {
   all
 }
 
-fn take_step(edit tree: Tree, step: Step, before: [Branch]) {
+fn take_step(edit tree: Tree, step: Step, before: [Branch], cut_shoots: [Branch]) {
   match step {
-    :grow(season) => check_season(edit tree, season, before)
-    :grow_well(seed) => check_season(edit tree, Season { seed }, before)
+    :grow(season) => check_season(edit tree, season, before, cut_shoots)
+    :grow_well(seed) => check_season(edit tree, Season { seed }, before, cut_shoots)
     :cut(pick) => {
       id = Int(pick) % before.size
       expected = if before[id].is_living() { some(tree.limb(id)) } else { none }
@@ -163,7 +168,8 @@ fn take_step(edit tree: Tree, step: Step, before: [Branch]) {
   }
 }
 
-fn check_season(edit tree: Tree, season: Season, before: [Branch]) {
+// `cut_shoots` is the wood that grew last season, and has been cut since.
+fn check_season(edit tree: Tree, season: Season, before: [Branch], cut_shoots: [Branch] = []) {
   stored = tree.stored
   report = tree.grow(season)
   after = history(tree)
@@ -198,22 +204,31 @@ fn check_season(edit tree: Tree, season: Season, before: [Branch]) {
     expect not now.is_living() or now.age == branch.age + 1
   }
 
-  check_rings(before, after)
+  in_leaf = before.filter(branch => branch.has_leaves()) + cut_shoots
+  most_gathered = in_leaf.sum(branch => branch.length) * 4 * season.sunlight / 100
+  expect report.gathered <= if before[0].is_living() { most_gathered } else { 0 }
+  check_carriers(before, after, in_leaf)
   check_pieces(report, new_wood, tree.form)
 }
 
-// Each millimetre of leafy wood adds the same area to all the wood between it and the ground.
-fn check_rings(before: [Branch], after: [Branch]) {
-  var areas = before.map(branch => branch.thickness * branch.thickness)
-  for leafy in before.filter(branch => branch.has_leaves()) {
+// Each millimetre of leafy wood adds the same area to all the living wood between it and the
+// ground, and none of that is bare.
+fn check_carriers(before: [Branch], after: [Branch], in_leaf: [Branch]) {
+  var carried = List.filled(before.size, 0)
+  for leafy in in_leaf {
     var below = some(leafy.id)
     while below is some(id) {
-      areas[id] += 8000 * leafy.length
+      carried[id] += leafy.length
       below = before[id].origin?.branch
     }
   }
 
-  for id, area in areas { expect after[id].thickness == area.isqrt() }
+  for was in before.filter(branch => branch.is_living()) {
+    now = after[was.id]
+    expect now.thickness == (was.thickness * was.thickness + 8000 * carried[was.id]).isqrt()
+    expect now.bare_seasons == if carried[was.id] > 0 { 0 } else { was.bare_seasons + 1 }
+    expect now.is_living() or now.bare_seasons >= 4
+  }
 }
 
 // A shoot has a bud about every `bud_spacing`, and those on its lowest third are weak.
