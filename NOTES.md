@@ -14,6 +14,8 @@
 6. A cut or a tie removes or moves only the limb that I chose, and one that's refused changes nothing.
 7. The same form, seasons, seeds, cuts and ties always give the same tree.
 8. A tree that I cut hard grows back, if I leave it a bud and growth to spend. That's a dormant bud within reach that isn't dying of age, and more growth available than the threshold. Regrowth is paid for from what's available, and rule 3 holds for it too.
+9. Wood that carried a new shoot last season isn't shed in this one, whatever I've cut.
+10. No growth is invented for a cut shoot. It feeds the tree once at most, and only in a season with sunlight.
 
 ## Other rules
 - A unit of growth is a millimetre of new shoot. "Handed to buds" is what they turn into wood. A share that a bud can't use counts as stored, and is available again next season.
@@ -22,11 +24,13 @@
 - A new shoot may grow where one was cut off, from a new bud at the wound. It's a new branch with a new id, and the removed one stays removed.
 - Random numbers are supplied as one seed with each season.
 - Leaves grow on wood for its first two seasons, and at every living tip. `sunlight` changes what they gather, but not which tips count as shaded.
+- A shoot that's cut in its first winter, at age 0, counts as in leaf for the next season, and casts no shade on what's left. It gathers by the light that it had before any of that winter's cuts and ties, under the new season's `sunlight` and `sap`. The wood that carried it isn't bare in that season, and thickens for it. Older wood gathers nothing once it's cut, and nor does a felled tree.
 - What the leaves gather is rounded down to whole units, and the fraction isn't carried over. A store that's already above the season's `sap` is kept, and nothing is added to it.
 - A quarter of what's available is held back each season, before the rest is shared out. A tree in leaf holds back more if its buds draw too weakly to take it, so an old tree keeps its dormant buds. Regrowth may spend that extra, and takes from the quarter only if the rest is too little to wake one bud.
 - A tree counts the length that's cut from it, over any number of cuts and seasons, and all new growth makes that loss up. Shed wood doesn't count.
 - While the loss is over a tenth of the living wood and the loss together, dormant buds grow at least an eighth of the excess each season, as far as buds and growth allow. In such a season no bud is given more than it needs for its shoot, and the report shows those smaller shares. If too few wake by themselves, those nearest the wounds are given full shares, whatever their light or the leader's dominance. A thick wound goes before a thin one. That can use up the buds low on a trunk, and a stump with none dies.
 - A default tree of 20 seasons or more, in default seasons, that loses a fifth or more of its wood by length wakes dormant buds in the next season, and grows at least a tenth of that length within ten, if it's left a bud. It then comes to rest again.
+- A default tree of 5 seasons or more that's topped between 300 mm and 2 m, and cut back to that head every winter or every second, keeps its strength. In 30 default seasons, it grows at least half as much between any cut and the next as it did after the topping.
 - A tip rests if its share is under half a `bud_spacing`, and draws less for each season that it has rested.
 - A bud at the end of the form's `reach` doesn't grow or wake, whatever its share.
 - Each branch has one side bud, which grows at most once. Cutting a side shoot off at its base makes a new weak one there, a `bud_turn` further round. A shed shoot leaves none.

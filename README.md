@@ -65,6 +65,7 @@ A `Season` has a `seed`, which is your random number, `sunlight` (100% by defaul
 - Cut a leader, and the buds just below it wake, more strongly the thicker the wood was.
 - Cut a side shoot at its base, or cut back to one, and there's no such surge. The rest of the tree shares the growth, and a wound at the base forms a new dormant bud.
 - Cut hard, and the tree regrows from its store, at any age and wherever the cuts fall, if you leave it a dormant bud within reach. Once it's missing over a tenth of its wood, by one cut or many, it sends up strong shoots around the wounds. It may grow back denser than it was. That can use up the buds low on the trunk, so look at `has_bud(:side)` before you cut it lower still.
+- Cut it back to the same head every winter or two, as a pollard or a vine is, and it keeps its strength. A shoot that's cut in its first winter has had a summer in leaf, so the next season gathers for it, and the wood that carried it isn't bare.
 - Tie a leader flat, and it slows down while its side shoots catch up.
 - Leave it, and shaded tips die, bare limbs drop, and at its full size it comes to rest until it's cut. Thinning out a little may not rouse it, and after regrowing it rests again.
 
@@ -76,13 +77,15 @@ These hold for every form, season and history, in each call that returns. The pr
 
 **Growth**
 - Growth handed to buds plus growth stored equals what was available, which is the earlier store plus what was gathered. The new wood is exactly as long as what was handed out.
+- A season gathers no more than the last summer's leaves could in full light, at the new season's `sunlight`. So a cut shoot feeds the tree once at most, and never without sun. A felled tree gathers nothing.
 - All new wood comes from the shoots in the report. Each is from a living bud, and a dormant bud's share was over the threshold. A shoot is as long as its share, unless `longest_shoot` or `reach` stops it.
 - No bud grows twice in a season, and the wood from each bud is exactly as long as its shoot in the report. No bud ever has two living shoots.
 - No branch ever gets thinner or changes its `length`. A season moves no wood, and adds one to the age of each branch that lives through it.
 - A removed branch never changes again, and nothing grows from it. Every living branch but the first has a living parent, and starts exactly where that ends.
 
 **Shedding and dying**
-- A branch is shed only when its limb has had no leaves for four seasons running. It's always shed then, unless the tree is regrowing and that would take its last dormant buds.
+- A branch is shed only when its limb has had no leaves for four seasons running, counting a shoot that was cut in its first winter as one more season's leaves. It's always shed then, unless the tree is regrowing and that would take its last dormant buds.
+- Wood that carried a new shoot last season isn't shed in this one, whatever was cut or tied in between.
 - A bud dies just if its wood is shed, it's a tip with less than `least_light`, or it's a dormant bud that has reached `bud_life`. How much light a tip gets is only tested.
 - `shed`, `died` and `woke` list exactly those branches and buds, once each. Any other bud that didn't grow is still there.
 
@@ -104,4 +107,4 @@ These hold for every form, season and history, in each call that returns. The pr
 - Three checks on floats would panic: that a position is near enough to the origin for the shade grid, that a fork's part of the sap is from 0 to 1, and that a direction can be normalized. `tie` has only the last. That they always pass is only tested, with extreme forms, arbitrary directions and thousands of ties.
 
 ### Only tested
-Besides what's named above: how much light is gathered, how large each share is, that an uncut tree grows at all, how much wood thickens, how a shoot is divided into branches and buds, the `distance` by which a bud is judged to be within reach, where regrowth comes and that it stops, the answers under "How a tree answers", and the rest of the geometry, including that a branch's ends stay `length` apart and above the ground. That the same inputs give the same tree is tested too, and the compiler checks that no call uses a clock or outside randomness.
+Besides what's named above: how much light is gathered, that a cut shoot gathers any, how large each share is, that an uncut tree grows at all, how much wood thickens, how a shoot is divided into branches and buds, the `distance` by which a bud is judged to be within reach, where regrowth comes and that it stops, the answers under "How a tree answers", and the rest of the geometry, including that a branch's ends stay `length` apart and above the ground. That the same inputs give the same tree is tested too, and the compiler checks that no call uses a clock or outside randomness.

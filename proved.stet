@@ -3,7 +3,7 @@
 import ./pruning { Bud, Point, Season, Tree }
 import ./src/regrowth { is_spent, woken_length }
 import ./src/withering { has_bud_to_wake }
-import ./src/wood { is_in_limb }
+import ./src/wood { carries_leaves, grew_out_of, is_in_limb, is_leafy, leafy_length }
 
 // `cut_where` is proved for the functions that it's given here. A list of ids stands for them all,
 // since any function chooses some list of a tree's branches.
@@ -87,7 +87,15 @@ pub fn remembers_summer(tree: Tree, last: Season, steps: [Step], next: Season) -
   var pruned = copy tree
   _ = pruned.grow(last)
   spec summer = pruned.all_wood()
+  spec first_new = pruned.first_new_id()
   for step in steps {
+    invariant pruned.first_new_id() == first_new and pruned.all_wood().size == summer.size
+    invariant every id, now in pruned.all_wood() {
+      now.origin == summer[id].origin
+        and now.length == summer[id].length
+        and (summer[id].has_leaves() or not is_leafy(now, first_new))
+    }
+
     match step {
       :grow(_) => continue
       :cut(chosen) => _ = pruned.cut(chosen) catch _ { continue }
@@ -96,8 +104,26 @@ pub fn remembers_summer(tree: Tree, last: Season, steps: [Step], next: Season) -
     }
   }
 
-  report = pruned.grow(next)
+  spec winter = pruned.all_wood()
   spec leaves = summer.sum(branch => if branch.has_leaves() { branch.length } else { 0 })
+  prove leafy_length(winter, first_new) <= leaves
+  prove every id in 0..summer.size {
+    every carrier in 0..summer.size {
+      if is_in_limb(summer, id, carrier) { grew_out_of(winter, id, carrier) }
+    }
+  }
+
+  prove every id, shoot in summer {
+    every carrier in 0..summer.size {
+      if shoot.age == 0 and is_in_limb(summer, id, carrier) {
+        carries_leaves(winter, carrier, first_new)
+      }
+    }
+  }
+
+  report = pruned.grow(next)
+  prove every carrier in report.shed { not carries_leaves(winter, carrier, first_new) }
+  prove report.gathered * 100 <= leaves * 4 * next.sunlight
   proof_only(
     report.gathered * 100 <= leaves * 4 * next.sunlight and every id,
     shoot in summer {

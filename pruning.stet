@@ -76,6 +76,10 @@ pub type Tree {
   loss: Loss = Loss {},
   // The length of all the wood that it has ever had.
   total_length: Size,
+  // The wood from this id on grew last season, and has had a summer in leaf even if it's now cut.
+  first_new: BranchId = 0,
+  // Last summer's leafy wood as it stood then, which the winter's first cut or tie saves.
+  summer: List<Branch>? = none,
 }
   // No branch floats in the air.
   claim @wood.size > 0 and woods.is_connected(@wood) and woods.is_joined(@wood)
@@ -87,6 +91,9 @@ pub type Tree {
   claim @total_length == woods.total_length(@wood) and @total_length <= woods.most_wood
   claim @loss.length + woods.standing_length(@wood) <= @total_length
   claim every id in @loss.branches { id < @wood.size }
+  claim if @summer is some(leafy) {
+    every branch in leafy { branch.id < @wood.size }
+  }
   claim every branch in @wood { branch.bare_seasons <= @age and branch.age <= @age }
   // Wood never gets thinner or shorter, and what's removed stays as it was.
   claim every pub method { woods.endures(old @wood, @wood) }
@@ -127,9 +134,15 @@ pub fn Tree.grow(edit self, season: Season) -> Report {
   claim woods.total_length(@wood) == woods.total_length(old @wood) + result.handed_out
   claim result.shoots.sum(shoot => shoot.share) <= result.available
 
+  // Only leaves in the sun gather, and a shoot that was cut counts for just the one season.
+  claim result.gathered * 100 <= woods.leafy_length(old @wood, old @first_new) * 4 * season.sunlight
+  claim @first_new == old @wood.size
+  claim woods.is_standing(old @wood, 0) or result.gathered == 0
+
   // All new wood comes from the shoots in the report, and each of those was allowed to grow.
   claim every shoot in result.shoots { sprouting.is_allowed(shoot, old @wood, @form) }
   claim sprouting.grew_from(result.shoots, old @wood.size, @wood)
+  claim every id in old @wood.size..@wood.size { @wood[id].fate is :living and @wood[id].age == 0 }
 
   // No bud grows twice, and each shoot's own wood is as long as the report says.
   claim sprouting.has_no_bud_twice(result.shoots)
@@ -150,6 +163,7 @@ pub fn Tree.grow(edit self, season: Season) -> Report {
   claim withering.sheds_by_rule(
     old @wood,
     @wood,
+    old @first_new,
     @form,
     is_short and result.available > @form.wake_threshold,
   )
@@ -206,16 +220,17 @@ pub fn Tree.grow(edit self, season: Season) -> Report {
   claim @missing() == max((old self).missing() - result.handed_out, 0)
 
   shade = cast_shade(@wood, @form)
-  light = @wood.map(branch => shade.light_at(branch.end))
-  loads = sap.gather(@wood, light)
-  gathered = sap.harvest(loads[0], season, @stored)
+  var light = @wood.map(branch => shade.light_at(branch.end))
+  if @summer.take() is some(summer) { light_cut_shoots(edit light, @wood, summer, @form) }
+  loads = sap.gather(@wood, light, @first_new)
+  gathered = if @wood[0].is_living() { sap.harvest(loads[0], season, @stored) } else { 0 }
   available = @stored + gathered
   if @total_length + available > woods.most_wood or @age == Size.largest() { woods.outgrown() }
 
   wanted = @loss.wanted(@wood)
   is_regrowing = wanted > 0 and available > @form.wake_threshold
   leaves = loads.map(load => load.leaves)
-  withered = withering.wither(edit @wood, leaves, light, @form, is_regrowing)
+  withered = withering.wither(edit @wood, leaves, light, @form, is_regrowing, @first_new)
 
   spec withered_wood = @wood
   Plan { shoots, unused } = plan_season(@wood, light, loads[0], @loss, wanted, available, @form)
@@ -225,7 +240,7 @@ pub fn Tree.grow(edit self, season: Season) -> Report {
 
   prove every id, was in old @wood {
     if was.has_leaves() {
-      woods.is_in_limb(old @wood, id, id) and woods.carries_leaves(old @wood, id)
+      woods.grew_out_of(old @wood, id, id) and woods.carries_leaves(old @wood, id, @first_new)
     }
   }
 
@@ -233,6 +248,7 @@ pub fn Tree.grow(edit self, season: Season) -> Report {
 
   // Each season has its own stream, so a caller may use one seed for them all.
   var rng = random.stream(season.seed, @age)
+  @first_new = @wood.size
   sprouting.sprout_all(edit @wood, shoots, @form, shade, edit rng)
   prove every id, was in withered_wood { @wood[id].fate == was.fate }
 
@@ -262,6 +278,7 @@ pub fn Tree.cut(edit self, id: Int) -> Removal fails Refusal {
   claim succeeds == woods.is_standing(old @wood, id)
   claim if succeeds { @wood[id].fate is :cut } else { identical(self, old self) }
   claim @stored == old @stored and @age == old @age and @wood.size == old @wood.size
+  claim @first_new == old @first_new
   claim @missing() + woods.standing_length(@wood)
     == (old self).missing() + woods.standing_length(old @wood)
 
@@ -302,9 +319,11 @@ pub fn Tree.cut_where(edit self, is_chosen: pure fn(Branch) -> Bool) -> Removal 
   claim woods.lists_lost_branches(result.branches, old @wood, @wood)
   claim woods.lists_lost_buds(result.buds, old @wood, @wood)
   claim @stored == old @stored and @age == old @age and @wood.size == old @wood.size
+  claim @first_new == old @first_new
   claim @missing() + woods.standing_length(@wood)
     == (old self).missing() + woods.standing_length(old @wood)
 
+  @save_summer()
   removal = cutting.cut(edit @wood, @form, is_chosen)
   @loss.add(@wood, removal.branches)
   removal
@@ -316,7 +335,7 @@ pub fn Tree.tie(edit self, id: Int, direction: Point) fails Refusal {
   claim never panics except [turning.square_to]
   claim if fails { identical(self, old self) }
   claim @stored == old @stored and @age == old @age and identical(@loss, old @loss)
-  claim @wood.size == old @wood.size
+  claim @wood.size == old @wood.size and @first_new == old @first_new
 
   // A tie only moves wood, and only the limb that was chosen.
   claim every other, was in old @wood {
@@ -342,6 +361,7 @@ pub fn Tree.tie(edit self, id: Int, direction: Point) fails Refusal {
   swing = Swing.between(@wood[id].direction(), toward, @wood[id].start)
   if ids.any(each => swing.move(@wood[each].end).y < 0.0) { fail :into_ground }
 
+  @save_summer()
   for at, each in ids {
     invariant @wood.size == old @wood.size and every other, was in old @wood {
       identical(
@@ -379,11 +399,21 @@ pub fn Tree.limb(self, id: Int) -> List<BranchId> fails Refusal {
   woods.limb(@wood, id)
 }
 
+// A tree that grew nothing last season has no shoot whose light could be needed.
+fn Tree.save_summer(edit self) {
+  if @summer is none and @first_new < @wood.size {
+    @summer = @wood.filter(branch => branch.has_leaves())
+  }
+}
+
 // The length that was cut, and hasn't been made up by growth since.
 internal spec fn Tree.missing(self) -> Int { @loss.length }
 
 // Every branch that it has ever had, each at its own id.
 internal spec fn Tree.all_wood(self) -> [Branch] { @wood }
+
+// Where the wood that grew last season starts.
+internal spec fn Tree.first_new_id(self) -> Int { @first_new }
 
 spec fn is_swung(before: [Branch], after: [Branch], first: Int, swing: Swing) -> Bool {
   after.size == before.size and every id, was in before {
@@ -449,6 +479,21 @@ fn plan_season(
   prove regrown.sum(shoot => shoot.length) <= regrown.sum(shoot => shoot.share)
   prove trimmed.sum(shoot => shoot.length) <= trimmed.sum(shoot => shoot.share)
   Plan { shoots: trimmed + regrown, unused: unused - regrown.sum(shoot => shoot.length) }
+}
+
+// Gives each new shoot that was cut the light that it had in summer, when all the leaves were on.
+fn light_cut_shoots(edit light: [Light], wood: [Branch], summer: [Branch], form: Form) {
+  proved require light.size == wood.size and every branch in summer { branch.id < wood.size }
+  claim never panics except [shading.coordinate_of]
+  claim every id, branch in wood {
+    if branch.fate is :living { light[id] == (old light)[id] }
+  }
+
+  cut_shoots = summer.filter(branch => branch.age == 0 and not wood[branch.id].is_living())
+  if cut_shoots.is_empty() { return }
+
+  shade = cast_shade(summer, form)
+  for branch in cut_shoots { light[branch.id] = shade.light_at(branch.end) }
 }
 
 // Leaves make a strip along their branch that's two bud spacings wide. The grid's cells are as

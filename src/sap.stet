@@ -5,7 +5,7 @@
 
 import ./form { Form, Percent, Season, Units }
 import ./shade { Light, full_light }
-import ./wood as woods { Branch, BudKind, shoot_thickness }
+import ./wood as woods { Branch, BranchId, BudKind, shoot_thickness }
 
 // The units that a millimetre of leafy shoot gathers in a full season under the open sky.
 const leaf_yield = 4
@@ -41,39 +41,44 @@ pub spec fn Shares.of(self, kind: BudKind) -> Units {
   }
 }
 
-// Returns the load of the limb that starts at each branch. The first is the whole tree's.
-pub fn gather(wood: [Branch], light: [Light]) -> List<Load> {
+// Returns the load of the limb that starts at each branch. The first is the whole tree's. The wood
+// from `first_new` on grew last season, and counts even if it has been cut.
+pub fn gather(wood: [Branch], light: [Light], first_new: BranchId) -> List<Load> {
   proved require woods.is_connected(wood) and woods.has_length(wood)
   proved require light.size == wood.size and woods.total_length(wood) <= woods.most_wood
   claim never panics
   claim result.size == wood.size
   claim every load in result {
-    load.leaves <= woods.most_wood and load.light <= load.leaves * full_light
+    load.leaves <= woods.leafy_length(wood, first_new) <= woods.most_wood
+      and load.light <= load.leaves * full_light
   }
 
-  claim every id, load in result { (load.leaves > 0) == woods.carries_leaves(wood, id) }
+  claim every id, load in result {
+    (load.leaves > 0) == woods.carries_leaves(wood, id, first_new)
+  }
 
+  prove woods.leafy_length(wood, first_new) <= woods.total_length(wood)
   var loads = List.filled(wood.size, Load {})
   for id, branch in reverse wood {
-    invariant loads.size == wood.size and is_gathered(loads, wood, id)
+    invariant loads.size == wood.size and is_gathered(loads, wood, id, first_new)
     invariant every other, load in loads {
-      if load.leaves > 0 { woods.carries_leaves(wood, other) }
+      if load.leaves > 0 { woods.carries_leaves(wood, other, first_new) }
     }
 
     // No leaf is counted twice in the loads that have yet to be passed on.
-    invariant loads[..id].sum(load => load.leaves) + woods.total_length(wood[..id])
-      <= woods.total_length(wood)
+    invariant loads[..id].sum(load => load.leaves) + woods.leafy_length(wood[..id], first_new)
+      <= woods.leafy_length(wood, first_new)
     invariant every load in loads {
-      load.leaves <= woods.most_wood and load.light <= load.leaves * full_light
+      load.leaves <= woods.leafy_length(wood, first_new) and load.light <= load.leaves * full_light
     }
 
-    if branch.has_leaves() {
+    if branch.has_leaves() or id >= first_new {
       loads[id].leaves += branch.length
       loads[id].light += branch.length * light[id]
     }
 
     if branch.origin is some(bud) {
-      proof woods.parent_carries_leaves(wood, id, bud.branch)
+      proof woods.parent_carries_leaves(wood, id, bud.branch, first_new)
       load = loads[id]
       loads[bud.branch].leaves += load.leaves
       loads[bud.branch].light += load.light
@@ -82,20 +87,20 @@ pub fn gather(wood: [Branch], light: [Light]) -> List<Load> {
 
   prove every first in 0..wood.size {
     every id in 0..wood.size {
-      if woods.is_in_limb(wood, id, first) { loads[id].leaves <= loads[first].leaves }
+      if woods.grew_out_of(wood, id, first) { loads[id].leaves <= loads[first].leaves }
     }
   } by {
-    limb_bears_load(loads, wood, id, first)
+    limb_bears_load(loads, wood, id, first, first_new)
   }
 
   loads
 }
 
 // Each branch from `first` on counts its own leaves, and has passed its load to its parent.
-spec fn is_gathered(loads: [Load], wood: [Branch], first: Int) -> Bool {
+spec fn is_gathered(loads: [Load], wood: [Branch], first: Int, first_new: Int) -> Bool {
   loads.size == wood.size and every id, branch in wood {
     if id >= first {
-      (loads[id].leaves > 0 or not branch.has_leaves())
+      (loads[id].leaves > 0 or not woods.is_leafy(branch, first_new))
         and if branch.origin is some(bud) {
           bud.branch < id and loads[id].leaves <= loads[bud.branch].leaves
         }
@@ -103,13 +108,13 @@ spec fn is_gathered(loads: [Load], wood: [Branch], first: Int) -> Bool {
   }
 }
 
-proof fn limb_bears_load(loads: [Load], wood: [Branch], id: Int, first: Int) {
-  require is_gathered(loads, wood, 0) and woods.is_in_limb(wood, id, first)
+proof fn limb_bears_load(loads: [Load], wood: [Branch], id: Int, first: Int, first_new: Int) {
+  require is_gathered(loads, wood, 0, first_new) and woods.grew_out_of(wood, id, first)
   decreases max(id, 0)
   claim first >= 0 and loads[id].leaves <= loads[first].leaves
 
   if id != first and wood[id].origin is some(bud) {
-    limb_bears_load(loads, wood, bud.branch, first)
+    limb_bears_load(loads, wood, bud.branch, first, first_new)
   }
 }
 
@@ -118,6 +123,7 @@ pub fn harvest(trunk: Load, season: Season, stored: Units) -> Units {
   proved require trunk.light <= woods.most_wood * full_light
   claim never panics
   claim result == 0 or stored + result <= season.sap
+  claim result * 100 * full_light <= trunk.light * 4 * season.sunlight
 
   from_light = trunk.light * leaf_yield * season.sunlight / (full_light * 100)
   min(from_light, max(season.sap - stored, 0))

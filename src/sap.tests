@@ -17,11 +17,18 @@ fn tip_shares(wood: [Branch], light: [Light], dominance: Percent) -> List<Int> {
 }
 
 test "the light from every leaf reaches the trunk, and bare wood adds none" {
-  expect gather(fork(), [1000, 900, 500]) == [
+  expect gather(fork(), [1000, 900, 500], 1) == [
     Load { leaves: 200, light: 140_000 },
     Load { leaves: 100, light: 90_000 },
     Load { leaves: 100, light: 50_000 },
   ]
+}
+
+test "a shoot that's cut counts in full if it grew last season" {
+  var wood = fork()
+  wood[1].fate = :cut
+  wood[2].fate = :cut
+  expect gather(wood, [1000, 900, 500], 2)[0] == Load { leaves: 100, light: 50_000 }
 }
 
 test "dominance moves growth from a side shoot to the leader" {
@@ -43,7 +50,7 @@ test "a stem that lies flat has no dominance" {
 test "a removed leader gathers nothing, and leaves everything to the side shoot" {
   var wood = fork()
   wood[1].fate = :cut
-  expect gather(wood, [1000, 1000, 1000])[0].leaves == 100
+  expect gather(wood, [1000, 1000, 1000], 2)[0].leaves == 100
   expect tip_shares(wood, [1000, 1000, 1000], each(0, 100)) == [0, 0, 900]
 }
 

@@ -3,29 +3,34 @@
 import ./form { Form }
 import ./shade { Light, full_light }
 import ./shoots { can_wake }
-import ./wood as woods { Branch, Bud, BudKind, Removal }
+import ./wood as woods { Branch, BranchId, Bud, BudKind, Removal }
 
 // How many seasons bare wood has in which to sprout, before it's shed.
 const grace_seasons = 3
 
 // Returns the branches that were shed, and all the buds that died. For each branch, `leaves` is
 // what its limb carries, and `light` is what reaches its end. A tree that's about to regrow sheds
-// nothing if that would take the last buds that it could regrow from.
+// nothing if that would take the last buds that it could regrow from. Only the claims read
+// `first_new`, which says where last season's wood starts.
 pub fn wither(
   edit wood: [Branch],
   leaves: [Size],
   light: [Light],
   form: Form,
   is_regrowing: Bool = false,
+  first_new: BranchId = 0,
 ) -> Removal {
   proved require woods.is_connected(wood) and is_bare_outward(wood)
   proved require leaves.size == wood.size and light.size == wood.size
-  proved require every id, length in leaves { (length > 0) == woods.carries_leaves(wood, id) }
+  proved require every id, length in leaves {
+    (length > 0) == woods.carries_leaves(wood, id, first_new)
+  }
+
   proved require every branch in wood { branch.bare_seasons < Size.largest() }
   claim never panics
   claim woods.is_connected(wood) and woods.endures(old wood, wood)
   claim every branch in wood { is_as_bare_as_parent(branch, wood) }
-  claim sheds_by_rule(old wood, wood, form, is_regrowing)
+  claim sheds_by_rule(old wood, wood, first_new, form, is_regrowing)
   claim woods.lists_lost_branches(result.branches, old wood, wood)
   claim woods.lists_lost_buds(result.buds, old wood, wood)
   claim every bud: Bud {
@@ -57,13 +62,13 @@ pub fn wither(
     any id, was in old wood { has_bud_to_wake(was, form) and wood[id].fate is :living }
   }
 
-  count_bare_seasons(edit wood, leaves)
+  count_bare_seasons(edit wood, leaves, first_new)
   is_spared = is_regrowing and would_lose_last_buds(wood, form)
-  prove is_spared == (is_regrowing and needs_bare_wood(old wood, form))
+  prove is_spared == (is_regrowing and needs_bare_wood(old wood, first_new, form))
   var removal = woods.remove(edit wood, :shed, branch => is_overdue(branch) and not is_spared)
   prove every id in 0..wood.size {
     if woods.is_standing(old wood, id) {
-      (wood[id].fate is :shed) == (is_due(old wood, id) and not is_spared)
+      (wood[id].fate is :shed) == (is_due(old wood, id, first_new) and not is_spared)
     }
   }
 
@@ -103,25 +108,32 @@ fn kill_buds(edit wood: [Branch], light: [Light], form: Form) -> List<Bud> {
   died
 }
 
-fn count_bare_seasons(edit wood: [Branch], leaves: [Size]) {
+fn count_bare_seasons(edit wood: [Branch], leaves: [Size], first_new: BranchId) {
   proved require woods.is_connected(wood) and is_bare_outward(wood) and leaves.size == wood.size
-  proved require every id, length in leaves { (length > 0) == woods.carries_leaves(wood, id) }
+  proved require every id, length in leaves {
+    (length > 0) == woods.carries_leaves(wood, id, first_new)
+  }
+
   proved require every branch in wood { branch.bare_seasons < Size.largest() }
   claim never panics
   claim every id, was in old wood {
     identical(wood[id], Branch { ..was, bare_seasons: wood[id].bare_seasons })
       and wood[id].bare_seasons
-        == if was.fate is :living { next_bare_seasons(old wood, id) } else { was.bare_seasons }
+        == if was.fate is :living {
+          next_bare_seasons(old wood, id, first_new)
+        } else {
+          was.bare_seasons
+        }
   }
 
   claim every branch in wood { is_as_bare_as_parent(branch, wood) }
 
   prove every id, branch in wood {
     if branch.fate is :living and branch.origin is some(bud) {
-      next_bare_seasons(wood, id) >= next_bare_seasons(wood, bud.branch)
+      next_bare_seasons(wood, id, first_new) >= next_bare_seasons(wood, bud.branch, first_new)
     }
   } by {
-    if branch.origin is some(bud) { woods.parent_carries_leaves(wood, id, bud.branch) }
+    if branch.origin is some(bud) { woods.parent_carries_leaves(wood, id, bud.branch, first_new) }
   }
 
   for id, edit branch in wood {
@@ -172,14 +184,15 @@ spec fn is_as_bare_as_parent(branch: Branch, wood: [Branch]) -> Bool {
 pub spec fn sheds_by_rule(
   before: [Branch],
   after: [Branch],
+  first_new: Int,
   form: Form,
   is_regrowing: Bool,
 ) -> Bool {
-  is_spared = is_regrowing and needs_bare_wood(before, form)
+  is_spared = is_regrowing and needs_bare_wood(before, first_new, form)
   after.size >= before.size and every id, was in before {
     if was.fate is :living {
-      after[id].bare_seasons == next_bare_seasons(before, id)
-        and if is_due(before, id) and not is_spared {
+      after[id].bare_seasons == next_bare_seasons(before, id, first_new)
+        and if is_due(before, id, first_new) and not is_spared {
           after[id].fate is :shed
         } else {
           after[id].fate is :living
@@ -188,16 +201,18 @@ pub spec fn sheds_by_rule(
   }
 }
 
-spec fn next_bare_seasons(wood: [Branch], id: Int) -> Int {
+spec fn next_bare_seasons(wood: [Branch], id: Int, first_new: Int) -> Int {
   branch = wood.get(id) else return 0
-  if woods.carries_leaves(wood, id) { 0 } else { branch.bare_seasons + 1 }
+  if woods.carries_leaves(wood, id, first_new) { 0 } else { branch.bare_seasons + 1 }
 }
 
-spec fn is_due(wood: [Branch], id: Int) -> Bool { next_bare_seasons(wood, id) >= 4 }
+spec fn is_due(wood: [Branch], id: Int, first_new: Int) -> Bool {
+  next_bare_seasons(wood, id, first_new) >= 4
+}
 
-spec fn needs_bare_wood(wood: [Branch], form: Form) -> Bool {
+spec fn needs_bare_wood(wood: [Branch], first_new: Int, form: Form) -> Bool {
   wood.any(branch => has_bud_to_wake(branch, form)) and every id, branch in wood {
-    if has_bud_to_wake(branch, form) { is_due(wood, id) }
+    if has_bud_to_wake(branch, form) { is_due(wood, id, first_new) }
   }
 }
 

@@ -243,11 +243,29 @@ pub spec fn is_in_limb(wood: [Branch], id: Int, first: Int) -> Bool {
       or (branch.origin is some(bud) and bud.branch < id and is_in_limb(wood, bud.branch, first)))
 }
 
-// Whether there are leaves on a branch, or on any that grows from it.
-pub spec fn carries_leaves(wood: [Branch], first: Int) -> Bool {
-  any id, branch in wood {
-    is_in_limb(wood, id, first) and (branch.age < 2 or branch.has_tip_bud)
-  }
+// Whether the way from a branch down to the ground passes through `first`, or did until it fell.
+pub spec fn grew_out_of(wood: [Branch], id: Int, first: Int) -> Bool {
+  decreases max(id, 0)
+  claim if result { first <= id }
+
+  branch = wood.get(id) else return false
+  id == first
+    or (branch.origin is some(bud) and bud.branch < id and grew_out_of(wood, bud.branch, first))
+}
+
+// Whether a branch counts as in leaf this season. The wood from `first_new` on grew last season,
+// and counts even if it has been cut.
+pub spec fn is_leafy(branch: Branch, first_new: Int) -> Bool {
+  branch.id >= first_new or (branch.fate is :living and (branch.age < 2 or branch.has_tip_bud))
+}
+
+pub spec fn leafy_length(wood: [Branch], first_new: Int) -> Int {
+  wood.sum(branch => if is_leafy(branch, first_new) { branch.length } else { 0 })
+}
+
+// Whether a branch is in leaf, or any that grew from it is.
+pub spec fn carries_leaves(wood: [Branch], first: Int, first_new: Int) -> Bool {
+  any id, branch in wood { grew_out_of(wood, id, first) and is_leafy(branch, first_new) }
 }
 
 pub spec fn has_length(wood: [Branch]) -> Bool {
@@ -316,13 +334,13 @@ pub spec fn length_of(ids: [BranchId], wood: [Branch]) -> Int {
 
 pub spec fn total_length(wood: [Branch]) -> Int { wood.sum(branch => branch.length) }
 
-pub proof fn parent_carries_leaves(wood: [Branch], child: Int, parent: Int) {
+pub proof fn parent_carries_leaves(wood: [Branch], child: Int, parent: Int, first_new: Int) {
   require is_connected(wood) and 0 <= child < wood.size
   require wood[child].origin is some(bud) and bud.branch == parent
-  claim if carries_leaves(wood, child) { carries_leaves(wood, parent) }
+  claim if carries_leaves(wood, child, first_new) { carries_leaves(wood, parent, first_new) }
 
   prove every id in 0..wood.size {
-    if is_in_limb(wood, id, child) { is_in_limb(wood, id, parent) }
+    if grew_out_of(wood, id, child) { grew_out_of(wood, id, parent) }
   }
 }
 

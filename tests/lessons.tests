@@ -41,7 +41,7 @@ test "a pollarded tree regrows from its store" {
   var tree = grown(11, seed)
   _ = tree.cut_where(branch => branch.distance > 1500 or branch.age < 4 or branch.has_tip_bud)
   before = tree.branches().size
-  report = tree.grow(Season { seed })
+  report = tree.grow(Season { seed, sunlight: 0 })
   expect report.gathered == 0 and report.woke.size >= 5
 
   for _ in 0..4 { _ = tree.grow(Season { seed }) }
@@ -51,7 +51,7 @@ test "a pollarded tree regrows from its store" {
 test "a plant whose old buds have died doesn't survive a hard cut" {
   var tree = grown(8, any_seed(), Form { bud_life: 3 })
   _ = tree.cut_where(branch => branch.age < 4 or branch.has_tip_bud)
-  for _ in 0..4 { expect tree.grow(Season { seed: 1 }).shoots == [] }
+  for _ in 0..5 { expect tree.grow(Season { seed: 1 }).shoots == [] }
   expect tree.branches() == []
 }
 
