@@ -97,6 +97,8 @@ pub type Tree {
   claim every branch in @wood { branch.bare_seasons <= @age and branch.age <= @age }
   // Wood never gets thinner or shorter, and what's removed stays as it was.
   claim every pub method { woods.endures(old @wood, @wood) }
+  // A cut always leaves something to grow from.
+  claim every pub method { cutting.leaves_no_blind_wound(old @wood, @wood) }
   // The other claims judge a call by the form, so it mustn't change that.
   claim every pub method { identical(@form, old @form) }
 

@@ -60,6 +60,20 @@ pub spec fn is_stub(before: [Branch], after: [Branch], id: Int) -> Bool {
   }
 }
 
+// Each living branch that wood was cut from has a dormant bud or a living side shoot.
+pub spec fn leaves_no_blind_wound(before: [Branch], after: [Branch]) -> Bool {
+  after.size >= before.size and every id, was in before {
+    if was.fate is :living and after[id].fate is :cut and was.origin is some(bud) {
+      side = Bud { branch: bud.branch, kind: :side }
+      not woods.is_standing(after, bud.branch) or woods.bears(after, side) or has_shoot(after, side)
+    }
+  }
+}
+
+spec fn has_shoot(wood: [Branch], bud: Bud) -> Bool {
+  any branch in wood { branch.fate is :living and branch.origin == bud }
+}
+
 // A branch that falls is marked as cut, a stub has a new weak bud, and any other is as it was.
 pub spec fn is_left_by_cut(now: Branch, was: Branch, falls: Bool, heals: Bool) -> Bool {
   if falls {

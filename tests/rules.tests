@@ -254,12 +254,14 @@ fn check_pieces(report: Report, new_wood: [Branch], form: Form) {
 
 fn check_cut(before: [Branch], after: [Branch], removal: Removal, is_chosen: fn(Branch) -> Bool) {
   expect after.size == before.size
-  wounds = Set.of(removal.branches.filter_map(id => before[id].origin))
+  wounds = Set.of(removal.branches.filter_map(id => before[id].origin?.branch))
+  sprouted = Set.of(after.filter(branch => branch.is_living()).filter_map(branch => branch.origin))
   for branch in before {
     now = after[branch.id]
+    can_grow = branch.has_bud(:side) or sprouted.has(Bud { branch: branch.id, kind: :side })
     if branch.is_living() and descends(before, branch, is_chosen) {
       expect now == Branch { ..branch, fate: :cut }
-    } else if wounds.has(Bud { branch: branch.id, kind: :side }) {
+    } else if wounds.has(branch.id) and not can_grow {
       expect now == Branch { ..branch, has_side_bud: true, is_bud_weak: true, facing: now.facing }
     } else {
       expect now == branch
