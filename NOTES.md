@@ -1,8 +1,6 @@
 # Notes
 
 ## Open questions
-- **Where does a light cut end?** Losing a fifth of the wood has to be answered, and losing a twig needn't be. The line was drawn at a tenth, since one new shoot on old wood can become a whole limb. So thinning out less than that from a resting tree may get no answer at all. A default tree of 40 seasons (seed 2) that loses branch 11, a limb of 95 m, grows 0.3 m in the next 60.
-- **Should regrowth leave some buds low on the trunk?** Today it wakes them all if its eighth needs them, and a shoot that's later shed leaves no bud. So one hard cut can make a later one fatal. Of 20 default trees cut back to 2 m at 30 seasons, 16 die when they're cut to 600 mm at 50, and none dies without the first cut. Sparing low buds would sometimes miss the eighth. A new bud where a shoot is shed would change how uncut trees grow.
 - **Should a seedling that has rested too long start again?** A resting tip draws less each season, whatever it rested for. So a default seedling that's kept dark for 50 seasons never grows, though it lives and fills its store. After 45 it recovers. Letting it start again would change how uncut trees grow.
 
 ## Rules that must always hold
@@ -16,6 +14,7 @@
 8. A tree that I cut hard grows back, if I leave it a bud and growth to spend. That's a dormant bud within reach that isn't dying of age, and more growth available than the threshold. Regrowth is paid for from what's available, and rule 3 holds for it too.
 9. Wood that carried a new shoot last season isn't shed in this one, whatever I've cut.
 10. No growth is invented for a cut shoot. It feeds the tree once at most, and only in a season with sunlight.
+11. Every wound on a living tree has a dormant bud or a living side shoot when I've made the cut.
 
 ## Other rules
 - A unit of growth is a millimetre of new shoot. "Handed to buds" is what they turn into wood. A share that a bud can't use counts as stored, and is available again next season.
@@ -28,12 +27,12 @@
 - What the leaves gather is rounded down to whole units, and the fraction isn't carried over. A store that's already above the season's `sap` is kept, and nothing is added to it.
 - A quarter of what's available is held back each season, before the rest is shared out. A tree in leaf holds back more if its buds draw too weakly to take it, so an old tree keeps its dormant buds. Regrowth may spend that extra, and takes from the quarter only if the rest is too little to wake one bud.
 - A tree counts the length that's cut from it, over any number of cuts and seasons, and all new growth makes that loss up. Shed wood doesn't count.
-- While the loss is over a tenth of the living wood and the loss together, dormant buds grow at least an eighth of the excess each season, as far as buds and growth allow. In such a season no bud is given more than it needs for its shoot, and the report shows those smaller shares. If too few wake by themselves, those nearest the wounds are given full shares, whatever their light or the leader's dominance. A thick wound goes before a thin one. That can use up the buds low on a trunk, and a stump with none dies.
+- While the loss is over a tenth of the living wood and the loss together, dormant buds grow at least an eighth of the excess each season, as far as buds and growth allow. In such a season no bud is given more than it needs for its shoot, and the report shows those smaller shares. If too few wake by themselves, those nearest the wounds are given full shares, whatever their light or the leader's dominance. A thick wound goes before a thin one. That can use up the buds low on a trunk. A smaller loss may get no answer at all.
 - A default tree of 20 seasons or more, in default seasons, that loses a fifth or more of its wood by length wakes dormant buds in the next season, and grows at least a tenth of that length within ten, if it's left a bud. It then comes to rest again.
 - A default tree of 5 seasons or more that's topped between 300 mm and 2 m, and cut back to that head every winter or every second, keeps its strength. In 30 default seasons, it grows at least half as much between any cut and the next as it did after the topping.
 - A tip rests if its share is under half a `bud_spacing`, and draws less for each season that it has rested.
 - A bud at the end of the form's `reach` doesn't grow or wake, whatever its share.
-- Each branch has one side bud, which grows at most once. Cutting a side shoot off at its base makes a new weak one there, a `bud_turn` further round. A shed shoot leaves none.
+- Each branch has one side bud, which grows at most once. The wound of a cut is the living branch that the removed wood grew from. If it would have neither a dormant bud nor a living side shoot, it gains a new weak bud, a `bud_turn` further round. `reach` and `bud_life` limit that bud as they do any other, by its branch's distance and age. A shed shoot leaves none.
 - The side buds on the lowest third of a shoot, on the seedling and on leafless wood are weak, and mostly sleep until a cut wakes them. Shade never kills a dormant bud.
 - A limb with no leaves is shed in its fourth bare season running. That includes the trunk. But a tree that's about to regrow from a cut sheds nothing in a season when that would take its last dormant buds.
 - Cutting branch 0 fells the tree for good. A dead tree still accepts seasons, and grows nothing.

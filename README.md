@@ -64,7 +64,8 @@ A `Season` has a `seed`, which is your random number, `sunlight` (100% by defaul
 ## How a tree answers
 - Cut a leader, and the buds just below it wake, more strongly the thicker the wood was.
 - Cut a side shoot at its base, or cut back to one, and there's no such surge. The rest of the tree shares the growth, and a wound at the base forms a new dormant bud.
-- Cut hard, and the tree regrows from its store, at any age and wherever the cuts fall, if you leave it a dormant bud within reach. Once it's missing over a tenth of its wood, by one cut or many, it sends up strong shoots around the wounds. It may grow back denser than it was. That can use up the buds low on the trunk, so look at `has_bud(:side)` before you cut it lower still.
+- Cut hard, and the tree regrows from its store, at any age and wherever the cuts fall, if you leave it a dormant bud within reach. Once it's missing over a tenth of its wood, by one cut or many, it sends up strong shoots around the wounds. It may grow back denser than it was.
+- Cut it lower still, and there's something left to grow from. A wound that would have neither a dormant bud nor a living side shoot forms a weak new bud, though that won't grow on wood that's out of `reach` or has reached `bud_life`.
 - Cut it back to the same head every winter or two, as a pollard or a vine is, and it keeps its strength. A shoot that's cut in its first winter has had a summer in leaf, so the next season gathers for it, and the wood that carried it isn't bare.
 - Tie a leader flat, and it slows down while its side shoots catch up.
 - Leave it, and shaded tips die, bare limbs drop, and at its full size it comes to rest until it's cut. Thinning out a little may not rouse it, and after regrowing it rests again.
@@ -90,7 +91,7 @@ These hold for every form, season and history, in each call that returns. The pr
 - `shed`, `died` and `woke` list exactly those branches and buds, once each. Any other bud that didn't grow is still there.
 
 **Cuts and ties**
-- `cut` and `cut_where` remove exactly the branches that you chose and what grows from them, and return exactly those and their buds. The stub of a side shoot gains a weak bud, and no other branch changes. Which way that bud faces is only tested.
+- `cut` and `cut_where` remove exactly the branches that you chose and what grows from them, and return exactly those and their buds. Every wound then has a dormant bud or a living side shoot. One that would have had neither gains a weak bud, and no other branch changes. Which way that bud faces is only tested.
 - `limb` returns exactly what `cut` would take. `tie` gives all of that the same swing, and changes nothing else. That the swing keeps the limb's shape and points it your way is only tested.
 - `cut`, `tie` and `limb` are refused just for the reasons under Calls, and then change nothing. Which `Refusal` you get, which directions count as zero or not finite, and which ties would put wood underground are only tested.
 

@@ -274,7 +274,7 @@ pub fn Tree.grow(edit self, season: Season) -> Report {
 }
 
 // Cuts a branch off at its start, with all that grows from it. Cutting branch 0 fells the tree.
-// If the branch is a side shoot, a weak new bud forms at the wound.
+// If the wound would have neither a dormant bud nor a living side shoot, it forms a weak new bud.
 pub fn Tree.cut(edit self, id: Int) -> Removal fails Refusal {
   claim never panics
   claim succeeds == woods.is_standing(old @wood, id)
@@ -284,10 +284,13 @@ pub fn Tree.cut(edit self, id: Int) -> Removal fails Refusal {
   claim @missing() + woods.standing_length(@wood)
     == (old self).missing() + woods.standing_length(old @wood)
 
-  // Just that limb falls. Nothing else changes, but for the new bud where a side shoot was.
+  // Just that limb falls. Nothing else changes, but for the new bud at a wound that needs one.
   claim if succeeds {
     every other, was in old @wood {
-      heals = (old @wood)[id].origin == Bud { branch: other, kind: :side }
+      heals = (old @wood)[id].origin is some(bud)
+        and bud.branch == other
+        and (bud.kind is :side
+          or not (was.has_side_bud or cutting.has_side_shoot(old @wood, other)))
       cutting.is_left_by_cut(@wood[other], was, woods.is_in_limb(old @wood, other, id), heals)
     }
   }
@@ -311,11 +314,12 @@ pub fn Tree.cut(edit self, id: Int) -> Removal fails Refusal {
 pub fn Tree.cut_where(edit self, is_chosen: pure fn(Branch) -> Bool) -> Removal {
   claim never panics
 
-  // A branch falls just if it's chosen or its parent falls. Nothing else changes but the stubs.
+  // A branch falls just if it's chosen or its parent falls. Nothing else changes but the wounds
+  // that need a bud.
   claim every id, was in old @wood {
     falls = was.fate is :living
       and (is_chosen(was) or (was.origin is some(bud) and @wood[bud.branch].fate is not :living))
-    cutting.is_left_by_cut(@wood[id], was, falls, cutting.is_stub(old @wood, @wood, id))
+    cutting.is_left_by_cut(@wood[id], was, falls, cutting.needs_bud(old @wood, @wood, id))
   }
 
   claim woods.lists_lost_branches(result.branches, old @wood, @wood)

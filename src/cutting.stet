@@ -6,8 +6,9 @@ import ./wood as woods { Branch, Bud, Removal, endures, is_connected }
 
 // Removes each living branch that's chosen, with all that grows from it.
 //
-// Where a side shoot is cut off at its base, the wound forms a new bud, further round the stem.
-// Without those, a hedge or a pollard would run out of buds.
+// A wound that has neither a dormant bud nor a living side shoot forms a new bud, further round the
+// stem. Without those, a hedge or a pollard would run out of buds, and an old stump might have
+// none.
 pub fn cut(edit wood: [Branch], form: Form, is_chosen: pure fn(Branch) -> Bool) -> Removal {
   proved require is_connected(wood)
   claim never panics
@@ -20,10 +21,11 @@ pub fn cut(edit wood: [Branch], form: Form, is_chosen: pure fn(Branch) -> Bool) 
   claim every id, was in old wood {
     falls = was.fate is :living
       and (is_chosen(was) or (was.origin is some(bud) and wood[bud.branch].fate is not :living))
-    is_left_by_cut(wood[id], was, falls, is_stub(old wood, wood, id))
+    is_left_by_cut(wood[id], was, falls, needs_bud(old wood, wood, id))
   }
 
   removal = woods.remove(edit wood, :cut, is_chosen)
+  is_forked = find_forks(wood)
   spec felled = wood
   for at, id in removal.branches {
     invariant wood.size == felled.size and every other, was in felled {
@@ -31,15 +33,16 @@ pub fn cut(edit wood: [Branch], form: Form, is_chosen: pure fn(Branch) -> Bool) 
         wood[other],
         was,
         false,
-        was.fate is :living and any each in removal.branches[..at] {
-          felled[each].origin == Bud { branch: other, kind: :side }
-        },
+        was.fate is :living
+          and not was.has_side_bud
+          and not is_forked[other]
+          and any each in removal.branches[..at] { felled[each].origin?.branch == other },
       )
     }
 
     bud = wood[id].origin else continue
     edit stub = wood[bud.branch]
-    if bud.kind is :side and stub.is_living() {
+    if stub.is_living() and not stub.has_side_bud and not is_forked[bud.branch] {
       stub.has_side_bud = true
       stub.is_bud_weak = true
       stub.facing = turned(stub.facing, stub.direction(), form.bud_turn.to_radians())
@@ -49,32 +52,53 @@ pub fn cut(edit wood: [Branch], form: Form, is_chosen: pure fn(Branch) -> Bool) 
   removal
 }
 
-// Whether a branch is still living, and has lost the shoot that grew from its side bud.
-pub spec fn is_stub(before: [Branch], after: [Branch], id: Int) -> Bool {
-  woods.is_standing(after, id) and any other, was in before {
-    was.fate is :living
-      and not woods.is_standing(after, other)
-      and was.origin is some(bud)
-      and bud.branch == id
-      and bud.kind is :side
+// Returns whether each branch has a living side shoot.
+fn find_forks(wood: [Branch]) -> List<Bool> {
+  proved require is_connected(wood)
+  claim never panics
+  claim result.size == wood.size
+    and every id in 0..wood.size { result[id] == has_side_shoot(wood, id) }
+
+  var is_forked = List.filled(wood.size, false)
+  for branch in wood {
+    bud = branch.origin else continue
+    if bud.kind is :side and branch.is_living() { is_forked[bud.branch] = true }
   }
+
+  is_forked
+}
+
+// Whether a branch is still living and has lost wood that grew from it, and that leaves it with
+// neither a dormant bud nor a living side shoot.
+pub spec fn needs_bud(before: [Branch], after: [Branch], id: Int) -> Bool {
+  woods.is_standing(after, id)
+    and before.get(id) is some(stub)
+    and not stub.has_side_bud
+    and not has_side_shoot(after, id)
+    and any other, was in before {
+      was.fate is :living and not woods.is_standing(after, other) and was.origin?.branch == id
+    }
 }
 
 // Each living branch that wood was cut from has a dormant bud or a living side shoot.
 pub spec fn leaves_no_blind_wound(before: [Branch], after: [Branch]) -> Bool {
   after.size >= before.size and every id, was in before {
     if was.fate is :living and after[id].fate is :cut and was.origin is some(bud) {
-      side = Bud { branch: bud.branch, kind: :side }
-      not woods.is_standing(after, bud.branch) or woods.bears(after, side) or has_shoot(after, side)
+      not woods.is_standing(after, bud.branch)
+        or woods.bears(after, Bud { branch: bud.branch, kind: :side })
+        or has_side_shoot(after, bud.branch)
     }
   }
 }
 
-spec fn has_shoot(wood: [Branch], bud: Bud) -> Bool {
-  any branch in wood { branch.fate is :living and branch.origin == bud }
+pub spec fn has_side_shoot(wood: [Branch], id: Int) -> Bool {
+  any branch in wood {
+    branch.fate is :living and branch.origin is some(bud) and bud.branch == id and bud.kind is :side
+  }
 }
 
-// A branch that falls is marked as cut, a stub has a new weak bud, and any other is as it was.
+// A branch that falls is marked as cut, one that heals has a new weak bud, and any other is as it
+// was.
 pub spec fn is_left_by_cut(now: Branch, was: Branch, falls: Bool, heals: Bool) -> Bool {
   if falls {
     identical(now, Branch { ..was, fate: :cut })
