@@ -24,6 +24,14 @@ test "a pollard keeps its strength when it's cut every winter, or every second" 
   for crop in crops { expect crop * 2 >= crops[0] and crop >= least }
 }
 
+// Such a head has tips and strong buds for its first season, and only weak buds after that.
+test "a pollard with young wood in its head keeps half of its first growth" {
+  (seed, age, height) = each((23_388, 6, 917), (25_955, 6, 894), (44_605, 5, 741))
+  var tree = grown(age, u64(seed))
+  crops = pollard(edit tree, height, each(1, 2), u64(seed))
+  for crop in crops { expect crop * 2 >= crops[0] }
+}
+
 type Age = Int where 5 <= it <= 30
 type Height = Int where 300 <= it <= 2000
 type Interval = Int where 1 <= it <= 2
