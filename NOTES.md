@@ -28,6 +28,7 @@
 - A quarter of what's available is held back each season, before the rest is shared out. A tree in leaf holds back more if its buds draw too weakly to take it, so an old tree keeps its dormant buds. Regrowth may spend that extra, and takes from the quarter only if the rest is too little to wake one bud.
 - A tree counts the length that's cut from it, over any number of cuts and seasons, and all new growth makes that loss up. Shed wood doesn't count.
 - While the loss is over a tenth of the living wood and the loss together, dormant buds grow at least an eighth of the excess each season, as far as buds and growth allow. In such a season no bud is given more than it needs for its shoot, and the report shows those smaller shares. If too few wake by themselves, those nearest the wounds are given full shares, whatever their light or the leader's dominance. A thick wound goes before a thin one. That can use up the buds low on a trunk. A smaller loss may get no answer at all.
+- If new shoots are cut from a tree that's still regrowing, its dormant buds grow that length again when it's more than the eighth, up to two thirds of what the tree grew in its first season of regrowth.
 - A default tree of 20 seasons or more, in default seasons, that loses a fifth or more of its wood by length wakes dormant buds in the next season, and grows at least a tenth of that length within ten, if it's left a bud. It then comes to rest again.
 - A default tree of 5 seasons or more that's topped between 300 mm and 2 m, and cut back to that head every winter or every second, keeps its strength. In 30 default seasons, it grows at least half as much between any cut and the next as it did after the topping.
 - A tip rests if its share is under half a `bud_spacing`, and draws less for each season that it has rested.

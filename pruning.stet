@@ -260,7 +260,7 @@ pub fn Tree.grow(edit self, season: Season) -> Report {
   @stored = unused
   @total_length += handed_out
   proof woods.removed_wood_stays(old @wood, @wood)
-  @loss.make_up(handed_out)
+  @loss.make_up(handed_out, was_short: wanted > 0)
   Report {
     gathered,
     available,

@@ -7,8 +7,7 @@ import ./wood as woods { Branch, Bud, Removal, endures, is_connected }
 // Removes each living branch that's chosen, with all that grows from it.
 //
 // A wound that has neither a dormant bud nor a living side shoot forms a new bud, further round the
-// stem. Without those, a hedge or a pollard would run out of buds, and an old stump might have
-// none.
+// stem. Without those, a hedge, a pollard or an old stump would run out of buds.
 pub fn cut(edit wood: [Branch], form: Form, is_chosen: pure fn(Branch) -> Bool) -> Removal {
   proved require is_connected(wood)
   claim never panics

@@ -23,6 +23,10 @@ pub data Loss {
   length: Size = 0,
   // The branches that were cut, which are forgotten once the whole length is made up.
   branches: List<BranchId> = [],
+  // What the tree grew in the first season of its present run of regrowth.
+  first_flush: Units = 0,
+  // How much of last season's growth has been cut, up to two thirds of that first flush.
+  recut: Units = 0,
 }
 
 pub fn Loss.add(edit self, wood: [Branch], cut: [BranchId]) {
@@ -33,9 +37,14 @@ pub fn Loss.add(edit self, wood: [Branch], cut: [BranchId]) {
 
   @length += cut.sum(id => wood[id].length)
   @branches.extend(cut)
+  new_shoots = cut.sum(id => if wood[id].age == 0 { wood[id].length } else { 0 })
+  @recut = min(@recut + new_shoots, @first_flush * 2 / 3)
 }
 
-pub fn Loss.make_up(edit self, grown: Units) {
+// Ends a season. `was_short` says whether the tree wanted any regrowth in it.
+pub fn Loss.make_up(edit self, grown: Units, was_short: Bool = false) {
+  if not was_short { @first_flush = 0 } else if @first_flush == 0 { @first_flush = grown }
+  @recut = 0
   @length = max(@length - grown, 0)
   if @length == 0 { @branches.clear() }
 }
@@ -49,7 +58,11 @@ pub fn Loss.wanted(self, wood: [Branch]) -> Size {
 
   if @length == 0 { return 0 }
   tolerated = (woods.living_length(wood) + @length) / tolerated_part
-  max(@length - tolerated, 0).ceil_div(yearly_part)
+  if @length <= tolerated { return 0 }
+
+  // A young head's first flush comes from tips and strong buds that it won't have again, and can be
+  // over twice the yearly part. So regrowth that's cut is grown again, or a pollard would fall off.
+  max((@length - tolerated).ceil_div(yearly_part), @recut)
 }
 
 // Returns the shoots that it takes, besides the `usual` ones, for dormant buds to grow what's

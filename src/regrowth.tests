@@ -72,6 +72,21 @@ test "a bud near the end of its reach takes no more than wakes it" {
     == [(121, 10), (121, 110), (210, 210), (298, 298)]
 }
 
+test "regrowth that's cut is wanted again, up to two thirds of the first flush" {
+  (cut_length, age, was_short, wanted) =
+    each((300, 0, true, 300), (900, 0, true, 600), (900, 1, true, 108), (900, 0, false, 108))
+
+  var wood = stem(), loss = Loss { length: 1000 }
+  loss.make_up(900, was_short: true)
+  loss.make_up(0, was_short)
+  wood[4] = Branch { ..wood[4], length: cut_length, age }
+  loss.add(wood, [4])
+  expect loss.wanted(wood) == wanted
+
+  loss.make_up(0, was_short: true)
+  expect loss.wanted(wood) <= 108
+}
+
 test "growth makes up a loss, and then its wounds are forgotten" {
   var loss = Loss {}
   loss.add(stem(), [4])
