@@ -14,3 +14,42 @@ test "a seedling that has waited for sun or for sap starts as a new one does" {
   expect report.gathered == 333 and report.handed_out == handed_out
   expect tree.branches()[0].age == seasons + 1
 }
+
+// In one form the tip needs the bud's draw as well as its own, and in the other it dies of shade.
+test "a seedling that needs its dormant bud in order to start still has it after a wait" {
+  form = each(
+    Form { bud_life: 3, longest_shoot: 10, wake_threshold: 8, dominance: 100 },
+    Form { bud_life: 1, least_light: 90, wake_threshold: 10 },
+  )
+
+  var new = Tree.plant(form), tree = Tree.plant(form)
+  for _ in 0..(form.bud_life else 0) { _ = tree.grow(Season { seed: 1, sunlight: 0 }) }
+  shoots = new.grow(Season { seed: 1 }).shoots
+  expect shoots.size == 1 and tree.grow(Season { seed: 1 }).shoots == shoots
+}
+
+type Wait = Int where 0 <= it <= 80
+
+test "a seedling of any form starts as soon as a new one with the same growth would" (
+  form: Form,
+  wait: Wait,
+  lean_season: Season,
+  later: List<Season>,
+) {
+  var tree = Tree.plant(form)
+  for season in List.filled(wait, lean_season) + later + [Season { seed: 1 }] {
+    is_in_leaf = tree.branches().any(branch => branch.has_leaves())
+    report = tree.grow(season)
+
+    // A new seedling can't gather as much as one that has waited may have stored.
+    var new = Tree.plant(form)
+    first = new.grow(Season { seed: season.seed, sap: report.available })
+    if is_in_leaf and first.available == report.available {
+      expect report.shoots == first.shoots
+    } else {
+      expect report.handed_out > 0 or first.handed_out == 0
+    }
+
+    if report.handed_out > 0 { return }
+  }
+}
