@@ -69,6 +69,7 @@ A `Season` has a `seed`, which is your random number, `sunlight` (100% by defaul
 - Cut it back to the same head every winter or two, as a pollard or a vine is, and it keeps its strength. A shoot that's cut in its first winter has had a summer in leaf, so the next season gathers for it, and the wood that carried it isn't bare.
 - Tie a leader flat, and it slows down while its side shoots catch up.
 - Leave it, and shaded tips die, bare limbs drop, and at its full size it comes to rest until it's cut. Thinning out a little may not rouse it, and after regrowing it rests again.
+- Keep a seedling from sun or sap for any time, and it starts as soon as a new one with the same growth available would. That's only so until its first shoot. A tree that has already grown, and is then starved for decades, may stay stunted.
 
 ## Size and speed
 A default tree has about 9,000 branches after 20 seasons, and a season takes about a millisecond. A 30 m tree with 10 million units of sap has 700,000 after 60, and takes under 0.2 s, or about half as long again while it regrows from a hard cut. Removed branches are remembered, so time and memory follow all the wood that a tree has ever had, at about 300 bytes a branch while it grows. A season can add a branch for each `bud_spacing` of `sap`, or more with a low `wake_threshold`, and nothing else limits that.
@@ -87,7 +88,7 @@ These hold for every form, season and history, in each call that returns. The pr
 **Shedding and dying**
 - A branch is shed only when its limb has had no leaves for four seasons running, counting a shoot that was cut in its first winter as one more season's leaves. It's always shed then, unless the tree is regrowing and that would take its last dormant buds.
 - Wood that carried a new shoot last season isn't shed in this one, whatever was cut or tied in between.
-- A bud dies just if its wood is shed, it's a tip with less than `least_light`, or it's a dormant bud that has reached `bud_life`. How much light a tip gets is only tested.
+- A bud dies just if its wood is shed, it's a tip with less than `least_light`, or it's a dormant bud that has reached `bud_life`. The exception is a seedling's dormant bud, which doesn't die of age while it waits for its first shoot. How much light a tip gets is only tested.
 - `shed`, `died` and `woke` list exactly those branches and buds, once each. Any other bud that didn't grow is still there.
 
 **Cuts and ties**

@@ -175,12 +175,15 @@ pub fn Tree.grow(edit self, season: Season) -> Report {
   }
 
   // A bud dies just if its wood is shed, or of shade or age, and the report lists each once.
+  // Waiting for a first shoot doesn't age a dormant bud.
+  spec has_waited = old @wood.size == 1 and old @age > 0
   claim every bud: Bud {
     if woods.bears(old @wood, bud) {
       was = (old @wood)[bud.branch]
       brightness = cast_shade(old @wood, @form).light_at(was.end)
       is_shed = @wood[bud.branch].fate is :shed
-      dies = is_shed or withering.is_doomed(was, bud.kind, brightness, @form)
+      is_kept = has_waited and bud.kind is :side
+      dies = is_shed or (withering.is_doomed(was, bud.kind, brightness, @form) and not is_kept)
       result.died.count_of(bud) == if dies { 1 } else { 0 }
     } else {
       not result.died.has(bud)
@@ -232,7 +235,11 @@ pub fn Tree.grow(edit self, season: Season) -> Report {
   wanted = @loss.wanted(@wood)
   is_regrowing = wanted > 0 and available > @form.wake_threshold
   leaves = loads.map(load => load.leaves)
-  withered = withering.wither(edit @wood, leaves, light, @form, is_regrowing, @first_new)
+
+  // A seedling may need its dormant bud in order to start, so that outlasts any wait.
+  is_waiting = woods.is_seedling(@wood) and @age > 0
+  habit = if is_waiting { Form { ..@form, bud_life: none } } else { @form }
+  withered = withering.wither(edit @wood, leaves, light, habit, is_regrowing, @first_new)
 
   spec withered_wood = @wood
   Plan { shoots, unused } = plan_season(@wood, light, loads[0], @loss, wanted, available, @form)

@@ -33,7 +33,7 @@ pub data Form {
   // A tip dies if it gets less than this much of the open sky's light.
   least_light: Percent = 40,
   // The age at which dormant buds die, for a plant that won't regrow from old wood, as a pine
-  // won't.
+  // won't. A seedling keeps its bud for as long as it waits for its first shoot.
   bud_life: Size? = none,
 }
 

@@ -208,8 +208,9 @@ pub fn find_draws(wood: [Branch], light: [Light], form: Form) -> List<Draws> {
     draw = tip_draw(branch, light[id], form)
 
     // A tip weakens with each season that it rests, so growth goes to a few strong shoots that
-    // branch, and not to many thin whips.
-    if branch.has_tip_bud { draws[id].tip = draw / F64(1 + branch.age) }
+    // branch, and not to many thin whips. A seedling's doesn't, or it might never start.
+    rested = if woods.is_seedling(wood) { 0 } else { branch.age }
+    if branch.has_tip_bud { draws[id].tip = draw / F64(1 + rested) }
     if branch.has_side_bud {
       is_strong = branch.has_leaves() and not branch.is_bud_weak
       usual = if is_strong { strong_bud_draw } else { weak_bud_draw }

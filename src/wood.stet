@@ -106,6 +106,9 @@ pub fn seedling(length: Size) -> Branch {
   }
 }
 
+// Whether the tree has yet to grow its first shoot.
+pub fn is_seedling(wood: [Branch]) -> Bool { wood.size == 1 }
+
 // Adds a season's age to each living branch, and a ring of wood for the leaves that it carries.
 pub fn add_rings(edit wood: [Branch], leaves: [Size]) {
   proved require leaves.size == wood.size and every length in leaves { length <= most_wood }
