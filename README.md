@@ -72,7 +72,7 @@ A `Season` has a `seed`, which is your random number, `sunlight` (100% by defaul
 - Keep a seedling from sun or sap for any time, and it starts as soon as a new one with the same growth available would. That's only so until its first shoot. A tree that has already grown, and is then starved for decades, may stay stunted.
 
 ## Size and speed
-A default tree has about 9,000 branches after 20 seasons, and a season takes about a millisecond. A 30 m tree with 10 million units of sap has 700,000 after 60, and takes under 0.2 s, or about half as long again while it regrows from a hard cut. Removed branches are remembered, so time and memory follow all the wood that a tree has ever had, at about 300 bytes a branch while it grows. A season can add a branch for each `bud_spacing` of `sap`, or more with a low `wake_threshold`, and nothing else limits that.
+A default tree has about 9,000 branches after 20 seasons, and a season takes about a millisecond. A 30 m tree with 10 million units of sap has 700,000 after 60, and takes under 0.2 s, or about half as long again while it regrows from a hard cut. Removed branches are remembered, so time and memory follow all the wood that a tree has ever had, at about 300 bytes a branch while it grows. The first cut or tie of a winter also copies the leafy branches, until the next season. A season can add a branch for each `bud_spacing` of `sap`, or more with a low `wake_threshold`, and nothing else limits that.
 
 ## What's proved
 These hold for every form, season and history, in each call that returns. The proofs trust the parts of Stet's own libraries that aren't proved.

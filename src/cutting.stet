@@ -9,7 +9,7 @@ import ./wood as woods { Branch, Bud, Removal, endures, is_connected }
 // A wound that has neither a dormant bud nor a living side shoot forms a new bud, further round the
 // stem. Without those, a hedge, a pollard or an old stump would run out of buds.
 pub fn cut(edit wood: [Branch], form: Form, is_chosen: pure fn(Branch) -> Bool) -> Removal {
-  proved require is_connected(wood)
+  proved require is_connected(wood) and woods.has_one_shoot_per_bud(wood)
   claim never panics
   claim is_connected(wood) and endures(old wood, wood)
   claim woods.total_length(wood) == woods.total_length(old wood)
@@ -24,7 +24,22 @@ pub fn cut(edit wood: [Branch], form: Form, is_chosen: pure fn(Branch) -> Bool) 
   }
 
   removal = woods.remove(edit wood, :cut, is_chosen)
-  is_forked = find_forks(wood)
+
+  // Finding the forks takes as long as the cut, so it's only done if a wound could be at one.
+  could_be_forked = removal.branches.any(id => {
+    bud = wood[id].origin else return false
+    bud.kind is :tip and wood[bud.branch].is_living() and not wood[bud.branch].has_side_bud
+  })
+
+  is_forked = if could_be_forked { find_forks(wood) } else { List.filled(wood.size, false) }
+  prove every id in removal.branches {
+    if wood[id].origin is some(bud)
+        and wood[bud.branch].is_living()
+        and not wood[bud.branch].has_side_bud {
+      is_forked[bud.branch] == has_side_shoot(wood, bud.branch)
+    }
+  }
+
   spec felled = wood
   for at, id in removal.branches {
     invariant wood.size == felled.size and every other, was in felled {
