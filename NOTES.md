@@ -1,7 +1,7 @@
 # Notes
 
 ## Open questions
-None.
+- **Should a waiting seedling's dormant bud outlive `bud_life`?** It does, because in a few forms a new seedling starts only with that bud's help, and one that has waited has to start as soon. Letting the bud die on time would leave those seedlings late or stuck.
 
 ## Rules that must always hold
 1. No growth is lost or invented. What's handed to buds plus what's stored equals the whole units available that season, and the new wood is exactly as long as what was handed out.

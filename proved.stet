@@ -123,13 +123,11 @@ pub fn remembers_summer(tree: Tree, last: Season, steps: [Step], next: Season) -
 
   report = pruned.grow(next)
   prove every carrier in report.shed { not carries_leaves(winter, carrier, first_new) }
-  prove report.gathered * 100 <= leaves * 4 * next.sunlight
-  proof_only(
-    report.gathered * 100 <= leaves * 4 * next.sunlight and every id,
-    shoot in summer {
-      every carrier in report.shed { not (shoot.age == 0 and is_in_limb(summer, id, carrier)) }
-    },
-  )
+  spec keeps_carriers = every id, shoot in summer {
+    every carrier in report.shed { not (shoot.age == 0 and is_in_limb(summer, id, carrier)) }
+  }
+
+  proof_only(keeps_carriers and report.gathered * 100 <= leaves * 4 * next.sunlight)
 }
 
 spec fn wood_length(tree: Tree) -> Int { tree.branches().sum(branch => branch.length) }
