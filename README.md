@@ -40,6 +40,7 @@ A `Branch` is one straight piece of wood, from one bud to the next. It has an `i
 | `cut_where(f)` | Does the same for every branch that `f` chooses. |
 | `tie(id, direction)` | Swings a branch and all that grows from it to point in a new direction. |
 | `limb(id)` | Returns the ids that a cut there would take, or a tie would move. |
+| `light()` | Returns a Map from each living branch's id to the light at its end, as the tree stands now. It's in whole percent, rounded down, and decides whether a tip dies. |
 | `branches()` | Returns the living branches, each after its parent. |
 | `branch(id)` | Returns any branch, even one that was cut or shed. Ids are never reused. |
 

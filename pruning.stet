@@ -125,6 +125,20 @@ pub fn Tree.branch(self, id: Int) -> Branch? {
   @wood.get(id)
 }
 
+// Returns the light at the end of each living branch, by id, as the tree stands now. It's rounded
+// down, and a tip that has less than the form's `least_light` dies in the next season.
+pub fn Tree.light(self) -> Map<BranchId, Percent> {
+  shade = cast_shade(@wood, @form)
+  var light = Map<BranchId, Percent>()
+  for id, branch in @wood {
+    if branch.is_living() {
+      light[id] = shading.whole_percent(shade.light_at(branch.end))
+    }
+  }
+
+  light
+}
+
 // Grows the tree for one season.
 pub fn Tree.grow(edit self, season: Season) -> Report {
   // Apart from a tree that's too large, the exceptions are three checks on floats.

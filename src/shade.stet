@@ -4,12 +4,16 @@
 // widens by a cell and fades with each layer that it falls through.
 
 import vectors { vec3 }
+import ./form { Percent }
 import ./wood { Point }
 
 // A share of the open sky's light, in thousandths.
 pub type Light = Int where 0 <= it <= 1000
 
 pub const full_light = 1000
+
+// Rounds down, so a tip is under a whole percent here just if its exact light is.
+pub fn whole_percent(light: Light) -> Percent { light * 100 / full_light }
 
 // How much of a shadow is left one layer down. Light from the sides fills in the rest.
 const persistence = 0.95

@@ -171,6 +171,7 @@ fn take_step(edit tree: Tree, step: Step, before: [Branch], cut_shoots: [Branch]
 // `cut_shoots` is the wood that grew last season, and has been cut since.
 fn check_season(edit tree: Tree, season: Season, before: [Branch], cut_shoots: [Branch] = []) {
   stored = tree.stored
+  light = tree.light()
   report = tree.grow(season)
   after = history(tree)
   new_wood = after[before.size..]
@@ -194,6 +195,14 @@ fn check_season(edit tree: Tree, season: Season, before: [Branch], cut_shoots: [
   gone = lost_buds(before, after)
   expect Set.of(sprouted + report.died) == Set.of(gone)
   expect sprouted.size + report.died.size == gone.size
+
+  // The light that a caller can ask for says which tips will die.
+  expect light.keys() == before.filter(was => was.is_living()).map(was => was.id)
+  for was in before.filter(branch => branch.has_bud(:tip)) {
+    has_died =
+      not after[was.id].has_bud(:tip) and not sprouted.has(Bud { branch: was.id, kind: :tip })
+    expect has_died == (light[was.id] < tree.form.least_light)
+  }
 
   expect report.shed == lost_branches(before, after)
   expect report.shed.all(id => after[id].fate is :shed and not before[id].has_leaves())
