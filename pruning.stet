@@ -4,6 +4,7 @@
 pub module
 
 import random
+import ./src/blossom
 import ./src/cutting
 import ./src/form as forms
 import ./src/regrowth { Loss }
@@ -17,10 +18,12 @@ import ./src/wood as woods
 pub type Lean = forms.Lean
 
 pub type Form = forms.Form
+pub type Fruiting = forms.Fruiting
 pub type Season = forms.Season
 pub type Millimetres = forms.Millimetres
 pub type Percent = forms.Percent
 pub type Degrees = forms.Degrees
+pub type Slope = forms.Slope
 pub type Units = forms.Units
 pub type Point = woods.Point
 pub type Branch = woods.Branch
@@ -49,6 +52,10 @@ pub data Report {
   died: List<Bud>,
   // The branches that the tree dropped.
   shed: List<BranchId>,
+  // The branches whose blossoms dropped, in order of id.
+  dropped: List<BranchId> = [],
+  // The branches that set a blossom as the season ended, in order of id.
+  blossomed: List<BranchId> = [],
 }
 
 pub type Refusal = no_such_branch(Int) | already_removed(Int) | no_direction | into_ground
@@ -238,6 +245,9 @@ pub fn Tree.grow(edit self, season: Season) -> Report {
 
   claim @missing() == max((old self).missing() - result.handed_out, 0)
 
+  // The blossoms come off first, so that nothing about the shoots can depend on them.
+  blossoms = if @form.fruiting is none { [] } else { blossom.take_off(edit @wood, _ => true) }
+
   shade = cast_shade(@wood, @form)
   var light = @wood.map(branch => shade.light_at(branch.end))
   if @summer.take() is some(summer) { light_cut_shoots(edit light, @wood, summer, @form) }
@@ -282,6 +292,13 @@ pub fn Tree.grow(edit self, season: Season) -> Report {
   @total_length += handed_out
   proof woods.removed_wood_stays(old @wood, @wood)
   @loss.make_up(handed_out, was_short: wanted > 0)
+
+  blossomed = if @form.fruiting is some(fruiting) {
+    blossom.set(edit @wood, cast_shade(@wood, @form), fruiting)
+  } else {
+    []
+  }
+
   Report {
     gathered,
     available,
@@ -291,6 +308,8 @@ pub fn Tree.grow(edit self, season: Season) -> Report {
     shoots,
     died: withered.buds,
     shed: withered.branches,
+    dropped: blossoms,
+    blossomed,
   }
 }
 

@@ -6,6 +6,9 @@ pub type Percent = Int where 0 <= it <= 100
 pub type Lean = Int where -100 <= it <= 100
 pub type Degrees = F64 where 0.0 <= it <= 360.0
 
+// An angle above level, in degrees.
+pub type Slope = F64 where 0.0 <= it <= 90.0
+
 // An amount of growth. One unit makes a millimetre of shoot.
 pub type Units = Int where 0 <= it <= 1_000_000_000
 
@@ -35,6 +38,19 @@ pub data Form {
   // The age at which dormant buds die, for a plant that won't regrow from old wood, as a pine
   // won't. A seedling keeps its bud for as long as it waits for its first shoot.
   bud_life: Size? = none,
+  // A plant with no fruiting habit never blossoms.
+  fruiting: Fruiting? = none,
+}
+
+// Which wood blossoms, and how large its fruit grows.
+pub data Fruiting {
+  // The ages at which wood blossoms, including both of these.
+  youngest: Size = 2,
+  oldest: Size = 8,
+  // A branch needs this much of the open sky's light to blossom.
+  least_light: Percent = 40,
+  // Wood that rises more steeply than this, to the nearest degree, doesn't blossom.
+  steepest: Slope = 45.0,
 }
 
 pub data Season {

@@ -63,6 +63,8 @@ pub data Branch {
   has_side_bud: Bool = true,
   // The buds low on each season's shoot are weak, so most of them sleep until a cut wakes them.
   is_bud_weak: Bool,
+  // A blossom is apart from the buds. It's set as a season ends, and is gone after the next.
+  has_blossom: Bool = false,
 }
 
 pub fn Branch.is_living(self) -> Bool { @fate is :living }
@@ -164,8 +166,13 @@ pub fn limb(wood: [Branch], first: BranchId) -> List<BranchId> {
   ids
 }
 
-// The branches that were removed, and the living buds that went with them.
-pub data Removal { branches: List<BranchId> = [], buds: List<Bud> = [] }
+// The branches that were removed, and the living buds and the blossoms that went with them. A
+// blossom goes by its branch's id.
+pub data Removal {
+  branches: List<BranchId> = [],
+  buds: List<Bud> = [],
+  blossoms: List<BranchId> = [],
+}
 
 // Removes each living branch that's chosen, with all that grows from it.
 pub fn remove(edit wood: [Branch], fate: Fate, is_chosen: pure fn(Branch) -> Bool) -> Removal {
@@ -174,7 +181,7 @@ pub fn remove(edit wood: [Branch], fate: Fate, is_chosen: pure fn(Branch) -> Boo
   claim every id, was in old wood {
     falls = was.fate is :living
       and (is_chosen(was) or (was.origin is some(bud) and wood[bud.branch].fate is not :living))
-    identical(wood[id], if falls { Branch { ..was, fate } } else { was })
+    identical(wood[id], if falls { Branch { ..was, fate, has_blossom: false } } else { was })
   }
 
   claim is_connected(wood) and endures(old wood, wood)
@@ -198,6 +205,8 @@ pub fn remove(edit wood: [Branch], fate: Fate, is_chosen: pure fn(Branch) -> Boo
     removal.branches.push(id)
     if wood[id].has_tip_bud { removal.buds.push(Bud { branch: id, kind: :tip }) }
     if wood[id].has_side_bud { removal.buds.push(Bud { branch: id, kind: :side }) }
+    if wood[id].has_blossom { removal.blossoms.push(id) }
+    wood[id].has_blossom = false
     wood[id].fate = fate
   }
 

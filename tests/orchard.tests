@@ -1,11 +1,19 @@
 // Helpers that the tests in this folder share.
 
-import pruning { Branch, BudKind, Form, Report, Season, Tree }
+import pruning { Branch, BudKind, Form, Fruiting, Report, Season, Tree }
 
 pub fn grown(seasons: Int, seed: u64, form: Form = Form {}) -> Tree {
   var tree = Tree.plant(form)
   for _ in 0..seasons { _ = tree.grow(Season { seed }) }
   tree
+}
+
+pub fn fruit_tree(seasons: Int, fruiting: Fruiting = Fruiting {}) -> Tree {
+  grown(seasons, 7, Form { fruiting })
+}
+
+pub fn blossoms(tree: Tree) -> List<Size> {
+  tree.branches().filter(branch => branch.has_blossom).map(branch => branch.id)
 }
 
 // What would happen in the next season. The tree itself is left as it is.

@@ -1,6 +1,6 @@
 // Tries the rules in NOTES.md on generated forms and histories, through what a caller can see.
 
-import pruning { Branch, Bud, BudKind, Form, Point, Removal, Report, Season, Tree }
+import pruning { Branch, Bud, BudKind, Form, Fruiting, Point, Removal, Report, Season, Tree }
 import random
 import vectors { vec3 }
 import ./orchard { check_grows_back, grown, living_length }
@@ -17,6 +17,14 @@ test "the rules hold for an ordinary tree" (dominance: pruning.Percent, seed: u6
   follow(Form { dominance }, List.filled(4, Step.grow_well(seed)) + steps)
 }
 
+type Age = Int where 0 <= it <= 4
+
+// Few generated forms have wood of the right age to blossom, so this one's ages are kept low.
+test "the rules hold for a fruit tree" (habit: Fruiting, youngest: Age, span: Age, steps: Steps) {
+  fruiting = Fruiting { ..habit, youngest, oldest: youngest + span }
+  follow(Form { fruiting }, List.filled(4, Step.grow_well(7)) + steps)
+}
+
 test "the rules hold through a long life of shedding and clipping" {
   var steps = List<Step>()
   for year in 0..40 {
@@ -24,7 +32,8 @@ test "the rules hold through a long life of shedding and clipping" {
     if year % 9 == 8 { steps.extend([Step.clip(900), :tie(7, 1, 1, 0)]) }
   }
 
-  follow(Form { reach: 1500, least_light: 55, bud_life: 12 }, steps)
+  fruiting = each(none, some(Fruiting { youngest: 0, oldest: 40, least_light: 0 }))
+  follow(Form { reach: 1500, least_light: 55, bud_life: 12, fruiting }, steps)
 }
 
 type Low = Int where 0 <= it <= 3
@@ -218,6 +227,27 @@ fn check_season(edit tree: Tree, season: Season, before: [Branch], cut_shoots: [
   expect report.gathered <= if before[0].is_living() { most_gathered } else { 0 }
   check_carriers(before, after, in_leaf)
   check_pieces(report, new_wood, tree.form)
+  check_blossom(tree, report)
+  expect report.dropped == before.filter(was => was.has_blossom).map(was => was.id)
+}
+
+// The tree has just grown, and has a blossom on just the wood that its habit calls for.
+fn check_blossom(tree: Tree, report: Report) {
+  expect history(tree).filter(now => now.has_blossom).map(now => now.id) == report.blossomed
+  habit = tree.form.fruiting else {
+    expect report.blossomed == []
+    return
+  }
+
+  light = tree.light()
+  for branch in tree.branches() {
+    slope = branch.direction().y.clamp(-1.0, 1.0).asin().to_degrees().round()
+    is_fit = habit.youngest <= branch.age <= habit.oldest
+      and light[branch.id] >= habit.least_light
+      and slope <= habit.steepest
+      and branch.bare_seasons == 0
+    expect branch.has_blossom == is_fit
+  }
 }
 
 // Each millimetre of leafy wood adds the same area to all the living wood between it and the
@@ -269,7 +299,7 @@ fn check_cut(before: [Branch], after: [Branch], removal: Removal, is_chosen: fn(
     now = after[branch.id]
     can_grow = branch.has_bud(:side) or sprouted.has(Bud { branch: branch.id, kind: :side })
     if branch.is_living() and descends(before, branch, is_chosen) {
-      expect now == Branch { ..branch, fate: :cut }
+      expect now == Branch { ..branch, fate: :cut, has_blossom: false }
     } else if wounds.has(branch.id) and not can_grow {
       expect now == Branch { ..branch, has_side_bud: true, is_bud_weak: true, facing: now.facing }
     } else {
@@ -277,8 +307,12 @@ fn check_cut(before: [Branch], after: [Branch], removal: Removal, is_chosen: fn(
     }
   }
 
-  expect removal
-    == Removal { branches: lost_branches(before, after), buds: lost_buds(before, after) }
+  branches = lost_branches(before, after)
+  expect removal == Removal {
+    branches,
+    buds: lost_buds(before, after),
+    blossoms: branches.filter(id => before[id].has_blossom),
+  }
 }
 
 fn check_tie(edit tree: Tree, id: Int, direction: Point, before: [Branch]) {

@@ -1,0 +1,62 @@
+// Which wood blossoms, and what a winter's work does to the blossoms.
+
+import pruning { Fruiting, Season, Tree }
+import vectors { vec3 }
+import ./orchard { blossoms, fruit_tree, grown, next_season }
+
+test "a tree first blossoms in its fourth season, and only if it has a fruiting habit" {
+  expect blossoms(fruit_tree(each(0..=3))) == []
+  expect next_season(fruit_tree(3), 7).blossomed == [8, 9] and blossoms(fruit_tree(4)) == [8, 9]
+  expect blossoms(grown(4, 7)) == []
+}
+
+test "a limb that's tied flat blossoms after the next season, and not at once" {
+  var tree = fruit_tree(4)
+  untied = next_season(tree, 7).blossomed
+  limb = tree.branch(14) else panic("the tree has a branch 14")
+  expect limb.direction().y.asin().to_degrees().round() == 62.0
+
+  tree.tie(14, vec3(-1.0, 0.0, 0.0))
+  expect blossoms(tree) == [8, 9]
+  tied = next_season(tree, 7).blossomed
+  expect [14, 15, 16].all(id => tied.has(id) and not untied.has(id))
+}
+
+// Whether a seedling that leans at this slope blossoms in a season when it can't grow.
+fn seedling_blossoms(fruiting: Fruiting, degrees: F64) -> Bool {
+  var tree = fruit_tree(0, fruiting)
+  tree.tie(0, vec3(degrees.to_radians().cos(), degrees.to_radians().sin(), 0.0))
+  tree.grow(Season { seed: 7, sunlight: 0 }).blossomed == [0]
+}
+
+test "a slope counts to the nearest degree" {
+  (steepest, passes, is_too_steep) =
+    each((0.0, 0.49, 0.51), (45.0, 45.49, 45.51), (89.0, 89.49, 90.0))
+  expect seedling_blossoms(Fruiting { youngest: 1, steepest }, passes)
+  expect not seedling_blossoms(Fruiting { youngest: 1, steepest }, is_too_steep)
+}
+
+test "the limits on age and light are inclusive" {
+  habit = Fruiting { youngest: 1, oldest: 1, least_light: 83, steepest: 90.0 }
+  expect seedling_blossoms(habit, 90.0)
+  expect not seedling_blossoms(Fruiting { ..habit, least_light: 84 }, 90.0)
+  expect not seedling_blossoms(Fruiting { ..habit, youngest: 2 }, 90.0)
+  expect not seedling_blossoms(Fruiting { ..habit, youngest: 0, oldest: 0 }, 90.0)
+}
+
+test "wood that hangs straight down is never too steep" {
+  var tree = fruit_tree(4, Fruiting { least_light: 0, steepest: 0.0 })
+  tree.tie(14, vec3(-1.0, 0.0, 0.0))
+  twig = tree.limb(14).last() else panic("a limb has a branch")
+  tree.tie(twig, vec3(0.0, -1.0, 0.0))
+  for _ in 0..2 { _ = tree.grow(Season { seed: 7, sunlight: 0 }) }
+  expect blossoms(tree).has(twig)
+}
+
+test "a cut returns the blossoms on the wood that it removes" {
+  var tree = fruit_tree(4)
+  expect tree.cut(9).blossoms == [9]
+  expect blossoms(tree) == [8] and tree.branch(9)?.has_blossom == false
+  expect tree.cut_where(branch => branch.id == 0).blossoms == [8]
+  expect next_season(tree, 7).dropped == []
+}
