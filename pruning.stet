@@ -58,7 +58,12 @@ pub data Report {
   blossomed: List<BranchId> = [],
 }
 
-pub type Refusal = no_such_branch(Int) | already_removed(Int) | no_direction | into_ground
+pub type Refusal =
+  | no_such_branch(Int)
+  | already_removed(Int)
+  | no_direction
+  | into_ground
+  | no_blossom(Int)
 
 Refusal is Shown {
   fn text(self) -> Text {
@@ -67,6 +72,7 @@ Refusal is Shown {
       :already_removed(id) => "branch {id} has been cut or shed"
       :no_direction => "a direction has to be finite, and not zero"
       :into_ground => "the tie would push wood into the ground"
+      :no_blossom(id) => "branch {id} has no blossom"
     }
   }
 }
@@ -430,6 +436,18 @@ pub fn Tree.tie(edit self, id: Int, direction: Point) fails Refusal {
     branch.end = swing.move(branch.end)
     branch.facing = swing.turn(branch.facing)
   }
+}
+
+// Takes the blossom off a branch, and changes nothing else.
+pub fn Tree.thin(edit self, id: Int) fails Refusal {
+  check_living(@wood, id)
+  if not @wood[id].has_blossom { fail :no_blossom(id) }
+  @wood[id].has_blossom = false
+}
+
+// Takes the blossom off every chosen branch that has one, and returns their ids in order.
+pub fn Tree.thin_where(edit self, is_chosen: pure fn(Branch) -> Bool) -> List<BranchId> {
+  blossom.take_off(edit @wood, is_chosen)
 }
 
 // Returns the ids of a branch and all that grows from it, which a cut would take or a tie move.

@@ -101,4 +101,5 @@ test "a refusal says why" {
   expect "{Refusal.already_removed(9)}" == "branch 9 has been cut or shed"
   expect "{Refusal.no_direction}" == "a direction has to be finite, and not zero"
   expect "{Refusal.into_ground}" == "the tie would push wood into the ground"
+  expect "{Refusal.no_blossom(9)}" == "branch 9 has no blossom"
 }

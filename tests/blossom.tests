@@ -60,3 +60,25 @@ test "a cut returns the blossoms on the wood that it removes" {
   expect tree.cut_where(branch => branch.id == 0).blossoms == [8]
   expect next_season(tree, 7).dropped == []
 }
+
+test "thinning takes one blossom, and is refused with a reason" {
+  var tree = fruit_tree(4)
+  tree.thin(8)
+  expect blossoms(tree) == [9] and tree.branches().size == fruit_tree(4).branches().size
+
+  _ = tree.cut(9)
+  before = copy tree
+  expect tree.thin(8) fails :no_blossom(8)
+  expect tree.thin(9) fails :already_removed(9)
+  expect tree.thin(5000) fails :no_such_branch(5000)
+  expect tree.thin(-1) fails :no_such_branch(-1)
+  expect tree.branches() == before.branches() and tree.branch(9) == before.branch(9)
+  expect next_season(tree, 7) == next_season(before, 7)
+}
+
+test "thinning many returns just the blossoms that it took" {
+  var tree = fruit_tree(4)
+  expect tree.thin_where(branch => branch.id != 8) == [9]
+  expect tree.thin_where(_ => true) == [8]
+  expect tree.thin_where(_ => true) == [] and next_season(tree, 7).dropped == []
+}

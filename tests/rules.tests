@@ -8,7 +8,15 @@ import ./orchard { check_grows_back, grown, living_length }
 type Small = Int where -2 <= it <= 2
 
 // A branch is picked by its number, counting round all that the tree has ever had.
-type Step = grow(Season) | grow_well(u64) | cut(u16) | clip(u16) | tie(u16, Small, Small, Small)
+type Step =
+  | grow(Season)
+  | grow_well(u64)
+  | cut(u16)
+  | clip(u16)
+  | tie(u16, Small, Small, Small)
+  | thin(u16)
+  | thin_above(u16)
+
 type Steps = List<Step> where it.size <= 24
 
 test "the rules hold for any form" (form: Form, steps: Steps) { follow(form, steps) }
@@ -173,6 +181,14 @@ fn take_step(edit tree: Tree, step: Step, before: [Branch], cut_shoots: [Branch]
     }
     :tie(pick, x, y, z) => {
       check_tie(edit tree, Int(pick) % before.size, vec3(F64(x), F64(y), F64(z)), before)
+    }
+    :thin(pick) => check_thin(edit tree, Int(pick) % before.size, before)
+    :thin_above(top) => {
+      unthinned = copy tree
+      taken = tree.thin_where(branch => branch.end.y > F64(top))
+      expect taken
+        == before.filter(was => was.has_blossom and was.end.y > F64(top)).map(was => was.id)
+      check_thinned(unthinned, tree, taken)
     }
   }
 }
@@ -340,6 +356,32 @@ fn check_tie(edit tree: Tree, id: Int, direction: Point, before: [Branch]) {
       expect now == branch
     }
   }
+}
+
+fn check_thin(edit tree: Tree, id: Int, before: [Branch]) {
+  unthinned = copy tree
+  tree.thin(id) catch refusal {
+    expect history(tree) == before and not before[id].has_blossom
+    expect refusal == if before[id].is_living() { :no_blossom(id) } else { :already_removed(id) }
+    return
+  }
+
+  expect before[id].has_blossom
+  check_thinned(unthinned, tree, [id])
+}
+
+// Only those blossoms are gone, and the next season grows the same wood as it would have.
+fn check_thinned(unthinned: Tree, tree: Tree, taken: [Size]) {
+  var expected = history(unthinned)
+  for id in taken { expected[id].has_blossom = false }
+  expect history(tree) == expected and tree.stored == unthinned.stored
+  if taken.is_empty() { return }
+
+  var with_them = copy unthinned, without_them = copy tree
+  expect with_them.grow(Season { seed: 1 }).shoots == without_them.grow(Season { seed: 1 }).shoots
+  _ = with_them.thin_where(_ => true)
+  _ = without_them.thin_where(_ => true)
+  expect history(with_them) == history(without_them)
 }
 
 fn check_wood_endures(before: [Branch], after: [Branch]) {
