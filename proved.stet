@@ -33,7 +33,7 @@ spec fn keeps(before: Tree, after: Tree, id: Int) -> Bool {
 }
 
 // A tree grows back from hard cuts, however they're spread over calls and seasons. `lost` is
-// counted as a caller would count it: all the wood that cuts took, less what has grown since.
+// counted as a caller would count it: all the wood that cuts took, less the wood grown since.
 pub fn grows_back(tree: Tree, steps: [Step], season: Season) -> ProofOnly<Bool> {
   claim result
 
@@ -46,7 +46,7 @@ pub fn grows_back(tree: Tree, steps: [Step], season: Season) -> ProofOnly<Bool> 
     match step {
       :grow(earlier) => {
         growth = pruned.grow(earlier)
-        spec lost = max(lost - growth.handed_out, 0)
+        spec lost = max(lost - (growth.handed_out - growth.crop), 0)
         continue
       }
       :cut(chosen) => _ = pruned.cut(chosen) catch _ { continue }
@@ -68,7 +68,7 @@ pub fn grows_back(tree: Tree, steps: [Step], season: Season) -> ProofOnly<Bool> 
   spec buds = pruned.branches().filter(branch => has_bud_to_wake(branch, pruned.form))
   proof_only(
     if excess > 0 and report.available > pruned.form.wake_threshold and buds.size > 0 {
-      report.handed_out > 0
+      report.handed_out > report.crop
         and (woken_length(report.shoots) * 8 * 10 >= excess
           or is_spent(report.shoots, report.available, pruned.form)
           or every branch in buds {

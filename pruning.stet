@@ -7,6 +7,7 @@ import random
 import ./src/blossom
 import ./src/cutting
 import ./src/form as forms
+import ./src/fruit { Crop }
 import ./src/regrowth { Loss }
 import ./src/sap
 import ./src/shade as shading { Leaves, Light, Shade }
@@ -25,6 +26,7 @@ pub type Percent = forms.Percent
 pub type Degrees = forms.Degrees
 pub type Slope = forms.Slope
 pub type Units = forms.Units
+pub type FruitSize = forms.FruitSize
 pub type Point = woods.Point
 pub type Branch = woods.Branch
 pub type BranchId = woods.BranchId
@@ -33,6 +35,7 @@ pub type Bud = woods.Bud
 pub type BudKind = woods.BudKind
 pub type Removal = woods.Removal
 pub type Shoot = sprouting.Shoot
+pub type Fruit = fruit.Fruit
 
 // What happened in one season.
 pub data Report {
@@ -40,7 +43,7 @@ pub data Report {
   gathered: Units,
   // That, plus what was in store.
   available: Units,
-  // What the buds turned into wood.
+  // What the buds turned into wood, plus the crop.
   handed_out: Units,
   // What's kept for next season.
   stored: Units,
@@ -52,6 +55,10 @@ pub data Report {
   died: List<Bud>,
   // The branches that the tree dropped.
   shed: List<BranchId>,
+  // The fruit that was picked as the season ended, in order of id.
+  fruits: List<Fruit> = [],
+  // The total of their sizes.
+  crop: Units = 0,
   // The branches whose blossoms dropped, in order of id.
   dropped: List<BranchId> = [],
   // The branches that set a blossom as the season ended, in order of id.
@@ -157,10 +164,10 @@ pub fn Tree.grow(edit self, season: Season) -> Report {
   // Apart from a tree that's too large, the exceptions are three checks on floats.
   claim never panics except [woods.outgrown, shading.coordinate_of, sap.part_of, turning.square_to]
 
-  // No growth is lost or invented, and all that's handed out becomes wood.
+  // No growth is lost or invented, and all that's handed out becomes wood or fruit.
   claim result.available == old @stored + result.gathered
   claim result.handed_out + result.stored == result.available and result.stored == @stored
-  claim woods.total_length(@wood) == woods.total_length(old @wood) + result.handed_out
+  claim woods.total_length(@wood) - woods.total_length(old @wood) + result.crop == result.handed_out
   claim result.shoots.sum(shoot => shoot.share) <= result.available
 
   // Only leaves in the sun gather, and a shoot that was cut counts for just the one season.
@@ -234,7 +241,7 @@ pub fn Tree.grow(edit self, season: Season) -> Report {
   claim if is_short
       and result.available > @form.wake_threshold
       and (old @wood).any(branch => withering.has_bud_to_wake(branch, @form)) {
-    result.handed_out > 0 and any id, was in old @wood {
+    result.handed_out > result.crop and any id, was in old @wood {
       withering.has_bud_to_wake(was, @form) and @wood[id].fate is :living
     }
   }
@@ -249,7 +256,8 @@ pub fn Tree.grow(edit self, season: Season) -> Report {
       }
     }
 
-  claim @missing() == max((old self).missing() - result.handed_out, 0)
+  // Only wood makes up for what was cut.
+  claim @missing() == max((old self).missing() - (result.handed_out - result.crop), 0)
 
   // The blossoms come off first, so that nothing about the shoots can depend on them.
   blossoms = if @form.fruiting is none { [] } else { blossom.take_off(edit @wood, _ => true) }
@@ -268,8 +276,8 @@ pub fn Tree.grow(edit self, season: Season) -> Report {
 
   // A seedling may need its dormant bud in order to start, so that outlasts any wait.
   is_waiting = woods.is_seedling(@wood) and @age > 0
-  habit = if is_waiting { Form { ..@form, bud_life: none } } else { @form }
-  withered = withering.wither(edit @wood, leaves, light, habit, is_regrowing, @first_new)
+  form = if is_waiting { Form { ..@form, bud_life: none } } else { @form }
+  withered = withering.wither(edit @wood, leaves, light, form, is_regrowing, @first_new)
 
   spec withered_wood = @wood
   Plan { shoots, unused } = plan_season(@wood, light, loads[0], @loss, wanted, available, @form)
@@ -292,29 +300,30 @@ pub fn Tree.grow(edit self, season: Season) -> Report {
   prove every id, was in withered_wood { @wood[id].fate == was.fate }
 
   prove 0 <= shoots.sum(shoot => shoot.length) <= available
-  handed_out = shoots.sum(shoot => shoot.length)
-  @age += 1
-  @stored = unused
-  @total_length += handed_out
-  proof woods.removed_wood_stays(old @wood, @wood)
-  @loss.make_up(handed_out, was_short: wanted > 0)
-
-  blossomed = if @form.fruiting is some(fruiting) {
-    blossom.set(edit @wood, cast_shade(@wood, @form), fruiting)
-  } else {
-    []
+  grown = shoots.sum(shoot => shoot.length)
+  var crop = Crop {}, blossomed = List<BranchId>()
+  if @form.fruiting is some(habit) {
+    crop = fruit.bear(blossoms, light, unused, season.sunlight, habit.fruit_size)
+    blossomed = blossom.set(edit @wood, crop.fruits, cast_shade(@wood, @form), habit)
   }
 
+  @age += 1
+  @stored = unused - crop.total
+  @total_length += grown
+  proof woods.removed_wood_stays(old @wood, @wood)
+  @loss.make_up(grown, was_short: wanted > 0)
   Report {
     gathered,
     available,
-    handed_out,
+    handed_out: grown + crop.total,
     stored: @stored,
     woke: sprouting.woken_buds(shoots),
     shoots,
     died: withered.buds,
     shed: withered.branches,
-    dropped: blossoms,
+    fruits: crop.fruits,
+    crop: crop.total,
+    dropped: crop.dropped,
     blossomed,
   }
 }

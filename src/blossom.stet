@@ -1,15 +1,19 @@
 // Which wood sets blossom, and how a blossom comes off.
 
 import ./form { Fruiting, Percent }
+import ./fruit { Fruit }
 import ./shade as shading { Shade }
 import ./wood { Branch, BranchId }
 
-// Sets a blossom on each branch that's fit for one, and returns their ids. The shade is that of the
-// wood as it stands.
-pub fn set(edit wood: [Branch], shade: Shade, habit: Fruiting) -> List<BranchId> {
+// Sets a blossom on each branch that's fit for one and bore none of these fruits, and returns their
+// ids. The shade is that of the wood as it stands.
+pub fn set(edit wood: [Branch], fruits: [Fruit], shade: Shade, habit: Fruiting) -> List<BranchId> {
+  var has_borne = List.filled(wood.size, false)
+  for fruit in fruits { has_borne[fruit.branch] = true }
+
   var ids = List<BranchId>()
   for id, edit branch in wood {
-    if is_fit(branch, shade, habit) {
+    if not has_borne[id] and is_fit(branch, shade, habit) {
       branch.has_blossom = true
       ids.push(id)
     }

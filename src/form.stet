@@ -12,6 +12,9 @@ pub type Slope = F64 where 0.0 <= it <= 90.0
 // An amount of growth. One unit makes a millimetre of shoot.
 pub type Units = Int where 0 <= it <= 1_000_000_000
 
+// In units of growth.
+pub type FruitSize = Int where it >= 1
+
 // The habits of one kind of plant. The defaults make something like an apple tree.
 pub data Form {
   // The angle between a side shoot and the branch that it grows from.
@@ -51,6 +54,8 @@ pub data Fruiting {
   least_light: Percent = 40,
   // Wood that rises more steeply than this, to the nearest degree, doesn't blossom.
   steepest: Slope = 45.0,
+  // How much growth a full-sized fruit takes.
+  fruit_size: FruitSize = 200,
 }
 
 pub data Season {

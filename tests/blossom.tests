@@ -19,7 +19,7 @@ test "a limb that's tied flat blossoms after the next season, and not at once" {
   tree.tie(14, vec3(-1.0, 0.0, 0.0))
   expect blossoms(tree) == [8, 9]
   tied = next_season(tree, 7).blossomed
-  expect [14, 15, 16].all(id => tied.has(id) and not untied.has(id))
+  expect tied.size == 15 and [14, 15, 16].all(id => tied.has(id) and not untied.has(id))
 }
 
 // Whether a seedling that leans at this slope blossoms in a season when it can't grow.

@@ -2,16 +2,16 @@
 
 import pruning { Tree }
 import vectors { vec3 }
-import ./orchard { grown, next_season }
+import ./orchard { fruit_tree, grown, next_season }
 
 test "a new seedling's light is 83%" { expect Tree.plant().light() == Map.of_pairs([(0, 83)]) }
 
 test "the tips that have less than the least light are just those that die" {
-  tree = grown(8, 7)
+  (tree, count) = each((grown(8, 7), 198), (fruit_tree(8), 205))
   light = tree.light()
   shaded = tree.branches().filter(branch => branch.has_bud(:tip) and light[branch.id] < 40)
   died = next_season(tree, 7).died.filter(bud => bud.kind is :tip)
-  expect shaded.size == 198
+  expect shaded.size == count
   expect died.map(bud => bud.branch) == shaded.map(branch => branch.id)
 }
 

@@ -84,5 +84,5 @@ pub fn check_grows_back(tree: Tree, uncut_length: Int, season: Season) {
 
   var future = copy tree
   report = future.grow(season)
-  expect report.handed_out > 0 or report.available <= tree.form.wake_threshold
+  expect report.shoots.size > 0 or report.available <= tree.form.wake_threshold
 }

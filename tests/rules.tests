@@ -1,6 +1,8 @@
 // Tries the rules in NOTES.md on generated forms and histories, through what a caller can see.
 
-import pruning { Branch, Bud, BudKind, Form, Fruiting, Point, Removal, Report, Season, Tree }
+import pruning {
+  Branch, Bud, BudKind, Form, Fruit, Fruiting, Percent, Point, Removal, Report, Season, Tree,
+}
 import random
 import vectors { vec3 }
 import ./orchard { check_grows_back, grown, living_length }
@@ -21,15 +23,21 @@ type Steps = List<Step> where it.size <= 24
 
 test "the rules hold for any form" (form: Form, steps: Steps) { follow(form, steps) }
 
-test "the rules hold for an ordinary tree" (dominance: pruning.Percent, seed: u64, steps: Steps) {
+test "the rules hold for an ordinary tree" (dominance: Percent, seed: u64, steps: Steps) {
   follow(Form { dominance }, List.filled(4, Step.grow_well(seed)) + steps)
 }
 
 type Age = Int where 0 <= it <= 4
 
-// Few generated forms have wood of the right age to blossom, so this one's ages are kept low.
-test "the rules hold for a fruit tree" (habit: Fruiting, youngest: Age, span: Age, steps: Steps) {
-  fruiting = Fruiting { ..habit, youngest, oldest: youngest + span }
+// Few generated forms bear fruit, so this one's ages and size are kept low.
+test "the rules hold for a fruit tree" (
+  habit: Fruiting,
+  youngest: Age,
+  span: Age,
+  size: u16,
+  steps: Steps,
+) {
+  fruiting = Fruiting { ..habit, youngest, oldest: youngest + span, fruit_size: 1 + Int(size) }
   follow(Form { fruiting }, List.filled(4, Step.grow_well(7)) + steps)
 }
 
@@ -203,7 +211,7 @@ fn check_season(edit tree: Tree, season: Season, before: [Branch], cut_shoots: [
 
   expect report.available == stored + report.gathered and report.stored == tree.stored
   expect report.handed_out + report.stored == report.available
-  expect report.handed_out == new_wood.sum(branch => branch.length)
+  expect report.handed_out == new_wood.sum(branch => branch.length) + report.crop
   expect report.shoots.sum(shoot => shoot.share) <= report.available
 
   // The report names just the buds that wood came from, and no dormant one had too small a share.
@@ -244,7 +252,31 @@ fn check_season(edit tree: Tree, season: Season, before: [Branch], cut_shoots: [
   check_carriers(before, after, in_leaf)
   check_pieces(report, new_wood, tree.form)
   check_blossom(tree, report)
-  expect report.dropped == before.filter(was => was.has_blossom).map(was => was.id)
+  blossoms = before.filter(was => was.has_blossom).map(was => was.id)
+  left = report.available - new_wood.sum(branch => branch.length)
+  check_crop(report, blossoms, light, left * season.sunlight / 100 / 2, tree.form)
+}
+
+// Picks the blossoms one at a time, for as long as each could have a quarter of the full size.
+fn check_crop(
+  report: Report,
+  blossoms: [Size],
+  light: Map<Size, Percent>,
+  allowance: Int,
+  form: Form,
+) {
+  full_size = form.fruiting?.fruit_size else 1
+  var waiting = copy blossoms, picked = Set<Size>()
+  while allowance / (picked.size + 1) * 4 >= full_size {
+    best = waiting.find_min_by(id => (100 - light[id], id)) else break
+    picked.add(waiting.remove(best))
+  }
+
+  expect report.dropped == waiting
+  expect report.fruits == blossoms
+    .filter(id => picked.has(id))
+    .map(branch => Fruit { branch, size: min(allowance / picked.size, full_size) })
+  expect report.crop == report.fruits.sum(fruit => fruit.size)
 }
 
 // The tree has just grown, and has a blossom on just the wood that its habit calls for.
@@ -262,6 +294,7 @@ fn check_blossom(tree: Tree, report: Report) {
       and light[branch.id] >= habit.least_light
       and slope <= habit.steepest
       and branch.bare_seasons == 0
+      and not report.fruits.any(fruit => fruit.branch == branch.id)
     expect branch.has_blossom == is_fit
   }
 }

@@ -47,9 +47,9 @@ test "a seedling of any form starts as soon as a new one with the same growth wo
     if is_in_leaf and first.available == report.available {
       expect report.shoots == first.shoots
     } else {
-      expect report.handed_out > 0 or first.handed_out == 0
+      expect report.shoots.size > 0 or first.shoots.is_empty()
     }
 
-    if report.handed_out > 0 { return }
+    if report.shoots.size > 0 { return }
   }
 }
