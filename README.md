@@ -25,7 +25,7 @@ fn main() {
 }
 ```
 
-demo/ prints an SVG picture of six trees, among them a pollard, a clipped ball and an espalier:
+demo/ prints an SVG picture of seven trees, among them a pollard, a clipped ball, an espalier and one in fruit:
 
     stet build demo/main.stet -o tmp/demo && tmp/demo > tmp/trees.svg
 

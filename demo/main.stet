@@ -1,7 +1,7 @@
-// Grows six seedlings in six ways, and prints an SVG picture of them after eleven seasons. The log
-// says what happened to each in its last season.
+// Grows seven seedlings in seven ways, and prints an SVG picture of them after eleven seasons. The
+// log says what happened to each in its last season.
 
-import pruning { Form, Season, Tree }
+import pruning { Form, Fruit, Fruiting, Season, Tree }
 import vectors { vec3 }
 import ./picture { Panel }
 
@@ -19,12 +19,13 @@ table Training | caption: Str                 | form: Form {
   pollard      | "Pollarded in its ninth"     | Form {}
   ball         | "Clipped to a ball"          | Form { dominance: 40, wobble: 10 }
   espalier     | "Tied along wires"           | Form { bud_turn: 180.0, dominance: 50, wobble: 10 }
+  fruiting     | "In fruit"                   | Form { fruiting: Fruiting {} }
 }
 
 // The winter's work, after each season's growth.
 fn tend(edit tree: Tree, training: Training) {
   match training {
-    :untouched | :spire => {}
+    :untouched | :spire | :fruiting => {}
     :topped => if tree.age == 3 { _ = tree.cut_where(branch => branch.end.y > 600.0) }
     :pollard => if tree.age == 9 {
       _ = tree.cut_where(branch => branch.distance > 2000 or branch.radius() < 5.0)
@@ -67,16 +68,17 @@ fn train_on_wires(edit tree: Tree) {
 fn main() {
   var panels = List<Panel>()
   for training in Training.all {
-    var tree = Tree.plant(training.form)
+    var tree = Tree.plant(training.form), fruits = List<Fruit>()
     while tree.age < seasons {
       report = tree.grow(Season { seed: 2027 })
       tend(edit tree, training)
       if tree.age == seasons {
         Log.line("{training.name}: {report.woke.size} buds woke and {report.died.size} died")
+        fruits = report.fruits
       }
     }
 
-    panels.push(Panel { caption: training.caption, tree })
+    panels.push(Panel { caption: training.caption, tree, fruits })
   }
 
   Console.print(picture.draw(panels).text())

@@ -1,7 +1,7 @@
 // Draws trees in rows, as an SVG picture.
 
 import markup
-import pruning { Branch, Tree }
+import pruning { Branch, Fruit, Tree }
 
 // The size of each tree's panel, in millimetres of orchard.
 const panel_width = 7000
@@ -11,7 +11,7 @@ const panel_height = sky_height + ground_height
 
 const columns = 3
 
-pub data Panel { caption: Text, tree: Tree }
+pub data Panel { caption: Text, tree: Tree, fruits: List<Fruit> }
 
 pub fn draw(panels: [Panel]) -> Html {
   width = panel_width * columns
@@ -24,6 +24,7 @@ pub fn draw(panels: [Panel]) -> Html {
       <g transform="translate({x} {y})">
       <rect x="{-panel_width / 2}" width="{panel_width}" height="{ground_height}" fill="#d9e4c4"/>
       {draw_tree(panel.tree)}
+      {panel.fruits.map(fruit => draw_fruit(fruit, panel.tree))}
       <text y="450" font-size="280" font-family="sans-serif" text-anchor="middle">{panel.caption}</text>
       </g>
       """)
@@ -55,6 +56,16 @@ fn draw_branch(branch: Branch) -> Html {
   width = 2.0 * branch.radius() + 9.0
   """
     <line x1="{mm(branch.start.x)}" y1="{mm(-branch.start.y)}" x2="{mm(branch.end.x)}" y2="{mm(-branch.end.y)}" stroke="{color}" stroke-width="{mm(width)}"/>
+
+    """
+}
+
+// A fruit hangs from the end of its branch, and its volume is in proportion to its size.
+fn draw_fruit(fruit: Fruit, tree: Tree) -> Html {
+  branch = tree.branch(fruit.branch) else panic("a fruit's branch is on its tree")
+  radius = 8.0 * F64(fruit.size).cbrt()
+  """
+    <circle cx="{mm(branch.end.x)}" cy="{mm(radius - branch.end.y)}" r="{mm(radius)}" fill="#d23b2a"/>
 
     """
 }
