@@ -5,9 +5,15 @@ import ./src/regrowth { is_spent, woken_length }
 import ./src/withering { has_bud_to_wake }
 import ./src/wood { carries_leaves, grew_out_of, is_in_limb, is_leafy, leafy_length }
 
-// `cut_where` is proved for the functions that it's given here. A list of ids stands for them all,
-// since any function chooses some list of a tree's branches.
-pub type Step = grow(Season) | cut(Int) | clip(List<Int>) | tie(Int, Point)
+// `cut_where` and `thin_where` are proved for the functions that they're given here. A list of ids
+// stands for them all, since any function chooses some list of a tree's branches.
+pub type Step =
+  | grow(Season)
+  | cut(Int)
+  | clip(List<Int>)
+  | tie(Int, Point)
+  | thin(Int)
+  | thin_all(List<Int>)
 
 // Whatever is done to a tree, and for however long, a branch never gets thinner or shorter, and a
 // removed one never changes again.
@@ -20,6 +26,8 @@ pub fn live_through(edit tree: Tree, steps: [Step], id: Int) {
       :cut(chosen) => _ = tree.cut(chosen) catch _ { continue }
       :clip(chosen) => _ = tree.cut_where(branch => chosen.has(branch.id))
       :tie(chosen, direction) => tree.tie(chosen, direction) catch _ { continue }
+      :thin(chosen) => tree.thin(chosen) catch _ { continue }
+      :thin_all(chosen) => _ = tree.thin_where(branch => chosen.has(branch.id))
     }
   }
 }
@@ -55,6 +63,8 @@ pub fn grows_back(tree: Tree, steps: [Step], season: Season) -> ProofOnly<Bool> 
         pruned.tie(chosen, direction) catch _ {}
         continue
       }
+      :thin(chosen) => pruned.thin(chosen) catch _ { continue }
+      :thin_all(chosen) => _ = pruned.thin_where(branch => chosen.has(branch.id))
     }
 
     spec lost += was - wood_length(pruned)
@@ -101,6 +111,8 @@ pub fn remembers_summer(tree: Tree, last: Season, steps: [Step], next: Season) -
       :cut(chosen) => _ = pruned.cut(chosen) catch _ { continue }
       :clip(chosen) => _ = pruned.cut_where(branch => chosen.has(branch.id))
       :tie(chosen, direction) => pruned.tie(chosen, direction) catch _ { continue }
+      :thin(chosen) => pruned.thin(chosen) catch _ { continue }
+      :thin_all(chosen) => _ = pruned.thin_where(branch => chosen.has(branch.id))
     }
   }
 

@@ -107,6 +107,12 @@ pub type Tree {
   claim woods.has_one_shoot_per_bud(@wood)
   // The rule on shedding rests on these.
   claim woods.has_length(@wood) and withering.is_bare_outward(@wood)
+  // A blossom is on living wood that's too lately in leaf to be shed before it fruits.
+  claim every branch in @wood {
+    if branch.has_blossom {
+      branch.fate is :living and branch.bare_seasons == 0 and @form.fruiting is not none
+    }
+  }
   // These keep its arithmetic and its indexes in range.
   claim @total_length == woods.total_length(@wood) and @total_length <= woods.most_wood
   claim @loss.length + woods.standing_length(@wood) <= @total_length
@@ -148,6 +154,14 @@ pub fn Tree.branch(self, id: Int) -> Branch? {
 // Returns the light at the end of each living branch, by id, as the tree stands now. It's rounded
 // down, and a tip that has less than the form's `least_light` dies in the next season.
 pub fn Tree.light(self) -> Map<BranchId, Percent> {
+  claim never panics except [shading.coordinate_of]
+  claim every id: BranchId { result.has(id) == woods.is_standing(@wood, id) }
+  claim every id, branch in @wood {
+    if branch.fate is :living {
+      result[id] == cast_shade(@wood, @form).light_at(branch.end) / 10
+    }
+  }
+
   shade = cast_shade(@wood, @form)
   var light = Map<BranchId, Percent>()
   for id, branch in @wood {
@@ -259,12 +273,68 @@ pub fn Tree.grow(edit self, season: Season) -> Report {
   // Only wood makes up for what was cut.
   claim @missing() == max((old self).missing() - (result.handed_out - result.crop), 0)
 
+  // Each blossom becomes one fruit or drops, and no fruit comes from anything else.
+  claim fruit.is_in_order(result.fruits) and woods.is_rising(result.dropped)
+  claim every id: BranchId {
+    has_fruited = fruit.is_in_fruit(result.fruits, id)
+    woods.is_in_blossom(old @wood, id) == (has_fruited or result.dropped.has(id))
+      and not (has_fruited and result.dropped.has(id))
+  }
+
+  // The fruits share an allowance from what the shoots leave, and the best lit blossoms stay.
+  claim result.crop == result.fruits.sum(each => each.size)
+  claim if @form.fruiting is some(habit) {
+    allowance = (result.stored + result.crop) * season.sunlight / 200
+    fruit.shares_fairly(result.fruits, result.dropped.size, allowance, habit.fruit_size)
+  }
+
+  claim if cast_shade(old @wood, @form) returns before {
+    every id, kept in old @wood {
+      every other, lost in old @wood {
+        if fruit.is_in_fruit(result.fruits, id) and result.dropped.has(other) {
+          fruit.goes_before(id, before.light_at(kept.end), other, before.light_at(lost.end))
+        }
+      }
+    }
+  }
+
+  // A crop never costs the tree over half of its store, and never hangs on wood that has fallen.
+  claim result.crop <= result.stored
+  claim every each in result.fruits { woods.is_standing(@wood, each.branch) }
+
+  // The new blossoms are on just the wood that suits the habit and bore no fruit.
+  claim every id, now in @wood {
+    now.has_blossom
+      == (@form.fruiting is some(habit)
+        and now.fate is :living
+        and blossom.suits(now, cast_shade(@wood, @form).light_at(now.end), habit)
+        and not fruit.is_in_fruit(result.fruits, id))
+  }
+
+  claim woods.is_rising(result.blossomed)
+    and every id: BranchId { result.blossomed.has(id) == woods.is_in_blossom(@wood, id) }
+
   // The blossoms come off first, so that nothing about the shoots can depend on them.
-  blossoms = if @form.fruiting is none { [] } else { blossom.take_off(edit @wood, _ => true) }
+  blossoms = blossom.take_all(edit @wood, @form)
+  proof woods.measures_ignore_blossom(old @wood, @wood, @first_new)
+  proof foliage_ignores_blossom(old @wood, @wood, @form)
+  spec thinned = @wood
+  prove woods.total_length(@wood) == @total_length and @loss.length <= @total_length
+  prove woods.is_rising(blossoms)
+    and every id: BranchId { blossoms.has(id) == woods.is_in_blossom(old @wood, id) }
+  prove every branch in @wood { not branch.has_blossom }
+  prove every id, was in old @wood {
+    withering.has_bud_to_wake(thinned[id], @form) == withering.has_bud_to_wake(was, @form)
+  }
 
   shade = cast_shade(@wood, @form)
+  prove identical(shade, cast_shade(old @wood, @form))
   var light = @wood.map(branch => shade.light_at(branch.end))
   if @summer.take() is some(summer) { light_cut_shoots(edit light, @wood, summer, @form) }
+  prove every id, was in old @wood {
+    if was.fate is :living { light[id] == shade.light_at(was.end) }
+  }
+
   loads = sap.gather(@wood, light, @first_new)
   gathered = if @wood[0].is_living() { sap.harvest(loads[0], season, @stored) } else { 0 }
   available = @stored + gathered
@@ -280,7 +350,27 @@ pub fn Tree.grow(edit self, season: Season) -> Report {
   withered = withering.wither(edit @wood, leaves, light, form, is_regrowing, @first_new)
 
   spec withered_wood = @wood
+  prove withering.sheds_by_rule(thinned, @wood, @first_new, @form, is_regrowing)
+  proof withering.shedding_ignores_blossom(
+    old @wood,
+    thinned,
+    @wood,
+    @first_new,
+    @form,
+    is_regrowing,
+  )
+  prove every id, was in old @wood {
+    if was.has_blossom { @wood[id].fate is :living }
+  }
+
+  prove woods.total_length(@wood) == @total_length
   Plan { shoots, unused } = plan_season(@wood, light, loads[0], @loss, wanted, available, @form)
+  prove every id, was in old @wood {
+    sprouting.can_wake(@wood[id], @form)
+      == (withering.has_bud_to_wake(was, form) and @wood[id].fate is :living)
+  }
+
+  prove every bud: Bud { woods.bears(thinned, bud) == woods.bears(old @wood, bud) }
   prove every shoot in shoots {
     woods.bears(@wood, shoot.bud) and not withered.buds.has(shoot.bud)
   }
@@ -291,6 +381,15 @@ pub fn Tree.grow(edit self, season: Season) -> Report {
     }
   }
 
+  prove regrowth.woken_length(shoots) >= wanted
+    or regrowth.is_spent(shoots, available, @form)
+    or every id, was in old @wood {
+      if withering.has_bud_to_wake(was, @form) and @wood[id].fate is :living {
+        sprouting.grows(shoots, Bud { branch: id, kind: :side })
+      }
+    }
+
+  prove wanted * 80 >= @loss.length * 9 - woods.standing_length(old @wood)
   woods.add_rings(edit @wood, leaves)
 
   // Each season has its own stream, so a caller may use one seed for them all.
@@ -301,17 +400,37 @@ pub fn Tree.grow(edit self, season: Season) -> Report {
 
   prove 0 <= shoots.sum(shoot => shoot.length) <= available
   grown = shoots.sum(shoot => shoot.length)
+  prove woods.total_length(@wood) == @total_length + grown
+  prove every id in blossoms { woods.is_in_blossom(old @wood, id) }
+  prove every id in blossoms { woods.is_standing(@wood, id) }
+
+  spec grown_wood = @wood
   var crop = Crop {}, blossomed = List<BranchId>()
   if @form.fruiting is some(habit) {
     crop = fruit.bear(blossoms, light, unused, season.sunlight, habit.fruit_size)
+    prove every each in crop.fruits {
+      fruit.is_in_fruit(crop.fruits, each.branch) and blossoms.has(each.branch)
+    }
+
+    prove every id in blossoms { light[id] == shade.light_at((old @wood)[id].end) }
     blossomed = blossom.set(edit @wood, crop.fruits, cast_shade(@wood, @form), habit)
   }
 
+  proof woods.measures_ignore_blossom(grown_wood, @wood, @first_new)
+  proof sprouting.lengths_ignore_blossom(grown_wood, @wood, @first_new)
+  proof foliage_ignores_blossom(grown_wood, @wood, @form)
+  prove every id, was in withered_wood {
+    @wood[id].fate == was.fate and @wood[id].bare_seasons == was.bare_seasons
+  }
+
+  prove every each in crop.fruits { woods.is_standing(@wood, each.branch) }
   @age += 1
   @stored = unused - crop.total
   @total_length += grown
   proof woods.removed_wood_stays(old @wood, @wood)
+  prove @loss.length + woods.standing_length(@wood) <= @total_length
   @loss.make_up(grown, was_short: wanted > 0)
+  prove @loss.length == max(old @loss.length - grown, 0)
   Report {
     gathered,
     available,
@@ -353,6 +472,7 @@ pub fn Tree.cut(edit self, id: Int) -> Removal fails Refusal {
   claim if succeeds {
     woods.lists_lost_branches(result.branches, old @wood, @wood)
       and woods.lists_lost_buds(result.buds, old @wood, @wood)
+      and woods.lists_lost_blossoms(result.blossoms, old @wood, @wood)
   }
 
   check_living(@wood, id)
@@ -379,6 +499,7 @@ pub fn Tree.cut_where(edit self, is_chosen: pure fn(Branch) -> Bool) -> Removal 
 
   claim woods.lists_lost_branches(result.branches, old @wood, @wood)
   claim woods.lists_lost_buds(result.buds, old @wood, @wood)
+  claim woods.lists_lost_blossoms(result.blossoms, old @wood, @wood)
   claim @stored == old @stored and @age == old @age and @wood.size == old @wood.size
   claim @first_new == old @first_new
   claim @missing() + woods.standing_length(@wood)
@@ -449,6 +570,20 @@ pub fn Tree.tie(edit self, id: Int, direction: Point) fails Refusal {
 
 // Takes the blossom off a branch, and changes nothing else.
 pub fn Tree.thin(edit self, id: Int) fails Refusal {
+  claim never panics
+  claim match (old @wood).get(id) {
+    none => fails :no_such_branch(_)
+    some(was) if was.fate is not :living => fails :already_removed(_)
+    some(was) if not was.has_blossom => fails :no_blossom(_)
+    some(_) => succeeds
+  }
+
+  claim if fails { identical(self, old self) }
+  claim @is_thinned_from(old self)
+  claim every other, was in old @wood {
+    @wood[other].has_blossom == (was.has_blossom and other != id)
+  }
+
   check_living(@wood, id)
   if not @wood[id].has_blossom { fail :no_blossom(id) }
   @wood[id].has_blossom = false
@@ -456,6 +591,14 @@ pub fn Tree.thin(edit self, id: Int) fails Refusal {
 
 // Takes the blossom off every chosen branch that has one, and returns their ids in order.
 pub fn Tree.thin_where(edit self, is_chosen: pure fn(Branch) -> Bool) -> List<BranchId> {
+  claim never panics
+  claim @is_thinned_from(old self)
+  claim every id, was in old @wood {
+    @wood[id].has_blossom == (was.has_blossom and not is_chosen(was))
+  }
+
+  claim woods.lists_lost_blossoms(result, old @wood, @wood)
+
   blossom.take_off(edit @wood, is_chosen)
 }
 
@@ -488,6 +631,16 @@ internal spec fn Tree.all_wood(self) -> [Branch] { @wood }
 // Where the wood that grew last season starts.
 internal spec fn Tree.first_new_id(self) -> Int { @first_new }
 
+// Whether the two trees are the same in all but their blossom.
+internal spec fn Tree.is_thinned_from(self, other: Tree) -> Bool {
+  woods.differs_only_in_blossom(other.wood, @wood)
+    and identical((@form, @age, @stored, @loss), (other.form, other.age, other.stored, other.loss))
+    and identical(
+      (@total_length, @first_new, @summer),
+      (other.total_length, other.first_new, other.summer),
+    )
+}
+
 spec fn is_swung(before: [Branch], after: [Branch], first: Int, swing: Swing) -> Bool {
   after.size == before.size and every id, was in before {
     if woods.is_in_limb(before, id, first) {
@@ -519,6 +672,8 @@ fn plan_season(
   available: Units,
   form: Form,
 ) -> Plan {
+  // So thinning can't change the shoots.
+  proved require every branch in wood { not branch.has_blossom }
   proved require wood.size > 0 and woods.is_connected(wood) and light.size == wood.size
   proved require every id in loss.branches { id < wood.size }
   claim never panics except [sap.part_of]
@@ -569,18 +724,41 @@ fn light_cut_shoots(edit light: [Light], wood: [Branch], summer: [Branch], form:
   for branch in cut_shoots { light[branch.id] = shade.light_at(branch.end) }
 }
 
-// Leaves make a strip along their branch that's two bud spacings wide. The grid's cells are as
-// wide, or wider if it would take over 64 of them to span the plant's reach.
+// The grid's cells are two bud spacings wide, or wider if it would take over 64 of them to span the
+// plant's reach.
 fn cast_shade(wood: [Branch], form: Form) -> Shade {
-  var foliage = List<Leaves>()
+  Shade.cast(foliage(wood, form), max(2.0 * F64(form.bud_spacing), F64(form.reach) / 64.0))
+}
+
+fn foliage(wood: [Branch], form: Form) -> List<Leaves> {
+  claim never panics
+  claim identical(
+    result,
+    wood.filter(branch => branch.has_leaves()).map(branch => leaves_on(branch, form)),
+  )
+
+  var found = List<Leaves>()
   for branch in wood {
-    if branch.has_leaves() {
-      foliage.push(Leaves {
-        at: branch.end,
-        area: 2.0 * F64(branch.length) * F64(form.bud_spacing),
-      })
-    }
+    if branch.has_leaves() { found.push(leaves_on(branch, form)) }
   }
 
-  Shade.cast(foliage, max(2.0 * F64(form.bud_spacing), F64(form.reach) / 64.0))
+  found
+}
+
+// Leaves make a strip along their branch that's two bud spacings wide.
+fn leaves_on(branch: Branch, form: Form) -> Leaves {
+  Leaves { at: branch.end, area: 2.0 * F64(branch.length) * F64(form.bud_spacing) }
+}
+
+proof fn foliage_ignores_blossom(before: [Branch], after: [Branch], form: Form) {
+  require woods.differs_only_in_blossom(before, after)
+  decreases before.size
+  claim identical(foliage(after, form), foliage(before, form))
+
+  if before.size > 0 {
+    last = before.size - 1
+    foliage_ignores_blossom(before[..last], after[..last], form)
+    prove identical(before, before[..last] + [before[last]])
+    prove identical(after, after[..last] + [after[last]])
+  }
 }

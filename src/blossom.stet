@@ -1,18 +1,46 @@
 // Which wood sets blossom, and how a blossom comes off.
 
-import ./form { Fruiting, Percent }
-import ./fruit { Fruit }
+import ./form { Form, Fruiting }
+import ./fruit { Fruit, is_in_fruit }
 import ./shade as shading { Shade }
-import ./wood { Branch, BranchId }
+import ./wood as woods { Branch, BranchId }
 
 // Sets a blossom on each branch that's fit for one and bore none of these fruits, and returns their
 // ids. The shade is that of the wood as it stands.
 pub fn set(edit wood: [Branch], fruits: [Fruit], shade: Shade, habit: Fruiting) -> List<BranchId> {
+  proved require every fruit in fruits { fruit.branch < wood.size }
+  proved require every branch in wood { not branch.has_blossom }
+  claim never panics except [shading.coordinate_of]
+  claim woods.differs_only_in_blossom(old wood, wood)
+  claim woods.is_rising(result)
+    and every id: BranchId { result.has(id) == woods.is_in_blossom(wood, id) }
+  claim every id, now in wood {
+    now.has_blossom
+      == (now.fate is :living
+        and suits(now, shade.light_at(now.end), habit)
+        and not is_in_fruit(fruits, id))
+  }
+
   var has_borne = List.filled(wood.size, false)
-  for fruit in fruits { has_borne[fruit.branch] = true }
+  for at, fruit in fruits {
+    invariant has_borne.size == wood.size
+      and every id in 0..wood.size { has_borne[id] == is_in_fruit(fruits[..at], id) }
+
+    has_borne[fruit.branch] = true
+  }
 
   var ids = List<BranchId>()
   for id, edit branch in wood {
+    invariant woods.is_rising(ids) and every other in ids { other < id }
+    invariant every other, was in old wood {
+      identical(wood[other], Branch { ..was, has_blossom: ids.has(other) })
+        and ids.has(other)
+          == (other < id
+            and not has_borne[other]
+            and was.fate is :living
+            and suits(was, shade.light_at(was.end), habit))
+    }
+
     if not has_borne[id] and is_fit(branch, shade, habit) {
       branch.has_blossom = true
       ids.push(id)
@@ -24,8 +52,22 @@ pub fn set(edit wood: [Branch], fruits: [Fruit], shade: Shade, habit: Fruiting) 
 
 // Takes the blossom off each chosen branch that has one, and returns their ids.
 pub fn take_off(edit wood: [Branch], is_chosen: pure fn(Branch) -> Bool) -> List<BranchId> {
+  claim never panics
+  claim woods.differs_only_in_blossom(old wood, wood)
+  claim every id, was in old wood {
+    wood[id].has_blossom == (was.has_blossom and not is_chosen(was))
+  }
+
+  claim woods.lists_lost_blossoms(result, old wood, wood)
+
   var ids = List<BranchId>()
   for id, edit branch in wood {
+    invariant woods.is_rising(ids) and every other in ids { other < id }
+    invariant every other, was in old wood {
+      identical(wood[other], Branch { ..was, has_blossom: was.has_blossom and not ids.has(other) })
+        and ids.has(other) == (other < id and was.has_blossom and is_chosen(was))
+    }
+
     if branch.has_blossom and is_chosen(branch) {
       branch.has_blossom = false
       ids.push(id)
@@ -33,6 +75,18 @@ pub fn take_off(edit wood: [Branch], is_chosen: pure fn(Branch) -> Bool) -> List
   }
 
   ids
+}
+
+// Takes off every blossom, and returns their ids. A tree with no habit is spared the search.
+pub fn take_all(edit wood: [Branch], form: Form) -> List<BranchId> {
+  proved require form.fruiting is not none or every branch in wood { not branch.has_blossom }
+  claim never panics
+  claim woods.differs_only_in_blossom(old wood, wood)
+    and every branch in wood { not branch.has_blossom }
+  claim woods.is_rising(result)
+    and every id: BranchId { result.has(id) == woods.is_in_blossom(old wood, id) }
+
+  if form.fruiting is none { [] } else { take_off(edit wood, _ => true) }
 }
 
 fn is_fit(branch: Branch, shade: Shade, habit: Fruiting) -> Bool {
@@ -47,4 +101,12 @@ fn is_fit(branch: Branch, shade: Shade, habit: Fruiting) -> Bool {
 pub fn slope(branch: Branch) -> F64 {
   span = branch.end - branch.start
   span.y.atan2(span.xz().length()).to_degrees().round()
+}
+
+// Whether a living branch that bore no fruit sets a blossom. The light is in thousandths.
+pub spec fn suits(branch: Branch, light: Int, habit: Fruiting) -> Bool {
+  habit.youngest <= branch.age <= habit.oldest
+    and light >= habit.least_light * 10
+    and slope(branch) <= habit.steepest
+    and branch.bare_seasons == 0
 }

@@ -17,6 +17,7 @@ pub fn cut(edit wood: [Branch], form: Form, is_chosen: pure fn(Branch) -> Bool) 
     == woods.standing_length(old wood)
   claim woods.lists_lost_branches(result.branches, old wood, wood)
   claim woods.lists_lost_buds(result.buds, old wood, wood)
+  claim woods.lists_lost_blossoms(result.blossoms, old wood, wood)
   claim every id, was in old wood {
     falls = was.fate is :living
       and (is_chosen(was) or (was.origin is some(bud) and wood[bud.branch].fate is not :living))

@@ -2,7 +2,7 @@
 
 import ./form { FruitSize, Percent, Units }
 import ./shade { Light, whole_percent }
-import ./wood { BranchId }
+import ./wood { BranchId, is_rising }
 
 // Its size is the units of growth that it took.
 pub data Fruit { branch: BranchId, size: Units }
@@ -19,6 +19,22 @@ pub fn bear(
   sunlight: Percent,
   full_size: FruitSize,
 ) -> Crop {
+  proved require is_rising(blossoms) and every id in blossoms { id < light.size }
+  claim never panics
+  claim result.total == result.fruits.sum(fruit => fruit.size) and result.total * 2 <= left
+  claim is_in_order(result.fruits) and is_rising(result.dropped)
+  claim every id: BranchId {
+    blossoms.has(id) == (is_in_fruit(result.fruits, id) or result.dropped.has(id))
+      and not (is_in_fruit(result.fruits, id) and result.dropped.has(id))
+  }
+
+  claim shares_fairly(result.fruits, result.dropped.size, left * sunlight / 200, full_size)
+  claim every fruit in result.fruits {
+    every id in result.dropped {
+      goes_before(fruit.branch, light[fruit.branch], id, light[id])
+    }
+  }
+
   allowance = left * sunlight / (2 * 100)
   count = min(blossoms.size, allowance / full_size.ceil_div(4))
   if count == 0 { return Crop { dropped: blossoms } }
@@ -31,4 +47,30 @@ pub fn bear(
     dropped: ranked[count..].sorted(),
     total: count * size,
   }
+}
+
+pub spec fn is_in_fruit(fruits: [Fruit], id: Int) -> Bool {
+  any fruit in fruits { fruit.branch == id }
+}
+
+// The fruits are in order of id, and no branch has two.
+pub spec fn is_in_order(fruits: [Fruit]) -> Bool {
+  every later in 0..fruits.size {
+    every earlier in 0..later { fruits[earlier].branch < fruits[later].branch }
+  }
+}
+
+// Each fruit has an equal share, from a quarter of the full size to all of it. A blossom drops only
+// if one more fruit would leave each with less than the quarter.
+pub spec fn shares_fairly(fruits: [Fruit], dropped: Int, allowance: Int, full_size: Int) -> Bool {
+  (dropped == 0 or (fruits.size + 1) * ((full_size + 3) / 4) > allowance)
+    and every fruit in fruits {
+      fruit.size == min(allowance / fruits.size, full_size) and fruit.size * 4 >= full_size
+    }
+}
+
+// The better lit blossom goes first, by whole percent, and then the lower id. The light is in
+// thousandths.
+pub spec fn goes_before(id: Int, light: Int, other: Int, other_light: Int) -> Bool {
+  light / 10 > other_light / 10 or (light / 10 == other_light / 10 and id < other)
 }

@@ -43,6 +43,9 @@ pub fn Loss.add(edit self, wood: [Branch], cut: [BranchId]) {
 
 // Ends a season. `was_short` says whether the tree wanted any regrowth in it.
 pub fn Loss.make_up(edit self, grown: Units, was_short: Bool = false) {
+  claim @length == max(old @length - grown, 0)
+  claim every id in @branches { (old @branches).has(id) }
+
   if not was_short { @first_flush = 0 } else if @first_flush == 0 { @first_flush = grown }
   @recut = 0
   @length = max(@length - grown, 0)

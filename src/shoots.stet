@@ -7,8 +7,8 @@ import ./sap { Shares }
 import ./shade as shading { Shade }
 import ./turning { square_to, turned }
 import ./wood {
-  Branch, BranchId, Bud, BudKind, Point, bears, endures, has_one_shoot_per_bud, is_connected,
-  is_joined, total_length, up,
+  Branch, BranchId, Bud, BudKind, Point, bears, differs_only_in_blossom, endures,
+  has_one_shoot_per_bud, is_connected, is_joined, total_length, up,
 }
 
 // How far a branch turns toward the brighter side, and with the most climb or wobble.
@@ -240,7 +240,11 @@ pub spec fn only_adds_wood(before: [Branch], after: [Branch]) -> Bool {
         has_side_bud: now.has_side_bud,
       })
     } else {
-      now.fate is :living and now.length > 0 and now.age == 0 and now.bare_seasons == 0
+      now.fate is :living
+        and now.length > 0
+        and now.age == 0
+        and now.bare_seasons == 0
+        and not now.has_blossom
     }
   }
 }
@@ -310,4 +314,15 @@ proof fn shoot_adds_its_length(before: [Branch], after: [Branch], first_new: Int
 
   prove every id in before.size..after.size { source(after, first_new, id) == shoot.bud }
   prove total_length(after[before.size..]) == shoot.length
+}
+
+pub proof fn lengths_ignore_blossom(before: [Branch], after: [Branch], first_new: Int) {
+  require differs_only_in_blossom(before, after)
+  claim every bud: Bud {
+    length_from(bud, first_new, after) == length_from(bud, first_new, before)
+  }
+
+  prove every id: Int {
+    source(after, first_new, id) == source(before, first_new, id)
+  }
 }

@@ -48,6 +48,7 @@ pub fn wither(
       bare_seasons: now.bare_seasons,
       has_tip_bud: now.has_tip_bud,
       has_side_bud: now.has_side_bud,
+      has_blossom: was.has_blossom and now.fate == was.fate,
     })
   }
 
@@ -239,4 +240,25 @@ spec fn without_doomed_buds(branch: Branch, light: Int, form: Form) -> Branch {
     has_tip_bud: branch.has_tip_bud and not is_doomed(branch, :tip, light, form),
     has_side_bud: branch.has_side_bud and not is_doomed(branch, :side, light, form),
   }
+}
+
+pub proof fn shedding_ignores_blossom(
+  before: [Branch],
+  thinned: [Branch],
+  after: [Branch],
+  first_new: Int,
+  form: Form,
+  is_regrowing: Bool,
+) {
+  require woods.differs_only_in_blossom(before, thinned)
+  require sheds_by_rule(thinned, after, first_new, form, is_regrowing)
+  claim sheds_by_rule(before, after, first_new, form, is_regrowing)
+
+  woods.measures_ignore_blossom(before, thinned, first_new)
+  prove every id in 0..before.size {
+    next_bare_seasons(thinned, id, first_new) == next_bare_seasons(before, id, first_new)
+      and has_bud_to_wake(thinned[id], form) == has_bud_to_wake(before[id], form)
+  }
+
+  prove needs_bare_wood(thinned, first_new, form) == needs_bare_wood(before, first_new, form)
 }

@@ -188,6 +188,7 @@ pub fn remove(edit wood: [Branch], fate: Fate, is_chosen: pure fn(Branch) -> Boo
   claim standing_length(wood) + length_of(result.branches, old wood) == standing_length(old wood)
   claim lists_lost_branches(result.branches, old wood, wood)
   claim lists_lost_buds(result.buds, old wood, wood)
+  claim lists_lost_blossoms(result.blossoms, old wood, wood)
 
   var removal = Removal {}
   for id in 0..wood.size {
@@ -195,6 +196,8 @@ pub fn remove(edit wood: [Branch], fate: Fate, is_chosen: pure fn(Branch) -> Boo
     invariant every other in removal.branches { other < id }
     invariant lists_lost_branches(removal.branches, old wood, wood)
     invariant lists_lost_buds(removal.buds, old wood, wood)
+    invariant every other in removal.blossoms { other < id }
+    invariant lists_lost_blossoms(removal.blossoms, old wood, wood)
     invariant standing_length(wood) + length_of(removal.branches, old wood)
       == standing_length(old wood)
 
@@ -296,6 +299,17 @@ pub spec fn bears(wood: [Branch], bud: Bud) -> Bool {
   }
 }
 
+pub spec fn is_in_blossom(wood: [Branch], id: Int) -> Bool {
+  wood.get(id) is some(branch) and branch.has_blossom
+}
+
+// The ids are just those of the branches that had a blossom and no longer do, in order.
+pub spec fn lists_lost_blossoms(ids: [BranchId], before: [Branch], after: [Branch]) -> Bool {
+  is_rising(ids) and every id: BranchId {
+    ids.has(id) == (is_in_blossom(before, id) and not is_in_blossom(after, id))
+  }
+}
+
 // The ids are just those of the branches that were living and no longer are, in order.
 pub spec fn lists_lost_branches(ids: [BranchId], before: [Branch], after: [Branch]) -> Bool {
   is_rising(ids) and every id: BranchId {
@@ -325,6 +339,12 @@ pub spec fn endures(before: [Branch], after: [Branch]) -> Bool {
       and after[id].length == was.length
       and after[id].thickness >= was.thickness
       and (was.fate is :living or identical(after[id], was))
+  }
+}
+
+pub spec fn differs_only_in_blossom(before: [Branch], after: [Branch]) -> Bool {
+  after.size == before.size and every id, was in before {
+    identical(after[id], Branch { ..was, has_blossom: after[id].has_blossom })
   }
 }
 
@@ -365,4 +385,21 @@ pub proof fn removed_wood_stays(before: [Branch], after: [Branch]) {
   prove total_length(after[..before.size]) == total_length(before)
   prove standing_length(after[..before.size]) <= standing_length(before)
   prove standing_length(after[before.size..]) <= total_length(after[before.size..])
+}
+
+// No measure of the wood or its leaves depends on the blossom.
+pub proof fn measures_ignore_blossom(before: [Branch], after: [Branch], first_new: Int) {
+  require differs_only_in_blossom(before, after)
+  claim total_length(after) == total_length(before)
+  claim standing_length(after) == standing_length(before)
+  claim leafy_length(after, first_new) == leafy_length(before, first_new)
+  claim every id in 0..before.size {
+    carries_leaves(after, id, first_new) == carries_leaves(before, id, first_new)
+  }
+
+  prove every id in 0..before.size {
+    every first in 0..before.size {
+      grew_out_of(after, id, first) == grew_out_of(before, id, first)
+    }
+  }
 }
