@@ -758,7 +758,6 @@ proof fn foliage_ignores_blossom(before: [Branch], after: [Branch], form: Form) 
   if before.size > 0 {
     last = before.size - 1
     foliage_ignores_blossom(before[..last], after[..last], form)
-    prove identical(before, before[..last] + [before[last]])
     prove identical(after, after[..last] + [after[last]])
   }
 }

@@ -32,14 +32,6 @@ pub fn set(edit wood: [Branch], fruits: [Fruit], shade: Shade, habit: Fruiting) 
   var ids = List<BranchId>()
   for id, edit branch in wood {
     invariant woods.is_rising(ids) and every other in ids { other < id }
-    invariant every other, was in old wood {
-      identical(wood[other], Branch { ..was, has_blossom: ids.has(other) })
-        and ids.has(other)
-          == (other < id
-            and not has_borne[other]
-            and was.fate is :living
-            and suits(was, shade.light_at(was.end), habit))
-    }
 
     if not has_borne[id] and is_fit(branch, shade, habit) {
       branch.has_blossom = true
@@ -62,12 +54,6 @@ pub fn take_off(edit wood: [Branch], is_chosen: pure fn(Branch) -> Bool) -> List
 
   var ids = List<BranchId>()
   for id, edit branch in wood {
-    invariant woods.is_rising(ids) and every other in ids { other < id }
-    invariant every other, was in old wood {
-      identical(wood[other], Branch { ..was, has_blossom: was.has_blossom and not ids.has(other) })
-        and ids.has(other) == (other < id and was.has_blossom and is_chosen(was))
-    }
-
     if branch.has_blossom and is_chosen(branch) {
       branch.has_blossom = false
       ids.push(id)

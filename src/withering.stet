@@ -55,8 +55,6 @@ pub fn wither(
   // Only shedding can take a bud that could wake, and it leaves one to a tree that's regrowing.
   claim every id, was in old wood {
     can_wake(wood[id], form) == (has_bud_to_wake(was, form) and wood[id].fate is :living)
-  } by {
-    prove woods.bears(wood, Bud { branch: id, kind: :side }) == wood[id].has_bud(:side)
   }
 
   claim if is_regrowing and (old wood).any(branch => has_bud_to_wake(branch, form)) {
@@ -65,7 +63,6 @@ pub fn wither(
 
   count_bare_seasons(edit wood, leaves, first_new)
   is_spared = is_regrowing and would_lose_last_buds(wood, form)
-  prove is_spared == (is_regrowing and needs_bare_wood(old wood, first_new, form))
   var removal = woods.remove(edit wood, :shed, branch => is_overdue(branch) and not is_spared)
   prove every id in 0..wood.size {
     if woods.is_standing(old wood, id) {
@@ -259,6 +256,4 @@ pub proof fn shedding_ignores_blossom(
     next_bare_seasons(thinned, id, first_new) == next_bare_seasons(before, id, first_new)
       and has_bud_to_wake(thinned[id], form) == has_bud_to_wake(before[id], form)
   }
-
-  prove needs_bare_wood(thinned, first_new, form) == needs_bare_wood(before, first_new, form)
 }

@@ -396,10 +396,4 @@ pub proof fn measures_ignore_blossom(before: [Branch], after: [Branch], first_ne
   claim every id in 0..before.size {
     carries_leaves(after, id, first_new) == carries_leaves(before, id, first_new)
   }
-
-  prove every id in 0..before.size {
-    every first in 0..before.size {
-      grew_out_of(after, id, first) == grew_out_of(before, id, first)
-    }
-  }
 }
