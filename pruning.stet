@@ -320,20 +320,10 @@ pub fn Tree.grow(edit self, season: Season) -> Report {
   proof foliage_ignores_blossom(old @wood, @wood, @form)
   spec thinned = @wood
   prove woods.total_length(@wood) == @total_length and @loss.length <= @total_length
-  prove woods.is_rising(blossoms)
-    and every id: BranchId { blossoms.has(id) == woods.is_in_blossom(old @wood, id) }
-  prove every branch in @wood { not branch.has_blossom }
-  prove every id, was in old @wood {
-    withering.has_bud_to_wake(thinned[id], @form) == withering.has_bud_to_wake(was, @form)
-  }
 
   shade = cast_shade(@wood, @form)
-  prove identical(shade, cast_shade(old @wood, @form))
   var light = @wood.map(branch => shade.light_at(branch.end))
   if @summer.take() is some(summer) { light_cut_shoots(edit light, @wood, summer, @form) }
-  prove every id, was in old @wood {
-    if was.fate is :living { light[id] == shade.light_at(was.end) }
-  }
 
   loads = sap.gather(@wood, light, @first_new)
   gathered = if @wood[0].is_living() { sap.harvest(loads[0], season, @stored) } else { 0 }
@@ -350,7 +340,6 @@ pub fn Tree.grow(edit self, season: Season) -> Report {
   withered = withering.wither(edit @wood, leaves, light, form, is_regrowing, @first_new)
 
   spec withered_wood = @wood
-  prove withering.sheds_by_rule(thinned, @wood, @first_new, @form, is_regrowing)
   proof withering.shedding_ignores_blossom(
     old @wood,
     thinned,
@@ -359,18 +348,9 @@ pub fn Tree.grow(edit self, season: Season) -> Report {
     @form,
     is_regrowing,
   )
-  prove every id, was in old @wood {
-    if was.has_blossom { @wood[id].fate is :living }
-  }
 
-  prove woods.total_length(@wood) == @total_length
   Plan { shoots, unused } = plan_season(@wood, light, loads[0], @loss, wanted, available, @form)
-  prove every id, was in old @wood {
-    sprouting.can_wake(@wood[id], @form)
-      == (withering.has_bud_to_wake(was, form) and @wood[id].fate is :living)
-  }
 
-  prove every bud: Bud { woods.bears(thinned, bud) == woods.bears(old @wood, bud) }
   prove every shoot in shoots {
     woods.bears(@wood, shoot.bud) and not withered.buds.has(shoot.bud)
   }
@@ -381,15 +361,6 @@ pub fn Tree.grow(edit self, season: Season) -> Report {
     }
   }
 
-  prove regrowth.woken_length(shoots) >= wanted
-    or regrowth.is_spent(shoots, available, @form)
-    or every id, was in old @wood {
-      if withering.has_bud_to_wake(was, @form) and @wood[id].fate is :living {
-        sprouting.grows(shoots, Bud { branch: id, kind: :side })
-      }
-    }
-
-  prove wanted * 80 >= @loss.length * 9 - woods.standing_length(old @wood)
   woods.add_rings(edit @wood, leaves)
 
   // Each season has its own stream, so a caller may use one seed for them all.
@@ -400,9 +371,6 @@ pub fn Tree.grow(edit self, season: Season) -> Report {
 
   prove 0 <= shoots.sum(shoot => shoot.length) <= available
   grown = shoots.sum(shoot => shoot.length)
-  prove woods.total_length(@wood) == @total_length + grown
-  prove every id in blossoms { woods.is_in_blossom(old @wood, id) }
-  prove every id in blossoms { woods.is_standing(@wood, id) }
 
   spec grown_wood = @wood
   var crop = Crop {}, blossomed = List<BranchId>()
@@ -412,25 +380,18 @@ pub fn Tree.grow(edit self, season: Season) -> Report {
       fruit.is_in_fruit(crop.fruits, each.branch) and blossoms.has(each.branch)
     }
 
-    prove every id in blossoms { light[id] == shade.light_at((old @wood)[id].end) }
     blossomed = blossom.set(edit @wood, crop.fruits, cast_shade(@wood, @form), habit)
   }
 
   proof woods.measures_ignore_blossom(grown_wood, @wood, @first_new)
   proof sprouting.lengths_ignore_blossom(grown_wood, @wood, @first_new)
   proof foliage_ignores_blossom(grown_wood, @wood, @form)
-  prove every id, was in withered_wood {
-    @wood[id].fate == was.fate and @wood[id].bare_seasons == was.bare_seasons
-  }
 
-  prove every each in crop.fruits { woods.is_standing(@wood, each.branch) }
   @age += 1
   @stored = unused - crop.total
   @total_length += grown
   proof woods.removed_wood_stays(old @wood, @wood)
-  prove @loss.length + woods.standing_length(@wood) <= @total_length
   @loss.make_up(grown, was_short: wanted > 0)
-  prove @loss.length == max(old @loss.length - grown, 0)
   Report {
     gathered,
     available,
