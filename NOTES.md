@@ -43,7 +43,6 @@ None.
 - A tie sets the wood at once, and doesn't hold the shoots that grow afterward. There's no untying, only another tie. Wood may be tied down onto the ground, but not under it.
 - A shoot that's heading for the ground runs level above it. Branches can pass through each other, and one tree doesn't shade another.
 - Ages count seasons, so new wood has age 0. Wood thickens by the leaves that it carries, so bare wood doesn't.
-- The light that I can ask for is in whole percent, rounded down, and is the same light that decides whether a tip dies.
 - Only a form with a fruiting habit blossoms. At the very end of a season, a living branch sets one blossom just if its age and light suit the habit, its slope to the nearest degree is no more than the steepest, and it was neither bare nor in fruit that season. A blossom uses up no bud.
 - New wood wasn't bare in the season when it grew, so it can blossom if the youngest age is 0. A habit whose youngest age is over its oldest never blossoms.
 - A cut takes the blossoms on the wood that it removes, so a removed branch shows none. A tie neither adds nor removes any. A blossom fruits or drops whatever has since become of its branch's age, slope or leaves.

@@ -1,5 +1,5 @@
 # pruning
-A Stet package that grows woody plants season by season, for gardening games and orchard lessons. Leaves cast shade into a coarse grid, the light that they gather flows to the trunk, and growth is shared back out among the buds. So cutting or tying a branch changes what grows later.
+A Stet package that grows woody plants season by season, for gardening games and orchard lessons. Leaves cast shade into a coarse grid, the light that they gather flows to the trunk, and growth is shared back out among the buds. So cutting or tying a branch changes what grows later, and what a fruit tree bears.
 
 Add it to a program with `stet add PATH/TO/THIS/FOLDER garden/pruning`. It uses no files, clock or randomness of its own.
 
@@ -30,21 +30,23 @@ demo/ prints an SVG picture of seven trees, among them a pollard, a clipped ball
     stet build demo/main.stet -o tmp/demo && tmp/demo > tmp/trees.svg
 
 ## Calls
-A `Branch` is one straight piece of wood, from one bud to the next. It has an `id`, the bud that was its `origin`, a `start` and an `end`, a `length`, a `thickness` and an `age`, and `radius()`, `has_leaves()` and `has_bud(kind)` for drawing it. Lengths and positions are in millimetres, thickness is in micrometres, and y is up. One unit of growth makes a millimetre of shoot.
+A `Branch` is one straight piece of wood, from one bud to the next. It has an `id`, the bud that was its `origin`, a `start` and an `end`, a `length`, a `thickness`, an `age` and `has_blossom`, and `radius()`, `has_leaves()` and `has_bud(kind)` for drawing it. Lengths and positions are in millimetres, thickness is in micrometres, and y is up. One unit of growth makes a millimetre of shoot.
 
 | Call | What it does |
 |-|-|
 | `Tree.plant(form)` | Returns a seedling. A tree is a plain value, so copy it to undo or to preview. |
-| `grow(season)` | Grows for one season, which stands for a year's growth. The `Report` has the growth that was `gathered`, `available`, `handed_out` and `stored`, the new `shoots`, the buds that `woke` or `died`, and the branches that were `shed`. |
-| `cut(id)` | Removes a branch and all that grows from it, and returns those branches and their buds. |
+| `grow(season)` | Grows for one season, which stands for a year's growth. The `Report` has the growth that was `gathered`, `available`, `handed_out` and `stored`, the new `shoots`, the buds that `woke` or `died`, and the branches that were `shed`. For a fruit tree it also has the `fruits`, each with its `branch` and `size`, their total `crop`, and the branches whose blossoms `dropped` or that newly `blossomed`, all in order of id. `handed_out` is the new wood's length plus the crop. |
+| `cut(id)` | Removes a branch and all that grows from it, and returns those `branches` and their `buds` and `blossoms`. |
 | `cut_where(f)` | Does the same for every branch that `f` chooses. |
 | `tie(id, direction)` | Swings a branch and all that grows from it to point in a new direction. |
+| `thin(id)` | Takes off a branch's blossom, and changes nothing else. |
+| `thin_where(f)` | Does the same for every blossom whose branch `f` chooses, and returns those ids. |
 | `limb(id)` | Returns the ids that a cut there would take, or a tie would move. |
 | `light()` | Returns a Map from each living branch's id to the light at its end, as the tree stands now. It's in whole percent, rounded down, and decides whether a tip dies. |
 | `branches()` | Returns the living branches, each after its parent. |
 | `branch(id)` | Returns any branch, even one that was cut or shed. Ids are never reused. |
 
-`cut`, `tie` and `limb` fail with a `Refusal` if the branch is unknown or already removed. `tie` also fails if the direction is zero or not finite, or if wood would end up underground.
+`cut`, `tie`, `thin` and `limb` fail with a `Refusal` if the branch is unknown or already removed. `tie` also fails if the direction is zero or not finite, or if wood would end up underground, and `thin` if the branch has no blossom.
 
 | `Form` | Default | What it sets |
 |-|-|-|
@@ -59,6 +61,14 @@ A `Branch` is one straight piece of wood, from one bud to the next. It has an `i
 | `wobble` | 45% | How far chance bends each branch |
 | `least_light` | 40% | The light below which a tip dies |
 | `bud_life` | none | The age at which dormant buds die |
+| `fruiting` | none | The fruiting habit, as in `Form { fruiting: Fruiting {} }`. A tree without one never blossoms |
+
+| `Fruiting` | Default | What it sets |
+|-|-|-|
+| `youngest`, `oldest` | 2, 8 | The ages at which wood blossoms, inclusive |
+| `least_light` | 40% | The least light for blossom |
+| `steepest` | 45° | The steepest slope for blossom, above level and to the nearest degree |
+| `fruit_size` | 200 | A fruit's full size, in units of growth |
 
 A `Season` has a `seed`, which is your random number, `sunlight` (100% by default), and `sap` (300,000 units), which is the most that the leaves can fill the tree's store to. Less sap makes a sparser tree. Each setting's range is in its type (src/form.stet), and a value outside it is a panic, so check a player's with a call such as `pruning.Percent.of(n)`.
 
@@ -69,17 +79,19 @@ A `Season` has a `seed`, which is your random number, `sunlight` (100% by defaul
 - Cut it lower still, and there's something left to grow from. A wound that would have neither a dormant bud nor a living side shoot forms a weak new bud, though that won't grow on wood that's out of `reach` or has reached `bud_life`.
 - Cut it back to the same head every winter or two, as a pollard or a vine is, and it keeps its strength. A shoot that's cut in its first winter has had a summer in leaf, so the next season gathers for it, and the wood that carried it isn't bare.
 - Tie a leader flat, and it slows down while its side shoots catch up.
+- Give a fruit tree flat, well-lit young wood, and it blossoms as the season ends, unless that wood was bare or has just fruited. Next season the shoots come first, and the fruit shares half of what's left, or less in poor sunlight. The worst lit blossoms drop if there's too little to give each a quarter of the full size.
+- Thin a heavy blossom, and the same shoots grow, the fruit is larger, and the thinned branches can blossom again at once. An old tree stops bearing until a cut renews its wood.
 - Leave it, and shaded tips die, bare limbs drop, and at its full size it comes to rest until it's cut. Thinning out a little may not rouse it, and after regrowing it rests again.
 - Keep a seedling from sun or sap for any time, and it starts as soon as a new one with the same growth available would. That's only so until its first shoot. A tree that has already grown, and is then starved for decades, may stay stunted.
 
 ## Size and speed
-A default tree has about 9,000 branches after 20 seasons, and a season takes about a millisecond. A 30 m tree with 10 million units of sap has 700,000 after 60, and takes under 0.2 s, or about half as long again while it regrows from a hard cut. Removed branches are remembered, so time and memory follow all the wood that a tree has ever had, at about 300 bytes a branch while it grows. The first cut or tie of a winter also copies the leafy branches, until the next season. A season can add a branch for each `bud_spacing` of `sap`, or more with a low `wake_threshold`, and nothing else limits that.
+A default tree has about 9,000 branches after 20 seasons, and a season takes about a millisecond. A 30 m tree with 10 million units of sap has 700,000 after 60, and takes under 0.2 s, or about half as long again while it regrows from a hard cut. With a fruiting habit it takes about 0.2 s, and `light()` takes 40 ms. Removed branches are remembered, so time and memory follow all the wood that a tree has ever had, at about 300 bytes a branch while it grows. The first cut or tie of a winter also copies the leafy branches, until the next season. A season can add a branch for each `bud_spacing` of `sap`, or more with a low `wake_threshold`, and nothing else limits that.
 
 ## What's proved
 These hold for every form, season and history, in each call that returns. The proofs trust the parts of Stet's own libraries that aren't proved.
 
 **Growth**
-- Growth handed to buds plus growth stored equals what was available, which is the earlier store plus what was gathered. The new wood is exactly as long as what was handed out.
+- Growth handed out plus growth stored equals what was available, which is the earlier store plus what was gathered. What's handed out is exactly the new wood's length plus the crop.
 - A season gathers no more than the last summer's leaves could in full light, at the new season's `sunlight`. So a cut shoot feeds the tree once at most, and never without sun. A felled tree gathers nothing.
 - All new wood comes from the shoots in the report. Each is from a living bud, and a dormant bud's share was over the threshold. A shoot is as long as its share, unless `longest_shoot` or `reach` stops it.
 - No bud grows twice in a season, and the wood from each bud is exactly as long as its shoot in the report. No bud ever has two living shoots.
@@ -93,21 +105,29 @@ These hold for every form, season and history, in each call that returns. The pr
 - `shed`, `died` and `woke` list exactly those branches and buds, once each. Any other bud that didn't grow is still there.
 
 **Cuts and ties**
-- `cut` and `cut_where` remove exactly the branches that you chose and what grows from them, and return exactly those and their buds. Every wound then has a dormant bud or a living side shoot. One that would have had neither gains a weak bud, and no other branch changes. Which way that bud faces is only tested.
+- `cut` and `cut_where` remove exactly the branches that you chose and what grows from them, and return exactly those and their buds and blossoms. Every wound then has a dormant bud or a living side shoot. One that would have had neither gains a weak bud, and no other branch changes. Which way that bud faces is only tested.
 - `limb` returns exactly what `cut` would take. `tie` gives all of that the same swing, and changes nothing else. That the swing keeps the limb's shape and points it your way is only tested.
 - `cut`, `tie` and `limb` are refused just for the reasons under Calls, and then change nothing. Which `Refusal` you get, which directions count as zero or not finite, and which ties would put wood underground are only tested.
 
+**Blossom and fruit**
+- `light` has just the living branches, and gives each the light that decides whether its tip dies, rounded down.
+- After a season, a branch has a blossom just if the form has a habit, the branch is living, its age, light and slope suit the habit, and it was neither bare nor in fruit. `blossomed` lists exactly those. Measuring the slope is only tested.
+- Every blossom ends in just one way. A cut takes those on the wood that it removes, thinning takes those that you chose, and a tie takes none. The next season makes each of the rest one fruit or drops it. No fruit comes from anything else, or is on wood that was shed.
+- The crop is the total of the fruits' sizes, and takes at most half of what the shoots left. The fruits have equal shares of the allowance, from a quarter of the full size to all of it. A blossom drops only if the allowance has no quarter for it, and never before one that's worse lit, or as well lit with a higher id.
+- Thinning changes nothing but those blossoms, and `thin_where` returns exactly those. `thin` is refused just for its three reasons, each with its own `Refusal`, and then changes nothing.
+- Every blossom is off the wood before a season's shoots are planned. That the shoots are therefore the same however you thinned is only tested.
+
 **Regrowth**
-- Say that cuts have taken over a tenth of a tree's wood, in any number of calls and seasons, less what it has grown since. If it starts a season with a dormant bud within reach that isn't dying of age, and has more growth available than the threshold, it grows in that season. It doesn't shed or kill the last such bud.
+- Say that cuts have taken over a tenth of a tree's wood, in any number of calls and seasons, less the wood that it has grown since. Fruit doesn't count. If it starts a season with a dormant bud within reach that isn't dying of age, and has more growth available than the threshold, it grows new wood in that season. It doesn't shed or kill the last such bud.
 - Its dormant buds then grow at least an eighth of the loss that's over the tenth, unless all that weren't shed woke, or too little is left to wake another. What's left is what was available, less the quarter that's held back and the season's shoots. A very short shoot counts as the least share that its bud grows on.
 
 **Panics**
-- `plant`, `branches`, `branch`, `limb`, `cut` and `cut_where` never panic, unless your own function does. Running out of memory isn't covered.
-- In `grow` and `tie`, every index and every whole number is in range. They can panic only at the checks below.
+- `plant`, `branches`, `branch`, `limb`, `cut`, `cut_where`, `thin` and `thin_where` never panic, unless your own function does. Running out of memory isn't covered.
+- In `grow`, `light` and `tie`, every index and every whole number is in range. They can panic only at the checks below.
 
 ### Checked at run time
 - `grow` panics if a tree is too large for an Int's arithmetic: about ten million kilometres of wood, counting what was removed, a branch 3 km thick, or 2^56 seasons.
-- Three checks on floats would panic: that a position is near enough to the origin for the shade grid, that a fork's part of the sap is from 0 to 1, and that a direction can be normalized. `tie` has only the last. That they always pass is only tested, with extreme forms, arbitrary directions and thousands of ties.
+- Three checks on floats would panic: that a position is near enough to the origin for the shade grid, that a fork's part of the sap is from 0 to 1, and that a direction can be normalized. `light` has only the first, and `tie` only the last. That they always pass is only tested, with extreme forms, arbitrary directions and thousands of ties.
 
 ### Only tested
 Besides what's named above: how much light is gathered, that a cut shoot gathers any, how large each share is, that an uncut tree grows at all, how much wood thickens, how a shoot is divided into branches and buds, the `distance` by which a bud is judged to be within reach, where regrowth comes and that it stops, the answers under "How a tree answers", and the rest of the geometry, including that a branch's ends stay `length` apart and above the ground. That the same inputs give the same tree is tested too, and the compiler checks that no call uses a clock or outside randomness.
