@@ -84,7 +84,7 @@ fn is_fit(branch: Branch, shade: Shade, habit: Fruiting) -> Bool {
 }
 
 // How steeply a branch rises, to the nearest degree. It's negative if the branch droops.
-pub fn slope(branch: Branch) -> F64 {
+fn slope(branch: Branch) -> F64 {
   span = branch.end - branch.start
   span.y.atan2(span.xz().length()).to_degrees().round()
 }
