@@ -71,6 +71,7 @@ pub type Refusal =
   | no_direction
   | into_ground
   | no_blossom(Int)
+  | no_dormant_bud(Int)
 
 Refusal is Shown {
   fn text(self) -> Text {
@@ -80,6 +81,7 @@ Refusal is Shown {
       :no_direction => "a direction has to be finite, and not zero"
       :into_ground => "the tie would push wood into the ground"
       :no_blossom(id) => "branch {id} has no blossom"
+      :no_dormant_bud(id) => "branch {id} has no dormant bud"
     }
   }
 }
@@ -561,6 +563,13 @@ pub fn Tree.thin_where(edit self, is_chosen: pure fn(Branch) -> Bool) -> List<Br
   claim woods.lists_lost_blossoms(result, old @wood, @wood)
 
   blossom.take_off(edit @wood, is_chosen)
+}
+
+// Notches a branch's dormant bud. Notching it again changes nothing.
+pub fn Tree.notch(edit self, id: Int) fails Refusal {
+  check_living(@wood, id)
+  if not @wood[id].has_side_bud { fail :no_dormant_bud(id) }
+  @wood[id].is_notched = true
 }
 
 // Returns the ids of a branch and all that grows from it, which a cut would take or a tie move.

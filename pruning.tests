@@ -102,4 +102,5 @@ test "a refusal says why" {
   expect "{Refusal.no_direction}" == "a direction has to be finite, and not zero"
   expect "{Refusal.into_ground}" == "the tie would push wood into the ground"
   expect "{Refusal.no_blossom(9)}" == "branch 9 has no blossom"
+  expect "{Refusal.no_dormant_bud(9)}" == "branch 9 has no dormant bud"
 }

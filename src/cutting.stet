@@ -112,11 +112,11 @@ pub spec fn has_side_shoot(wood: [Branch], id: Int) -> Bool {
   }
 }
 
-// A branch that falls is marked as cut and loses any blossom, one that heals has a new weak bud,
-// and any other is as it was.
+// A branch that falls is marked as cut and loses any blossom or notch, one that heals has a new
+// weak bud, and any other is as it was.
 pub spec fn is_left_by_cut(now: Branch, was: Branch, falls: Bool, heals: Bool) -> Bool {
   if falls {
-    identical(now, Branch { ..was, fate: :cut, has_blossom: false })
+    identical(now, Branch { ..was, fate: :cut, has_blossom: false, is_notched: false })
   } else if heals {
     identical(now, Branch { ..was, has_side_bud: true, is_bud_weak: true, facing: now.facing })
   } else {

@@ -238,6 +238,7 @@ pub spec fn only_adds_wood(before: [Branch], after: [Branch]) -> Bool {
         ..before[id],
         has_tip_bud: now.has_tip_bud,
         has_side_bud: now.has_side_bud,
+        is_notched: before[id].is_notched and now.has_side_bud,
       })
     } else {
       now.fate is :living
@@ -245,6 +246,7 @@ pub spec fn only_adds_wood(before: [Branch], after: [Branch]) -> Bool {
         and now.age == 0
         and now.bare_seasons == 0
         and not now.has_blossom
+        and not now.is_notched
     }
   }
 }

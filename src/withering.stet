@@ -49,6 +49,7 @@ pub fn wither(
       has_tip_bud: now.has_tip_bud,
       has_side_bud: now.has_side_bud,
       has_blossom: was.has_blossom and now.fate == was.fate,
+      is_notched: now.is_notched,
     })
   }
 
@@ -236,6 +237,8 @@ spec fn without_doomed_buds(branch: Branch, light: Int, form: Form) -> Branch {
     ..branch,
     has_tip_bud: branch.has_tip_bud and not is_doomed(branch, :tip, light, form),
     has_side_bud: branch.has_side_bud and not is_doomed(branch, :side, light, form),
+    is_notched: branch.is_notched
+      and not (branch.has_side_bud and is_doomed(branch, :side, light, form)),
   }
 }
 

@@ -63,6 +63,8 @@ pub data Branch {
   has_side_bud: Bool = true,
   // The buds low on each season's shoot are weak, so most of them sleep until a cut wakes them.
   is_bud_weak: Bool,
+  // Whether its dormant bud is notched. The notch goes when that bud grows, dies or is removed.
+  is_notched: Bool = false,
   // A blossom is apart from the buds. It's set as a season ends, and is gone after the next.
   has_blossom: Bool = false,
 }
@@ -86,7 +88,10 @@ pub fn Branch.has_bud(self, kind: BudKind) -> Bool {
 internal fn Branch.use_up(edit self, kind: BudKind) {
   match kind {
     :tip => @has_tip_bud = false
-    :side => @has_side_bud = false
+    :side => {
+      @has_side_bud = false
+      @is_notched = false
+    }
   }
 }
 
@@ -181,7 +186,14 @@ pub fn remove(edit wood: [Branch], fate: Fate, is_chosen: pure fn(Branch) -> Boo
   claim every id, was in old wood {
     falls = was.fate is :living
       and (is_chosen(was) or (was.origin is some(bud) and wood[bud.branch].fate is not :living))
-    identical(wood[id], if falls { Branch { ..was, fate, has_blossom: false } } else { was })
+    identical(
+      wood[id],
+      if falls {
+        Branch { ..was, fate, has_blossom: false, is_notched: false }
+      } else {
+        was
+      },
+    )
   }
 
   claim is_connected(wood) and endures(old wood, wood)
@@ -210,6 +222,7 @@ pub fn remove(edit wood: [Branch], fate: Fate, is_chosen: pure fn(Branch) -> Boo
     if wood[id].has_side_bud { removal.buds.push(Bud { branch: id, kind: :side }) }
     if wood[id].has_blossom { removal.blossoms.push(id) }
     wood[id].has_blossom = false
+    wood[id].is_notched = false
     wood[id].fate = fate
   }
 

@@ -18,6 +18,7 @@ type Step =
   | tie(u16, Small, Small, Small)
   | thin(u16)
   | thin_above(u16)
+  | notch(u16)
 
 type Steps = List<Step> where it.size <= 24
 
@@ -198,6 +199,7 @@ fn take_step(edit tree: Tree, step: Step, before: [Branch], cut_shoots: [Branch]
         == before.filter(was => was.has_blossom and was.end.y > F64(top)).map(was => was.id)
       check_thinned(unthinned, tree, taken)
     }
+    :notch(pick) => check_notch(edit tree, Int(pick) % before.size, before)
   }
 }
 
@@ -239,11 +241,12 @@ fn check_season(edit tree: Tree, season: Season, before: [Branch], cut_shoots: [
 
   expect report.shed == lost_branches(before, after)
   expect report.shed.all(id => after[id].fate is :shed and not before[id].has_leaves())
-  expect new_wood.all(branch => branch.is_living() and branch.age == 0)
+  expect new_wood.all(branch => branch.is_living() and branch.age == 0 and not branch.is_notched)
   for branch in before {
     now = after[branch.id]
     expect now.start == branch.start and now.end == branch.end
     expect not now.is_living() or now.age == branch.age + 1
+    expect now.is_notched == (branch.is_notched and now.has_bud(:side))
   }
 
   in_leaf = before.filter(branch => branch.has_leaves()) + cut_shoots
@@ -348,7 +351,7 @@ fn check_cut(before: [Branch], after: [Branch], removal: Removal, is_chosen: fn(
     now = after[branch.id]
     can_grow = branch.has_bud(:side) or sprouted.has(Bud { branch: branch.id, kind: :side })
     if branch.is_living() and descends(before, branch, is_chosen) {
-      expect now == Branch { ..branch, fate: :cut, has_blossom: false }
+      expect now == Branch { ..branch, fate: :cut, has_blossom: false, is_notched: false }
     } else if wounds.has(branch.id) and not can_grow {
       expect now == Branch { ..branch, has_side_bud: true, is_bud_weak: true, facing: now.facing }
     } else {
@@ -415,6 +418,19 @@ fn check_thinned(unthinned: Tree, tree: Tree, taken: [Size]) {
   _ = with_them.thin_where(_ => true)
   _ = without_them.thin_where(_ => true)
   expect history(with_them) == history(without_them)
+}
+
+fn check_notch(edit tree: Tree, id: Int, before: [Branch]) {
+  tree.notch(id) catch refusal {
+    expect history(tree) == before and not before[id].has_bud(:side)
+    expect refusal
+      == if before[id].is_living() { :no_dormant_bud(id) } else { :already_removed(id) }
+    return
+  }
+
+  var expected = copy before
+  expected[id].is_notched = true
+  expect before[id].has_bud(:side) and history(tree) == expected
 }
 
 fn check_wood_endures(before: [Branch], after: [Branch]) {
