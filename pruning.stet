@@ -8,6 +8,7 @@ import ./src/blossom
 import ./src/cutting
 import ./src/form as forms
 import ./src/fruit { Crop }
+import ./src/notching
 import ./src/regrowth { Loss }
 import ./src/sap
 import ./src/shade as shading { Leaves, Light, Shade }
@@ -102,6 +103,8 @@ pub type Tree {
   first_new: BranchId = 0,
   // Last summer's leafy wood as it stood then, which the winter's first cut or tie saves.
   summer: List<Branch>? = none,
+  // A tree that has never been notched is spared the search for notches.
+  was_ever_notched: Bool = false,
 }
   // No branch floats in the air.
   claim @wood.size > 0 and woods.is_connected(@wood) and woods.is_joined(@wood)
@@ -351,7 +354,9 @@ pub fn Tree.grow(edit self, season: Season) -> Report {
     is_regrowing,
   )
 
-  Plan { shoots, unused } = plan_season(@wood, light, loads[0], @loss, wanted, available, @form)
+  var planned = plan_season(@wood, light, loads[0], @loss, wanted, available, @form)
+  if @was_ever_notched { notching.serve(edit planned, @wood, available, @form) }
+  Plan { shoots, unused } = take planned
 
   prove every shoot in shoots {
     woods.bears(@wood, shoot.bud) and not withered.buds.has(shoot.bud)
@@ -565,11 +570,13 @@ pub fn Tree.thin_where(edit self, is_chosen: pure fn(Branch) -> Bool) -> List<Br
   blossom.take_off(edit @wood, is_chosen)
 }
 
-// Notches a branch's dormant bud. Notching it again changes nothing.
+// Notches a branch's dormant bud, so that the next season gives it a full shoot, from the growth
+// that would have been stored. Notching it again changes nothing.
 pub fn Tree.notch(edit self, id: Int) fails Refusal {
   check_living(@wood, id)
   if not @wood[id].has_side_bud { fail :no_dormant_bud(id) }
   @wood[id].is_notched = true
+  @was_ever_notched = true
 }
 
 // Returns the ids of a branch and all that grows from it, which a cut would take or a tie move.

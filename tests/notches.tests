@@ -1,8 +1,8 @@
 // How long a notch lasts, and what a notched bud grows.
 
-import pruning { Bud, Form, Season, Tree }
+import pruning { Bud, Form, Report, Season, Shoot, Tree }
 import vectors { vec3 }
-import ./orchard { grown, next_season }
+import ./orchard { fruit_tree, grown, next_season }
 
 fn notched(take tree: Tree, ids: [Int]) -> Tree {
   for id in ids { tree.notch(id) }
@@ -14,6 +14,126 @@ fn notches(tree: Tree) -> List<Size> {
 }
 
 fn side_bud(branch: Size) -> Bud { Bud { branch, kind: :side } }
+
+fn lengths(report: Report) -> Map<Bud, Int> {
+  Map.of(report.shoots, shoot => (shoot.bud, Int(shoot.length)))
+}
+
+// The lengths in a report, but for these dormant buds.
+fn lengths_with(report: Report, changes: [(Size, Int)]) -> Map<Bud, Int> {
+  var expected = lengths(report)
+  for (id, length) in changes { expected[side_bud(id)] = length }
+  expected
+}
+
+test "a notched bud low on the trunk grows a full shoot, which the store pays for" {
+  plain = next_season(grown(4, 7), 7)
+  expect plain.available == 23_337 and plain.shoots.size == 47
+  expect plain.handed_out == 15_844 and plain.stored == 7493
+
+  var tree = notched(grown(4, 7), [3])
+  report = tree.grow(Season { seed: 7 })
+  expect lengths(report) == lengths_with(plain, [(3, 600)])
+  expect report.woke == plain.woke + [side_bud(3)]
+  expect report.available == 23_337 and report.handed_out == 16_444 and report.stored == 6893
+  expect notches(tree) == [] and tree.branch(3)?.has_side_bud == false
+}
+
+test "a notched bud that would have woken grows one full shoot in place of a shorter one" {
+  plain = next_season(grown(4, 7), 7)
+  expect lengths(plain)[side_bud(87)] == 124
+
+  report = next_season(notched(grown(4, 7), [87]), 7)
+  expect lengths(report) == lengths_with(plain, [(87, 600)]) and report.woke == plain.woke
+  expect report.shoots.size == 47 and report.handed_out == 16_320 and report.stored == 7017
+}
+
+test "a notched bud wakes on a tree that has come to rest" {
+  tree = grown(40, 7)
+  expect next_season(tree, 7).shoots == []
+
+  report = next_season(notched(tree, [4]), 7)
+  expect report.shoots == [Shoot { bud: side_bud(4), share: 600, length: 600 }]
+  expect report.stored == 299_400
+}
+
+test "notched buds wake under a leader that takes everything" {
+  tree = grown(4, 7, Form { dominance: 100, wobble: 0 })
+  plain = next_season(tree, 7)
+  expect plain.available == 8320 and plain.shoots.size == 1 and plain.handed_out == 600
+
+  report = next_season(notched(tree, [5, 8, 11]), 7)
+  expect lengths(report) == lengths_with(plain, [(5, 600), (8, 600), (11, 600)])
+  expect report.handed_out == 2400 and report.stored == 5920
+}
+
+test "a full shoot stops at the end of the reach" {
+  tree = grown(15, 7)
+  expect tree.branch(3324)?.distance == 4668
+
+  report = next_season(notched(tree, [3324]), 7)
+  expect lengths(report)[side_bud(3324)] == 332
+  expect report.handed_out == 57_286 and report.stored == 242_714
+}
+
+test "notched buds come before the crop" {
+  tree = fruit_tree(11)
+  expect lengths(next_season(tree, 7)).values().sum() == 86_755
+
+  report = next_season(notched(tree, [0, 1, 3, 4, 8, 11, 14, 17, 18, 23]), 7)
+  expect lengths(report).values().sum() == 92_755 and report.stored == 104_459
+  expect report.fruits.size == 926 and report.fruits.all(fruit => fruit.size == 111)
+  expect report.fruits.any(fruit => fruit.branch == 23)
+}
+
+test "a notched bud that's then tied grows as well as what the tie gives" {
+  var tied = grown(4, 7), tree = notched(grown(4, 7), [14])
+  tied.tie(14, vec3(-1.0, 0.0, 0.0))
+  tree.tie(14, vec3(-1.0, 0.0, 0.0))
+  expect notches(tree) == [14] and next_season(tied, 7).handed_out == 15_614
+
+  report = next_season(tree, 7)
+  expect report.available == 23_475 and report.handed_out == 16_214
+}
+
+test "a short store serves the lowest ids, and a bud that it can't wake stays notched" {
+  // The leader takes 600 of the 8,320, and twelve full shoots leave 520.
+  var tree = grown(4, 7, Form { dominance: 100, wobble: 0 })
+  tree = notched(tree, List.filled_by(15, at => 14 - at))
+  report = tree.grow(Season { seed: 7 })
+  expect report.woke == List.filled_by(13, id => side_bud(id)) and report.stored == 0
+  expect lengths(report)[side_bud(11)] == 600 and lengths(report)[side_bud(12)] == 520
+  expect notches(tree) == [13, 14]
+
+  next = lengths(tree.grow(Season { seed: 7 }))
+  expect next[side_bud(13)] == 600 and next[side_bud(14)] == 600 and notches(tree) == []
+}
+
+test "a notched bud wakes only if what's left passes the threshold" {
+  // A seedling's tip takes 250 of the 333, and leaves 83.
+  (wake_threshold, length) = each((82, some(83)), (83, none))
+  report = next_season(notched(Tree.plant(Form { dominance: 100, wake_threshold }), [0]), 7)
+  expect lengths(report).get(side_bud(0)) == length
+}
+
+test "a full shoot that's under the threshold has a share that passes it, and stores the rest" {
+  report = next_season(notched(Tree.plant(Form { reach: 110 }), [0]), 7)
+  expect report.shoots.last() == Shoot { bud: side_bud(0), share: 121, length: 10 }
+  expect report.handed_out == 20 and report.stored == 313
+}
+
+test "a notched bud at the end of the reach never wakes" {
+  var tree = notched(Tree.plant(Form { reach: 100 }), [0])
+  expect tree.grow(Season { seed: 7 }).shoots == [] and notches(tree) == [0]
+}
+
+test "a notch takes nothing from a tree's regrowth" {
+  var tree = grown(15, 7)
+  _ = tree.cut(14)
+  plain = next_season(tree, 7)
+  expect plain.woke.size > 0 and not plain.woke.has(side_bud(3324))
+  expect lengths(next_season(notched(tree, [3324]), 7)) == lengths_with(plain, [(3324, 332)])
+}
 
 test "notching twice is the same as notching once" {
   once = notched(grown(4, 7), [3])
