@@ -1,6 +1,6 @@
 // How long a notch lasts, and what a notched bud grows.
 
-import pruning { Bud, Form, Report, Season, Shoot, Tree }
+import pruning { Bud, Form, Percent, Report, Season, Shoot, Tree }
 import vectors { vec3 }
 import ./orchard { fruit_tree, grown, next_season }
 
@@ -133,6 +133,79 @@ test "a notch takes nothing from a tree's regrowth" {
   plain = next_season(tree, 7)
   expect plain.woke.size > 0 and not plain.woke.has(side_bud(3324))
   expect lengths(next_season(notched(tree, [3324]), 7)) == lengths_with(plain, [(3324, 332)])
+}
+
+// Works out the lengths with these notches, from the season that the tree would have had.
+fn modelled(tree: Tree, ids: [Int], plain: Report) -> Map<Bud, Int> {
+  form = tree.form
+  var expected = lengths(plain)
+  for branch in tree.branches().filter(each => ids.has(each.id)) {
+    bud = side_bud(branch.id)
+    full = min(form.longest_shoot, form.reach - branch.distance)
+    var left = Int(plain.available)
+    for other, length in expected {
+      least_share = match other.kind {
+        :tip => form.bud_spacing.ceil_div(2)
+        :side => form.wake_threshold + 1
+      }
+
+      if other != bud { left -= max(length, least_share) }
+    }
+
+    if full > 0 and left > form.wake_threshold and not plain.died.has(bud) {
+      expected[bud] = min(full, left)
+    }
+  }
+
+  expected
+}
+
+// Notches every so many of the dormant buds, from the top down.
+fn check_against_model(tree: Tree, stride: Int, season: Season) {
+  ids = tree.branches()
+    .filter(branch => branch.has_bud(:side) and branch.id % stride == 0)
+    .map(branch => Int(branch.id))
+
+  var without_them = copy tree, with_them = notched(tree, ids.reversed())
+  plain = without_them.grow(season)
+  report = with_them.grow(season)
+  expect lengths(report) == modelled(tree, ids, plain)
+  expect report.stored == plain.stored - (report.handed_out - plain.handed_out)
+}
+
+type Few = Int where 1 <= it <= 5
+
+test "notched buds grow as a plain model says" (
+  dominance: Percent,
+  reach: Percent,
+  wake_threshold: u8,
+  longest_shoot: u8,
+  bud_life: Few?,
+  seasons: Few,
+  stride: Few,
+  top: u16?,
+  season: Season,
+) {
+  form = Form {
+    dominance,
+    reach: 100 + 10 * reach,
+    wake_threshold: Int(wake_threshold),
+    longest_shoot: 1 + 2 * Int(longest_shoot),
+    bud_life: bud_life.map(life => Size(life)),
+  }
+
+  var tree = grown(seasons, 7, form)
+  if top is some(height) {
+    _ = tree.cut_where(branch => branch.end.y > F64(height % 1000))
+  }
+
+  check_against_model(tree, stride, season)
+}
+
+test "a default tree's notched buds grow as the model says, whether or not it's regrowing" {
+  var tree = grown(6, 7)
+  if each(false, true) { _ = tree.cut(14) }
+  check_against_model(tree, each(1, 7, 50), Season { seed: 7, sunlight: each(0, 100) })
 }
 
 test "notching twice is the same as notching once" {

@@ -5,7 +5,7 @@ import pruning {
 }
 import random
 import vectors { vec3 }
-import ./orchard { check_grows_back, grown, living_length }
+import ./orchard { check_grows_back, grown, living_length, next_season }
 
 type Small = Int where -2 <= it <= 2
 
@@ -19,6 +19,7 @@ type Step =
   | thin(u16)
   | thin_above(u16)
   | notch(u16)
+  | notch_above(u16)
 
 type Steps = List<Step> where it.size <= 24
 
@@ -43,10 +44,12 @@ test "the rules hold for a fruit tree" (
 }
 
 test "the rules hold through a long life of shedding and clipping" {
+  is_notching = each(false, true)
   var steps = List<Step>()
   for year in 0..40 {
     steps.push(:grow(Season { seed: 3, sap: 15_000 }))
     if year % 9 == 8 { steps.extend([Step.clip(900), :tie(7, 1, 1, 0)]) }
+    if is_notching and year % 6 == 2 { steps.push(:notch_above(700)) }
   }
 
   fruiting = each(none, some(Fruiting { youngest: 0, oldest: 40, least_light: 0 }))
@@ -200,6 +203,12 @@ fn take_step(edit tree: Tree, step: Step, before: [Branch], cut_shoots: [Branch]
       check_thinned(unthinned, tree, taken)
     }
     :notch(pick) => check_notch(edit tree, Int(pick) % before.size, before)
+    :notch_above(top) => {
+      unnotched = copy tree
+      ids = before.filter(was => was.has_bud(:side) and was.end.y > F64(top)).map(was => was.id)
+      for id in ids { tree.notch(id) }
+      check_notched(unnotched, tree, ids)
+    }
   }
 }
 
@@ -421,6 +430,7 @@ fn check_thinned(unthinned: Tree, tree: Tree, taken: [Size]) {
 }
 
 fn check_notch(edit tree: Tree, id: Int, before: [Branch]) {
+  unnotched = copy tree
   tree.notch(id) catch refusal {
     expect history(tree) == before and not before[id].has_bud(:side)
     expect refusal
@@ -428,9 +438,27 @@ fn check_notch(edit tree: Tree, id: Int, before: [Branch]) {
     return
   }
 
-  var expected = copy before
-  expected[id].is_notched = true
-  expect before[id].has_bud(:side) and history(tree) == expected
+  expect before[id].has_bud(:side)
+  check_notched(unnotched, tree, [id])
+}
+
+// Only those marks are new, and the next season treats every other bud as it would have.
+fn check_notched(unnotched: Tree, tree: Tree, ids: [Size]) {
+  var expected = history(unnotched)
+  for id in ids { expected[id].is_notched = true }
+  expect history(tree) == expected and tree.stored == unnotched.stored
+
+  plain = next_season(unnotched, 1)
+  report = next_season(tree, 1)
+  expect report.available == plain.available
+  expect report.died == plain.died and report.shed == plain.shed
+  expect unnotched_growth(report, expected) == unnotched_growth(plain, expected)
+}
+
+fn unnotched_growth(report: Report, all: [Branch]) -> List<(Bud, Int)> {
+  report.shoots
+    .filter(shoot => shoot.bud.kind is :tip or not all[shoot.bud.branch].is_notched)
+    .map(shoot => (shoot.bud, Int(shoot.length)))
 }
 
 fn check_wood_endures(before: [Branch], after: [Branch]) {
