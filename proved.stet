@@ -14,6 +14,7 @@ pub type Step =
   | tie(Int, Point)
   | thin(Int)
   | thin_all(List<Int>)
+  | notch(Int)
 
 // Whatever is done to a tree, and for however long, a branch never gets thinner or shorter, and a
 // removed one never changes again.
@@ -28,6 +29,7 @@ pub fn live_through(edit tree: Tree, steps: [Step], id: Int) {
       :tie(chosen, direction) => tree.tie(chosen, direction) catch _ { continue }
       :thin(chosen) => tree.thin(chosen) catch _ { continue }
       :thin_all(chosen) => _ = tree.thin_where(branch => chosen.has(branch.id))
+      :notch(chosen) => tree.notch(chosen) catch _ { continue }
     }
   }
 }
@@ -65,6 +67,7 @@ pub fn grows_back(tree: Tree, steps: [Step], season: Season) -> ProofOnly<Bool> 
       }
       :thin(chosen) => pruned.thin(chosen) catch _ { continue }
       :thin_all(chosen) => _ = pruned.thin_where(branch => chosen.has(branch.id))
+      :notch(chosen) => pruned.notch(chosen) catch _ { continue }
     }
 
     spec lost += was - wood_length(pruned)
@@ -113,6 +116,7 @@ pub fn remembers_summer(tree: Tree, last: Season, steps: [Step], next: Season) -
       :tie(chosen, direction) => pruned.tie(chosen, direction) catch _ { continue }
       :thin(chosen) => pruned.thin(chosen) catch _ { continue }
       :thin_all(chosen) => _ = pruned.thin_where(branch => chosen.has(branch.id))
+      :notch(chosen) => pruned.notch(chosen) catch _ { continue }
     }
   }
 

@@ -118,6 +118,12 @@ pub type Tree {
       branch.fate is :living and branch.bare_seasons == 0 and @form.fruiting is not none
     }
   }
+  // A notch is on a dormant bud, and no season overlooks it.
+  claim every branch in @wood {
+    if branch.is_notched {
+      branch.fate is :living and branch.has_side_bud and @was_ever_notched
+    }
+  }
   // These keep its arithmetic and its indexes in range.
   claim @total_length == woods.total_length(@wood) and @total_length <= woods.most_wood
   claim @loss.length + woods.standing_length(@wood) <= @total_length
@@ -275,6 +281,20 @@ pub fn Tree.grow(edit self, season: Season) -> Report {
       }
     }
 
+  // A notched bud within reach that doesn't die grows a full shoot, unless growth runs out.
+  claim every id, was in old @wood {
+    if was.is_notched
+        and was.distance < @form.reach
+        and not result.died.has(Bud { branch: id, kind: :side }) {
+      notching.is_served(result.shoots, id, was.distance, result.available, @form)
+    }
+  }
+
+  // A notch stays for just as long as its bud, and a season adds none.
+  claim every id, now in @wood {
+    now.is_notched == (id < old @wood.size and (old @wood)[id].is_notched and now.has_bud(:side))
+  }
+
   // Only wood makes up for what was cut.
   claim @missing() == max((old self).missing() - (result.handed_out - result.crop), 0)
 
@@ -354,9 +374,8 @@ pub fn Tree.grow(edit self, season: Season) -> Report {
     is_regrowing,
   )
 
-  var planned = plan_season(@wood, light, loads[0], @loss, wanted, available, @form)
-  if @was_ever_notched { notching.serve(edit planned, @wood, available, @form) }
-  Plan { shoots, unused } = take planned
+  Plan { shoots, unused } =
+    plan_season(@wood, light, loads[0], @loss, wanted, available, @form, @was_ever_notched)
 
   prove every shoot in shoots {
     woods.bears(@wood, shoot.bud) and not withered.buds.has(shoot.bud)
@@ -573,6 +592,26 @@ pub fn Tree.thin_where(edit self, is_chosen: pure fn(Branch) -> Bool) -> List<Br
 // Notches a branch's dormant bud, so that the next season gives it a full shoot, from the growth
 // that would have been stored. Notching it again changes nothing.
 pub fn Tree.notch(edit self, id: Int) fails Refusal {
+  claim never panics
+  claim match (old @wood).get(id) {
+    none => fails :no_such_branch(_)
+    some(was) if was.fate is not :living => fails :already_removed(_)
+    some(was) if not was.has_side_bud => fails :no_dormant_bud(_)
+    some(was) => succeeds and (not was.is_notched or identical(self, old self))
+  }
+
+  claim if fails { identical(self, old self) }
+
+  // It changes nothing but that mark, so it's neither a wound nor a loss.
+  claim @wood.size == old @wood.size and every other, was in old @wood {
+    identical(
+      @wood[other],
+      if succeeds and other == id { Branch { ..was, is_notched: true } } else { was },
+    )
+  }
+
+  claim identical(self, Tree { ..old self, wood: @wood, was_ever_notched: @was_ever_notched })
+
   check_living(@wood, id)
   if not @wood[id].has_side_bud { fail :no_dormant_bud(id) }
   @wood[id].is_notched = true
@@ -613,8 +652,8 @@ internal spec fn Tree.is_thinned_from(self, other: Tree) -> Bool {
   woods.differs_only_in_blossom(other.wood, @wood)
     and identical((@form, @age, @stored, @loss), (other.form, other.age, other.stored, other.loss))
     and identical(
-      (@total_length, @first_new, @summer),
-      (other.total_length, other.first_new, other.summer),
+      (@total_length, @first_new, @summer, @was_ever_notched),
+      (other.total_length, other.first_new, other.summer, other.was_ever_notched),
     )
 }
 
@@ -638,8 +677,8 @@ fn check_living(wood: [Branch], id: Int) fails Refusal {
   if not branch.is_living() { fail :already_removed(id) }
 }
 
-// Shares out what's available, first by the flow of sap, and then to make up the `wanted` part of a
-// loss.
+// Shares out what's available, first by the flow of sap, then to make up the `wanted` part of a
+// loss, and then to the notched buds.
 fn plan_season(
   wood: [Branch],
   light: [Light],
@@ -648,11 +687,13 @@ fn plan_season(
   wanted: Size,
   available: Units,
   form: Form,
+  may_have_notch: Bool,
 ) -> Plan {
   // So thinning can't change the shoots.
   proved require every branch in wood { not branch.has_blossom }
   proved require wood.size > 0 and woods.is_connected(wood) and light.size == wood.size
   proved require every id in loss.branches { id < wood.size }
+  proved require may_have_notch or every branch in wood { not branch.is_notched }
   claim never panics except [sap.part_of]
   claim result.shoots.sum(shoot => shoot.share) <= available
   claim result.shoots.sum(shoot => shoot.length) >= result.shoots.size
@@ -671,19 +712,33 @@ fn plan_season(
       }
     }
 
+  claim every id, branch in wood {
+    if branch.is_notched and sprouting.can_wake(branch, form) {
+      notching.is_served(result.shoots, id, branch.distance, available, form)
+    }
+  }
+
   draws = sap.find_draws(wood, light, form)
   outflow = sap.outflow(available, trunk, draws[0], form)
   shares = sap.share_out(wood, draws, form, outflow)
   usual = sprouting.plan(wood, shares, form)
   unused = available - outflow + usual.unused
-  if wanted == 0 { return Plan { shoots: usual.shoots, unused } }
+  var planned = Plan { shoots: usual.shoots, unused }
+  if wanted > 0 {
+    // The bud below a thick cut can draw nearly all the sap, which would leave none to regrow with.
+    trimmed = planned.shoots.map(shoot => shoot.trimmed(form))
+    regrown = regrowth.plan(wood, loss, wanted, trimmed, available, form)
+    prove regrown.sum(shoot => shoot.length) <= regrown.sum(shoot => shoot.share)
+    prove trimmed.sum(shoot => shoot.length) <= trimmed.sum(shoot => shoot.share)
+    planned = Plan {
+      shoots: trimmed + regrown,
+      unused: unused - regrown.sum(shoot => shoot.length),
+    }
+  }
 
-  // The bud below a thick cut can draw nearly all the sap, which would leave none to regrow with.
-  trimmed = usual.shoots.map(shoot => shoot.trimmed(form))
-  regrown = regrowth.plan(wood, loss, wanted, trimmed, available, form)
-  prove regrown.sum(shoot => shoot.length) <= regrown.sum(shoot => shoot.share)
-  prove trimmed.sum(shoot => shoot.length) <= trimmed.sum(shoot => shoot.share)
-  Plan { shoots: trimmed + regrown, unused: unused - regrown.sum(shoot => shoot.length) }
+  // The notches come last, so that they can't change what any other bud grows.
+  if may_have_notch { notching.serve(edit planned, wood, available, form) }
+  planned
 }
 
 // Gives each new shoot that was cut the light that it had in summer, when all the leaves were on.

@@ -237,8 +237,8 @@ pub spec fn only_adds_wood(before: [Branch], after: [Branch]) -> Bool {
       identical(now, Branch {
         ..before[id],
         has_tip_bud: now.has_tip_bud,
-        has_side_bud: now.has_side_bud,
-        is_notched: before[id].is_notched and now.has_side_bud,
+        has_side_bud: before[id].has_side_bud and now.has_side_bud,
+        is_notched: before[id].is_notched and now.has_side_bud == before[id].has_side_bud,
       })
     } else {
       now.fate is :living

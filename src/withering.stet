@@ -49,7 +49,7 @@ pub fn wither(
       has_tip_bud: now.has_tip_bud,
       has_side_bud: now.has_side_bud,
       has_blossom: was.has_blossom and now.fate == was.fate,
-      is_notched: now.is_notched,
+      is_notched: was.is_notched and now.fate == was.fate and now.has_side_bud == was.has_side_bud,
     })
   }
 
