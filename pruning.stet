@@ -790,6 +790,5 @@ proof fn foliage_ignores_blossom(before: [Branch], after: [Branch], form: Form) 
   if before.size > 0 {
     last = before.size - 1
     foliage_ignores_blossom(before[..last], after[..last], form)
-    prove identical(after, after[..last] + [after[last]])
   }
 }

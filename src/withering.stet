@@ -254,7 +254,6 @@ pub proof fn shedding_ignores_blossom(
   require sheds_by_rule(thinned, after, first_new, form, is_regrowing)
   claim sheds_by_rule(before, after, first_new, form, is_regrowing)
 
-  woods.measures_ignore_blossom(before, thinned, first_new)
   prove every id in 0..before.size {
     next_bare_seasons(thinned, id, first_new) == next_bare_seasons(before, id, first_new)
       and has_bud_to_wake(thinned[id], form) == has_bud_to_wake(before[id], form)
