@@ -1,7 +1,7 @@
 # Notes
 
 ## Open questions
-- What should a notched bud get when the store can't pay for its full shoot? The ticket says only that the lowest ids are served first. For now it gets what's left. It grows a shorter shoot if that passes the threshold (rule 3), and otherwise stays dormant and notched.
+- What should a notched bud get when the store can't pay for its full shoot? The ticket says only that the lowest ids are served first. For now it gets what's left. It grows a shorter shoot if that passes the threshold (rule 3), and otherwise stays dormant and notched. Growth that's too little to wake it can still lengthen a later notched bud that woke by itself.
 - Should a notch save a bud that's about to die of age, or whose wood is about to be shed? For now it doesn't, and the notch goes with the bud.
 
 ## Rules that must always hold

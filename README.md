@@ -30,7 +30,7 @@ demo/ prints an SVG picture of seven trees, among them a pollard, a clipped ball
     stet build demo/main.stet -o tmp/demo && tmp/demo > tmp/trees.svg
 
 ## Calls
-A `Branch` is one straight piece of wood, from one bud to the next. It has an `id`, the bud that was its `origin`, a `start` and an `end`, a `length`, a `thickness`, an `age` and `has_blossom`, and `radius()`, `has_leaves()` and `has_bud(kind)` for drawing it. Lengths and positions are in millimetres, thickness is in micrometres, and y is up. One unit of growth makes a millimetre of shoot.
+A `Branch` is one straight piece of wood, from one bud to the next. It has an `id`, the bud that was its `origin`, a `start` and an `end`, a `length`, a `thickness`, an `age`, `has_blossom` and `is_notched`, and `radius()`, `has_leaves()` and `has_bud(kind)` for drawing it. Lengths and positions are in millimetres, thickness is in micrometres, and y is up. One unit of growth makes a millimetre of shoot.
 
 | Call | What it does |
 |-|-|
@@ -39,6 +39,7 @@ A `Branch` is one straight piece of wood, from one bud to the next. It has an `i
 | `cut(id)` | Removes a branch and all that grows from it, and returns those `branches` and their `buds` and `blossoms`. |
 | `cut_where(f)` | Does the same for every branch that `f` chooses. |
 | `tie(id, direction)` | Swings a branch and all that grows from it to point in a new direction. |
+| `notch(id)` | Notches a branch's dormant bud, so that it grows a full shoot next season. The branch shows `is_notched` until that bud grows or is gone. Notching it again changes nothing. |
 | `thin(id)` | Takes off a branch's blossom, and changes nothing else. |
 | `thin_where(f)` | Does the same for every blossom whose branch `f` chooses, and returns those ids. |
 | `limb(id)` | Returns the ids that a cut there would take, or a tie would move. |
@@ -46,7 +47,7 @@ A `Branch` is one straight piece of wood, from one bud to the next. It has an `i
 | `branches()` | Returns the living branches, each after its parent. |
 | `branch(id)` | Returns any branch, even one that was cut or shed. Ids are never reused. |
 
-`cut`, `tie`, `thin` and `limb` fail with a `Refusal` if the branch is unknown or already removed. `tie` also fails if the direction is zero or not finite, or if wood would end up underground, and `thin` if the branch has no blossom.
+`cut`, `tie`, `notch`, `thin` and `limb` fail with a `Refusal` if the branch is unknown or already removed. `tie` also fails if the direction is zero or not finite, or if wood would end up underground, `notch` if the branch has no dormant bud, and `thin` if it has no blossom.
 
 | `Form` | Default | What it sets |
 |-|-|-|
@@ -79,6 +80,7 @@ A `Season` has a `seed`, which is your random number, `sunlight` (100% by defaul
 - Cut it lower still, and there's something left to grow from. A wound that would have neither a dormant bud nor a living side shoot forms a weak new bud, though that won't grow on wood that's out of `reach` or has reached `bud_life`.
 - Cut it back to the same head every winter or two, as a pollard or a vine is, and it keeps its strength. A shoot that's cut in its first winter has had a summer in leaf, so the next season gathers for it, and the wood that carried it isn't bare.
 - Tie a leader flat, and it slows down while its side shoots catch up.
+- Notch a dormant bud, and next season it grows the `longest_shoot`, or as much as `reach` allows, whatever its light or the leader's dominance, and even on a tree at rest. Every other bud grows the same length as it would have. The growth comes from what would have been stored, before the crop, and the lowest ids go first. If that runs short, a bud gets what's left, or stays dormant and notched if that doesn't pass the threshold. A notch doesn't save a bud from `bud_life` or from being shed, or wake one at the end of its reach.
 - Give a fruit tree flat, well-lit young wood, and it blossoms as the season ends, unless that wood was bare or has just fruited. Next season the shoots come first, and the fruit shares half of what's left, or less in poor sunlight. The worst lit blossoms drop if there's too little to give each a quarter of the full size.
 - Thin a heavy blossom, and the same shoots grow, the fruit is larger, and the thinned branches can blossom again at once. An old tree stops bearing until a cut renews its wood.
 - Leave it, and shaded tips die, bare limbs drop, and at its full size it comes to rest until it's cut. Thinning out a little may not rouse it, and after regrowing it rests again.
@@ -109,6 +111,12 @@ These hold for every form, season and history, in each call that returns. The pr
 - `limb` returns exactly what `cut` would take. `tie` gives all of that the same swing, and changes nothing else. That the swing keeps the limb's shape and points it your way is only tested.
 - `cut`, `tie` and `limb` are refused just for the reasons under Calls, and then change nothing. Which `Refusal` you get, which directions count as zero or not finite, and which ties would put wood underground are only tested.
 
+**Notches**
+- `notch` changes nothing but that branch's mark, so it's neither a wound nor a loss, and a second changes nothing. It's refused just for its three reasons, each with its own `Refusal`, and then changes nothing.
+- A notch is always on a living dormant bud, and stays until that bud grows, dies or is removed. No other call adds one.
+- A notched bud within reach that doesn't die in a season grows a full shoot in it, unless growth runs out. Then it grows less only if nothing is left, and stays dormant only if what's left doesn't pass the threshold. What's left is what was available, less the season's shoots, and a very short shoot counts as the least share that its bud grows on.
+- Serving the notches shortens no shoot, and adds or lengthens only those of notched buds, lowest ids first. But growth that's too little to wake one may lengthen a later one's shoot. That the rest of a season is planned just as it would be without notches is only tested.
+
 **Blossom and fruit**
 - `light` has just the living branches, and gives each the light that decides whether its tip dies, rounded down.
 - After a season, a branch has a blossom just if the form has a habit, the branch is living, its age, light and slope suit the habit, and it was neither bare nor in fruit. `blossomed` lists exactly those. Measuring the slope is only tested.
@@ -122,7 +130,7 @@ These hold for every form, season and history, in each call that returns. The pr
 - Its dormant buds then grow at least an eighth of the loss that's over the tenth, unless all that weren't shed woke, or too little is left to wake another. What's left is what was available, less the quarter that's held back and the season's shoots. A very short shoot counts as the least share that its bud grows on.
 
 **Panics**
-- `plant`, `branches`, `branch`, `limb`, `cut`, `cut_where`, `thin` and `thin_where` never panic, unless your own function does. Running out of memory isn't covered.
+- `plant`, `branches`, `branch`, `limb`, `cut`, `cut_where`, `notch`, `thin` and `thin_where` never panic, unless your own function does. Running out of memory isn't covered.
 - In `grow`, `light` and `tie`, every index and every whole number is in range. They can panic only at the checks below.
 
 ### Checked at run time
