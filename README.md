@@ -92,9 +92,14 @@ A default tree has about 9,000 branches after 20 seasons, and a season takes abo
 ## What's proved
 These hold for every form, season and history, in each call that returns. The proofs trust the parts of Stet's own libraries that aren't proved.
 
+Some rules go by a branch's light, its slope, or its `distance`, which decides whether a bud is within reach. Measuring those three is only tested.
+
+Where a rule says what's *left*, it means what was available, less the cost of the season's shoots. A shoot costs its length, or the least share that its bud grows on if that's more: half a `bud_spacing` for a tip, and just over `wake_threshold` for a dormant bud. The difference is stored, or goes to the crop. So with a high threshold, a season can have nothing left and still store a lot.
+
 **Growth**
 - Growth handed out plus growth stored equals what was available, which is the earlier store plus what was gathered. What's handed out is exactly the new wood's length plus the crop.
-- A season gathers no more than the last summer's leaves could in full light, at the new season's `sunlight`. So a cut shoot feeds the tree once at most, and never without sun. A felled tree gathers nothing.
+- A season gathers no more than the last summer's leaves could in full light, at the new season's `sunlight`. So it gathers nothing without sun, and a felled tree gathers nothing at all.
+- A cut shoot feeds the tree once at most. What's proved is that it counts toward that limit for no more than one season. How much is gathered within the limit is only tested.
 - All new wood comes from the shoots in the report. Each is from a living bud, and a dormant bud's share was over the threshold. A shoot is as long as its share, unless `longest_shoot` or `reach` stops it.
 - No bud grows twice in a season, and the wood from each bud is exactly as long as its shoot in the report. No bud ever has two living shoots.
 - No branch ever gets thinner or changes its `length`. A season moves no wood, and adds one to the age of each branch that lives through it.
@@ -103,7 +108,7 @@ These hold for every form, season and history, in each call that returns. The pr
 **Shedding and dying**
 - A branch is shed only when its limb has had no leaves for four seasons running, counting a shoot that was cut in its first winter as one more season's leaves. It's always shed then, unless the tree is regrowing and that would take its last dormant buds.
 - Wood that carried a new shoot last season isn't shed in this one, whatever was cut or tied in between.
-- A bud dies just if its wood is shed, it's a tip with less than `least_light`, or it's a dormant bud that has reached `bud_life`. The exception is a seedling's dormant bud, which doesn't die of age while it waits for its first shoot. How much light a tip gets is only tested.
+- A bud dies just if its wood is shed, it's a tip with less than `least_light`, or it's a dormant bud that has reached `bud_life`. The exception is a seedling's dormant bud, which doesn't die of age while it waits for its first shoot.
 - `shed`, `died` and `woke` list exactly those branches and buds, once each. Any other bud that didn't grow is still there.
 
 **Cuts and ties**
@@ -114,20 +119,23 @@ These hold for every form, season and history, in each call that returns. The pr
 **Notches**
 - `notch` changes nothing but that branch's mark, so it's neither a wound nor a loss, and a second changes nothing. It's refused just for its three reasons, each with its own `Refusal`, and then changes nothing.
 - A notch is always on a living dormant bud, and stays until that bud grows, dies or is removed. No other call adds one.
-- A notched bud within reach that doesn't die in a season grows a full shoot in it, unless growth runs out. Then it grows less only if nothing is left, and stays dormant only if what's left doesn't pass the threshold. What's left is what was available, less the season's shoots, and a very short shoot counts as the least share that its bud grows on.
-- Serving the notches shortens no shoot, and adds or lengthens only those of notched buds, lowest ids first. But growth that's too little to wake one may lengthen a later one's shoot. That the rest of a season is planned just as it would be without notches is only tested.
+- A notched bud grows a full shoot in the next season, if it's within reach and doesn't die. It grows a shorter one only if nothing is left, and stays dormant only if what's left doesn't pass the threshold.
+- Buds that you didn't notch grow the same length as they would have. What's proved is that the step which gives notched buds their growth changes no other shoot's length. That notches affect nothing else in the season's shoots is only tested.
+- That step serves the lowest ids first. But growth that's too little to wake one notched bud may go to a later one that woke by itself.
 
 **Blossom and fruit**
 - `light` has just the living branches, and gives each the light that decides whether its tip dies, rounded down.
-- After a season, a branch has a blossom just if the form has a habit, the branch is living, its age, light and slope suit the habit, and it was neither bare nor in fruit. `blossomed` lists exactly those. Measuring the slope is only tested.
+- After a season, a branch has a blossom just if the form has a habit, the branch is living, its age, light and slope suit the habit, and it was neither bare nor in fruit. `blossomed` lists exactly those.
 - Every blossom ends in just one way. A cut takes those on the wood that it removes, thinning takes those that you chose, and a tie takes none. The next season makes each of the rest one fruit or drops it. No fruit comes from anything else, or is on wood that was shed.
-- The crop is the total of the fruits' sizes, and takes at most half of what the shoots left. The fruits have equal shares of the allowance, from a quarter of the full size to all of it. A blossom drops only if the allowance has no quarter for it, and never before one that's worse lit, or as well lit with a higher id.
+- The crop is the total of the fruits' sizes. Its allowance is half of the growth that didn't become wood, times the season's `sunlight`. The fruits share that equally, up to the full size, and none is under a quarter of the full size.
+- A blossom drops only if the allowance can't give one more fruit that quarter. The worst lit drop first, and among equals, the highest ids.
 - Thinning changes nothing but those blossoms, and `thin_where` returns exactly those. `thin` is refused just for its three reasons, each with its own `Refusal`, and then changes nothing.
-- Every blossom is off the wood before a season's shoots are planned. That the shoots are therefore the same however you thinned is only tested.
+- A season's shoots are the same however you thinned just before it. What's proved is that every blossom is off the wood before the shoots are planned. The rest is only tested.
 
 **Regrowth**
-- Say that cuts have taken over a tenth of a tree's wood, in any number of calls and seasons, less the wood that it has grown since. Fruit doesn't count. If it starts a season with a dormant bud within reach that isn't dying of age, and has more growth available than the threshold, it grows new wood in that season. It doesn't shed or kill the last such bud.
-- Its dormant buds then grow at least an eighth of the loss that's over the tenth, unless all that weren't shed woke, or too little is left to wake another. What's left is what was available, less the quarter that's held back and the season's shoots. A very short shoot counts as the least share that its bud grows on.
+- A tree's loss is the length that you've cut from it, in any number of calls and seasons, less the wood that it has grown since. It's regrowing while the loss is over a tenth of its living wood and the loss together, and it has more growth available than the threshold.
+- A regrowing tree grows new wood in any season that it starts with a dormant bud that's within reach and isn't dying of age. It doesn't shed or kill the last such bud.
+- Its dormant buds then grow at least an eighth of the part of the loss that's over the tenth. They grow less only if every such bud woke or was shed, or if what's left can't wake another once a quarter of what was available is held back.
 
 **Panics**
 - `plant`, `branches`, `branch`, `limb`, `cut`, `cut_where`, `notch`, `thin` and `thin_where` never panic, unless your own function does. Running out of memory isn't covered.
@@ -138,4 +146,4 @@ These hold for every form, season and history, in each call that returns. The pr
 - Three checks on floats would panic: that a position is near enough to the origin for the shade grid, that a fork's part of the sap is from 0 to 1, and that a direction can be normalized. `light` has only the first, and `tie` only the last. That they always pass is only tested, with extreme forms, arbitrary directions and thousands of ties.
 
 ### Only tested
-Besides what's named above: how much light is gathered, that a cut shoot gathers any, how large each share is, that an uncut tree grows at all, how much wood thickens, how a shoot is divided into branches and buds, the `distance` by which a bud is judged to be within reach, where regrowth comes and that it stops, the answers under "How a tree answers", and the rest of the geometry, including that a branch's ends stay `length` apart and above the ground. That the same inputs give the same tree is tested too, and the compiler checks that no call uses a clock or outside randomness.
+Besides what's named above: that a cut shoot gathers any light, how large each share is, that an uncut tree grows at all, how much wood thickens, how a shoot is divided into branches and buds, where regrowth comes and that it stops, the answers under "How a tree answers", and the rest of the geometry, including that a branch's ends stay `length` apart and above the ground. That the same inputs give the same tree is tested too, and the compiler checks that no call uses a clock or outside randomness.
