@@ -1,8 +1,8 @@
 // Which ties slow a leader, by how much and for how long.
 
-import pruning { Bud, Report, Tree }
+import pruning { Bud, Form, Percent, Report, Tree }
 import vectors { vec3 }
-import ./orchard { grown, next_season, stem_from }
+import ./orchard { grown, next_season, stem_from, trunk }
 
 const level = vec3(1.0, 0.0, 0.0)
 
@@ -56,4 +56,50 @@ test "a limb that's tied and then put back before the season isn't slowed" {
   tree.tie(60, each(level, vec3(0.0, 1.0, 0.0)))
   tree.tie(60, was)
   expect next_growth(tree, 60).leader == 600
+}
+
+test "nine in ten ties of a young trunk slow its leader, and its other shoots gain on it" {
+  set_time_limit(120s)
+  var ties = 0, answers = 0
+  for seasons in 4..=6 {
+    for number in 1..=50 {
+      seed = u64(number)
+      tree = grown(seasons, seed)
+      plain = next_season(tree, seed)
+      for branch in trunk(tree) {
+        var tied = copy tree
+        tied.tie(branch.id, level) catch :into_ground { continue }
+        untied = growth_of(tree, branch.id, plain)
+        growth = next_growth(tied, branch.id, seed)
+        expect untied.leader == 600
+        ties += 1
+        if growth.leader <= 400 and growth.has_gained_on(untied) { answers += 1 }
+      }
+    }
+  }
+
+  expect ties == 2759 and answers * 10 >= ties * 9
+}
+
+type Young = Int where 1 <= it <= 5
+type Small = Int where -2 <= it <= 2
+
+test "no upright limb that's tied level or lower has a leader that grows over half a full shoot" (
+  dominance: Percent,
+  longest_shoot: u8,
+  seasons: Young,
+  seed: u64,
+  pick: u16,
+  x: Small,
+  y: Small,
+  z: Small,
+) {
+  form = Form { dominance, longest_shoot: 100 + 2 * Int(longest_shoot), reach: 2000 }
+  var tree = grown(seasons, seed, form)
+  upright = tree.branches().filter(branch => branch.direction().y >= 0.5)
+  id = upright[Int(pick) % upright.size].id
+  tree.tie(id, vec3(F64(x), -F64(y.abs()), F64(z))) catch :into_ground | :no_direction { return }
+
+  room = form.reach - (tree.branch(leader_of(tree, id))?.distance else 0)
+  expect next_growth(tree, id, seed).leader * 2 <= min(form.longest_shoot, room)
 }
