@@ -20,6 +20,8 @@
 13. A season's shoots are the same, however many blossoms I thinned just before it.
 14. In the season after I notch, every bud that I didn't notch grows the same length as it would have.
 15. A tree that I never notch pays nothing for notching, in how it grows or in how fast.
+16. A tie loses and invents no growth. A shoot is as long as its share, unless `longest_shoot` or `reach` stops it, so a tie slows a leader by cutting its share.
+17. A tie that leaves a limb as steep as it was, or steeper, slows nothing.
 
 ## Other rules
 - A unit of growth is a millimetre of new shoot. "Handed out" is what the buds turn into wood, plus the crop. A share that a bud can't use counts as stored, and is available again next season.
@@ -44,6 +46,7 @@
 - A limb with no leaves is shed in its fourth bare season running. That includes the trunk. But a tree that's about to regrow from a cut sheds nothing in a season when that would take its last dormant buds.
 - Cutting branch 0 fells the tree for good. A dead tree still accepts seasons, and grows nothing.
 - A tie sets the wood at once, and doesn't hold the shoots that grow afterward. There's no untying, only another tie. Wood may be tied down onto the ground, but not under it.
+- A tie's degrees count only for the stem of the branch that I tied, and not for the side limbs that swing with it. They go with the leader if it's cut. A slowed leader's half is rounded down, and what's passed to a bud that's gone or doesn't wake is stored.
 - A shoot that's heading for the ground runs level above it. Branches can pass through each other, and one tree doesn't shade another.
 - Ages count seasons, so new wood has age 0. Wood thickens by the leaves that it carries, so bare wood doesn't.
 - A notch lasts until its bud grows, dies or is removed, so a removed branch shows none, and a wound's new bud has none. A tie leaves it, and so does a cut further out. A bud at the end of `reach` can be notched, but still never wakes.

@@ -38,7 +38,7 @@ A `Branch` is one straight piece of wood, from one bud to the next. It has an `i
 | `grow(season)` | Grows for one season, which stands for a year's growth. The `Report` has the growth that was `gathered`, `available`, `handed_out` and `stored`, the new `shoots`, the buds that `woke` or `died`, and the branches that were `shed`. For a fruit tree it also has the `fruits`, each with its `branch` and `size`, their total `crop`, and the branches whose blossoms `dropped` or that newly `blossomed`, all in order of id. `handed_out` is the new wood's length plus the crop. |
 | `cut(id)` | Removes a branch and all that grows from it, and returns those `branches` and their `buds` and `blossoms`. |
 | `cut_where(f)` | Does the same for every branch that `f` chooses. |
-| `tie(id, direction)` | Swings a branch and all that grows from it to point in a new direction. |
+| `tie(id, direction)` | Swings a branch and all that grows from it to point in a new direction. Lowering it slows its leader. |
 | `notch(id)` | Notches a branch's dormant bud, so that it grows a full shoot next season. The branch shows `is_notched` until that bud grows or is gone. Notching it again changes nothing. |
 | `thin(id)` | Takes off a branch's blossom, and changes nothing else. |
 | `thin_where(f)` | Does the same for every blossom whose branch `f` chooses, and returns those ids. |
@@ -79,7 +79,8 @@ A `Season` has a `seed`, which is your random number, `sunlight` (100% by defaul
 - Cut hard, and the tree regrows from its store, at any age and wherever the cuts fall, if you leave it a dormant bud within reach. Once it's missing over a tenth of its wood, by one cut or many, it sends up strong shoots around the wounds. It may grow back denser than it was.
 - Cut it lower still, and there's something left to grow from. A wound that would have neither a dormant bud nor a living side shoot forms a weak new bud, though that won't grow on wood that's out of `reach` or has reached `bud_life`.
 - Cut it back to the same head every winter or two, as a pollard or a vine is, and it keeps its strength. A shoot that's cut in its first winter has had a summer in leaf, so the next season gathers for it, and the wood that carried it isn't bare.
-- Tie a leader flat, and it slows down while its side shoots catch up.
+- Tie an upright limb flat, and its leader, the tip at the end of its stem, slows down while its side shoots catch up. The rule is that **if a winter's ties lower a stem by 30° or more, its leader grows half as much for the next season**. The rest of its share goes to the dormant bud beside it. Each tie counts the change in slope of the branch that you tie, to the nearest degree, and anything below level counts as level. Raising counts against lowering, so a limb that's put back, or left as steep as it was or steeper, isn't slowed.
+  - The limit is that this lasts one season, and only for that stem, so a limb that rises at under 30° can't be slowed. It's half of what the leader would have grown where it now lies. So a strong one grows at most half a full shoot, a weak one may rest, and one that's tied out of shade into the light may still outgrow an untied copy. The other shoots gain on it after nearly every tie of a young trunk, but less surely on a weak limb that's tied down into shade.
 - Notch a dormant bud, and next season it grows the `longest_shoot`, or as much as `reach` allows, whatever its light or the leader's dominance, and even on a tree at rest. Every other bud grows the same length as it would have. The growth comes from what would have been stored, before the crop, and the lowest ids go first. If that runs short, a bud gets what's left, or stays dormant and notched if that doesn't pass the threshold. A notch doesn't save a bud from `bud_life` or from being shed, or wake one at the end of its reach.
 - Give a fruit tree flat, well-lit young wood, and it blossoms as the season ends, unless that wood was bare or has just fruited. Next season the shoots come first, and the fruit shares half of what's left, or less in poor sunlight. The worst lit blossoms drop if there's too little to give each a quarter of the full size.
 - Thin a heavy blossom, and the same shoots grow, the fruit is larger, and the thinned branches can blossom again at once. An old tree stops bearing until a cut renews its wood.
@@ -113,7 +114,8 @@ Where a rule says what's *left*, it means what was available, less the cost of t
 
 **Cuts and ties**
 - `cut` and `cut_where` remove exactly the branches that you chose and what grows from them, and return exactly those and their buds and blossoms. Every wound then has a dormant bud or a living side shoot. One that would have had neither gains a weak bud, and no other branch changes. Which way that bud faces is only tested.
-- `limb` returns exactly what `cut` would take. `tie` gives all of that the same swing, and changes nothing else. That the swing keeps the limb's shape and points it your way is only tested.
+- `limb` returns exactly what `cut` would take. `tie` gives all of that the same swing, and changes no other wood. That the swing keeps the limb's shape and points it your way is only tested.
+- A leader whose stem is counted as lowered by 30° grows at most half a full shoot in the next season, which then clears the count. Cuts, thinning and notches leave the count alone. The step that slows it halves the share that it could have used, passes the rest to the bud beside it, and changes no other share. Finding a tie's leader and counting its degrees are only tested.
 - `cut`, `tie` and `limb` are refused just for the reasons under Calls, and then change nothing. Which `Refusal` you get, which directions count as zero or not finite, and which ties would put wood underground are only tested.
 
 **Notches**

@@ -14,6 +14,7 @@ import ./src/sap
 import ./src/shade as shading { Leaves, Light, Shade }
 import ./src/shoots as sprouting { Plan }
 import ./src/turning { Swing }
+import ./src/tying { Drops }
 import ./src/withering
 import ./src/wood as woods
 
@@ -105,6 +106,8 @@ pub type Tree {
   summer: List<Branch>? = none,
   // A tree that has never been notched is spared the search for notches.
   was_ever_notched: Bool = false,
+  // How far this winter's ties have lowered each stem.
+  drops: Drops = Map(),
 }
   // No branch floats in the air.
   claim @wood.size > 0 and woods.is_connected(@wood) and woods.is_joined(@wood)
@@ -128,6 +131,7 @@ pub type Tree {
   claim @total_length == woods.total_length(@wood) and @total_length <= woods.most_wood
   claim @loss.length + woods.standing_length(@wood) <= @total_length
   claim every id in @loss.branches { id < @wood.size }
+  claim every id, _ in @drops { id < @wood.size }
   claim if @summer is some(leafy) {
     every branch in leafy { branch.id < @wood.size }
   }
@@ -281,6 +285,9 @@ pub fn Tree.grow(edit self, season: Season) -> Report {
       }
     }
 
+  // A leader that the winter's ties lowered grows half a full shoot at most, for this one season.
+  claim tying.holds_back(result.shoots, old @wood, old @drops, @form) and @drops.is_empty()
+
   // A notched bud within reach that doesn't die grows a full shoot, unless growth runs out.
   claim every id, was in old @wood {
     if was.is_notched
@@ -375,7 +382,7 @@ pub fn Tree.grow(edit self, season: Season) -> Report {
   )
 
   Plan { shoots, unused } =
-    plan_season(@wood, light, loads[0], @loss, wanted, available, @form, @was_ever_notched)
+    plan_season(@wood, light, loads[0], @loss, wanted, available, @form, @was_ever_notched, @drops)
 
   prove every shoot in shoots {
     woods.bears(@wood, shoot.bud) and not withered.buds.has(shoot.bud)
@@ -414,6 +421,7 @@ pub fn Tree.grow(edit self, season: Season) -> Report {
   proof foliage_ignores_blossom(grown_wood, @wood, @form)
 
   @age += 1
+  @drops.clear()
   @stored = unused - crop.total
   @total_length += grown
   proof woods.removed_wood_stays(old @wood, @wood)
@@ -441,7 +449,7 @@ pub fn Tree.cut(edit self, id: Int) -> Removal fails Refusal {
   claim succeeds == woods.is_standing(old @wood, id)
   claim if succeeds { @wood[id].fate is :cut } else { identical(self, old self) }
   claim @stored == old @stored and @age == old @age and @wood.size == old @wood.size
-  claim @first_new == old @first_new
+  claim @first_new == old @first_new and identical(@drops, old @drops)
   claim @missing() + woods.standing_length(@wood)
     == (old self).missing() + woods.standing_length(old @wood)
 
@@ -488,7 +496,7 @@ pub fn Tree.cut_where(edit self, is_chosen: pure fn(Branch) -> Bool) -> Removal 
   claim woods.lists_lost_buds(result.buds, old @wood, @wood)
   claim woods.lists_lost_blossoms(result.blossoms, old @wood, @wood)
   claim @stored == old @stored and @age == old @age and @wood.size == old @wood.size
-  claim @first_new == old @first_new
+  claim @first_new == old @first_new and identical(@drops, old @drops)
   claim @missing() + woods.standing_length(@wood)
     == (old self).missing() + woods.standing_length(old @wood)
 
@@ -499,7 +507,8 @@ pub fn Tree.cut_where(edit self, is_chosen: pure fn(Branch) -> Bool) -> Removal 
 }
 
 // Swings a branch about its start until it points along `direction`, and all that grows from it
-// swings too. It stays there until it's tied again.
+// swings too. It stays there until it's tied again. If a winter's ties lower a stem by 30 degrees
+// or more toward level, its leader grows half as much in the next season.
 pub fn Tree.tie(edit self, id: Int, direction: Point) fails Refusal {
   claim never panics except [turning.square_to]
   claim if fails { identical(self, old self) }
@@ -531,6 +540,7 @@ pub fn Tree.tie(edit self, id: Int, direction: Point) fails Refusal {
   if ids.any(each => swing.move(@wood[each].end).y < 0.0) { fail :into_ground }
 
   @save_summer()
+  earlier_rise = tying.rise(@wood[id])
   for at, each in ids {
     invariant @wood.size == old @wood.size and every other, was in old @wood {
       identical(
@@ -553,6 +563,9 @@ pub fn Tree.tie(edit self, id: Int, direction: Point) fails Refusal {
     branch.end = swing.move(branch.end)
     branch.facing = swing.turn(branch.facing)
   }
+
+  leader = tying.end_of_stem(@wood, id, ids)
+  @drops.get_or_insert(leader, 0.0) += earlier_rise - tying.rise(@wood[id])
 }
 
 // Takes the blossom off a branch, and changes nothing else.
@@ -652,8 +665,8 @@ internal spec fn Tree.is_thinned_from(self, other: Tree) -> Bool {
   woods.differs_only_in_blossom(other.wood, @wood)
     and identical((@form, @age, @stored, @loss), (other.form, other.age, other.stored, other.loss))
     and identical(
-      (@total_length, @first_new, @summer, @was_ever_notched),
-      (other.total_length, other.first_new, other.summer, other.was_ever_notched),
+      (@total_length, @first_new, @summer, @was_ever_notched, @drops),
+      (other.total_length, other.first_new, other.summer, other.was_ever_notched, other.drops),
     )
 }
 
@@ -677,8 +690,8 @@ fn check_living(wood: [Branch], id: Int) fails Refusal {
   if not branch.is_living() { fail :already_removed(id) }
 }
 
-// Shares out what's available, first by the flow of sap, then to make up the `wanted` part of a
-// loss, and then to the notched buds.
+// Shares out what's available, first by the flow of sap and the winter's ties, then to make up the
+// `wanted` part of a loss, and then to the notched buds.
 fn plan_season(
   wood: [Branch],
   light: [Light],
@@ -688,11 +701,13 @@ fn plan_season(
   available: Units,
   form: Form,
   may_have_notch: Bool,
+  drops: Drops,
 ) -> Plan {
   // So thinning can't change the shoots.
   proved require every branch in wood { not branch.has_blossom }
   proved require wood.size > 0 and woods.is_connected(wood) and light.size == wood.size
   proved require every id in loss.branches { id < wood.size }
+  proved require every id, _ in drops { id < wood.size }
   proved require may_have_notch or every branch in wood { not branch.is_notched }
   claim never panics except [sap.part_of]
   claim result.shoots.sum(shoot => shoot.share) <= available
@@ -700,6 +715,7 @@ fn plan_season(
   claim result.shoots.sum(shoot => shoot.length) + result.unused == available
   claim sprouting.has_no_bud_twice(result.shoots)
   claim every shoot in result.shoots { sprouting.is_allowed(shoot, wood, form) }
+  claim tying.holds_back(result.shoots, wood, drops, form)
   claim if wanted > 0 and available > form.wake_threshold and result.shoots.is_empty() {
     every branch in wood { not sprouting.can_wake(branch, form) }
   }
@@ -720,7 +736,8 @@ fn plan_season(
 
   draws = sap.find_draws(wood, light, form)
   outflow = sap.outflow(available, trunk, draws[0], form)
-  shares = sap.share_out(wood, draws, form, outflow)
+  var shares = sap.share_out(wood, draws, form, outflow)
+  tying.slow_leaders(edit shares, wood, drops, form)
   usual = sprouting.plan(wood, shares, form)
   unused = available - outflow + usual.unused
   var planned = Plan { shoots: usual.shoots, unused }

@@ -80,19 +80,13 @@ fn is_fit(branch: Branch, shade: Shade, habit: Fruiting) -> Bool {
     and branch.bare_seasons == 0
     and habit.youngest <= branch.age <= habit.oldest
     and shading.whole_percent(shade.light_at(branch.end)) >= habit.least_light
-    and slope(branch) <= habit.steepest
-}
-
-// How steeply a branch rises, to the nearest degree. It's negative if the branch droops.
-fn slope(branch: Branch) -> F64 {
-  span = branch.end - branch.start
-  span.y.atan2(span.xz().length()).to_degrees().round()
+    and branch.slope() <= habit.steepest
 }
 
 // Whether a living branch that bore no fruit sets a blossom. The light is in thousandths.
 pub spec fn suits(branch: Branch, light: Int, habit: Fruiting) -> Bool {
   habit.youngest <= branch.age <= habit.oldest
     and light >= habit.least_light * 10
-    and slope(branch) <= habit.steepest
+    and branch.slope() <= habit.steepest
     and branch.bare_seasons == 0
 }

@@ -67,6 +67,11 @@ pub fn shoot_length(branch: Branch, kind: BudKind, share: Units, form: Form) -> 
   }
 
   if share < least_share(kind, form) or not branch.has_bud(kind) { return 0 }
+  usable(branch, share, form)
+}
+
+// How much of a share a bud on this branch could turn into wood.
+pub fn usable(branch: Branch, share: Units, form: Form) -> Units {
   room = max(form.reach - branch.distance, 0)
   min(share, min(form.longest_shoot, room))
 }

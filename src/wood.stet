@@ -74,6 +74,12 @@ pub fn Branch.is_living(self) -> Bool { @fate is :living }
 // The unit vector from its start to its end.
 pub fn Branch.direction(self) -> Point { (@end - @start).normalize_or_zero() }
 
+// How steeply it rises, to the nearest degree. It's negative if the branch droops.
+internal fn Branch.slope(self) -> F64 {
+  span = @end - @start
+  span.y.atan2(span.xz().length()).to_degrees().round()
+}
+
 // In millimetres, as positions are, for drawing.
 pub fn Branch.radius(self) -> F64 { F64(@thickness) / 2000.0 }
 

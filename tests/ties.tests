@@ -1,6 +1,6 @@
 // Which ties slow a leader, by how much and for how long.
 
-import pruning { Bud, Form, Percent, Report, Tree }
+import pruning { Bud, Form, Percent, Point, Report, Season, Tree }
 import vectors { vec3 }
 import ./orchard { grown, next_season, stem_from, trunk }
 
@@ -56,6 +56,54 @@ test "a limb that's tied and then put back before the season isn't slowed" {
   tree.tie(60, each(level, vec3(0.0, 1.0, 0.0)))
   tree.tie(60, was)
   expect next_growth(tree, 60).leader == 600
+}
+
+// The direction at this many degrees above level.
+fn sloping(degrees: F64) -> Point {
+  vec3(degrees.to_radians().cos(), degrees.to_radians().sin(), 0.0)
+}
+
+// An upright stem of 19 branches with no side shoots, whose leader is sent far more than it can
+// use.
+fn pole() -> Tree { grown(4, 7, Form { dominance: 100, wobble: 0 }) }
+
+// Ties a pole's branches to these slopes in turn, and returns what its leader then grows.
+fn leader_after(ties: [(Int, F64)]) -> Int {
+  var tree = pole()
+  for (id, degrees) in ties { tree.tie(id, sloping(degrees)) }
+  next_growth(tree, 0).leader
+}
+
+test "it takes 30 degrees to halve a leader, however many ties on its stem make them up" {
+  expect leader_after([(14, 61.0)]) == 600 and leader_after([(14, 60.0)]) == 300
+  expect leader_after([(14, 75.0), (14, 60.0)]) == 300
+  expect leader_after([(12, 75.0), (14, 60.0)]) == 300
+  expect leader_after([(14, 60.0), (14, 60.0), (14, 30.0)]) == 300
+  expect leader_after([(14, 30.0), (15, 90.0)]) == 600
+}
+
+test "a leader is slowed for one season, and tying it where it is doesn't slow it again" {
+  var tree = pole()
+  tree.tie(14, sloping(60.0))
+  expect growth_of(copy tree, 14, tree.grow(Season { seed: 7 })).leader == 300
+  if each(false, true) { tree.tie(14, sloping(60.0)) }
+  expect next_growth(tree, 14).leader == 600
+}
+
+test "a tie slows no leader but its own stem's" {
+  var tree = grown(5, 7)
+  tree.tie(60, level)
+  limb = tree.limb(60)
+  expect next_season(tree, 7).shoots.any(shoot => {
+    shoot.bud.kind is :tip and limb.has(shoot.bud.branch) and shoot.length > 300
+  })
+}
+
+test "a leader that's cut after a tie takes its slowing with it" {
+  var tree = pole()
+  tree.tie(14, level)
+  _ = tree.cut(16)
+  expect next_growth(tree, 14).others >= 600
 }
 
 test "nine in ten ties of a young trunk slow its leader, and its other shoots gain on it" {
