@@ -261,3 +261,39 @@ test "a notched bud is still shed with its wood" {
   expect report.shed == plain.shed and report.died == plain.died and report.woke == plain.woke
   expect tree.branch(bud.branch)?.is_notched == false
 }
+
+test "a notch is refused on wood that's due to be shed, and takes a season earlier" {
+  var tree = grown(12, 7)
+  expect next_season(tree, 7).shed.has(8)
+  expect tree.notch(8) fails _
+  expect lengths(next_season(notched(grown(11, 7), [8]), 7))[side_bud(8)] == 600
+}
+
+test "bare wood that has just sprouted takes a notch, even if the shoot is cut" {
+  var tree = notched(grown(11, 7), [27])
+  expect tree.grow(Season { seed: 7 }).woke.has(side_bud(27))
+  expect tree.branch(7372)?.origin == side_bud(27)
+  if each(false, true) { _ = tree.cut(7372) }
+  expect lengths(next_season(notched(tree, [8]), 7))[side_bud(8)] == 600
+}
+
+test "a notch is refused on a bud that will die of age, and takes a season earlier" {
+  form = Form { bud_life: 3 }
+  var tree = grown(6, 7, form)
+  expect next_season(tree, 7).died.has(side_bud(11))
+  expect tree.notch(11) fails _
+  expect lengths(next_season(notched(grown(5, 7, form), [11]), 7))[side_bud(11)] == 600
+}
+
+test "a seedling that's waiting takes a notch, however old its bud" {
+  var tree = Tree.plant(Form { bud_life: 1 })
+  for _ in 0..5 { _ = tree.grow(Season { seed: 7, sunlight: 0 }) }
+  expect notches(notched(tree, [0])) == [0]
+}
+
+test "a notch is refused at the end of the reach, and takes a millimetre short of it" {
+  var tree = grown(40, 7)
+  expect tree.branch(3518)?.distance == 5000 and tree.branch(4772)?.distance == 4999
+  expect tree.notch(3518) fails _
+  expect lengths(next_season(notched(tree, [4772]), 7))[side_bud(4772)] == 1
+}
