@@ -1,6 +1,7 @@
 // This file is only here for its proofs, and the package's users can't import it.
 
 import ./pruning { Bud, Point, Season, Tree }
+import ./src/notching { is_served }
 import ./src/regrowth { is_spent, woken_length }
 import ./src/withering { has_bud_to_wake }
 import ./src/wood { carries_leaves, grew_out_of, is_in_limb, is_leafy, leafy_length }
@@ -144,6 +145,34 @@ pub fn remembers_summer(tree: Tree, last: Season, steps: [Step], next: Season) -
   }
 
   proof_only(keeps_carriers and report.gathered * 100 <= leaves * 4 * next.sunlight)
+}
+
+// A notch that's accepted grows a full shoot in the next season, whatever else is done that winter,
+// unless it's cut away or the growth runs short.
+pub fn notch_takes(tree: Tree, id: Size, steps: [Step], next: Season) -> ProofOnly<Bool> {
+  claim result
+
+  var pruned = copy tree
+  pruned.notch(id) catch _ { return proof_only(true) }
+  for step in steps {
+    match step {
+      :grow(_) => continue
+      :cut(chosen) => _ = pruned.cut(chosen) catch _ { continue }
+      :clip(chosen) => _ = pruned.cut_where(branch => chosen.has(branch.id))
+      :tie(chosen, direction) => pruned.tie(chosen, direction) catch _ { continue }
+      :thin(chosen) => pruned.thin(chosen) catch _ { continue }
+      :thin_all(chosen) => _ = pruned.thin_where(branch => chosen.has(branch.id))
+      :notch(chosen) => pruned.notch(chosen) catch _ { continue }
+    }
+  }
+
+  spec notched = pruned.all_wood()[id]
+  report = pruned.grow(next)
+  proof_only(
+    notched.fate is not :living
+      or (not report.died.has(Bud { branch: id, kind: :side })
+        and is_served(report.shoots, id, notched.distance, report.available, pruned.form))
+  )
 }
 
 spec fn wood_length(tree: Tree) -> Int { tree.branches().sum(branch => branch.length) }

@@ -442,7 +442,8 @@ fn check_notch(edit tree: Tree, id: Int, before: [Branch]) {
   check_notched(unnotched, tree, [id])
 }
 
-// Only those marks are new, and the next season treats every other bud as it would have.
+// Only those marks are new. The next season gives those buds full shoots unless its growth runs
+// short, and treats every other bud as it would have.
 fn check_notched(unnotched: Tree, tree: Tree, ids: [Size]) {
   var expected = history(unnotched)
   for id in ids { expected[id].is_notched = true }
@@ -453,6 +454,15 @@ fn check_notched(unnotched: Tree, tree: Tree, ids: [Size]) {
   expect report.available == plain.available
   expect report.died == plain.died and report.shed == plain.shed
   expect unnotched_growth(report, expected) == unnotched_growth(plain, expected)
+
+  lengths = Map.of(report.shoots, shoot => (shoot.bud, Int(shoot.length)))
+  left = report.available - report.shoots.sum(shoot => shoot.share)
+  for id in ids {
+    bud = Bud { branch: id, kind: :side }
+    full = min(tree.form.longest_shoot, tree.form.reach - expected[id].distance)
+    expect full > 0 and not report.died.has(bud)
+    expect lengths.get(bud) == full or left <= tree.form.wake_threshold
+  }
 }
 
 fn unnotched_growth(report: Report, all: [Branch]) -> List<(Bud, Int)> {
