@@ -1,8 +1,7 @@
 # Notes
 
 ## Open questions
-- What should a notched bud get when the store can't pay for its full shoot? The ticket says only that the lowest ids are served first. For now it gets what's left. It grows a shorter shoot if that passes the threshold (rule 3), and otherwise stays dormant and notched. Growth that's too little to wake it can still lengthen a later notched bud that woke by itself.
-- Should a notch save a bud that's about to die of age, or whose wood is about to be shed? For now it doesn't, and the notch goes with the bud.
+None.
 
 ## Rules that must always hold
 1. No growth is lost or invented. What's handed out plus what's stored equals the whole units available that season, and what's handed out is exactly the new wood's length plus the crop.
@@ -22,6 +21,7 @@
 15. A tree that I never notch pays nothing for notching, in how it grows or in how fast.
 16. A tie loses and invents no growth. A shoot is as long as its share, unless `longest_shoot` or `reach` stops it, so a tie slows a leader by cutting its share.
 17. A tie that leaves a limb as steep as it was, or steeper, slows nothing.
+18. A notch that's accepted grows a full shoot next season, unless I cut it away or the growth runs short. A notch saves no bud from age or from being shed.
 
 ## Other rules
 - A unit of growth is a millimetre of new shoot. "Handed out" is what the buds turn into wood, plus the crop. A share that a bud can't use counts as stored, and is available again next season.
@@ -49,10 +49,10 @@
 - A tie's degrees count only for the stem of the branch that I tied, and not for the side limbs that swing with it. They go with the leader if it's cut. A slowed leader's half is rounded down, and what's passed to a bud that's gone or doesn't wake is stored.
 - A shoot that's heading for the ground runs level above it. Branches can pass through each other, and one tree doesn't shade another.
 - Ages count seasons, so new wood has age 0. Wood thickens by the leaves that it carries, so bare wood doesn't.
-- A notch lasts until its bud grows, dies or is removed, so a removed branch shows none, and a wound's new bud has none. A tie leaves it, and so does a cut further out. A bud at the end of `reach` can be notched, but still never wakes.
-- Each season, after the usual shoots and any regrowth and before the crop, notched buds are topped up to a full shoot from what would have been stored, lowest ids first. A full shoot is `longest_shoot`, or as much as `reach` allows. One that wakes only for its notch is listed after the other shoots.
+- A notch lasts until its bud grows, dies or is removed, so a removed branch shows none, and a wound's new bud has none. A tie leaves it, and so does a cut further out. A notched bud that's refused a second notch keeps its mark. A notch takes no longer on a large tree than on a small one.
+- Each season, after the usual shoots and any regrowth and before the crop, notched buds are topped up to a full shoot from what would have been stored, lowest ids first. A full shoot is `longest_shoot`, or as much as `reach` allows. On a short store a bud gets what's left, and growth that's too little to wake it can still lengthen a later notched bud that woke by itself. One that wakes only for its notch is listed after the other shoots.
 - Rule 3 holds for a notched bud. If its full shoot is no longer than the threshold, it needs a share of one more than the threshold, and what it can't use is stored. No unit is in two buds' shares, so notched buds can't draw on the least share that any very short shoot needed in order to grow.
-- In a season with a notched bud within reach, no bud is given more than it needs for its shoot, and the report shows those smaller shares.
+- In a season with a notched bud that doesn't die, no bud is given more than it needs for its shoot, and the report shows those smaller shares.
 - Only a form with a fruiting habit blossoms. At the very end of a season, a living branch sets one blossom just if its age and light suit the habit, its slope to the nearest degree is no more than the steepest, and it was neither bare nor in fruit that season. A blossom uses up no bud.
 - New wood wasn't bare in the season when it grew, so it can blossom if the youngest age is 0. A habit whose youngest age is over its oldest never blossoms.
 - A cut takes the blossoms on the wood that it removes, so a removed branch shows none. A tie neither adds nor removes any. A blossom fruits or drops whatever has since become of its branch's age, slope or leaves.

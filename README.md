@@ -39,7 +39,7 @@ A `Branch` is one straight piece of wood, from one bud to the next. It has an `i
 | `cut(id)` | Removes a branch and all that grows from it, and returns those `branches` and their `buds` and `blossoms`. |
 | `cut_where(f)` | Does the same for every branch that `f` chooses. |
 | `tie(id, direction)` | Swings a branch and all that grows from it to point in a new direction. Lowering it slows its leader. |
-| `notch(id)` | Notches a branch's dormant bud, so that it grows a full shoot next season. The branch shows `is_notched` until that bud grows or is gone. Notching it again changes nothing. |
+| `notch(id)` | Notches a branch's dormant bud, so that it grows a full shoot next season. The branch shows `is_notched` until that bud grows or is gone. A bud that couldn't grow then is refused. Notching it again changes nothing. |
 | `thin(id)` | Takes off a branch's blossom, and changes nothing else. |
 | `thin_where(f)` | Does the same for every blossom whose branch `f` chooses, and returns those ids. |
 | `limb(id)` | Returns the ids that a cut there would take, or a tie would move. |
@@ -47,7 +47,14 @@ A `Branch` is one straight piece of wood, from one bud to the next. It has an `i
 | `branches()` | Returns the living branches, each after its parent. |
 | `branch(id)` | Returns any branch, even one that was cut or shed. Ids are never reused. |
 
-`cut`, `tie`, `notch`, `thin` and `limb` fail with a `Refusal` if the branch is unknown or already removed. `tie` also fails if the direction is zero or not finite, or if wood would end up underground, `notch` if the branch has no dormant bud, and `thin` if it has no blossom.
+`cut`, `tie`, `notch`, `thin` and `limb` fail with a `Refusal` if the branch is unknown or already removed. `tie` also fails if the direction is zero or not finite, or if wood would end up underground, and `thin` if the branch has no blossom. `notch` also fails, with the first of these that applies, even if the bud is already notched:
+
+| `Refusal` | Why the notch couldn't take |
+|-|-|
+| `no_dormant_bud` | The branch has no dormant bud |
+| `out_of_reach` | The branch ends at the form's `reach` or beyond it |
+| `due_to_be_shed` | Next season will be its limb's fourth bare one running, or a later one. That's so even if a regrowing tree might spare it |
+| `dying_of_age` | The bud has reached `bud_life`, and will die next season |
 
 | `Form` | Default | What it sets |
 |-|-|-|
@@ -81,7 +88,7 @@ A `Season` has a `seed`, which is your random number, `sunlight` (100% by defaul
 - Cut it back to the same head every winter or two, as a pollard or a vine is, and it keeps its strength. A shoot that's cut in its first winter has had a summer in leaf, so the next season gathers for it, and the wood that carried it isn't bare.
 - Tie an upright limb flat, and its leader, the tip at the end of its stem, slows down while its side shoots catch up. The rule is that **if a winter's ties lower a stem by 30° or more, its leader grows half as much for the next season**. The rest of its share goes to the dormant bud beside it. Each tie counts the change in slope of the branch that you tie, to the nearest degree, and anything below level counts as level. Raising counts against lowering, so a limb that's put back, or left as steep as it was or steeper, isn't slowed.
   - The limit is that this lasts one season, and only for that stem, so a limb that rises at under 30° can't be slowed. It's half of what the leader would have grown where it now lies. So a strong one grows at most half a full shoot, a weak one may rest, and one that's tied out of shade into the light may still outgrow an untied copy. The other shoots gain on it after nearly every tie of a young trunk, but less surely on a weak limb that's tied down into shade.
-- Notch a dormant bud, and next season it grows the `longest_shoot`, or as much as `reach` allows, whatever its light or the leader's dominance, and even on a tree at rest. Every other bud grows the same length as it would have. The growth comes from what would have been stored, before the crop, and the lowest ids go first. If that runs short, a bud gets what's left, or stays dormant and notched if that doesn't pass the threshold. A notch doesn't save a bud from `bud_life` or from being shed, or wake one at the end of its reach.
+- Notch a dormant bud, and next season it grows the `longest_shoot`, or as much as `reach` allows, whatever its light or the leader's dominance, and even on a tree at rest. Every other bud grows the same length as it would have. The growth comes from what would have been stored, before the crop, and the lowest ids go first. If that runs short, a bud gets what's left, or stays dormant and notched if that doesn't pass the threshold. A notch doesn't save a bud from `bud_life` or from being shed, or wake one at the end of its reach, so those are refused. A bud that has had to wait may still die notched.
 - Give a fruit tree flat, well-lit young wood, and it blossoms as the season ends, unless that wood was bare or has just fruited. Next season the shoots come first, and the fruit shares half of what's left, or less in poor sunlight. The worst lit blossoms drop if there's too little to give each a quarter of the full size.
 - Thin a heavy blossom, and the same shoots grow, the fruit is larger, and the thinned branches can blossom again at once. An old tree stops bearing until a cut renews its wood.
 - Leave it, and shaded tips die, bare limbs drop, and at its full size it comes to rest until it's cut. Thinning out a little may not rouse it, and after regrowing it rests again.
@@ -119,9 +126,9 @@ Where a rule says what's *left*, it means what was available, less the cost of t
 - `cut`, `tie` and `limb` are refused just for the reasons under Calls, and then change nothing. Which `Refusal` you get, which directions count as zero or not finite, and which ties would put wood underground are only tested.
 
 **Notches**
-- `notch` changes nothing but that branch's mark, so it's neither a wound nor a loss, and a second changes nothing. It's refused just for its three reasons, each with its own `Refusal`, and then changes nothing.
+- `notch` changes nothing but that branch's mark, so it's neither a wound nor a loss, and a second changes nothing. It's refused just for its six reasons, in the order under Calls, each with its own `Refusal`, and then changes nothing.
 - A notch is always on a living dormant bud, and stays until that bud grows, dies or is removed. No other call adds one.
-- A notched bud grows a full shoot in the next season, if it's within reach and doesn't die. It grows a shorter one only if nothing is left, and stays dormant only if what's left doesn't pass the threshold.
+- A notch that's accepted grows a full shoot in the next season, whatever else you do that winter, unless you cut it away or the growth runs short. It grows a shorter one only if nothing is left, and stays dormant only if what's left doesn't pass the threshold. The same goes for a bud that has had to wait, in each season that it doesn't die.
 - Buds that you didn't notch grow the same length as they would have. What's proved is that the step which gives notched buds their growth changes no other shoot's length. That notches affect nothing else in the season's shoots is only tested.
 - That step serves the lowest ids first. But growth that's too little to wake one notched bud may go to a later one that woke by itself.
 

@@ -3,7 +3,7 @@
 import ./pruning { Bud, Point, Season, Tree }
 import ./src/notching { is_served }
 import ./src/regrowth { is_spent, woken_length }
-import ./src/withering { has_bud_to_wake }
+import ./src/withering { has_bud_to_wake, is_due }
 import ./src/wood { carries_leaves, grew_out_of, is_in_limb, is_leafy, leafy_length }
 
 // `cut_where` and `thin_where` are proved for the functions that they're given here. A list of ids
@@ -154,7 +154,15 @@ pub fn notch_takes(tree: Tree, id: Size, steps: [Step], next: Season) -> ProofOn
 
   var pruned = copy tree
   pruned.notch(id) catch _ { return proof_only(true) }
+  spec accepted = pruned.all_wood()[id]
   for step in steps {
+    invariant pruned.age == tree.age and pruned.all_wood().size == tree.all_wood().size
+    invariant identical((pruned.form, pruned.revived_wood()), (tree.form, tree.revived_wood()))
+    invariant pruned.all_wood().get(id) is some(now)
+      and (now.fate is not :living or now.is_notched)
+      and (now.distance, now.age, now.bare_seasons)
+        == (accepted.distance, accepted.age, accepted.bare_seasons)
+
     match step {
       :grow(_) => continue
       :cut(chosen) => _ = pruned.cut(chosen) catch _ { continue }
@@ -166,8 +174,13 @@ pub fn notch_takes(tree: Tree, id: Size, steps: [Step], next: Season) -> ProofOn
     }
   }
 
-  spec notched = pruned.all_wood()[id]
+  spec winter = pruned.all_wood()
+  spec notched = winter[id]
+  prove accepted.bare_seasons < 3 or tree.revived_wood().has(id)
+  prove notched.fate is not :living or not is_due(winter, id, pruned.first_new_id())
   report = pruned.grow(next)
+  prove notched.fate is not :living or pruned.all_wood()[id].fate is :living
+  prove notched.fate is not :living or not report.died.has(Bud { branch: id, kind: :side })
   proof_only(
     notched.fate is not :living
       or (not report.died.has(Bud { branch: id, kind: :side })

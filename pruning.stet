@@ -10,6 +10,7 @@ import ./src/form as forms
 import ./src/fruit { Crop }
 import ./src/notching
 import ./src/regrowth { Loss }
+import ./src/revival
 import ./src/sap
 import ./src/shade as shading { Leaves, Light, Shade }
 import ./src/shoots as sprouting { Plan }
@@ -74,6 +75,9 @@ pub type Refusal =
   | into_ground
   | no_blossom(Int)
   | no_dormant_bud(Int)
+  | out_of_reach(Int)
+  | due_to_be_shed(Int)
+  | dying_of_age(Int)
 
 Refusal is Shown {
   fn text(self) -> Text {
@@ -84,6 +88,9 @@ Refusal is Shown {
       :into_ground => "the tie would push wood into the ground"
       :no_blossom(id) => "branch {id} has no blossom"
       :no_dormant_bud(id) => "branch {id} has no dormant bud"
+      :out_of_reach(id) => "branch {id} is at the end of the tree's reach"
+      :due_to_be_shed(id) => "branch {id} is due to be shed next season"
+      :dying_of_age(id) => "the dormant bud on branch {id} will die of age next season"
     }
   }
 }
@@ -102,6 +109,8 @@ pub type Tree {
   total_length: Size,
   // The wood from this id on grew last season, and has had a summer in leaf even if it's now cut.
   first_new: BranchId = 0,
+  // The bare wood that last season's shoots have saved, so that a notch needn't search for them.
+  revived: Set<BranchId> = Set(),
   // Last summer's leafy wood as it stood then, which the winter's first cut or tie saves.
   summer: List<Branch>? = none,
   // A tree that has never been notched is spared the search for notches.
@@ -115,6 +124,7 @@ pub type Tree {
   claim woods.has_one_shoot_per_bud(@wood)
   // The rule on shedding rests on these.
   claim woods.has_length(@wood) and withering.is_bare_outward(@wood)
+  claim revival.lists_revived(@revived, @wood, @first_new)
   // A blossom is on living wood that's too lately in leaf to be shed before it fruits.
   claim every branch in @wood {
     if branch.has_blossom {
@@ -366,9 +376,7 @@ pub fn Tree.grow(edit self, season: Season) -> Report {
   is_regrowing = wanted > 0 and available > @form.wake_threshold
   leaves = loads.map(load => load.leaves)
 
-  // A seedling may need its dormant bud in order to start, so that outlasts any wait.
-  is_waiting = woods.is_seedling(@wood) and @age > 0
-  form = if is_waiting { Form { ..@form, bud_life: none } } else { @form }
+  form = withering_form(@wood, @age, @form)
   withered = withering.wither(edit @wood, leaves, light, form, is_regrowing, @first_new)
 
   spec withered_wood = @wood
@@ -402,6 +410,7 @@ pub fn Tree.grow(edit self, season: Season) -> Report {
   sprouting.sprout_all(edit @wood, shoots, @form, shade, edit rng)
   prove every id, was in withered_wood { @wood[id].fate == was.fate }
 
+  @revived = revival.find_revived(@wood, @first_new)
   prove 0 <= shoots.sum(shoot => shoot.length) <= available
   grown = shoots.sum(shoot => shoot.length)
 
@@ -419,6 +428,7 @@ pub fn Tree.grow(edit self, season: Season) -> Report {
   proof woods.measures_ignore_blossom(grown_wood, @wood, @first_new)
   proof sprouting.lengths_ignore_blossom(grown_wood, @wood, @first_new)
   proof foliage_ignores_blossom(grown_wood, @wood, @form)
+  proof revival.list_still_holds(@revived, grown_wood, @wood, @first_new)
 
   @age += 1
   @drops.clear()
@@ -503,6 +513,7 @@ pub fn Tree.cut_where(edit self, is_chosen: pure fn(Branch) -> Bool) -> Removal 
   @save_summer()
   removal = cutting.cut(edit @wood, @form, is_chosen)
   @loss.add(@wood, removal.branches)
+  proof revival.list_still_holds(@revived, old @wood, @wood, @first_new)
   removal
 }
 
@@ -564,6 +575,7 @@ pub fn Tree.tie(edit self, id: Int, direction: Point) fails Refusal {
     branch.facing = swing.turn(branch.facing)
   }
 
+  proof revival.list_still_holds(@revived, old @wood, @wood, @first_new)
   leader = tying.end_of_stem(@wood, id, ids)
   @drops.get_or_insert(leader, 0.0) += earlier_rise - tying.rise(@wood[id])
 }
@@ -587,6 +599,7 @@ pub fn Tree.thin(edit self, id: Int) fails Refusal {
   check_living(@wood, id)
   if not @wood[id].has_blossom { fail :no_blossom(id) }
   @wood[id].has_blossom = false
+  proof revival.list_still_holds(@revived, old @wood, @wood, @first_new)
 }
 
 // Takes the blossom off every chosen branch that has one, and returns their ids in order.
@@ -599,17 +612,25 @@ pub fn Tree.thin_where(edit self, is_chosen: pure fn(Branch) -> Bool) -> List<Br
 
   claim woods.lists_lost_blossoms(result, old @wood, @wood)
 
-  blossom.take_off(edit @wood, is_chosen)
+  ids = blossom.take_off(edit @wood, is_chosen)
+  proof revival.list_still_holds(@revived, old @wood, @wood, @first_new)
+  ids
 }
 
 // Notches a branch's dormant bud, so that the next season gives it a full shoot, from the growth
-// that would have been stored. Notching it again changes nothing.
+// that would have been stored. A bud that couldn't grow then is refused, even if it's already
+// notched. Otherwise, notching it again changes nothing.
 pub fn Tree.notch(edit self, id: Int) fails Refusal {
   claim never panics
+  spec has_waited = old @wood.size == 1 and old @age > 0
   claim match (old @wood).get(id) {
     none => fails :no_such_branch(_)
     some(was) if was.fate is not :living => fails :already_removed(_)
     some(was) if not was.has_side_bud => fails :no_dormant_bud(_)
+    some(was) if was.distance >= @form.reach => fails :out_of_reach(_)
+    some(_) if withering.is_due(old @wood, id, @first_new) => fails :due_to_be_shed(_)
+    some(was) if @form.bud_life is some(life) and was.age >= life and not has_waited =>
+      fails :dying_of_age(_)
     some(was) => succeeds and (not was.is_notched or identical(self, old self))
   }
 
@@ -626,9 +647,14 @@ pub fn Tree.notch(edit self, id: Int) fails Refusal {
   claim identical(self, Tree { ..old self, wood: @wood, was_ever_notched: @was_ever_notched })
 
   check_living(@wood, id)
-  if not @wood[id].has_side_bud { fail :no_dormant_bud(id) }
+  branch = @wood[id]
+  if not branch.has_side_bud { fail :no_dormant_bud(id) }
+  if not sprouting.can_wake(branch, @form) { fail :out_of_reach(id) }
+  if revival.is_due_to_be_shed(branch, @revived) { fail :due_to_be_shed(id) }
+  if withering.is_bud_too_old(branch, withering_form(@wood, @age, @form)) { fail :dying_of_age(id) }
   @wood[id].is_notched = true
   @was_ever_notched = true
+  proof revival.list_still_holds(@revived, old @wood, @wood, @first_new)
 }
 
 // Returns the ids of a branch and all that grows from it, which a cut would take or a tie move.
@@ -660,14 +686,18 @@ internal spec fn Tree.all_wood(self) -> [Branch] { @wood }
 // Where the wood that grew last season starts.
 internal spec fn Tree.first_new_id(self) -> Int { @first_new }
 
+// The long bare wood that last season's shoots have saved from being shed.
+internal spec fn Tree.revived_wood(self) -> Set<BranchId> { @revived }
+
 // Whether the two trees are the same in all but their blossom.
 internal spec fn Tree.is_thinned_from(self, other: Tree) -> Bool {
   woods.differs_only_in_blossom(other.wood, @wood)
     and identical((@form, @age, @stored, @loss), (other.form, other.age, other.stored, other.loss))
     and identical(
-      (@total_length, @first_new, @summer, @was_ever_notched, @drops),
-      (other.total_length, other.first_new, other.summer, other.was_ever_notched, other.drops),
+      (@total_length, @first_new, @summer, @was_ever_notched),
+      (other.total_length, other.first_new, other.summer, other.was_ever_notched),
     )
+    and identical((@revived, @drops), (other.revived, other.drops))
 }
 
 spec fn is_swung(before: [Branch], after: [Branch], first: Int, swing: Swing) -> Bool {
@@ -688,6 +718,13 @@ spec fn hits_ground(wood: [Branch], first: Int, swing: Swing) -> Bool {
 fn check_living(wood: [Branch], id: Int) fails Refusal {
   branch = wood.get(id) else fail :no_such_branch(id)
   if not branch.is_living() { fail :already_removed(id) }
+}
+
+// Returns the form that says which buds die in the coming season. A seedling may need its dormant
+// bud in order to start, so that outlasts any wait.
+fn withering_form(wood: [Branch], age: Size, form: Form) -> Form {
+  is_waiting = woods.is_seedling(wood) and age > 0
+  if is_waiting { Form { ..form, bud_life: none } } else { form }
 }
 
 // Shares out what's available, first by the flow of sap and the winter's ties, then to make up the

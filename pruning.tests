@@ -103,4 +103,7 @@ test "a refusal says why" {
   expect "{Refusal.into_ground}" == "the tie would push wood into the ground"
   expect "{Refusal.no_blossom(9)}" == "branch 9 has no blossom"
   expect "{Refusal.no_dormant_bud(9)}" == "branch 9 has no dormant bud"
+  expect "{Refusal.out_of_reach(9)}" == "branch 9 is at the end of the tree's reach"
+  expect "{Refusal.due_to_be_shed(9)}" == "branch 9 is due to be shed next season"
+  expect "{Refusal.dying_of_age(9)}" == "the dormant bud on branch 9 will die of age next season"
 }

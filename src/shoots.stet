@@ -241,7 +241,7 @@ pub spec fn only_adds_wood(before: [Branch], after: [Branch]) -> Bool {
     if id < before.size {
       identical(now, Branch {
         ..before[id],
-        has_tip_bud: now.has_tip_bud,
+        has_tip_bud: before[id].has_tip_bud and now.has_tip_bud,
         has_side_bud: before[id].has_side_bud and now.has_side_bud,
         is_notched: before[id].is_notched and now.has_side_bud == before[id].has_side_bud,
       })

@@ -6,7 +6,7 @@ import ./shoots { can_wake }
 import ./wood as woods { Branch, BranchId, Bud, BudKind, Removal }
 
 // How many seasons bare wood has in which to sprout, before it's shed.
-const grace_seasons = 3
+pub const grace_seasons = 3
 
 // Returns the branches that were shed, and all the buds that died. For each branch, `leaves` is
 // what its limb carries, and `light` is what reaches its end. A tree that's about to regrow sheds
@@ -30,6 +30,7 @@ pub fn wither(
   claim never panics
   claim woods.is_connected(wood) and woods.endures(old wood, wood)
   claim every branch in wood { is_as_bare_as_parent(branch, wood) }
+  claim every branch in wood { branch.bare_seasons == 0 or not branch.has_leaves() }
   claim sheds_by_rule(old wood, wood, first_new, form, is_regrowing)
   claim woods.lists_lost_branches(result.branches, old wood, wood)
   claim woods.lists_lost_buds(result.buds, old wood, wood)
@@ -60,6 +61,10 @@ pub fn wither(
 
   claim if is_regrowing and (old wood).any(branch => has_bud_to_wake(branch, form)) {
     any id, was in old wood { has_bud_to_wake(was, form) and wood[id].fate is :living }
+  }
+
+  prove every id, branch in wood {
+    if branch.has_leaves() { woods.grew_out_of(wood, id, id) and leaves[id] > 0 }
   }
 
   count_bare_seasons(edit wood, leaves, first_new)
@@ -162,7 +167,7 @@ fn would_lose_last_buds(wood: [Branch], form: Form) -> Bool {
 
 fn is_too_dark(light: Light, form: Form) -> Bool { light * 100 < form.least_light * full_light }
 
-fn is_bud_too_old(branch: Branch, form: Form) -> Bool {
+pub fn is_bud_too_old(branch: Branch, form: Form) -> Bool {
   form.bud_life is some(life) and branch.age >= life
 }
 
@@ -172,7 +177,7 @@ pub spec fn is_bare_outward(wood: [Branch]) -> Bool {
   every branch in wood { branch.age == 0 or is_as_bare_as_parent(branch, wood) }
 }
 
-spec fn is_as_bare_as_parent(branch: Branch, wood: [Branch]) -> Bool {
+pub spec fn is_as_bare_as_parent(branch: Branch, wood: [Branch]) -> Bool {
   if branch.fate is :living and branch.origin is some(bud) {
     bud.branch < wood.size and branch.bare_seasons >= wood[bud.branch].bare_seasons
   }
@@ -205,7 +210,7 @@ spec fn next_bare_seasons(wood: [Branch], id: Int, first_new: Int) -> Int {
   if woods.carries_leaves(wood, id, first_new) { 0 } else { branch.bare_seasons + 1 }
 }
 
-spec fn is_due(wood: [Branch], id: Int, first_new: Int) -> Bool {
+pub spec fn is_due(wood: [Branch], id: Int, first_new: Int) -> Bool {
   next_bare_seasons(wood, id, first_new) >= 4
 }
 

@@ -122,9 +122,10 @@ test "a full shoot that's under the threshold has a share that passes it, and st
   expect report.handed_out == 20 and report.stored == 313
 }
 
-test "a notched bud at the end of the reach never wakes" {
-  var tree = notched(Tree.plant(Form { reach: 100 }), [0])
-  expect tree.grow(Season { seed: 7 }).shoots == [] and notches(tree) == [0]
+test "a seedling at the end of its reach takes no notch, and never wakes" {
+  var tree = Tree.plant(Form { reach: each(99, 100) })
+  expect tree.notch(0) fails :out_of_reach(0)
+  expect tree.grow(Season { seed: 7 }).shoots == [] and notches(tree) == []
 }
 
 test "a notch takes nothing from a tree's regrowth" {
@@ -160,13 +161,18 @@ fn modelled(tree: Tree, ids: [Int], plain: Report) -> Map<Bud, Int> {
   expected
 }
 
-// Notches every so many of the dormant buds, from the top down.
+// Notches every so many of the dormant buds, from the top down. The model goes by all of them, so
+// none that's refused could have grown.
 fn check_against_model(tree: Tree, stride: Int, season: Season) {
   ids = tree.branches()
     .filter(branch => branch.has_bud(:side) and branch.id % stride == 0)
     .map(branch => Int(branch.id))
 
-  var without_them = copy tree, with_them = notched(tree, ids.reversed())
+  var without_them = copy tree, with_them = copy tree
+  for id in ids.reversed() {
+    with_them.notch(id) catch _ {}
+  }
+
   plain = without_them.grow(season)
   report = with_them.grow(season)
   expect lengths(report) == modelled(tree, ids, plain)
@@ -245,27 +251,38 @@ test "a notch goes when its bud grows, and the bud at a later wound has none" {
   expect tree.branch(87)?.has_side_bud == true and notches(tree) == []
 }
 
-test "a notched bud still dies of age" {
-  var tree = notched(grown(4, 7, Form { bud_life: 4 }), [0])
+// A pole that never has the growth to wake the notched bud at its foot.
+fn waiting_pole(bud_life: Size?) -> Tree {
+  notched(grown(1, 7, Form { dominance: 100, wake_threshold: 1_000_000, bud_life }), [0])
+}
+
+test "a notched bud that has had to wait is refused, keeps its mark, and still dies of age" {
+  var tree = waiting_pole(2)
+  _ = tree.grow(Season { seed: 7 })
+  expect tree.notch(0) fails :dying_of_age(0)
+  expect notches(tree) == [0]
+
   report = tree.grow(Season { seed: 7 })
   expect report.died.has(side_bud(0)) and not report.woke.has(side_bud(0))
   expect notches(tree) == []
 }
 
-test "a notched bud is still shed with its wood" {
-  var tree = grown(12, 7)
-  plain = next_season(tree, 7)
-  bud = plain.died.first_where(each => each.kind is :side) else panic("the tree sheds a bud")
-  tree.notch(bud.branch)
+test "a notched bud that has had to wait is refused, keeps its mark, and is still shed" {
+  var tree = waiting_pole(none)
+  _ = tree.cut(1)
+  for _ in 0..4 { _ = tree.grow(Season { seed: 7 }) }
+  expect tree.notch(0) fails :due_to_be_shed(0)
+  expect notches(tree) == [0]
+
   report = tree.grow(Season { seed: 7 })
-  expect report.shed == plain.shed and report.died == plain.died and report.woke == plain.woke
-  expect tree.branch(bud.branch)?.is_notched == false
+  expect report.shed == [0] and report.died == [side_bud(0)] and report.woke == []
+  expect tree.branch(0)?.is_notched == false
 }
 
 test "a notch is refused on wood that's due to be shed, and takes a season earlier" {
   var tree = grown(12, 7)
   expect next_season(tree, 7).shed.has(8)
-  expect tree.notch(8) fails _
+  expect tree.notch(8) fails :due_to_be_shed(8)
   expect lengths(next_season(notched(grown(11, 7), [8]), 7))[side_bud(8)] == 600
 }
 
@@ -281,7 +298,7 @@ test "a notch is refused on a bud that will die of age, and takes a season earli
   form = Form { bud_life: 3 }
   var tree = grown(6, 7, form)
   expect next_season(tree, 7).died.has(side_bud(11))
-  expect tree.notch(11) fails _
+  expect tree.notch(11) fails :dying_of_age(11)
   expect lengths(next_season(notched(grown(5, 7, form), [11]), 7))[side_bud(11)] == 600
 }
 
@@ -294,6 +311,41 @@ test "a seedling that's waiting takes a notch, however old its bud" {
 test "a notch is refused at the end of the reach, and takes a millimetre short of it" {
   var tree = grown(40, 7)
   expect tree.branch(3518)?.distance == 5000 and tree.branch(4772)?.distance == 4999
-  expect tree.notch(3518) fails _
+  expect tree.notch(3518) fails :out_of_reach(3518)
   expect lengths(next_season(notched(tree, [4772]), 7))[side_bud(4772)] == 1
+}
+
+test "wood that's due is refused, even if a regrowing tree will spare it" {
+  // Its only tip dies of shade, and its buds are sent too little to wake until it's cut.
+  var tree = grown(6, 7, Form { least_light: 83, wake_threshold: 1500 })
+  expect next_season(tree, 7).shed.has(0)
+  _ = tree.cut(2)
+  expect next_season(tree, 7).shed == []
+  expect tree.notch(0) fails :due_to_be_shed(0)
+}
+
+test "each of a grown tree's dormant buds is accepted or refused, with reach before shedding" {
+  before = grown(14, 7)
+  var tree = copy before, accepted = List<Size>(), out_of_reach = 0, due = 0
+  for branch in before.branches().filter(each => each.has_bud(:side)) {
+    tree.notch(branch.id) catch refusal {
+      if refusal is :out_of_reach(_) { out_of_reach += 1 }
+      if refusal is :due_to_be_shed(_) { due += 1 }
+      continue
+    }
+
+    accepted.push(branch.id)
+  }
+
+  expect (accepted.size, out_of_reach, due) == (3663, 1084, 735) and notches(tree) == accepted
+  expect tree.notch(3542) fails :out_of_reach(3542)
+  expect next_season(before, 7).shed.has(3542)
+}
+
+test "shedding is the reason before age" {
+  var tree = grown(1, 7, Form { wake_threshold: 1_000_000, bud_life: 5 })
+  _ = tree.cut(1)
+  for _ in 0..4 { _ = tree.grow(Season { seed: 7 }) }
+  expect tree.branch(0)?.age == 5
+  expect tree.notch(0) fails :due_to_be_shed(0)
 }

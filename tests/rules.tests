@@ -1,7 +1,8 @@
 // Tries the rules in NOTES.md on generated forms and histories, through what a caller can see.
 
 import pruning {
-  Branch, Bud, BudKind, Form, Fruit, Fruiting, Percent, Point, Removal, Report, Season, Tree,
+  Branch, Bud, BudKind, Form, Fruit, Fruiting, Percent, Point, Refusal, Removal, Report, Season,
+  Tree,
 }
 import random
 import vectors { vec3 }
@@ -205,8 +206,12 @@ fn take_step(edit tree: Tree, step: Step, before: [Branch], cut_shoots: [Branch]
     :notch(pick) => check_notch(edit tree, Int(pick) % before.size, before)
     :notch_above(top) => {
       unnotched = copy tree
-      ids = before.filter(was => was.has_bud(:side) and was.end.y > F64(top)).map(was => was.id)
-      for id in ids { tree.notch(id) }
+      refusals = notch_refusals(tree, before)
+      var ids = List<Size>()
+      for was in before.filter(branch => branch.has_bud(:side) and branch.end.y > F64(top)) {
+        if try_notch(edit tree, was.id, refusals[was.id]) { ids.push(was.id) }
+      }
+
       check_notched(unnotched, tree, ids)
     }
   }
@@ -431,15 +436,33 @@ fn check_thinned(unthinned: Tree, tree: Tree, taken: [Size]) {
 
 fn check_notch(edit tree: Tree, id: Int, before: [Branch]) {
   unnotched = copy tree
+  is_accepted = try_notch(edit tree, id, notch_refusals(unnotched, before)[id])
+  check_notched(unnotched, tree, if is_accepted { [id] } else { [] })
+}
+
+fn try_notch(edit tree: Tree, id: Int, expected: Refusal?) -> Bool {
   tree.notch(id) catch refusal {
-    expect history(tree) == before and not before[id].has_bud(:side)
-    expect refusal
-      == if before[id].is_living() { :no_dormant_bud(id) } else { :already_removed(id) }
-    return
+    expect expected == refusal
+    return false
   }
 
-  expect before[id].has_bud(:side)
-  check_notched(unnotched, tree, [id])
+  expect expected is none
+  true
+}
+
+// Why a notch on each branch should be refused, going by what the next season does to it.
+fn notch_refusals(tree: Tree, all: [Branch]) -> List<Refusal?> {
+  var future = copy tree
+  died = Set.of(future.grow(Season { seed: 1 }).died)
+  later = history(future)
+  all.map(branch => {
+    id = Int(branch.id)
+    if not branch.is_living() { return Refusal.already_removed(id) }
+    if not branch.has_bud(:side) { return Refusal.no_dormant_bud(id) }
+    if branch.distance >= tree.form.reach { return Refusal.out_of_reach(id) }
+    if later[id].bare_seasons >= 4 { return Refusal.due_to_be_shed(id) }
+    if died.has(Bud { branch: id, kind: :side }) { Refusal.dying_of_age(id) } else { none }
+  })
 }
 
 // Only those marks are new. The next season gives those buds full shoots unless its growth runs
