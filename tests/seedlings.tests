@@ -1,4 +1,4 @@
-// How a seedling starts, when it has had to wait.
+// Which seedlings start, and how one does when it has had to wait.
 
 import pruning { Form, Season, Tree }
 
@@ -52,4 +52,17 @@ test "a seedling of any form starts as soon as a new one with the same growth wo
 
     if report.shoots.size > 0 { return }
   }
+}
+
+test "a form grows though its longest shoot is far shorter than its bud spacing" {
+  (form, length, least_branches) = each(
+    (Form { bud_spacing: 3000 }, 600, 5),
+    (Form { bud_spacing: 300, longest_shoot: 30, wake_threshold: 20 }, 30, 100),
+    (Form { longest_shoot: 10, wake_threshold: 0 }, 10, 100),
+  )
+
+  var tree = Tree.plant(form)
+  expect tree.grow(Season { seed: 7 }).shoots.map(shoot => Int(shoot.length)) == [length]
+  for _ in 1..10 { _ = tree.grow(Season { seed: 7 }) }
+  expect tree.branches().size >= least_branches
 }
