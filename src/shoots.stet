@@ -34,6 +34,13 @@ pub fn plan(wood: [Branch], shares: [Shares], form: Form) -> Plan {
     is_allowed(shoot, wood, form) and shoot.share == shares[shoot.bud.branch].of(shoot.bud.kind)
   }
 
+  // No tip with room to grow rests on a share that would pay for the longest shoot.
+  claim every id, branch in wood {
+    if branch.has_bud(:tip) and branch.distance < form.reach and shares[id].tip >= form.longest_shoot {
+      grows(result.shoots, Bud { branch: id, kind: :tip })
+    }
+  }
+
   var planned = Plan {}
   for id, branch in wood {
     // The prover can find this by itself, but only after a long search.

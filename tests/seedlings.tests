@@ -66,3 +66,21 @@ test "a form grows though its longest shoot is far shorter than its bud spacing"
   for _ in 1..10 { _ = tree.grow(Season { seed: 7 }) }
   expect tree.branches().size >= least_branches
 }
+
+// These are the limits that the README gives.
+test "a seedling of any form starts at once, if it has the room, the light and the sap" (
+  drawn: Form,
+  seed: u64,
+) {
+  bud_spacing = min(drawn.bud_spacing, 850_000)
+  form = Form {
+    ..drawn,
+    bud_spacing,
+    reach: max(drawn.reach, (bud_spacing * 100).ceil_div(85)),
+    least_light: min(drawn.least_light, 83),
+  }
+
+  var tree = Tree.plant(form)
+  report = tree.grow(Season { seed, sap: 2 * min(bud_spacing.ceil_div(2), form.longest_shoot) })
+  expect report.shoots.any(shoot => shoot.bud.kind is :tip)
+}
