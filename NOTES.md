@@ -38,7 +38,7 @@ None.
 - If new shoots are cut from a tree that's still regrowing, its dormant buds grow that length again when it's more than the eighth, up to two thirds of what the tree grew in its first season of regrowth.
 - A default tree of 20 seasons or more, in default seasons, that loses a fifth or more of its wood by length wakes dormant buds in the next season, and grows at least a tenth of that length within ten, if it's left a bud. It then comes to rest again.
 - A default tree of 5 seasons or more that's topped between 300 mm and 2 m, and cut back to that head every winter or every second, keeps its strength. In 30 default seasons, it grows at least half as much between any cut and the next as it did after the topping.
-- A tip rests if its share is under half a `bud_spacing`, and draws less for each season that it has rested.
+- A tip rests if its share is under both half a `bud_spacing` and the `longest_shoot`, and draws less for each season that it has rested.
 - However long a seedling has waited for its first shoot, it starts as soon as a new one with the same growth available would. Its wood ages while it waits, but its tip doesn't weaken, and its dormant bud outlives `bud_life`. If `least_light` kills its tip, it still loses its leaves and is shed in time.
 - A bud at the end of the form's `reach` doesn't grow or wake, whatever its share.
 - Each branch has one side bud, which grows at most once. The wound of a cut is the living branch that the removed wood grew from. If it would have neither a dormant bud nor a living side shoot, it gains a new weak bud, a `bud_turn` further round. `reach` and `bud_life` limit that bud as they do any other, by its branch's distance and age. A shed shoot leaves none.

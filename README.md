@@ -80,6 +80,11 @@ A `Branch` is one straight piece of wood, from one bud to the next. It has an `i
 
 A `Season` has a `seed`, which is your random number, `sunlight` (100% by default), and `sap` (300,000 units), which is the most that the leaves can fill the tree's store to. Less sap makes a sparser tree. Each setting's range is in its type (src/form.stet), and a value outside it is a panic, so check a player's with a call such as `pruning.Percent.of(n)`.
 
+A seedling starts in its first season of full sun, however far apart its buds are, but for three kinds of form, which may never start:
+- **Its first branch takes up nearly all of its reach.** That branch is one `bud_spacing` long, and a tip draws less the nearer it is to the end of the `reach`. Up to 85% of the reach is always safe. Past that it depends on the other settings, and at 100% nothing grows.
+- **Its `least_light` is over 83%,** which is all that a seedling's own leaves may leave it. If its tip dies, only its dormant bud can start it, and a high `wake_threshold` or a `bud_life` of 0 stops that.
+- **Its tip needs more than the `sap` can give it.** A tip grows on half a `bud_spacing` or the `longest_shoot`, whichever is less. Twice that much sap is always enough.
+
 ## How a tree answers
 - Cut a leader, and the buds just below it wake, more strongly the thicker the wood was.
 - Cut a side shoot at its base, or cut back to one, and there's no such surge. The rest of the tree shares the growth, and a wound at the base forms a new dormant bud.
@@ -102,13 +107,14 @@ These hold for every form, season and history, in each call that returns. The pr
 
 Some rules go by a branch's light, its slope, or its `distance`, which decides whether a bud is within reach. Measuring those three is only tested.
 
-Where a rule says what's *left*, it means what was available, less the cost of the season's shoots. A shoot costs its length, or the least share that its bud grows on if that's more: half a `bud_spacing` for a tip, and just over `wake_threshold` for a dormant bud. The difference is stored, or goes to the crop. So with a high threshold, a season can have nothing left and still store a lot.
+Where a rule says what's *left*, it means what was available, less the cost of the season's shoots. A shoot costs its length, or the least share that its bud grows on if that's more: for a tip, half a `bud_spacing` or the `longest_shoot`, whichever is less, and just over `wake_threshold` for a dormant bud. The difference is stored, or goes to the crop. So with a high threshold, a season can have nothing left and still store a lot.
 
 **Growth**
 - Growth handed out plus growth stored equals what was available, which is the earlier store plus what was gathered. What's handed out is exactly the new wood's length plus the crop.
 - A season gathers no more than the last summer's leaves could in full light, at the new season's `sunlight`. So it gathers nothing without sun, and a felled tree gathers nothing at all.
 - A cut shoot feeds the tree once at most. What's proved is that it counts toward that limit for no more than one season. How much is gathered within the limit is only tested.
 - All new wood comes from the shoots in the report. Each is from a living bud, and a dormant bud's share was over the threshold. A shoot is as long as its share, unless `longest_shoot` or `reach` stops it.
+- The step that turns shares into shoots lets no tip within reach rest on a share that would pay for the `longest_shoot`. That a tip is sent so much is only tested.
 - No bud grows twice in a season, and the wood from each bud is exactly as long as its shoot in the report. No bud ever has two living shoots.
 - No branch ever gets thinner or changes its `length`. A season moves no wood, and adds one to the age of each branch that lives through it.
 - A removed branch never changes again, and nothing grows from it. Every living branch but the first has a living parent, and starts exactly where that ends.

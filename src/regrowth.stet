@@ -199,7 +199,7 @@ pub spec fn is_spent(shoots: [Shoot], available: Int, form: Form) -> Bool {
 // the bud was sent hasn't been spent.
 pub spec fn cost(shoot: Shoot, form: Form) -> Int {
   match shoot.bud.kind {
-    :tip => max(shoot.length, (form.bud_spacing + 1) / 2)
+    :tip => max(shoot.length, min((form.bud_spacing + 1) / 2, form.longest_shoot))
     :side => max(shoot.length, form.wake_threshold + 1)
   }
 }

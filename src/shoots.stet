@@ -36,7 +36,9 @@ pub fn plan(wood: [Branch], shares: [Shares], form: Form) -> Plan {
 
   // No tip with room to grow rests on a share that would pay for the longest shoot.
   claim every id, branch in wood {
-    if branch.has_bud(:tip) and branch.distance < form.reach and shares[id].tip >= form.longest_shoot {
+    if branch.has_bud(:tip)
+        and branch.distance < form.reach
+        and shares[id].tip >= form.longest_shoot {
       grows(result.shoots, Bud { branch: id, kind: :tip })
     }
   }
@@ -86,7 +88,7 @@ pub fn usable(branch: Branch, share: Units, form: Form) -> Units {
 // The smallest share that a bud grows on.
 pub fn least_share(kind: BudKind, form: Form) -> Size {
   match kind {
-    :tip => form.bud_spacing.ceil_div(2)
+    :tip => min(form.bud_spacing.ceil_div(2), form.longest_shoot)
     :side => form.wake_threshold + 1
   }
 }
@@ -227,7 +229,8 @@ pub spec fn is_allowed(shoot: Shoot, wood: [Branch], form: Form) -> Bool {
     and 0 < shoot.length
     and shoot.length == min(shoot.share, most)
     and match shoot.bud.kind {
-      :tip => branch.has_tip_bud and shoot.share * 2 >= form.bud_spacing
+      :tip => branch.has_tip_bud
+        and (shoot.share * 2 >= form.bud_spacing or shoot.share >= form.longest_shoot)
       :side => branch.has_side_bud and shoot.share > form.wake_threshold
     }
 }

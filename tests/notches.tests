@@ -146,7 +146,7 @@ fn modelled(tree: Tree, ids: [Int], plain: Report) -> Map<Bud, Int> {
     var left = Int(plain.available)
     for other, length in expected {
       least_share = match other.kind {
-        :tip => form.bud_spacing.ceil_div(2)
+        :tip => min(form.bud_spacing.ceil_div(2), form.longest_shoot)
         :side => form.wake_threshold + 1
       }
 

@@ -67,6 +67,18 @@ test "a form grows though its longest shoot is far shorter than its bud spacing"
   expect tree.branches().size >= least_branches
 }
 
+test "a form never starts if it has no room, or loses its tip and can't wake its bud" {
+  form = each(
+    Form { bud_spacing: 4900 },
+    Form { bud_spacing: 5000 },
+    Form { least_light: 84, wake_threshold: 1000 },
+    Form { least_light: 84, bud_life: 0 },
+  )
+
+  var tree = Tree.plant(form)
+  for _ in 0..40 { expect tree.grow(Season { seed: 7 }).shoots == [] }
+}
+
 // These are the limits that the README gives.
 test "a seedling of any form starts at once, if it has the room, the light and the sap" (
   drawn: Form,
