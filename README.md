@@ -78,7 +78,7 @@ A `Branch` is one straight piece of wood, from one bud to the next. It has an `i
 | `steepest` | 45° | The steepest slope for blossom, above level and to the nearest degree |
 | `fruit_size` | 200 | A fruit's full size, in units of growth |
 
-A `Season` has a `seed`, which is your random number, `sunlight` (100% by default), and `sap` (300,000 units), which is the most that the leaves can fill the tree's store to. Less sap makes a sparser tree. Each setting's range is in its type (src/form.stet), and a value outside it is a panic, so check a player's with a call such as `pruning.Percent.of(n)`.
+A `Season` has a `seed`, which is your random number, `sunlight` (100% by default), and `sap` (300,000 units), which is the most that the leaves can fill the tree's store to. Each setting's range is in its type (src/form.stet), and a value outside it is a panic, so check a player's with a call such as `pruning.Percent.of(n)`.
 
 A seedling starts in its first season of full sun, however far apart its buds are, but for three kinds of form, which may never start:
 - **Its first branch takes up nearly all of its reach.** That branch is one `bud_spacing` long, and a tip draws less the nearer it is to the end of the `reach`. Up to 85% of the reach is always safe. Past that it depends on the other settings, and at 100% nothing grows.
@@ -97,6 +97,15 @@ A seedling starts in its first season of full sun, however far apart its buds ar
 - Give a fruit tree flat, well-lit young wood, and it blossoms as the season ends, unless that wood was bare or has just fruited. Next season the shoots come first, and the fruit shares half of what's left, or less in poor sunlight. The worst lit blossoms drop if there's too little to give each a quarter of the full size.
 - Thin a heavy blossom, and the same shoots grow, the fruit is larger, and the thinned branches can blossom again at once. An old tree stops bearing until a cut renews its wood.
 - Leave it, and shaded tips die, bare limbs drop, and at its full size it comes to rest until it's cut. Thinning out a little may not rouse it, and after regrowing it rests again.
+- Give it a poorer site, with less sap or sun, and a young tree is sparser, though sap makes no difference until the leaves could gather more. A grown tree may be either. With half the sap or half the sun it fills out more slowly, and usually ends up with more branches. On a much poorer site it stays sparser. These are a default tree's living branches, with seed 7:
+
+  | Every season | After 8 seasons | After 40 |
+  |-|-|-|
+  | The defaults | 2,506 | 8,560 |
+  | `sap: 150_000` | 2,019 | 10,260 |
+  | `sunlight: 50` | 111 | 12,172 |
+  | `sap: 30_000` | 640 | 2,975 |
+
 - Keep a seedling from sun or sap for any time, and it starts as soon as a new one with the same growth available would. That's only so until its first shoot. A tree that has already grown, and is then starved for decades, may stay stunted.
 
 ## Size and speed

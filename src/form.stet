@@ -64,6 +64,6 @@ pub data Season {
   // 100 is a full growing season, and at 0 the leaves gather nothing.
   sunlight: Percent = 100,
   // The most growth that the roots can supply. The leaves top the tree's store up to this, and no
-  // further, so a lower number makes a sparser tree.
+  // further. Less makes a young tree sparser, but a grown one may end up with more branches.
   sap: Units = 300_000,
 }

@@ -203,3 +203,18 @@ test "a pollard keeps its strength, though it's cut to the same wood each time" 
     _ = tree.cut_where(branch => not frame.has(branch.id))
   }
 }
+
+test "a poorer site makes a young tree sparser, but a grown one may be denser" {
+  (season, young, mature) = each(
+    (Season { seed: 7 }, 2506, 8560),
+    (Season { seed: 7, sap: 150_000 }, 2019, 10_260),
+    (Season { seed: 7, sunlight: 50 }, 111, 12_172),
+    (Season { seed: 7, sap: 30_000 }, 640, 2975),
+  )
+
+  var tree = Tree.plant()
+  while tree.age < 8 { _ = tree.grow(season) }
+  expect tree.branches().size == young
+  while tree.age < 40 { _ = tree.grow(season) }
+  expect tree.branches().size == mature
+}
