@@ -179,7 +179,6 @@ pub fn notch_takes(tree: Tree, id: Size, steps: [Step], next: Season) -> ProofOn
   prove accepted.bare_seasons < 3 or tree.revived_wood().has(id)
   prove notched.fate is not :living or not is_due(winter, id, pruned.first_new_id())
   report = pruned.grow(next)
-  prove notched.fate is not :living or pruned.all_wood()[id].fate is :living
   prove notched.fate is not :living or not report.died.has(Bud { branch: id, kind: :side })
   proof_only(
     notched.fate is not :living

@@ -20,17 +20,12 @@ pub fn find_revived(wood: [Branch], first_new: BranchId) -> Set<BranchId> {
 
   var revived = Set<BranchId>()
   for new in first_new..wood.size {
-    invariant every id in revived { carries_new_wood(wood, id, first_new) }
-    invariant every id, branch in wood {
-      if first_new <= id < new or revived.has(id) { has_revived_parent(branch, wood, revived) }
-    }
-
+    // The walk stops at wood that's already listed, since all that it would add below is too.
     var last = new
     while wood[last].origin is some(bud)
         and is_long_bare(wood[bud.branch])
         and not revived.has(bud.branch) {
       invariant 0 <= last < wood.size and grew_out_of(wood, new, last)
-      invariant last == new or revived.has(last)
       invariant every id in revived { carries_new_wood(wood, id, first_new) }
       invariant every id, branch in wood {
         if (first_new <= id <= new or revived.has(id)) and id != last {

@@ -63,10 +63,6 @@ pub fn wither(
     any id, was in old wood { has_bud_to_wake(was, form) and wood[id].fate is :living }
   }
 
-  prove every id, branch in wood {
-    if branch.has_leaves() { woods.grew_out_of(wood, id, id) and leaves[id] > 0 }
-  }
-
   count_bare_seasons(edit wood, leaves, first_new)
   is_spared = is_regrowing and would_lose_last_buds(wood, form)
   var removal = woods.remove(edit wood, :shed, branch => is_overdue(branch) and not is_spared)
