@@ -1,7 +1,7 @@
 # Notes
 
 ## Open questions
-None.
+- Should a leader that a tie has slowed grow on less than a tip's least share? For now it rests, as any tip does. That stops a weak leader, and every tied one in a form whose `longest_shoot` is under its `bud_spacing`.
 
 ## Rules that must always hold
 1. No growth is lost or invented. What's handed out plus what's stored equals the whole units available that season, and what's handed out is exactly the new wood's length plus the crop.

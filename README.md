@@ -92,7 +92,7 @@ A seedling starts in its first season of full sun, however far apart its buds ar
 - Cut it lower still, and there's something left to grow from. A wound that would have neither a dormant bud nor a living side shoot forms a weak new bud, though that won't grow on wood that's out of `reach` or has reached `bud_life`.
 - Cut it back to the same head every winter or two, as a pollard or a vine is, and it keeps its strength. A shoot that's cut in its first winter has had a summer in leaf, so the next season gathers for it, and the wood that carried it isn't bare.
 - Tie an upright limb flat, and its leader, the tip at the end of its stem, slows down while its side shoots catch up. The rule is that **if a winter's ties lower a stem by 30° or more, its leader grows half as much for the next season**. The rest of its share goes to the dormant bud beside it. Each tie counts the change in slope of the branch that you tie, to the nearest degree, and anything below level counts as level. Raising counts against lowering, so a limb that's put back, or left as steep as it was or steeper, isn't slowed.
-  - The limit is that this lasts one season, and only for that stem, so a limb that rises at under 30° can't be slowed. It's half of what the leader would have grown where it now lies. So a strong one grows at most half a full shoot, a weak one may rest, and one that's tied out of shade into the light may still outgrow an untied copy. The other shoots gain on it after nearly every tie of a young trunk, but less surely on a weak limb that's tied down into shade.
+  - The limit is that this lasts one season, and only for that stem, so a limb that rises at under 30° can't be slowed. It's half of what the leader would have grown where it now lies. So a strong one grows at most half a full shoot, but one that's tied out of shade into the light may still outgrow an untied copy. If the half is less than a tip grows on, the leader rests, and weakens as any resting tip does. That's always so if the `longest_shoot` is under a `bud_spacing`. The other shoots gain on it after nearly every tie of a young trunk, but less surely on a weak limb that's tied down into shade.
 - Notch a dormant bud, and next season it grows the `longest_shoot`, or as much as `reach` allows, whatever its light or the leader's dominance, and even on a tree at rest. Every other bud grows the same length as it would have. The growth comes from what would have been stored, before the crop, and the lowest ids go first. If that runs short, a bud gets what's left, or stays dormant and notched if that doesn't pass the threshold. A notch doesn't save a bud from `bud_life` or from being shed, or wake one at the end of its reach, so those are refused. A bud that has had to wait may still die notched.
 - Give a fruit tree flat, well-lit young wood, and it blossoms as the season ends, unless that wood was bare or has just fruited. Next season the shoots come first, and the fruit shares half of what's left, or less in poor sunlight. The worst lit blossoms drop if there's too little to give each a quarter of the full size.
 - Thin a heavy blossom, and the same shoots grow, the fruit is larger, and the thinned branches can blossom again at once. An old tree stops bearing until a cut renews its wood.
@@ -109,7 +109,7 @@ A seedling starts in its first season of full sun, however far apart its buds ar
 - Keep a seedling from sun or sap for any time, and it starts as soon as a new one with the same growth available would. That's only so until its first shoot. A tree that has already grown, and is then starved for decades, may stay stunted.
 
 ## Size and speed
-A default tree has about 9,000 branches after 20 seasons, and a season takes about a millisecond. A 30 m tree with 10 million units of sap has 700,000 after 60, and takes under 0.2 s, or about half as long again while it regrows from a hard cut. With a fruiting habit it takes about 0.2 s, and `light()` takes 40 ms. Removed branches are remembered, so time and memory follow all the wood that a tree has ever had, at about 300 bytes a branch while it grows. The first cut or tie of a winter also copies the leafy branches, until the next season. A season can add a branch for each `bud_spacing` of `sap`, or more with a low `wake_threshold`, and nothing else limits that.
+A default tree has about 9,000 branches after 20 seasons, and a season takes about a millisecond. A 30 m tree with 10 million units of sap has 700,000 after 60, and takes under 0.2 s, or about half as long again while it regrows from a hard cut. With a fruiting habit it takes about 0.2 s, `light()` takes 40 ms, and notching every bud takes 20 ms. Removed branches are remembered, so time and memory follow all the wood that a tree has ever had, at about 300 bytes a branch while it grows. The first cut or tie of a winter also copies the leafy branches, until the next season. A season can add a branch for each `bud_spacing` of `sap`, or more with a low `wake_threshold`, and nothing else limits that.
 
 ## What's proved
 These hold for every form, season and history, in each call that returns. The proofs trust the parts of Stet's own libraries that aren't proved.
