@@ -1,4 +1,5 @@
 import vectors { vec3 }
+import ./tests/orchard { grown }
 
 test "a seedling is one upright branch with two buds" {
   tree = Tree.plant(Form { bud_spacing: 80 })
@@ -7,12 +8,6 @@ test "a seedling is one upright branch with two buds" {
   expect stem.length == 80 and stem.end == vec3(0.0, 80.0, 0.0) and stem.radius() == 1.5
   expect stem.has_bud(:tip) and stem.has_bud(:side)
   expect tree.branch(0) == stem and tree.branch(1) is none and tree.branch(-1) is none
-}
-
-fn grown(seasons: Int, form: Form = Form {}, seed: u64 = 1) -> Tree {
-  var tree = Tree.plant(form)
-  for _ in 0..seasons { _ = tree.grow(Season { seed }) }
-  tree
 }
 
 test "a seedling's first season, worked by hand" {
@@ -70,20 +65,20 @@ test "a plant with a long reach has coarser shade" {
 }
 
 test "in a drought, a tree lives on its store" {
-  var tree = grown(4)
+  var tree = grown(4, 1)
   stored = tree.stored
   report = tree.grow(Season { seed: 1, sap: 0 })
   expect report.gathered == 0 and report.available == stored and report.handed_out > 0
 }
 
 test "the same seeds give the same tree, and others matter only if it wobbles" {
-  expect grown(5, seed: 7).branches() == grown(5, seed: 7).branches()
-  expect grown(5, seed: 7).branches() != grown(5, seed: 8).branches()
-  expect grown(5, Form { wobble: 0 }, 7).branches() == grown(5, Form { wobble: 0 }, 8).branches()
+  expect grown(5, 7).branches() == grown(5, 7).branches()
+  expect grown(5, 7).branches() != grown(5, 8).branches()
+  expect grown(5, 7, Form { wobble: 0 }).branches() == grown(5, 8, Form { wobble: 0 }).branches()
 }
 
 test "a crowded tree sheds the limbs that its crown has shaded" {
-  var tree = grown(12)
+  var tree = grown(12, 1)
   report = tree.grow(Season { seed: 1 })
   expect report.shed.size > 0 and report.shed.all(id => tree.branch(id)?.fate == :shed)
 
@@ -92,7 +87,7 @@ test "a crowded tree sheds the limbs that its crown has shaded" {
   expect tree.tie(id, vec3(0.0, 1.0, 0.0)) fails :already_removed(id)
   expect tree.limb(id) fails :already_removed(id)
 
-  var tolerant = grown(12, Form { least_light: 0 })
+  var tolerant = grown(12, 1, Form { least_light: 0 })
   expect tolerant.grow(Season { seed: 1 }).died == []
 }
 

@@ -1,8 +1,8 @@
 // Which wood blossoms, and what a winter's work does to the blossoms.
 
-import pruning { Fruiting, Season, Tree }
+import pruning { Fruiting, Season }
 import vectors { vec3 }
-import ./orchard { blossoms, fruit_tree, grown, next_season }
+import ./orchard { blossoms, branch_of, fruit_tree, grown, next_season, sloping }
 
 test "a tree first blossoms in its fourth season, and only if it has a fruiting habit" {
   expect blossoms(fruit_tree(each(0..=3))) == []
@@ -13,7 +13,7 @@ test "a tree first blossoms in its fourth season, and only if it has a fruiting 
 test "a limb that's tied flat blossoms after the next season, and not at once" {
   var tree = fruit_tree(4)
   untied = next_season(tree, 7).blossomed
-  limb = tree.branch(14) else panic("the tree has a branch 14")
+  limb = branch_of(tree, 14)
   expect limb.direction().y.asin().to_degrees().round() == 62.0
 
   tree.tie(14, vec3(-1.0, 0.0, 0.0))
@@ -25,7 +25,7 @@ test "a limb that's tied flat blossoms after the next season, and not at once" {
 // Whether a seedling that leans at this slope blossoms in a season when it can't grow.
 fn seedling_blossoms(fruiting: Fruiting, degrees: F64) -> Bool {
   var tree = fruit_tree(0, fruiting)
-  tree.tie(0, vec3(degrees.to_radians().cos(), degrees.to_radians().sin(), 0.0))
+  tree.tie(0, sloping(degrees))
   tree.grow(Season { seed: 7, sunlight: 0 }).blossomed == [0]
 }
 

@@ -2,9 +2,7 @@
 
 import pruning { Bud, Form, Removal, Report, Season, Tree }
 import vectors { vec3 }
-import ./orchard { child, grown, height, next_season, spread, stem_from, trunk }
-
-fn any_seed() -> u64 { u64(each(1..=5)) }
+import ./orchard { any_seed, child, grown, height, next_season, spread, stem_from, trunk }
 
 test "more dominance makes a taller and narrower tree" {
   seed = any_seed()

@@ -1,6 +1,20 @@
 // Helpers that the tests in this folder share.
 
-import pruning { Branch, BudKind, Form, Fruiting, Report, Season, Tree }
+import pruning { Branch, BudKind, Form, Fruiting, Point, Report, Season, Tree }
+import vectors { vec3 }
+
+// One coordinate of a generated direction. With so few values, many are level, upright or zero.
+pub type Coordinate = Int where -2 <= it <= 2
+
+pub const level: Point = vec3(1.0, 0.0, 0.0)
+
+// The direction at this many degrees above level.
+pub fn sloping(degrees: F64) -> Point {
+  vec3(degrees.to_radians().cos(), degrees.to_radians().sin(), 0.0)
+}
+
+// Runs the test once for each of five seeds.
+pub fn any_seed() -> u64 { u64(each(1..=5)) }
 
 pub fn grown(seasons: Int, seed: u64, form: Form = Form {}) -> Tree {
   var tree = Tree.plant(form)
@@ -20,6 +34,10 @@ pub fn blossoms(tree: Tree) -> List<Size> {
 pub fn next_season(tree: Tree, seed: u64) -> Report {
   var future = copy tree
   future.grow(Season { seed })
+}
+
+pub fn branch_of(tree: Tree, id: Int) -> Branch {
+  tree.branch(id) else panic("there's no such branch")
 }
 
 // The living branch that grew from one of a branch's buds.

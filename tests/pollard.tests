@@ -2,7 +2,7 @@
 
 import pruning { Form, Season, Tree }
 import vectors { vec3 }
-import ./orchard { grow_for, grown, next_season, top_at }
+import ./orchard { Coordinate, grow_for, grown, next_season, top_at }
 
 // Tops a tree, and cuts it back to that head at intervals for 30 seasons. Returns what it handed
 // out before each of those cuts.
@@ -32,13 +32,13 @@ test "a pollard with young wood in its head keeps half of its first growth" {
   for crop in crops { expect crop * 2 >= crops[0] }
 }
 
-type Age = Int where 5 <= it <= 30
+type ToppingAge = Int where 5 <= it <= 30
 type Height = Int where 300 <= it <= 2000
 type Interval = Int where 1 <= it <= 2
 
 test "any pollard grows at least half as much between cuts as it did after its topping" (
   seed: u64,
-  age: Age,
+  age: ToppingAge,
   height: Height,
   interval: Interval,
 ) {
@@ -48,10 +48,8 @@ test "any pollard grows at least half as much between cuts as it did after its t
   for crop in crops { expect crop * 2 >= crops[0] > 0 }
 }
 
-type Small = Int where -2 <= it <= 2
-
 // A branch is picked by its number, counting round the living ones above the foot of the trunk.
-type Chore = cut(u16) | tie(u16, Small, Small, Small)
+type Chore = cut(u16) | tie(u16, Coordinate, Coordinate, Coordinate)
 
 test "cut shoots gather what they would have if left, whatever order they're cut and tied in" (
   seed: u64,

@@ -2,7 +2,9 @@
 
 import pruning { Branch, Bud, Form, Percent, Removal, Season, Tree }
 import random
-import ./orchard { check_grows_back, grow_for, grown, has_bud_to_wake, living_length, next_season }
+import ./orchard {
+  any_seed, check_grows_back, grow_for, grown, has_bud_to_wake, living_length, next_season,
+}
 
 fn is_side_shoot(branch: Branch) -> Bool { branch.origin?.kind == :side }
 
@@ -95,7 +97,7 @@ test "regrowth starts at the wound, with strong shoots" {
 }
 
 test "heading a young shoot wakes the bud below the cut, and thinning it out is quieter" {
-  seed = u64(each(1..=5))
+  seed = any_seed()
   tree = grown(each(5, 12), seed)
   first = tree.branches().last_where(branch => {
     is_side_shoot(branch) and branch.age == 0 and tree.limb(branch.id).size >= 3
@@ -131,7 +133,7 @@ test "a tree that has nothing to spend regrows once it has" {
 
 // Where the shears go: at a side limb's base, just above one, partway along a stem, or anywhere.
 type Place = base | above_limb | along_stem | anywhere
-type Age = Int where 20 <= it <= 60
+type MatureAge = Int where 20 <= it <= 60
 type HardPart = Int where 20 <= it <= 99
 
 // Cuts in such places, in a random order, until that percentage of the wood has gone. `in_bulk`
@@ -162,7 +164,7 @@ fn prune(edit tree: Tree, place: Place, percent: Int, in_bulk: Bool, seed: u64) 
 
 test "a grown tree regrows from any hard pruning, and rests again" (
   seed: u64,
-  age: Age,
+  age: MatureAge,
   place: Place,
   percent: HardPart,
   in_bulk: Bool,
@@ -182,13 +184,13 @@ test "a grown tree regrows from any hard pruning, and rests again" (
   expect next_season(tree, seed).handed_out < 1000
 }
 
-type SmallAge = Int where 0 <= it <= 40
+type AnyAge = Int where 0 <= it <= 40
 type Threshold = Int where 0 <= it <= 2000
 type Sap = Int where 0 <= it <= 20_000
 
 test "a small tree of any habit and age grows back from a hard cut" (
   seed: u64,
-  age: SmallAge,
+  age: AnyAge,
   dominance: Percent,
   least_light: Percent,
   wake_threshold: Threshold,

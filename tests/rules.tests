@@ -6,9 +6,7 @@ import pruning {
 }
 import random
 import vectors { vec3 }
-import ./orchard { check_grows_back, grown, living_length, next_season }
-
-type Small = Int where -2 <= it <= 2
+import ./orchard { Coordinate, check_grows_back, grown, living_length, next_season }
 
 // A branch is picked by its number, counting round all that the tree has ever had.
 type Step =
@@ -16,7 +14,7 @@ type Step =
   | grow_well(u64)
   | cut(u16)
   | clip(u16)
-  | tie(u16, Small, Small, Small)
+  | tie(u16, Coordinate, Coordinate, Coordinate)
   | thin(u16)
   | thin_above(u16)
   | notch(u16)
@@ -30,13 +28,13 @@ test "the rules hold for an ordinary tree" (dominance: Percent, seed: u64, steps
   follow(Form { dominance }, List.filled(4, Step.grow_well(seed)) + steps)
 }
 
-type Age = Int where 0 <= it <= 4
+type BlossomAge = Int where 0 <= it <= 4
 
 // Few generated forms bear fruit, so this one's ages and size are kept low.
 test "the rules hold for a fruit tree" (
   habit: Fruiting,
-  youngest: Age,
-  span: Age,
+  youngest: BlossomAge,
+  span: BlossomAge,
   size: u16,
   steps: Steps,
 ) {
@@ -61,7 +59,7 @@ type Low = Int where 0 <= it <= 3
 
 // The ties go from the foot upward, so each swings a straight stem, whose tip is simple to find.
 test "a tie is refused just if wood would be under the ground, and not on it" (
-  ties: List<(Low, Small, Small, Small)>,
+  ties: List<(Low, Coordinate, Coordinate, Coordinate)>,
 ) {
   var tree = grown(3, 1, Form { dominance: 100, wobble: 0 })
   for (id, x, y, z) in ties.sorted_by(tie => tie.0) {

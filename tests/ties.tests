@@ -1,14 +1,12 @@
 // Which ties slow a leader, by how much and for how long.
 
-import pruning { Bud, Form, Percent, Point, Report, Season, Tree }
+import pruning { Bud, Form, Percent, Report, Season, Tree }
 import vectors { vec3 }
-import ./orchard { grown, next_season, stem_from, trunk }
-
-const level = vec3(1.0, 0.0, 0.0)
+import ./orchard { Coordinate, branch_of, grown, level, next_season, sloping, stem_from, trunk }
 
 // The branch at the end of the stem that this one is on.
 fn leader_of(tree: Tree, id: Int) -> Size {
-  stem = stem_from(tree, tree.branch(id) else panic("the tree has that branch"))
+  stem = stem_from(tree, branch_of(tree, id))
   stem[stem.size - 1].id
 }
 
@@ -56,11 +54,6 @@ test "a limb that's tied and then put back before the season isn't slowed" {
   tree.tie(60, each(level, vec3(0.0, 1.0, 0.0)))
   tree.tie(60, was)
   expect next_growth(tree, 60).leader == 600
-}
-
-// The direction at this many degrees above level.
-fn sloping(degrees: F64) -> Point {
-  vec3(degrees.to_radians().cos(), degrees.to_radians().sin(), 0.0)
 }
 
 // An upright stem of 19 branches with no side shoots, whose leader is sent far more than it can
@@ -130,7 +123,6 @@ test "nine in ten ties of a young trunk slow its leader, and its other shoots ga
 }
 
 type Young = Int where 1 <= it <= 5
-type Small = Int where -2 <= it <= 2
 
 test "no upright limb that's tied level or lower has a leader that grows over half a full shoot" (
   dominance: Percent,
@@ -138,9 +130,9 @@ test "no upright limb that's tied level or lower has a leader that grows over ha
   seasons: Young,
   seed: u64,
   pick: u16,
-  x: Small,
-  y: Small,
-  z: Small,
+  x: Coordinate,
+  y: Coordinate,
+  z: Coordinate,
 ) {
   form = Form { dominance, longest_shoot: 100 + 2 * Int(longest_shoot), reach: 2000 }
   var tree = grown(seasons, seed, form)

@@ -1,7 +1,7 @@
 // What a cut leaves for the tree to grow from.
 
-import pruning { Branch, Tree }
-import ./orchard { child, grow_for, grown, living_length, next_season, top_at }
+import pruning { Branch }
+import ./orchard { branch_of, child, grow_for, grown, living_length, next_season, top_at }
 
 test "a tree that was topped once survives a lower topping" {
   set_time_limit(120s)
@@ -16,8 +16,6 @@ test "a tree that was topped once survives a lower topping" {
   expect next_season(tree, seed).woke.size > 0
   expect grow_for(edit tree, 10, seed) * 10 >= lost
 }
-
-fn branch_of(tree: Tree, id: Int) -> Branch { tree.branch(id) else panic("there's no such branch") }
 
 test "a wound whose side shoot was shed gains a weak bud" {
   var tree = grown(40, 7)
