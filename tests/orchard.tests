@@ -40,6 +40,8 @@ pub fn branch_of(tree: Tree, id: Int) -> Branch {
   tree.branch(id) else panic("there's no such branch")
 }
 
+pub fn is_side_shoot(branch: Branch) -> Bool { branch.origin?.kind == :side }
+
 // The living branch that grew from one of a branch's buds.
 pub fn child(tree: Tree, parent: Branch, kind: BudKind) -> Branch? {
   tree.branches().first_where(branch => {

@@ -2,7 +2,7 @@
 
 import pruning { Form, Season, Tree }
 import vectors { vec3 }
-import ./orchard { Coordinate, grow_for, grown, next_season, top_at }
+import ./orchard { Coordinate, any_seed, grow_for, grown, next_season, top_at }
 
 // Tops a tree, and cuts it back to that head at intervals for 30 seasons. Returns what it handed
 // out before each of those cuts.
@@ -30,6 +30,30 @@ test "a pollard with young wood in its head keeps half of its first growth" {
   var tree = grown(age, u64(seed))
   crops = pollard(edit tree, height, each(1, 2), u64(seed))
   for crop in crops { expect crop * 2 >= crops[0] }
+}
+
+test "a pollard keeps its strength, though it's cut to the same wood each time" {
+  seed = any_seed()
+  var tree = grown(7, seed)
+  _ = tree.cut_where(branch => branch.distance > 1200 or branch.age < 3)
+  frame = Set.of(tree.branches().map(branch => branch.id))
+  for _ in 0..15 {
+    expect tree.grow(Season { seed }).woke.size > 0
+    for _ in 0..2 { _ = tree.grow(Season { seed }) }
+    _ = tree.cut_where(branch => not frame.has(branch.id))
+  }
+}
+
+test "a pollarded tree regrows from its store" {
+  seed = any_seed()
+  var tree = grown(11, seed)
+  _ = tree.cut_where(branch => branch.distance > 1500 or branch.age < 4 or branch.has_tip_bud)
+  before = tree.branches().size
+  report = tree.grow(Season { seed, sunlight: 0 })
+  expect report.gathered == 0 and report.woke.size >= 5
+
+  for _ in 0..4 { _ = tree.grow(Season { seed }) }
+  expect tree.branches().size > 10 * before
 }
 
 type ToppingAge = Int where 5 <= it <= 30

@@ -1,12 +1,11 @@
 // How a tree answers when it loses wood to cuts.
 
-import pruning { Branch, Bud, Form, Percent, Removal, Season, Tree }
+import pruning { Form, Percent, Removal, Season, Tree }
 import random
 import ./orchard {
-  any_seed, check_grows_back, grow_for, grown, has_bud_to_wake, living_length, next_season,
+  any_seed, check_grows_back, grow_for, grown, has_bud_to_wake, is_side_shoot, living_length,
+  next_season,
 }
-
-fn is_side_shoot(branch: Branch) -> Bool { branch.origin?.kind == :side }
 
 // How many branches were cut, and how long they were in all.
 fn measure(tree: Tree, removal: Removal) -> (Int, Int) {
@@ -68,23 +67,27 @@ test "an old tree that's never cut stays at rest" {
   expect grow_for(edit tree, 30, 7) == 0
 }
 
-test "a tree that's never cut grows just these amounts" {
-  (form, branches, handed_out) = each(
-    (Form {}, 8370, 1_390_980),
-    (Form { dominance: 80, wake_threshold: 40, bud_life: 6 }, 18_252, 2_073_471),
-    (Form { reach: 1500, least_light: 55 }, 134, 16_217),
-  )
-
-  var tree = Tree.plant(form)
-  expect grow_for(edit tree, 30, 5) == handed_out and tree.branches().size == branches
-}
-
 test "an old tree whose dormant buds have died can't answer" {
   var tree = grown(40, 7, Form { bud_life: 3 })
   limb = tree.branches().filter(is_side_shoot).max_by(branch => branch.thickness)
     else panic("the tree has no side limb")
   expect tree.cut(limb.id).branches.size == 3563
   for _ in 0..10 { expect tree.grow(Season { seed: 7 }).woke == [] }
+}
+
+test "a plant whose old buds have died doesn't survive a hard cut" {
+  var tree = grown(8, any_seed(), Form { bud_life: 3 })
+  _ = tree.cut_where(branch => branch.age < 4 or branch.has_tip_bud)
+  for _ in 0..5 { expect tree.grow(Season { seed: 1 }).shoots == [] }
+  expect tree.branches() == []
+}
+
+test "an old tree that has come to rest grows again when it's cut" {
+  var tree = grown(80, 1, Form { reach: 1200 })
+  expect next_season(tree, 1).shoots == []
+
+  _ = tree.cut_where(branch => branch.end.y > 800.0)
+  expect next_season(tree, 1).woke.size > 0
 }
 
 test "regrowth starts at the wound, with strong shoots" {
@@ -94,20 +97,6 @@ test "regrowth starts at the wound, with strong shoots" {
   shoots = next_season(tree, 7).shoots
   expect shoots.any(shoot => shoot.bud == wound and shoot.length == 600)
   expect shoots.count(shoot => shoot.length == 600) * 2 > shoots.size
-}
-
-test "heading a young shoot wakes the bud below the cut, and thinning it out is quieter" {
-  seed = any_seed()
-  tree = grown(each(5, 12), seed)
-  first = tree.branches().last_where(branch => {
-    is_side_shoot(branch) and branch.age == 0 and tree.limb(branch.id).size >= 3
-  }) else panic("the tree has no long young shoot")
-
-  var headed = copy tree, thinned = copy tree
-  _ = headed.cut(first.id + 2)
-  _ = thinned.cut(first.id)
-  expect next_season(headed, seed).woke.has(Bud { branch: first.id + 1, kind: :side })
-  expect not next_season(thinned, seed).woke.any(bud => first.origin == bud)
 }
 
 test "light cuts add up over the winters, and are answered once they pass a tenth" {

@@ -1,8 +1,22 @@
-// Which ties slow a leader, by how much and for how long.
+// Which ties are refused, and which slow a leader, by how much and for how long.
 
 import pruning { Bud, Form, Percent, Report, Season, Tree }
 import vectors { vec3 }
-import ./orchard { Coordinate, branch_of, grown, level, next_season, sloping, stem_from, trunk }
+import ./orchard {
+  Coordinate, any_seed, branch_of, grown, level, next_season, sloping, stem_from, trunk,
+}
+
+test "a tie is refused if it has no direction, or would bury the limb" {
+  var tree = grown(3, 1)
+  before = tree.branches()
+  expect tree.tie(1, vec3(each(0.0, 0.0 / 0.0, F64.infinity()), 0.0, 0.0)) fails :no_direction
+  expect tree.tie(1, vec3(0.0, -1.0, 0.0)) fails :into_ground
+  expect tree.tie(-1, vec3(0.0, 1.0, 0.0)) fails :no_such_branch(-1)
+  expect tree.branches() == before
+
+  _ = tree.cut(1)
+  expect tree.tie(1, vec3(0.0, 1.0, 0.0)) fails :already_removed(1)
+}
 
 // The branch at the end of the stem that this one is on.
 fn leader_of(tree: Tree, id: Int) -> Size {
@@ -40,6 +54,31 @@ test "a trunk or a side limb that's tied level slows down, and its other shoots 
   tree.tie(id, level)
   tied = next_growth(tree, id)
   expect 0 < tied.leader <= 400 and tied.has_gained_on(untied)
+}
+
+test "a leader that's tied flat slows down, and its lower side shoots catch up" {
+  seed = any_seed()
+  upright = grown(4, seed, Form { dominance: 80 })
+  first = trunk(upright)[8]
+  var tied = copy upright
+  tied.tie(first.id, vec3(1.0, 0.0, 0.0))
+
+  stem = stem_from(upright, first).map(branch => branch.id)
+  tip = Bud { branch: stem[stem.size - 1], kind: :tip }
+  before = next_season(upright, seed)
+  after = next_season(tied, seed)
+  expect share_of(after, tip) < share_of(before, tip)
+
+  lowest =
+    before.woke.first_where(bud => stem.has(bud.branch)) else panic("no bud woke on the stem")
+
+  // A flat limb draws less as a whole, so the side shoot's gain is measured against the tip.
+  expect share_of(after, lowest) * share_of(before, tip)
+    > 2 * share_of(before, lowest) * share_of(after, tip)
+}
+
+fn share_of(report: Report, bud: Bud) -> Int {
+  report.shoots.filter(shoot => shoot.bud == bud).sum(shoot => shoot.share)
 }
 
 test "a tie that leaves a limb steeper slows nothing" {

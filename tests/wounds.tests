@@ -1,6 +1,7 @@
 // What a cut leaves for the tree to grow from.
 
-import pruning { Branch }
+import pruning { Branch, Form }
+import vectors { vec3 }
 import ./orchard { branch_of, child, grow_for, grown, living_length, next_season, top_at }
 
 test "a tree that was topped once survives a lower topping" {
@@ -37,4 +38,15 @@ test "a wound that has a living side shoot doesn't change" {
 
   _ = tree.cut(7)
   expect branch_of(tree, 6) == was
+}
+
+test "the new bud at a wound is one turn further round the stem" {
+  var tree = grown(1, 1, Form { wake_threshold: 2, bud_turn: 90.0 })
+  stem = tree.branches()[0]
+  shoot = child(tree, stem, :side) else panic("the seedling's side bud didn't wake")
+  _ = tree.cut(shoot.id)
+
+  stub = tree.branches()[0]
+  expect stem.facing == vec3(1.0, 0.0, 0.0) and not stem.has_bud(:side)
+  expect (stub.facing - vec3(0.0, 0.0, -1.0)).length() < 1e-9 and stub.has_bud(:side)
 }
