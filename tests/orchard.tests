@@ -36,6 +36,13 @@ pub fn next_season(tree: Tree, seed: u64) -> Report {
   future.grow(Season { seed })
 }
 
+// Every branch that the tree has ever had, each at its own id.
+pub fn history(tree: Tree) -> List<Branch> {
+  var all = List<Branch>()
+  while tree.branch(all.size) is some(branch) { all.push(branch) }
+  all
+}
+
 pub fn branch_of(tree: Tree, id: Int) -> Branch {
   tree.branch(id) else panic("there's no such branch")
 }
