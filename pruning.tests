@@ -71,6 +71,17 @@ test "in a drought, a tree lives on its store" {
   expect report.gathered == 0 and report.available == stored and report.handed_out > 0
 }
 
+test "the leaves top the store up to the sap, and a store that's above it is kept" {
+  (most, gathered, available, handed_out, stored) =
+    each((10_000, 7148, 10_000, 6042, 3958), (1000, 0, 2852, 412, 2440))
+
+  var tree = grown(4, 7)
+  expect tree.stored == 2852
+  report = tree.grow(Season { seed: 7, sap: most })
+  expect report.gathered == gathered and report.available == available
+  expect report.handed_out == handed_out and report.stored == stored
+}
+
 test "the same seeds give the same tree, and others matter only if it wobbles" {
   expect grown(5, 7).branches() == grown(5, 7).branches()
   expect grown(5, 7).branches() != grown(5, 8).branches()

@@ -1,7 +1,7 @@
 // What a cut takes, and which buds it wakes.
 
 import pruning { Bud, Form, Removal, Season, Tree }
-import ./orchard { any_seed, grown, height, is_side_shoot, next_season, trunk }
+import ./orchard { any_seed, branch_of, grown, height, is_side_shoot, next_season, trunk }
 
 test "a cut is refused for a branch that isn't there" {
   var tree = grown(1, 1)
@@ -63,6 +63,34 @@ test "heading a young shoot wakes the bud below the cut, and thinning it out is 
   _ = thinned.cut(first.id)
   expect next_season(headed, seed).woke.has(Bud { branch: first.id + 1, kind: :side })
   expect not next_season(thinned, seed).woke.any(bud => first.origin == bud)
+}
+
+test "a leader that's cut in the shade may wake nothing for a few seasons" {
+  var tree = grown(8, 7)
+  expect branch_of(tree, 2500).origin == Bud { branch: 2499, kind: :tip }
+  _ = tree.cut(2500)
+  expect tree.light()[2499] == 23
+
+  for wakes in [false, false, true] {
+    expect tree.grow(Season { seed: 7 }).woke.has(Bud { branch: 2499, kind: :side }) == wakes
+  }
+}
+
+test "many cuts give the same tree, whether they're made at once or one by one" {
+  tree = grown(12, 7)
+  ids = tree.branches()
+    .filter(branch => is_side_shoot(branch) and branch.thickness > 20_000)
+    .map(branch => branch.id)
+  expect ids.size == 12
+
+  var at_once = copy tree, one_by_one = copy tree
+  _ = at_once.cut_where(branch => ids.has(branch.id))
+  for id in ids.reversed() { _ = one_by_one.cut(id) }
+
+  report = at_once.grow(Season { seed: 7 })
+  expect report.woke.size == 151 and report.handed_out == 83_531
+  expect one_by_one.grow(Season { seed: 7 }) == report
+  expect at_once.branches().size == 1901 and one_by_one.branches() == at_once.branches()
 }
 
 test "a hedge that's clipped each year is denser than one that's left" {

@@ -10,6 +10,14 @@ test "more dominance makes a taller and narrower tree" {
   expect height(spire) > height(bush) and spread(spire) < spread(bush)
 }
 
+test "a half turn between buds makes a flat fan, but only with no wobble" {
+  flat = grown(12, 7, Form { bud_turn: 180.0, wobble: 0 }).branches()
+  expect flat.size == 4570 and flat.all(branch => branch.end.z.abs() < 1.0)
+
+  depths = grown(12, 7, Form { bud_turn: 180.0 }).branches().map(branch => branch.end.z).sorted()
+  expect depths.size == 7129 and depths[depths.size - 1] - depths[0] > 4800.0
+}
+
 test "a poorer site makes a young tree sparser, but a grown one may be denser" {
   (season, young, mature) = each(
     (Season { seed: 7 }, 2506, 8560),

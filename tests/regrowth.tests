@@ -3,8 +3,8 @@
 import pruning { Form, Percent, Removal, Season, Tree }
 import random
 import ./orchard {
-  any_seed, check_grows_back, grow_for, grown, has_bud_to_wake, is_side_shoot, living_length,
-  next_season,
+  any_seed, branch_of, check_grows_back, grow_for, grown, has_bud_to_wake, is_side_shoot,
+  living_length, next_season, top_at,
 }
 
 // How many branches were cut, and how long they were in all.
@@ -118,6 +118,31 @@ test "a tree that has nothing to spend regrows once it has" {
   drought = Season { seed: 7, sap: 0 }
   for _ in 0..15 { _ = tree.grow(drought) }
   expect tree.stored <= tree.form.wake_threshold and next_season(tree, 7).woke.size > 0
+}
+
+test "a tree that dim seasons have stunted stays so, until it's topped" {
+  var tree = Tree.plant()
+  for _ in 0..30 { _ = tree.grow(Season { seed: 7, sunlight: 20 }) }
+  _ = grow_for(edit tree, 60, 7)
+  expect tree.branches().size == 683 and tree.stored == 300_000
+
+  var topped = copy tree
+  _ = top_at(edit topped, 1500)
+  _ = grow_for(edit tree, 20, 7)
+  _ = grow_for(edit topped, 20, 7)
+  expect tree.branches().size == 683 and topped.branches().size == 11_797
+}
+
+test "an old wound that was never made up for still draws regrowth" {
+  var tree = grown(40, 7)
+  wound = branch_of(tree, 6503).start
+  _ = tree.cut(6503)
+  expect wound.y < 2000.0 and grow_for(edit tree, 30, 7) == 0
+
+  _ = tree.cut_where(branch => is_side_shoot(branch) and branch.start.y > 4000.0)
+  woke = next_season(tree, 7).woke
+  expect woke.size == 11
+  expect woke.count(bud => (branch_of(tree, bud.branch).end - wound).length() < 500.0) == 3
 }
 
 // Where the shears go: at a side limb's base, just above one, partway along a stem, or anywhere.

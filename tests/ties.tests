@@ -1,6 +1,6 @@
 // Which ties are refused, and which slow a leader, by how much and for how long.
 
-import pruning { Bud, Form, Percent, Report, Season, Tree }
+import pruning { Bud, BudKind, Form, Percent, Report, Season, Tree }
 import vectors { vec3 }
 import ./orchard {
   Coordinate, any_seed, branch_of, grown, level, next_season, sloping, stem_from, trunk,
@@ -120,6 +120,39 @@ test "a leader is slowed for one season, and tying it where it is doesn't slow i
   expect growth_of(copy tree, 14, tree.grow(Season { seed: 7 })).leader == 300
   if each(false, true) { tree.tie(14, sloping(60.0)) }
   expect next_growth(tree, 14).leader == 600
+}
+
+// What each of a branch's buds grew in a season.
+fn lengths_from(report: Report, id: Int) -> List<(BudKind, Int)> {
+  report.shoots
+    .filter(shoot => shoot.bud.branch == id)
+    .map(shoot => (shoot.bud.kind, Int(shoot.length)))
+}
+
+test "a slowed leader rests for the season if its half is under a tip's least share" {
+  var tree = grown(4, 7, Form { dominance: 100, wobble: 0, longest_shoot: 99 })
+  tree.tie(2, level)
+  expect lengths_from(tree.grow(Season { seed: 7 }), 4) == [(:side, 99)]
+  expect lengths_from(tree.grow(Season { seed: 7 }), 4) == [(:tip, 99)]
+}
+
+test "a slowed leader grows if its half is just a tip's least share" {
+  var tree = grown(4, 7, Form { dominance: 100, wobble: 0, longest_shoot: 100 })
+  tree.tie(2, level)
+  expect lengths_from(next_season(tree, 7), 4) == [(:tip, 50), (:side, 100)]
+}
+
+test "a limb that rises at under 30 degrees isn't slowed, however far below level it's tied" {
+  var tree = grown(6, 7)
+  expect branch_of(tree, 160).direction().y.asin().to_degrees().round() == 28.0
+  tree.tie(160, vec3(-1.0, -1.0, 0.0))
+  expect leader_of(tree, 160) == 390 and next_growth(tree, 160).leader == 463
+}
+
+test "a tie that's refused slows nothing" {
+  var tree = pole()
+  expect tree.tie(1, vec3(0.0, -1.0, 0.0)) fails :into_ground
+  expect next_growth(tree, 1).leader == 600
 }
 
 test "a tie slows no leader but its own stem's" {
