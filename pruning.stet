@@ -6,13 +6,14 @@ pub module
 import random
 import ./src/blossom
 import ./src/cutting
+import ./src/foliage { cast_shade }
 import ./src/form as forms
 import ./src/fruit { Crop }
 import ./src/notching
 import ./src/regrowth { Loss }
 import ./src/revival
 import ./src/sap
-import ./src/shade as shading { Leaves, Light, Shade }
+import ./src/shade as shading { Light }
 import ./src/shoots as sprouting { Plan }
 import ./src/turning { Swing }
 import ./src/tying { Drops }
@@ -359,13 +360,13 @@ pub fn Tree.grow(edit self, season: Season) -> Report {
   // The blossoms come off first, so that nothing about the shoots can depend on them.
   blossoms = blossom.take_all(edit @wood, @form)
   proof woods.measures_ignore_blossom(old @wood, @wood, @first_new)
-  proof foliage_ignores_blossom(old @wood, @wood, @form)
+  proof foliage.leaves_ignore_blossom(old @wood, @wood, @form)
   spec thinned = @wood
   prove woods.total_length(@wood) == @total_length and @loss.length <= @total_length
 
   shade = cast_shade(@wood, @form)
   var light = @wood.map(branch => shade.light_at(branch.end))
-  if @summer.take() is some(summer) { light_cut_shoots(edit light, @wood, summer, @form) }
+  if @summer.take() is some(summer) { foliage.light_cut_shoots(edit light, @wood, summer, @form) }
 
   loads = sap.gather(@wood, light, @first_new)
   gathered = if @wood[0].is_living() { sap.harvest(loads[0], season, @stored) } else { 0 }
@@ -427,7 +428,7 @@ pub fn Tree.grow(edit self, season: Season) -> Report {
 
   proof woods.measures_ignore_blossom(grown_wood, @wood, @first_new)
   proof sprouting.lengths_ignore_blossom(grown_wood, @wood, @first_new)
-  proof foliage_ignores_blossom(grown_wood, @wood, @form)
+  proof foliage.leaves_ignore_blossom(grown_wood, @wood, @form)
   proof revival.list_still_holds(@revived, grown_wood, @wood, @first_new)
 
   @age += 1
@@ -537,9 +538,9 @@ pub fn Tree.tie(edit self, id: Int, direction: Point) fails Refusal {
   claim if woods.is_standing(old @wood, id) and turning.unit(direction) is some(unit) {
     turn = Swing.between((old @wood)[id].direction(), unit, (old @wood)[id].start)
     if succeeds {
-      is_swung(old @wood, @wood, id, turn) and not hits_ground(old @wood, id, turn)
+      tying.is_swung(old @wood, @wood, id, turn) and not tying.hits_ground(old @wood, id, turn)
     } else {
-      hits_ground(old @wood, id, turn)
+      tying.hits_ground(old @wood, id, turn)
     }
   } else {
     fails
@@ -548,33 +549,11 @@ pub fn Tree.tie(edit self, id: Int, direction: Point) fails Refusal {
   ids = @limb(id)
   toward = turning.unit(direction) else fail :no_direction
   swing = Swing.between(@wood[id].direction(), toward, @wood[id].start)
-  if ids.any(each => swing.move(@wood[each].end).y < 0.0) { fail :into_ground }
+  if tying.would_bury(@wood, ids, swing) { fail :into_ground }
 
   @save_summer()
   earlier_rise = tying.rise(@wood[id])
-  for at, each in ids {
-    invariant @wood.size == old @wood.size and every other, was in old @wood {
-      identical(
-        @wood[other],
-        if ids[..at].has(other) {
-          Branch {
-            ..was,
-            start: if other == id { was.start } else { swing.move(was.start) },
-            end: swing.move(was.end),
-            facing: swing.turn(was.facing),
-          }
-        } else {
-          was
-        },
-      )
-    }
-
-    edit branch = @wood[each]
-    if each != id { branch.start = swing.move(branch.start) }
-    branch.end = swing.move(branch.end)
-    branch.facing = swing.turn(branch.facing)
-  }
-
+  tying.swing_limb(edit @wood, id, ids, swing)
   proof revival.list_still_holds(@revived, old @wood, @wood, @first_new)
   leader = tying.end_of_stem(@wood, id, ids)
   @drops.get_or_insert(leader, 0.0) += earlier_rise - tying.rise(@wood[id])
@@ -700,21 +679,6 @@ internal spec fn Tree.is_thinned_from(self, other: Tree) -> Bool {
     and identical((@revived, @drops), (other.revived, other.drops))
 }
 
-spec fn is_swung(before: [Branch], after: [Branch], first: Int, swing: Swing) -> Bool {
-  after.size == before.size and every id, was in before {
-    if woods.is_in_limb(before, id, first) {
-      identical(after[id].end, swing.move(was.end))
-        and identical(after[id].facing, swing.turn(was.facing))
-    }
-  }
-}
-
-spec fn hits_ground(wood: [Branch], first: Int, swing: Swing) -> Bool {
-  any id, branch in wood {
-    woods.is_in_limb(wood, id, first) and swing.move(branch.end).y < 0.0
-  }
-}
-
 fn check_living(wood: [Branch], id: Int) fails Refusal {
   branch = wood.get(id) else fail :no_such_branch(id)
   if not branch.is_living() { fail :already_removed(id) }
@@ -793,56 +757,4 @@ fn plan_season(
   // The notches come last, so that they can't change what any other bud grows.
   if may_have_notch { notching.serve(edit planned, wood, available, form) }
   planned
-}
-
-// Gives each new shoot that was cut the light that it had in summer, when all the leaves were on.
-fn light_cut_shoots(edit light: [Light], wood: [Branch], summer: [Branch], form: Form) {
-  proved require light.size == wood.size and every branch in summer { branch.id < wood.size }
-  claim never panics except [shading.coordinate_of]
-  claim every id, branch in wood {
-    if branch.fate is :living { light[id] == (old light)[id] }
-  }
-
-  cut_shoots = summer.filter(branch => branch.age == 0 and not wood[branch.id].is_living())
-  if cut_shoots.is_empty() { return }
-
-  shade = cast_shade(summer, form)
-  for branch in cut_shoots { light[branch.id] = shade.light_at(branch.end) }
-}
-
-// The grid's cells are two bud spacings wide, or wider if it would take over 64 of them to span the
-// plant's reach.
-fn cast_shade(wood: [Branch], form: Form) -> Shade {
-  Shade.cast(foliage(wood, form), max(2.0 * F64(form.bud_spacing), F64(form.reach) / 64.0))
-}
-
-fn foliage(wood: [Branch], form: Form) -> List<Leaves> {
-  claim never panics
-  claim identical(
-    result,
-    wood.filter(branch => branch.has_leaves()).map(branch => leaves_on(branch, form)),
-  )
-
-  var found = List<Leaves>()
-  for branch in wood {
-    if branch.has_leaves() { found.push(leaves_on(branch, form)) }
-  }
-
-  found
-}
-
-// Leaves make a strip along their branch that's two bud spacings wide.
-fn leaves_on(branch: Branch, form: Form) -> Leaves {
-  Leaves { at: branch.end, area: 2.0 * F64(branch.length) * F64(form.bud_spacing) }
-}
-
-proof fn foliage_ignores_blossom(before: [Branch], after: [Branch], form: Form) {
-  require woods.differs_only_in_blossom(before, after)
-  decreases before.size
-  claim identical(foliage(after, form), foliage(before, form))
-
-  if before.size > 0 {
-    last = before.size - 1
-    foliage_ignores_blossom(before[..last], after[..last], form)
-  }
 }

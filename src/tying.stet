@@ -1,4 +1,4 @@
-// How a tie that lowers a limb slows its leader.
+// How a tie swings a limb, and how one that lowers it slows its leader.
 //
 // Flat wood draws less sap, but a strong leader is sent far more than it can use, and wouldn't
 // notice. So a tree counts how far each stem has been lowered, and cuts that leader's share.
@@ -6,7 +6,8 @@
 import ./form { Form }
 import ./sap { Shares }
 import ./shoots as sprouting { Shoot }
-import ./wood { Branch, BranchId, Bud }
+import ./turning { Swing }
+import ./wood as woods { Branch, BranchId, Bud }
 
 // In degrees. It takes this much to slow a leader.
 const least_drop = 30.0
@@ -14,6 +15,36 @@ const least_drop = 30.0
 // The degrees by which this winter's ties have lowered each stem, less those by which they've
 // raised it. A stem goes by the branch at its end, which bears its leader.
 pub type Drops = Map<BranchId, F64>
+
+// Whether a swing would take any of the limb with these ids under the ground.
+pub fn would_bury(wood: [Branch], limb: [BranchId], swing: Swing) -> Bool {
+  proved require every id in limb { id < wood.size }
+
+  limb.any(id => swing.move(wood[id].end).y < 0.0)
+}
+
+// Swings the limb that starts at `first`, and has these ids, in order. Its start stays where it is.
+pub fn swing_limb(edit wood: [Branch], first: BranchId, limb: [BranchId], swing: Swing) {
+  proved require woods.is_rising(limb) and every id in limb { id < wood.size }
+  claim never panics
+  claim every id, was in old wood {
+    identical(wood[id], if limb.has(id) { swung(was, id == first, swing) } else { was })
+  }
+
+  for at, id in limb {
+    invariant every other, was in old wood {
+      identical(
+        wood[other],
+        if limb[..at].has(other) { swung(was, other == first, swing) } else { was },
+      )
+    }
+
+    edit branch = wood[id]
+    if id != first { branch.start = swing.move(branch.start) }
+    branch.end = swing.move(branch.end)
+    branch.facing = swing.turn(branch.facing)
+  }
+}
 
 // How steeply a branch rises, to the nearest degree. One that droops counts as level.
 pub fn rise(branch: Branch) -> F64 { max(branch.slope(), 0.0) }
@@ -63,6 +94,31 @@ pub fn slow_leaders(edit shares: [Shares], wood: [Branch], drops: Drops, form: F
       kept = sprouting.usable(wood[id], tip, form) / 2
       shares[id] = Shares { tip: kept, side: side + tip - kept }
     }
+  }
+}
+
+spec fn swung(branch: Branch, is_first: Bool, swing: Swing) -> Branch {
+  Branch {
+    ..branch,
+    start: if is_first { branch.start } else { swing.move(branch.start) },
+    end: swing.move(branch.end),
+    facing: swing.turn(branch.facing),
+  }
+}
+
+// All of the limb that starts at `first` has made the same swing.
+pub spec fn is_swung(before: [Branch], after: [Branch], first: Int, swing: Swing) -> Bool {
+  after.size == before.size and every id, was in before {
+    if woods.is_in_limb(before, id, first) {
+      identical(after[id].end, swing.move(was.end))
+        and identical(after[id].facing, swing.turn(was.facing))
+    }
+  }
+}
+
+pub spec fn hits_ground(wood: [Branch], first: Int, swing: Swing) -> Bool {
+  any id, branch in wood {
+    woods.is_in_limb(wood, id, first) and swing.move(branch.end).y < 0.0
   }
 }
 
