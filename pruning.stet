@@ -17,7 +17,7 @@ import ./src/shade as shading { Light }
 import ./src/shoots as sprouting { Plan }
 import ./src/turning { Swing }
 import ./src/tying { Drops }
-import ./src/withering
+import ./src/withering { Reprieve }
 import ./src/wood as woods
 
 pub type Lean = forms.Lean
@@ -250,14 +250,13 @@ pub fn Tree.grow(edit self, season: Season) -> Report {
 
   // A bud dies just if its wood is shed, or of shade or age, and the report lists each once.
   // Waiting for a first shoot doesn't age a dormant bud.
-  spec has_waited = old @wood.size == 1 and old @age > 0
   claim every bud: Bud {
     if woods.bears(old @wood, bud) {
       was = (old @wood)[bud.branch]
       brightness = cast_shade(old @wood, @form).light_at(was.end)
       is_shed = @wood[bud.branch].fate is :shed
-      is_kept = has_waited and bud.kind is :side
-      dies = is_shed or (withering.is_doomed(was, bud.kind, brightness, @form) and not is_kept)
+      is_doomed = withering.is_doomed(was, bud.kind, brightness, @form, (old self).has_waited())
+      dies = is_shed or is_doomed
       result.died.count_of(bud) == if dies { 1 } else { 0 }
     } else {
       not result.died.has(bud)
@@ -374,11 +373,13 @@ pub fn Tree.grow(edit self, season: Season) -> Report {
   if @total_length + available > woods.most_wood or @age == Size.largest() { woods.outgrown() }
 
   wanted = @loss.wanted(@wood)
-  is_regrowing = wanted > 0 and available > @form.wake_threshold
-  leaves = loads.map(load => load.leaves)
+  reprieve = Reprieve {
+    has_waited: withering.is_waiting_seedling(@wood, @age),
+    is_regrowing: wanted > 0 and available > @form.wake_threshold,
+  }
 
-  form = withering_form(@wood, @age, @form)
-  withered = withering.wither(edit @wood, leaves, light, form, is_regrowing, @first_new)
+  leaves = loads.map(load => load.leaves)
+  withered = withering.wither(edit @wood, leaves, light, @form, reprieve, @first_new)
 
   spec withered_wood = @wood
   proof withering.shedding_ignores_blossom(
@@ -387,7 +388,7 @@ pub fn Tree.grow(edit self, season: Season) -> Report {
     @wood,
     @first_new,
     @form,
-    is_regrowing,
+    reprieve.is_regrowing,
   )
 
   Plan { shoots, unused } =
@@ -601,14 +602,13 @@ pub fn Tree.thin_where(edit self, is_chosen: pure fn(Branch) -> Bool) -> List<Br
 // notched. Otherwise, notching it again changes nothing.
 pub fn Tree.notch(edit self, id: Int) fails Refusal {
   claim never panics
-  spec has_waited = old @wood.size == 1 and old @age > 0
   claim match (old @wood).get(id) {
     none => fails :no_such_branch(_)
     some(was) if was.fate is not :living => fails :already_removed(_)
     some(was) if not was.has_side_bud => fails :no_dormant_bud(_)
     some(was) if was.distance >= @form.reach => fails :out_of_reach(_)
     some(_) if withering.is_due(old @wood, id, @first_new) => fails :due_to_be_shed(_)
-    some(was) if @form.bud_life is some(life) and was.age >= life and not has_waited =>
+    some(was) if withering.has_outlived_bud(was, @form) and not (old self).has_waited() =>
       fails :dying_of_age(_)
     some(was) => succeeds and (not was.is_notched or identical(self, old self))
   }
@@ -630,7 +630,8 @@ pub fn Tree.notch(edit self, id: Int) fails Refusal {
   if not branch.has_side_bud { fail :no_dormant_bud(id) }
   if not sprouting.can_wake(branch, @form) { fail :out_of_reach(id) }
   if revival.is_due_to_be_shed(branch, @revived) { fail :due_to_be_shed(id) }
-  if withering.is_bud_too_old(branch, withering_form(@wood, @age, @form)) { fail :dying_of_age(id) }
+  has_waited = withering.is_waiting_seedling(@wood, @age)
+  if withering.is_bud_dying(branch, @form, has_waited) { fail :dying_of_age(id) }
   @wood[id].is_notched = true
   @was_ever_notched = true
   proof revival.list_still_holds(@revived, old @wood, @wood, @first_new)
@@ -659,6 +660,9 @@ fn Tree.save_summer(edit self) {
 // The length that was cut, and hasn't been made up by growth since.
 internal spec fn Tree.missing(self) -> Int { @loss.length }
 
+// Whether it has lived through a season, and is still waiting for its first shoot.
+spec fn Tree.has_waited(self) -> Bool { @wood.size == 1 and @age > 0 }
+
 // Every branch that it has ever had, each at its own id.
 internal spec fn Tree.all_wood(self) -> [Branch] { @wood }
 
@@ -682,13 +686,6 @@ internal spec fn Tree.is_thinned_from(self, other: Tree) -> Bool {
 fn check_living(wood: [Branch], id: Int) fails Refusal {
   branch = wood.get(id) else fail :no_such_branch(id)
   if not branch.is_living() { fail :already_removed(id) }
-}
-
-// Returns the form that says which buds die in the coming season. A seedling may need its dormant
-// bud in order to start, so that outlasts any wait.
-fn withering_form(wood: [Branch], age: Size, form: Form) -> Form {
-  is_waiting = woods.is_seedling(wood) and age > 0
-  if is_waiting { Form { ..form, bud_life: none } } else { form }
 }
 
 // Shares out what's available, first by the flow of sap and the winter's ties, then to make up the

@@ -8,17 +8,30 @@ import ./wood as woods { Branch, BranchId, Bud, BudKind, Removal }
 // How many seasons bare wood has in which to sprout, before it's shed.
 pub const grace_seasons = 3
 
+// The two reasons for which a tree keeps what it would otherwise give up this season.
+pub data Reprieve {
+  // It's a seedling that's still waiting for its first shoot. It may need its dormant bud in order
+  // to start, so that doesn't die of age.
+  has_waited: Bool,
+  // It's about to regrow from a cut, so it sheds nothing if that would take its last buds.
+  is_regrowing: Bool,
+}
+
+// Whether a tree of this age has lived through a season, and has yet to grow its first shoot.
+pub fn is_waiting_seedling(wood: [Branch], age: Size) -> Bool {
+  woods.is_seedling(wood) and age > 0
+}
+
 // Returns the branches that were shed, and all the buds that died. For each branch, `leaves` is
-// what its limb carries, and `light` is what reaches its end. A tree that's about to regrow sheds
-// nothing if that would take the last buds that it could regrow from. Only the claims read
-// `first_new`, which says where last season's wood starts.
+// what its limb carries, and `light` is what reaches its end. Only the claims read `first_new`,
+// which says where last season's wood starts.
 pub fn wither(
   edit wood: [Branch],
   leaves: [Size],
   light: [Light],
   form: Form,
-  is_regrowing: Bool = false,
-  first_new: BranchId = 0,
+  reprieve: Reprieve,
+  first_new: BranchId,
 ) -> Removal {
   proved require woods.is_connected(wood) and is_bare_outward(wood)
   proved require leaves.size == wood.size and light.size == wood.size
@@ -31,14 +44,20 @@ pub fn wither(
   claim woods.is_connected(wood) and woods.endures(old wood, wood)
   claim every branch in wood { is_as_bare_as_parent(branch, wood) }
   claim every branch in wood { branch.bare_seasons == 0 or not branch.has_leaves() }
-  claim sheds_by_rule(old wood, wood, first_new, form, is_regrowing)
+  claim sheds_by_rule(old wood, wood, first_new, form, reprieve.is_regrowing)
   claim woods.lists_lost_branches(result.branches, old wood, wood)
   claim woods.lists_lost_buds(result.buds, old wood, wood)
   claim every bud: Bud {
     woods.bears(wood, bud)
       == (woods.bears(old wood, bud)
         and woods.is_standing(wood, bud.branch)
-        and not is_doomed((old wood)[bud.branch], bud.kind, light[bud.branch], form))
+        and not is_doomed(
+          (old wood)[bud.branch],
+          bud.kind,
+          light[bud.branch],
+          form,
+          reprieve.has_waited,
+        ))
   }
 
   claim every id, was in old wood {
@@ -56,15 +75,16 @@ pub fn wither(
 
   // Only shedding can take a bud that could wake, and it leaves one to a tree that's regrowing.
   claim every id, was in old wood {
-    can_wake(wood[id], form) == (has_bud_to_wake(was, form) and wood[id].fate is :living)
+    is_kept = has_bud_to_wake(was, form) or (reprieve.has_waited and can_wake(was, form))
+    can_wake(wood[id], form) == (is_kept and wood[id].fate is :living)
   }
 
-  claim if is_regrowing and (old wood).any(branch => has_bud_to_wake(branch, form)) {
+  claim if reprieve.is_regrowing and (old wood).any(branch => has_bud_to_wake(branch, form)) {
     any id, was in old wood { has_bud_to_wake(was, form) and wood[id].fate is :living }
   }
 
   count_bare_seasons(edit wood, leaves, first_new)
-  is_spared = is_regrowing and would_lose_last_buds(wood, form)
+  is_spared = reprieve.is_regrowing and would_lose_last_buds(wood, form)
   var removal = woods.remove(edit wood, :shed, branch => is_overdue(branch) and not is_spared)
   prove every id in 0..wood.size {
     if woods.is_standing(old wood, id) {
@@ -72,16 +92,16 @@ pub fn wither(
     }
   }
 
-  removal.buds.append(kill_buds(edit wood, light, form))
+  removal.buds.append(kill_buds(edit wood, light, form, reprieve.has_waited))
   removal
 }
 
-fn kill_buds(edit wood: [Branch], light: [Light], form: Form) -> List<Bud> {
+fn kill_buds(edit wood: [Branch], light: [Light], form: Form, has_waited: Bool) -> List<Bud> {
   proved require light.size == wood.size
   claim never panics
   claim woods.lists_lost_buds(result, old wood, wood)
   claim every id, was in old wood {
-    identical(wood[id], without_doomed_buds(was, light[id], form))
+    identical(wood[id], without_doomed_buds(was, light[id], form, has_waited))
   }
 
   var died = List<Bud>()
@@ -89,7 +109,7 @@ fn kill_buds(edit wood: [Branch], light: [Light], form: Form) -> List<Bud> {
     invariant every other, was in old wood {
       identical(
         wood[other],
-        if other < id { without_doomed_buds(was, light[other], form) } else { was },
+        if other < id { without_doomed_buds(was, light[other], form, has_waited) } else { was },
       )
     }
 
@@ -99,7 +119,7 @@ fn kill_buds(edit wood: [Branch], light: [Light], form: Form) -> List<Bud> {
     }
 
     // A dormant bud survives any shade, so that a tree can regrow from its trunk.
-    if branch.has_bud(:side) and is_bud_too_old(branch, form) {
+    if branch.has_bud(:side) and is_bud_dying(branch, form, has_waited) {
       branch.use_up(:side)
       died.push(Bud { branch: id, kind: :side })
     }
@@ -163,7 +183,12 @@ fn would_lose_last_buds(wood: [Branch], form: Form) -> Bool {
 
 fn is_too_dark(light: Light, form: Form) -> Bool { light * 100 < form.least_light * full_light }
 
-pub fn is_bud_too_old(branch: Branch, form: Form) -> Bool {
+// Whether a branch's dormant bud dies of age in the coming season.
+pub fn is_bud_dying(branch: Branch, form: Form, has_waited: Bool) -> Bool {
+  is_bud_too_old(branch, form) and not has_waited
+}
+
+fn is_bud_too_old(branch: Branch, form: Form) -> Bool {
   form.bud_life is some(life) and branch.age >= life
 }
 
@@ -221,25 +246,38 @@ pub spec fn has_bud_to_wake(branch: Branch, form: Form) -> Bool {
   branch.fate is :living
     and branch.has_side_bud
     and branch.distance < form.reach
-    and not (form.bud_life is some(life) and branch.age >= life)
+    and not has_outlived_bud(branch, form)
 }
 
-// A tip dies only of shade, and a dormant bud only of age. The light is in thousandths.
-pub spec fn is_doomed(branch: Branch, kind: BudKind, light: Int, form: Form) -> Bool {
+// Whether a branch has reached the age at which dormant buds die.
+pub spec fn has_outlived_bud(branch: Branch, form: Form) -> Bool {
+  form.bud_life is some(life) and branch.age >= life
+}
+
+// A tip dies only of shade. A dormant bud dies only of age, and not on a waiting seedling. The
+// light is in thousandths.
+pub spec fn is_doomed(
+  branch: Branch,
+  kind: BudKind,
+  light: Int,
+  form: Form,
+  has_waited: Bool,
+) -> Bool {
   match kind {
     :tip => light < form.least_light * 10
-    :side => form.bud_life is some(life) and branch.age >= life
+    :side => has_outlived_bud(branch, form) and not has_waited
   }
 }
 
-spec fn without_doomed_buds(branch: Branch, light: Int, form: Form) -> Branch {
+spec fn without_doomed_buds(branch: Branch, light: Int, form: Form, has_waited: Bool) -> Branch {
   if branch.fate is not :living { return branch }
+  loses_tip = branch.has_tip_bud and is_doomed(branch, :tip, light, form, has_waited)
+  loses_side = branch.has_side_bud and is_doomed(branch, :side, light, form, has_waited)
   Branch {
     ..branch,
-    has_tip_bud: branch.has_tip_bud and not is_doomed(branch, :tip, light, form),
-    has_side_bud: branch.has_side_bud and not is_doomed(branch, :side, light, form),
-    is_notched: branch.is_notched
-      and not (branch.has_side_bud and is_doomed(branch, :side, light, form)),
+    has_tip_bud: branch.has_tip_bud and not loses_tip,
+    has_side_bud: branch.has_side_bud and not loses_side,
+    is_notched: branch.is_notched and not loses_side,
   }
 }
 
