@@ -19,7 +19,8 @@ pub type FruitSize = Int where it >= 1
 pub data Form {
   // The angle between a side shoot and the branch that it grows from.
   branch_angle: Degrees = 55.0,
-  // How far round the stem each bud is from the one before. 180 makes flat fans.
+  // How far round the stem each bud is from the one before. 180 makes a flat fan, but only with no
+  // `wobble`.
   bud_turn: Degrees = 137.5,
   // The usual length of a branch, which runs from one bud to the next.
   bud_spacing: Millimetres = 100,

@@ -15,12 +15,14 @@ pub fn serve(edit plan: Plan, wood: [Branch], available: Units, form: Form) {
   claim woken_length(plan.shoots) >= woken_length((old plan).shoots)
   claim left_after(plan.shoots, available, form) <= left_after((old plan).shoots, available, form)
   claim every id, branch in wood {
-    if is_waiting(branch, form) { is_served(plan.shoots, id, branch.distance, available, form) }
+    if has_notch_to_serve(branch, form) {
+      is_served(plan.shoots, id, branch.distance, available, form)
+    }
   }
 
   claim serves_in_order((old plan).shoots, plan.shoots, wood, form)
 
-  if not wood.any(branch => is_waiting(branch, form)) { return }
+  if not wood.any(branch => has_notch_to_serve(branch, form)) { return }
 
   // The part of a share that a bud can't use would be stored, so the notched buds may have it.
   var shoots = plan.shoots.map(shoot => shoot.trimmed(form))
@@ -41,14 +43,14 @@ pub fn serve(edit plan: Plan, wood: [Branch], available: Units, form: Form) {
     invariant woken_length(shoots) >= woken_length(plan.shoots)
     invariant unspent <= left_after(plan.shoots, available, form)
     invariant every other in 0..id {
-      if is_waiting(wood[other], form) {
+      if has_notch_to_serve(wood[other], form) {
         has_all_it_can(shoots, other, wood[other].distance, unspent, form)
       }
     }
 
     invariant serves_in_order(plan.shoots, shoots, wood, form)
 
-    if not is_waiting(branch, form) { continue }
+    if not has_notch_to_serve(branch, form) { continue }
 
     place = places.get(id)
     had = if place is some(at) { shoots[at].share } else { 0 }
@@ -65,7 +67,8 @@ pub fn serve(edit plan: Plan, wood: [Branch], available: Units, form: Form) {
   plan = Plan { shoots, unused: available - shoots.sum(shoot => shoot.length) }
 }
 
-fn is_waiting(branch: Branch, form: Form) -> Bool {
+// Whether a branch has a notched bud that sap can reach.
+fn has_notch_to_serve(branch: Branch, form: Form) -> Bool {
   branch.is_notched and sprouting.can_wake(branch, form)
 }
 
@@ -116,7 +119,7 @@ spec fn serves_in_order(usual: [Shoot], shoots: [Shoot], wood: [Branch], form: F
   every at, shoot in shoots {
     every id, branch in wood {
       has_gained = at >= usual.size or shoot.length > usual[at].length
-      if has_gained and id < shoot.bud.branch and is_waiting(branch, form) {
+      if has_gained and id < shoot.bud.branch and has_notch_to_serve(branch, form) {
         is_full(shoots, id, branch.distance, form)
           or (at < usual.size and not sprouting.grows(shoots, Bud { branch: id, kind: :side }))
       }

@@ -42,7 +42,7 @@ pub fn Loss.add(edit self, wood: [Branch], cut: [BranchId]) {
 }
 
 // Ends a season. `was_short` says whether the tree wanted any regrowth in it.
-pub fn Loss.make_up(edit self, grown: Units, was_short: Bool = false) {
+pub fn Loss.make_up(edit self, grown: Units, was_short: Bool) {
   claim @length == max(old @length - grown, 0)
   claim every id in @branches { (old @branches).has(id) }
 
@@ -109,7 +109,7 @@ pub fn plan(
 
   // The tree keeps its reserve, unless the rest is too little to wake even one bud.
   least_share = sprouting.least_share(:side, form)
-  budget = max(sap.spare(available), min(least_share, available))
+  budget = max(sap.spendable(available), min(least_share, available))
   var unspent = budget - usual.sum(shoot => shoot.share)
 
   var shoots = List<Shoot>()

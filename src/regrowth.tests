@@ -90,8 +90,8 @@ test "regrowth that's cut is wanted again, up to two thirds of the first flush" 
 test "growth makes up a loss, and then its wounds are forgotten" {
   var loss = Loss {}
   loss.add(stem(), [4])
-  loss.make_up(60)
+  loss.make_up(60, was_short: false)
   expect loss == Loss { length: 40, branches: [4] }
-  loss.make_up(60)
+  loss.make_up(60, was_short: false)
   expect loss == Loss {}
 }

@@ -129,21 +129,21 @@ pub fn harvest(trunk: Load, season: Season, stored: Units) -> Units {
   min(from_light, max(season.sap - stored, 0))
 }
 
-// A tree holds back a quarter of what's available, so that it has a store to regrow from if it's
-// cut hard.
-pub fn spare(available: Units) -> Units { available - available / 4 }
+// Returns the part of what's available that isn't held back. A tree holds back a quarter, so that
+// it has a store to regrow from if it's cut hard.
+pub fn spendable(available: Units) -> Units { available - available / 4 }
 
 // Returns how much of what's available goes up the trunk.
 pub fn outflow(available: Units, trunk: Load, draws: Draws, form: Form) -> Units {
   claim result <= available
 
   // A tree with no leaves has to sprout or die.
-  if trunk.leaves == 0 { return spare(available) }
+  if trunk.leaves == 0 { return spendable(available) }
 
   // Without this limit, an old tree's surplus would force its weak buds awake, and leave it none
   // with which to answer a cut.
   wanted = (draws.tip + draws.side) * appetite * F64(form.longest_shoot + form.wake_threshold)
-  wanted.to_int_clamped(0, spare(available))
+  wanted.to_int_clamped(0, spendable(available))
 }
 
 // Sends growth up the trunk, dividing it at each fork, and returns what ends up at each branch.

@@ -58,7 +58,8 @@ pub data Branch {
   age: Size = 0,
   // How many seasons running it has carried no leaves, either on it or beyond it.
   bare_seasons: Size = 0,
-  // These turn false when the bud grows or dies. Cutting off a side shoot makes a new side bud.
+  // These turn false when the bud grows or dies. Any wound gains a new side bud, if it would have
+  // neither one nor a living side shoot.
   has_tip_bud: Bool,
   has_side_bud: Bool = true,
   // The buds low on each season's shoot are weak, so most of them sleep until a cut wakes them.
