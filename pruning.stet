@@ -11,12 +11,12 @@ import ./src/form as forms
 import ./src/fruit { Crop }
 import ./src/notching
 import ./src/regrowth { Loss }
-import ./src/revival
 import ./src/sap
 import ./src/shade as shading { Light }
 import ./src/shoots as sprouting { Plan }
 import ./src/turning { Swing }
 import ./src/tying { Drops }
+import ./src/winter { Winter }
 import ./src/withering { Reprieve }
 import ./src/wood as woods
 
@@ -108,16 +108,9 @@ pub type Tree {
   loss: Loss = Loss {},
   // The length of all the wood that it has ever had.
   total_length: Size,
-  // The wood from this id on grew last season, and has had a summer in leaf even if it's now cut.
-  first_new: BranchId = 0,
-  // The bare wood that last season's shoots have saved, so that a notch needn't search for them.
-  revived: Set<BranchId> = Set(),
-  // Last summer's leafy wood as it stood then, which the winter's first cut or tie saves.
-  summer: List<Branch>? = none,
+  winter: Winter,
   // A tree that has never been notched is spared the search for notches.
   was_ever_notched: Bool = false,
-  // How far this winter's ties have lowered each stem.
-  drops: Drops = Map(),
 }
   // No branch floats in the air.
   claim @wood.size > 0 and woods.is_connected(@wood) and woods.is_joined(@wood)
@@ -125,7 +118,7 @@ pub type Tree {
   claim woods.has_one_shoot_per_bud(@wood)
   // The rule on shedding rests on these.
   claim woods.has_length(@wood) and withering.is_bare_outward(@wood)
-  claim revival.lists_revived(@revived, @wood, @first_new)
+  claim @winter.fits(@wood)
   // A blossom is on living wood that's too lately in leaf to be shed before it fruits.
   claim every branch in @wood {
     if branch.has_blossom {
@@ -142,10 +135,6 @@ pub type Tree {
   claim @total_length == woods.total_length(@wood) and @total_length <= woods.most_wood
   claim @loss.length + woods.standing_length(@wood) <= @total_length
   claim every id in @loss.branches { id < @wood.size }
-  claim every id, _ in @drops { id < @wood.size }
-  claim if @summer is some(leafy) {
-    every branch in leafy { branch.id < @wood.size }
-  }
   claim every branch in @wood { branch.bare_seasons <= @age and branch.age <= @age }
   // Wood never gets thinner or shorter, and what's removed stays as it was.
   claim every pub method { woods.endures(old @wood, @wood) }
@@ -158,7 +147,8 @@ pub type Tree {
 pub fn Tree.plant(form: Form = Form {}) -> Tree {
   claim never panics
 
-  Tree { form, wood: [woods.seedling(form.bud_spacing)], total_length: form.bud_spacing }
+  wood: List<Branch> = [woods.seedling(form.bud_spacing)]
+  Tree { form, winter: Winter.after(wood, 0), wood, total_length: form.bud_spacing }
 }
 
 // Returns the living branches. Each comes after the one that it grew from.
@@ -211,8 +201,9 @@ pub fn Tree.grow(edit self, season: Season) -> Report {
   claim result.shoots.sum(shoot => shoot.share) <= result.available
 
   // Only leaves in the sun gather, and a shoot that was cut counts for just the one season.
-  claim result.gathered * 100 <= woods.leafy_length(old @wood, old @first_new) * 4 * season.sunlight
-  claim @first_new == old @wood.size
+  claim result.gathered * 100
+    <= woods.leafy_length(old @wood, old @winter.first_new) * 4 * season.sunlight
+  claim @winter.first_new == old @wood.size
   claim woods.is_standing(old @wood, 0) or result.gathered == 0
 
   // All new wood comes from the shoots in the report, and each of those was allowed to grow.
@@ -239,7 +230,7 @@ pub fn Tree.grow(edit self, season: Season) -> Report {
   claim withering.sheds_by_rule(
     old @wood,
     @wood,
-    old @first_new,
+    old @winter.first_new,
     @form,
     is_short and result.available > @form.wake_threshold,
   )
@@ -296,7 +287,8 @@ pub fn Tree.grow(edit self, season: Season) -> Report {
     }
 
   // A leader that the winter's ties lowered grows half a full shoot at most, for this one season.
-  claim tying.holds_back(result.shoots, old @wood, old @drops, @form) and @drops.is_empty()
+  claim tying.holds_back(result.shoots, old @wood, old @winter.drops, @form)
+    and @winter.drops.is_empty()
 
   // A notched bud within reach that doesn't die grows a full shoot, unless growth runs out.
   claim every id, was in old @wood {
@@ -358,16 +350,16 @@ pub fn Tree.grow(edit self, season: Season) -> Report {
 
   // The blossoms come off first, so that nothing about the shoots can depend on them.
   blossoms = blossom.take_all(edit @wood, @form)
-  proof woods.measures_ignore_blossom(old @wood, @wood, @first_new)
+  proof woods.measures_ignore_blossom(old @wood, @wood, @winter.first_new)
   proof foliage.leaves_ignore_blossom(old @wood, @wood, @form)
   spec thinned = @wood
   prove woods.total_length(@wood) == @total_length and @loss.length <= @total_length
 
   shade = cast_shade(@wood, @form)
   var light = @wood.map(branch => shade.light_at(branch.end))
-  if @summer.take() is some(summer) { foliage.light_cut_shoots(edit light, @wood, summer, @form) }
+  if @winter.summer is some(summer) { foliage.light_cut_shoots(edit light, @wood, summer, @form) }
 
-  loads = sap.gather(@wood, light, @first_new)
+  loads = sap.gather(@wood, light, @winter.first_new)
   gathered = if @wood[0].is_living() { sap.harvest(loads[0], season, @stored) } else { 0 }
   available = @stored + gathered
   if @total_length + available > woods.most_wood or @age == Size.largest() { woods.outgrown() }
@@ -379,20 +371,29 @@ pub fn Tree.grow(edit self, season: Season) -> Report {
   }
 
   leaves = loads.map(load => load.leaves)
-  withered = withering.wither(edit @wood, leaves, light, @form, reprieve, @first_new)
+  withered = withering.wither(edit @wood, leaves, light, @form, reprieve, @winter.first_new)
 
   spec withered_wood = @wood
   proof withering.shedding_ignores_blossom(
     old @wood,
     thinned,
     @wood,
-    @first_new,
+    @winter.first_new,
     @form,
     reprieve.is_regrowing,
   )
 
-  Plan { shoots, unused } =
-    plan_season(@wood, light, loads[0], @loss, wanted, available, @form, @was_ever_notched, @drops)
+  Plan { shoots, unused } = plan_season(
+    @wood,
+    light,
+    loads[0],
+    @loss,
+    wanted,
+    available,
+    @form,
+    @was_ever_notched,
+    @winter.drops,
+  )
 
   prove every shoot in shoots {
     woods.bears(@wood, shoot.bud) and not withered.buds.has(shoot.bud)
@@ -400,7 +401,8 @@ pub fn Tree.grow(edit self, season: Season) -> Report {
 
   prove every id, was in old @wood {
     if was.has_leaves() {
-      woods.grew_out_of(old @wood, id, id) and woods.carries_leaves(old @wood, id, @first_new)
+      woods.grew_out_of(old @wood, id, id)
+        and woods.carries_leaves(old @wood, id, @winter.first_new)
     }
   }
 
@@ -408,11 +410,10 @@ pub fn Tree.grow(edit self, season: Season) -> Report {
 
   // Each season has its own stream, so a caller may use one seed for them all.
   var rng = random.stream(season.seed, @age)
-  @first_new = @wood.size
+  first_new = @wood.size
   sprouting.sprout_all(edit @wood, shoots, @form, shade, edit rng)
   prove every id, was in withered_wood { @wood[id].fate == was.fate }
 
-  @revived = revival.find_revived(@wood, @first_new)
   prove 0 <= shoots.sum(shoot => shoot.length) <= available
   grown = shoots.sum(shoot => shoot.length)
 
@@ -427,13 +428,12 @@ pub fn Tree.grow(edit self, season: Season) -> Report {
     blossomed = blossom.set(edit @wood, crop.fruits, cast_shade(@wood, @form), habit)
   }
 
-  proof woods.measures_ignore_blossom(grown_wood, @wood, @first_new)
-  proof sprouting.lengths_ignore_blossom(grown_wood, @wood, @first_new)
+  proof woods.measures_ignore_blossom(grown_wood, @wood, first_new)
+  proof sprouting.lengths_ignore_blossom(grown_wood, @wood, first_new)
   proof foliage.leaves_ignore_blossom(grown_wood, @wood, @form)
-  proof revival.list_still_holds(@revived, grown_wood, @wood, @first_new)
 
   @age += 1
-  @drops.clear()
+  @winter = Winter.after(@wood, first_new)
   @stored = unused - crop.total
   @total_length += grown
   proof woods.removed_wood_stays(old @wood, @wood)
@@ -461,7 +461,7 @@ pub fn Tree.cut(edit self, id: Int) -> Removal fails Refusal {
   claim succeeds == woods.is_standing(old @wood, id)
   claim if succeeds { @wood[id].fate is :cut } else { identical(self, old self) }
   claim @stored == old @stored and @age == old @age and @wood.size == old @wood.size
-  claim @first_new == old @first_new and identical(@drops, old @drops)
+  claim @winter.first_new == old @winter.first_new and identical(@winter.drops, old @winter.drops)
   claim @missing() + woods.standing_length(@wood)
     == (old self).missing() + woods.standing_length(old @wood)
 
@@ -508,14 +508,13 @@ pub fn Tree.cut_where(edit self, is_chosen: pure fn(Branch) -> Bool) -> Removal 
   claim woods.lists_lost_buds(result.buds, old @wood, @wood)
   claim woods.lists_lost_blossoms(result.blossoms, old @wood, @wood)
   claim @stored == old @stored and @age == old @age and @wood.size == old @wood.size
-  claim @first_new == old @first_new and identical(@drops, old @drops)
+  claim @winter.first_new == old @winter.first_new and identical(@winter.drops, old @winter.drops)
   claim @missing() + woods.standing_length(@wood)
     == (old self).missing() + woods.standing_length(old @wood)
 
-  @save_summer()
+  @winter.save_summer(@wood)
   removal = cutting.cut(edit @wood, @form, is_chosen)
   @loss.add(@wood, removal.branches)
-  proof revival.list_still_holds(@revived, old @wood, @wood, @first_new)
   removal
 }
 
@@ -526,7 +525,7 @@ pub fn Tree.tie(edit self, id: Int, direction: Point) fails Refusal {
   claim never panics except [turning.square_to]
   claim if fails { identical(self, old self) }
   claim @stored == old @stored and @age == old @age and identical(@loss, old @loss)
-  claim @wood.size == old @wood.size and @first_new == old @first_new
+  claim @wood.size == old @wood.size and @winter.first_new == old @winter.first_new
 
   // A tie only moves wood, and only the limb that was chosen.
   claim every other, was in old @wood {
@@ -552,12 +551,11 @@ pub fn Tree.tie(edit self, id: Int, direction: Point) fails Refusal {
   swing = Swing.between(@wood[id].direction(), toward, @wood[id].start)
   if tying.would_bury(@wood, ids, swing) { fail :into_ground }
 
-  @save_summer()
+  @winter.save_summer(@wood)
   earlier_rise = tying.rise(@wood[id])
   tying.swing_limb(edit @wood, id, ids, swing)
-  proof revival.list_still_holds(@revived, old @wood, @wood, @first_new)
   leader = tying.end_of_stem(@wood, id, ids)
-  @drops.get_or_insert(leader, 0.0) += earlier_rise - tying.rise(@wood[id])
+  @winter.drops.get_or_insert(leader, 0.0) += earlier_rise - tying.rise(@wood[id])
 }
 
 // Takes the blossom off a branch, and changes nothing else.
@@ -571,7 +569,8 @@ pub fn Tree.thin(edit self, id: Int) fails Refusal {
   }
 
   claim if fails { identical(self, old self) }
-  claim @is_thinned_from(old self)
+  claim identical(self, Tree { ..old self, wood: @wood })
+  claim woods.differs_only_in_blossom(old @wood, @wood)
   claim every other, was in old @wood {
     @wood[other].has_blossom == (was.has_blossom and other != id)
   }
@@ -579,13 +578,13 @@ pub fn Tree.thin(edit self, id: Int) fails Refusal {
   check_living(@wood, id)
   if not @wood[id].has_blossom { fail :no_blossom(id) }
   @wood[id].has_blossom = false
-  proof revival.list_still_holds(@revived, old @wood, @wood, @first_new)
 }
 
 // Takes the blossom off every chosen branch that has one, and returns their ids in order.
 pub fn Tree.thin_where(edit self, is_chosen: pure fn(Branch) -> Bool) -> List<BranchId> {
   claim never panics
-  claim @is_thinned_from(old self)
+  claim identical(self, Tree { ..old self, wood: @wood })
+  claim woods.differs_only_in_blossom(old @wood, @wood)
   claim every id, was in old @wood {
     @wood[id].has_blossom == (was.has_blossom and not is_chosen(was))
   }
@@ -593,7 +592,6 @@ pub fn Tree.thin_where(edit self, is_chosen: pure fn(Branch) -> Bool) -> List<Br
   claim woods.lists_lost_blossoms(result, old @wood, @wood)
 
   ids = blossom.take_off(edit @wood, is_chosen)
-  proof revival.list_still_holds(@revived, old @wood, @wood, @first_new)
   ids
 }
 
@@ -607,7 +605,7 @@ pub fn Tree.notch(edit self, id: Int) fails Refusal {
     some(was) if was.fate is not :living => fails :already_removed(_)
     some(was) if not was.has_side_bud => fails :no_dormant_bud(_)
     some(was) if was.distance >= @form.reach => fails :out_of_reach(_)
-    some(_) if withering.is_due(old @wood, id, @first_new) => fails :due_to_be_shed(_)
+    some(_) if withering.is_due(old @wood, id, @winter.first_new) => fails :due_to_be_shed(_)
     some(was) if withering.has_outlived_bud(was, @form) and not (old self).has_waited() =>
       fails :dying_of_age(_)
     some(was) => succeeds and (not was.is_notched or identical(self, old self))
@@ -629,12 +627,11 @@ pub fn Tree.notch(edit self, id: Int) fails Refusal {
   branch = @wood[id]
   if not branch.has_side_bud { fail :no_dormant_bud(id) }
   if not sprouting.can_wake(branch, @form) { fail :out_of_reach(id) }
-  if revival.is_due_to_be_shed(branch, @revived) { fail :due_to_be_shed(id) }
+  if @winter.will_shed(@wood, id) { fail :due_to_be_shed(id) }
   has_waited = withering.is_waiting_seedling(@wood, @age)
   if withering.is_bud_dying(branch, @form, has_waited) { fail :dying_of_age(id) }
   @wood[id].is_notched = true
   @was_ever_notched = true
-  proof revival.list_still_holds(@revived, old @wood, @wood, @first_new)
 }
 
 // Returns the ids of a branch and all that grows from it, which a cut would take or a tie move.
@@ -650,13 +647,6 @@ pub fn Tree.limb(self, id: Int) -> List<BranchId> fails Refusal {
   woods.limb(@wood, id)
 }
 
-// A tree that grew nothing last season has no shoot whose light could be needed.
-fn Tree.save_summer(edit self) {
-  if @summer is none and @first_new < @wood.size {
-    @summer = @wood.filter(branch => branch.has_leaves())
-  }
-}
-
 // The length that was cut, and hasn't been made up by growth since.
 internal spec fn Tree.missing(self) -> Int { @loss.length }
 
@@ -667,21 +657,10 @@ spec fn Tree.has_waited(self) -> Bool { @wood.size == 1 and @age > 0 }
 internal spec fn Tree.all_wood(self) -> [Branch] { @wood }
 
 // Where the wood that grew last season starts.
-internal spec fn Tree.first_new_id(self) -> Int { @first_new }
+internal spec fn Tree.first_new_id(self) -> Int { @winter.first_new }
 
 // The long bare wood that last season's shoots have saved from being shed.
-internal spec fn Tree.revived_wood(self) -> Set<BranchId> { @revived }
-
-// Whether the two trees are the same in all but their blossom.
-internal spec fn Tree.is_thinned_from(self, other: Tree) -> Bool {
-  woods.differs_only_in_blossom(other.wood, @wood)
-    and identical((@form, @age, @stored, @loss), (other.form, other.age, other.stored, other.loss))
-    and identical(
-      (@total_length, @first_new, @summer, @was_ever_notched),
-      (other.total_length, other.first_new, other.summer, other.was_ever_notched),
-    )
-    and identical((@revived, @drops), (other.revived, other.drops))
-}
+internal spec fn Tree.revived_wood(self) -> Set<BranchId> { @winter.revived }
 
 fn check_living(wood: [Branch], id: Int) fails Refusal {
   branch = wood.get(id) else fail :no_such_branch(id)

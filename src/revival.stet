@@ -6,11 +6,6 @@
 import ./withering { grace_seasons, is_as_bare_as_parent }
 import ./wood as woods { Branch, BranchId, grew_out_of }
 
-// Whether a living branch's next season will be its fourth bare one running, or a later one.
-pub fn is_due_to_be_shed(branch: Branch, revived: Set<BranchId>) -> Bool {
-  is_long_bare(branch) and not revived.has(branch.id)
-}
-
 // Returns the long bare wood that carries this season's shoots, which are the wood from `first_new`
 // on. It takes time by those shoots, and not by the whole tree.
 pub fn find_revived(wood: [Branch], first_new: BranchId) -> Set<BranchId> {
@@ -54,7 +49,7 @@ pub fn find_revived(wood: [Branch], first_new: BranchId) -> Set<BranchId> {
   revived
 }
 
-fn is_long_bare(branch: Branch) -> Bool { branch.bare_seasons >= grace_seasons }
+pub fn is_long_bare(branch: Branch) -> Bool { branch.bare_seasons >= grace_seasons }
 
 // Of the living wood that has been bare for three seasons, just these branches will count as
 // carrying leaves in the next.
@@ -71,13 +66,26 @@ spec fn carries_new_wood(wood: [Branch], first: Int, first_new: Int) -> Bool {
 }
 
 // How the wood stands as a season ends. On bare wood, only a new shoot can be in leaf.
-spec fn has_just_grown(wood: [Branch], first_new: Int) -> Bool {
+pub spec fn has_just_grown(wood: [Branch], first_new: Int) -> Bool {
   woods.is_connected(wood) and every id, branch in wood {
     if id < first_new {
       is_as_bare_as_parent(branch, wood) and (branch.bare_seasons == 0 or not branch.has_leaves())
     } else {
       branch.fate is :living and branch.bare_seasons == 0
     }
+  }
+}
+
+// Wood may have been moved or removed, but it has gained no leaves and no season has passed.
+pub spec fn has_not_grown(before: [Branch], after: [Branch]) -> Bool {
+  after.size == before.size and every id, was in before {
+    now = after[id]
+    now.id == was.id
+      and now.origin == was.origin
+      and now.age == was.age
+      and now.bare_seasons == was.bare_seasons
+      and now.has_tip_bud == was.has_tip_bud
+      and (was.fate is :living or now.fate is not :living)
   }
 }
 
@@ -128,16 +136,7 @@ pub proof fn list_still_holds(
   first_new: Int,
 ) {
   require lists_revived(revived, before, first_new)
-  require after.size == before.size and every id, was in before {
-    now = after[id]
-    now.id == was.id
-      and now.origin == was.origin
-      and now.age == was.age
-      and now.bare_seasons == was.bare_seasons
-      and now.has_tip_bud == was.has_tip_bud
-      and (was.fate is :living or now.fate is not :living)
-  }
-
+  require has_not_grown(before, after)
   claim lists_revived(revived, after, first_new)
 
   prove every id: Int {
