@@ -10,12 +10,14 @@ import ./src/foliage { cast_shade }
 import ./src/form as forms
 import ./src/fruit { Crop }
 import ./src/notching
+import ./src/planning { Demands }
 import ./src/regrowth { Loss }
 import ./src/sap
-import ./src/shade as shading { Light }
+import ./src/shade as shading
 import ./src/shoots as sprouting { Plan }
+import ./src/supply { Supply }
 import ./src/turning { Swing }
-import ./src/tying { Drops }
+import ./src/tying
 import ./src/winter { Winter }
 import ./src/withering { Reprieve }
 import ./src/wood as woods
@@ -355,13 +357,8 @@ pub fn Tree.grow(edit self, season: Season) -> Report {
   spec thinned = @wood
   prove woods.total_length(@wood) == @total_length and @loss.length <= @total_length
 
-  shade = cast_shade(@wood, @form)
-  var light = @wood.map(branch => shade.light_at(branch.end))
-  if @winter.summer is some(summer) { foliage.light_cut_shoots(edit light, @wood, summer, @form) }
-
-  loads = sap.gather(@wood, light, @winter.first_new)
-  gathered = if @wood[0].is_living() { sap.harvest(loads[0], season, @stored) } else { 0 }
-  available = @stored + gathered
+  supply = Supply.gather(@wood, @winter, @stored, season, @form)
+  available = supply.available
   if @total_length + available > woods.most_wood or @age == Size.largest() { woods.outgrown() }
 
   wanted = @loss.wanted(@wood)
@@ -370,8 +367,8 @@ pub fn Tree.grow(edit self, season: Season) -> Report {
     is_regrowing: wanted > 0 and available > @form.wake_threshold,
   }
 
-  leaves = loads.map(load => load.leaves)
-  withered = withering.wither(edit @wood, leaves, light, @form, reprieve, @winter.first_new)
+  withered =
+    withering.wither(edit @wood, supply.leaves, supply.light, @form, reprieve, @winter.first_new)
 
   spec withered_wood = @wood
   proof withering.shedding_ignores_blossom(
@@ -383,17 +380,8 @@ pub fn Tree.grow(edit self, season: Season) -> Report {
     reprieve.is_regrowing,
   )
 
-  Plan { shoots, unused } = plan_season(
-    @wood,
-    light,
-    loads[0],
-    @loss,
-    wanted,
-    available,
-    @form,
-    @was_ever_notched,
-    @winter.drops,
-  )
+  demands = Demands { drops: @winter.drops, loss: @loss, wanted, may_have_notch: @was_ever_notched }
+  Plan { shoots, unused } = planning.plan_season(@wood, supply, demands, @form)
 
   prove every shoot in shoots {
     woods.bears(@wood, shoot.bud) and not withered.buds.has(shoot.bud)
@@ -406,12 +394,12 @@ pub fn Tree.grow(edit self, season: Season) -> Report {
     }
   }
 
-  woods.add_rings(edit @wood, leaves)
+  woods.add_rings(edit @wood, supply.leaves)
 
   // Each season has its own stream, so a caller may use one seed for them all.
   var rng = random.stream(season.seed, @age)
   first_new = @wood.size
-  sprouting.sprout_all(edit @wood, shoots, @form, shade, edit rng)
+  sprouting.sprout_all(edit @wood, shoots, @form, supply.shade, edit rng)
   prove every id, was in withered_wood { @wood[id].fate == was.fate }
 
   prove 0 <= shoots.sum(shoot => shoot.length) <= available
@@ -420,7 +408,7 @@ pub fn Tree.grow(edit self, season: Season) -> Report {
   spec grown_wood = @wood
   var crop = Crop {}, blossomed = List<BranchId>()
   if @form.fruiting is some(habit) {
-    crop = fruit.bear(blossoms, light, unused, season.sunlight, habit.fruit_size)
+    crop = fruit.bear(blossoms, supply.light, unused, season.sunlight, habit.fruit_size)
     prove every each in crop.fruits {
       fruit.is_in_fruit(crop.fruits, each.branch) and blossoms.has(each.branch)
     }
@@ -439,7 +427,7 @@ pub fn Tree.grow(edit self, season: Season) -> Report {
   proof woods.removed_wood_stays(old @wood, @wood)
   @loss.make_up(grown, was_short: wanted > 0)
   Report {
-    gathered,
+    gathered: supply.gathered,
     available,
     handed_out: grown + crop.total,
     stored: @stored,
@@ -665,72 +653,4 @@ internal spec fn Tree.revived_wood(self) -> Set<BranchId> { @winter.revived }
 fn check_living(wood: [Branch], id: Int) fails Refusal {
   branch = wood.get(id) else fail :no_such_branch(id)
   if not branch.is_living() { fail :already_removed(id) }
-}
-
-// Shares out what's available, first by the flow of sap and the winter's ties, then to make up the
-// `wanted` part of a loss, and then to the notched buds.
-fn plan_season(
-  wood: [Branch],
-  light: [Light],
-  trunk: sap.Load,
-  loss: Loss,
-  wanted: Size,
-  available: Units,
-  form: Form,
-  may_have_notch: Bool,
-  drops: Drops,
-) -> Plan {
-  // So thinning can't change the shoots.
-  proved require every branch in wood { not branch.has_blossom }
-  proved require wood.size > 0 and woods.is_connected(wood) and light.size == wood.size
-  proved require every id in loss.branches { id < wood.size }
-  proved require every id, _ in drops { id < wood.size }
-  proved require may_have_notch or every branch in wood { not branch.is_notched }
-  claim never panics except [sap.part_of]
-  claim result.shoots.sum(shoot => shoot.share) <= available
-  claim result.shoots.sum(shoot => shoot.length) >= result.shoots.size
-  claim result.shoots.sum(shoot => shoot.length) + result.unused == available
-  claim sprouting.has_no_bud_twice(result.shoots)
-  claim every shoot in result.shoots { sprouting.is_allowed(shoot, wood, form) }
-  claim tying.holds_back(result.shoots, wood, drops, form)
-  claim if wanted > 0 and available > form.wake_threshold and result.shoots.is_empty() {
-    every branch in wood { not sprouting.can_wake(branch, form) }
-  }
-
-  claim regrowth.woken_length(result.shoots) >= wanted
-    or regrowth.is_spent(result.shoots, available, form)
-    or every id, branch in wood {
-      if sprouting.can_wake(branch, form) {
-        sprouting.grows(result.shoots, Bud { branch: id, kind: :side })
-      }
-    }
-
-  claim every id, branch in wood {
-    if branch.is_notched and sprouting.can_wake(branch, form) {
-      notching.is_served(result.shoots, id, branch.distance, available, form)
-    }
-  }
-
-  draws = sap.find_draws(wood, light, form)
-  outflow = sap.outflow(available, trunk, draws[0], form)
-  var shares = sap.share_out(wood, draws, form, outflow)
-  tying.slow_leaders(edit shares, wood, drops, form)
-  usual = sprouting.plan(wood, shares, form)
-  unused = available - outflow + usual.unused
-  var planned = Plan { shoots: usual.shoots, unused }
-  if wanted > 0 {
-    // The bud below a thick cut can draw nearly all the sap, which would leave none to regrow with.
-    trimmed = planned.shoots.map(shoot => shoot.trimmed(form))
-    regrown = regrowth.plan(wood, loss, wanted, trimmed, available, form)
-    prove regrown.sum(shoot => shoot.length) <= regrown.sum(shoot => shoot.share)
-    prove trimmed.sum(shoot => shoot.length) <= trimmed.sum(shoot => shoot.share)
-    planned = Plan {
-      shoots: trimmed + regrown,
-      unused: unused - regrown.sum(shoot => shoot.length),
-    }
-  }
-
-  // The notches come last, so that they can't change what any other bud grows.
-  if may_have_notch { notching.serve(edit planned, wood, available, form) }
-  planned
 }

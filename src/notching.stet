@@ -2,7 +2,7 @@
 
 import ./form { Form, Units }
 import ./regrowth { cost, woken_length }
-import ./shoots as sprouting { Plan, Shoot }
+import ./shoots as sprouting { Plan, Shoot, fits }
 import ./wood { Branch, BranchId, Bud }
 
 // Tops each notched bud up to a full shoot for as long as the growth lasts, lowest ids first. A bud
@@ -89,14 +89,6 @@ fn find_woken(shoots: [Shoot]) -> Map<BranchId, Size> {
   }
 
   places
-}
-
-// Each shoot is allowed, no bud has two, and the plan accounts for just what's available.
-spec fn fits(plan: Plan, wood: [Branch], available: Int, form: Form) -> Bool {
-  plan.shoots.sum(shoot => shoot.share) <= available
-    and plan.shoots.sum(shoot => shoot.length) + plan.unused == available
-    and sprouting.has_no_bud_twice(plan.shoots)
-    and every shoot in plan.shoots { sprouting.is_allowed(shoot, wood, form) }
 }
 
 // Every bud that would have grown still does. Only a notched one grows more, and none grows less.

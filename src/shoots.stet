@@ -235,6 +235,14 @@ pub spec fn is_allowed(shoot: Shoot, wood: [Branch], form: Form) -> Bool {
     }
 }
 
+// Each shoot is allowed, no bud has two, and the plan accounts for just what's available.
+pub spec fn fits(plan: Plan, wood: [Branch], available: Int, form: Form) -> Bool {
+  plan.shoots.sum(shoot => shoot.share) <= available
+    and plan.shoots.sum(shoot => shoot.length) + plan.unused == available
+    and has_no_bud_twice(plan.shoots)
+    and every shoot in plan.shoots { is_allowed(shoot, wood, form) }
+}
+
 // Each branch from `first_new` on either starts one of these shoots, or carries on a new branch.
 pub spec fn grew_from(shoots: [Shoot], first_new: Int, wood: [Branch]) -> Bool {
   every id, branch in wood {
