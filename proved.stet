@@ -176,6 +176,7 @@ pub fn notch_takes(tree: Tree, id: Size, steps: [Step], next: Season) -> ProofOn
 
   spec winter = pruned.all_wood()
   spec notched = winter[id]
+  proof pruning.revived_wood_is_current(pruned)
   prove accepted.bare_seasons < 3 or tree.revived_wood().has(id)
   prove notched.fate is not :living or not is_due(winter, id, pruned.first_new_id())
   report = pruned.grow(next)

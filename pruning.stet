@@ -12,6 +12,7 @@ import ./src/fruit { Crop }
 import ./src/notching
 import ./src/planning { Demands }
 import ./src/regrowth { Loss }
+import ./src/revival
 import ./src/sap
 import ./src/shade as shading
 import ./src/shoots as sprouting { Plan }
@@ -649,6 +650,15 @@ internal spec fn Tree.first_new_id(self) -> Int { @winter.first_new }
 
 // The long bare wood that last season's shoots have saved from being shed.
 internal spec fn Tree.revived_wood(self) -> Set<BranchId> { @winter.revived }
+
+// Whatever has been done this winter, that list is still right.
+internal proof fn revived_wood_is_current(tree: Tree) {
+  claim revival.lists_revived(tree.revived_wood(), tree.all_wood(), tree.first_new_id())
+
+  revival.list_still_holds(
+    tree.winter.revived, tree.winter.autumn, tree.wood, tree.winter.first_new,
+  )
+}
 
 fn check_living(wood: [Branch], id: Int) fails Refusal {
   branch = wood.get(id) else fail :no_such_branch(id)

@@ -35,10 +35,10 @@ pub fn Supply.gather(
   proved require woods.total_length(wood) <= woods.most_wood and winter.fits(wood)
   claim never panics except [shading.coordinate_of]
   claim result.light.size == wood.size and result.leaves.size == wood.size
+  claim cast_shade(wood, form) returns _ and identical(result.shade, cast_shade(wood, form))
   claim every id, branch in wood {
-    if branch.fate is :living {
-      result.light[id] == cast_shade(wood, form).light_at(branch.end)
-    }
+    result.shade.light_at(branch.end) returns _
+      and (branch.fate is not :living or result.light[id] == result.shade.light_at(branch.end))
   }
 
   claim every id, length in result.leaves {

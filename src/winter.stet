@@ -3,7 +3,7 @@
 import ./revival
 import ./tying { Drops }
 import ./withering
-import ./wood { Branch, BranchId }
+import ./wood as woods { Branch, BranchId }
 
 // Each season ends by starting a new one, so nothing here outlasts its winter.
 pub data Winter {
@@ -38,7 +38,7 @@ pub fn Winter.save_summer(edit self, wood: [Branch]) {
 
 // Whether a living branch's next season will be its fourth bare one running, or a later one.
 pub fn Winter.will_shed(self, wood: [Branch], id: BranchId) -> Bool {
-  proved require @fits(wood) and id < wood.size and wood[id].id == id
+  proved require @fits(wood) and woods.is_connected(wood) and id < wood.size
   claim if wood[id].fate is :living { result == withering.is_due(wood, id, @first_new) }
 
   proof revival.list_still_holds(@revived, @autumn, wood, @first_new)
