@@ -2,8 +2,9 @@
 
 import ./pruning { Bud, Point, Season, Tree }
 import ./src/notching { is_served }
-import ./src/regrowth { is_spent, woken_length }
-import ./src/withering { has_bud_to_wake, is_due }
+import ./src/regrowth { covers_an_eighth, is_over_a_tenth, is_spent, woken_length }
+import ./src/sap { is_within_yield }
+import ./src/withering { has_bud_to_wake, is_due, is_out_of_grace }
 import ./src/wood { carries_leaves, grew_out_of, is_in_limb, is_leafy, leafy_length }
 
 // `cut_where` and `thin_where` are proved for the functions that they're given here. A list of ids
@@ -77,13 +78,14 @@ pub fn grows_back(tree: Tree, steps: [Step], season: Season) -> ProofOnly<Bool> 
   var grown = copy pruned
   report = grown.grow(season)
 
-  // This is ten times the part of the loss that's over a tenth.
-  spec excess = lost * 10 - (wood_length(pruned) + lost)
+  spec standing = wood_length(pruned)
   spec buds = pruned.branches().filter(branch => has_bud_to_wake(branch, pruned.form))
   proof_only(
-    if excess > 0 and report.available > pruned.form.wake_threshold and buds.size > 0 {
+    if is_over_a_tenth(lost, standing)
+        and report.available > pruned.form.wake_threshold
+        and buds.size > 0 {
       report.handed_out > report.crop
-        and (woken_length(report.shoots) * 8 * 10 >= excess
+        and (covers_an_eighth(woken_length(report.shoots), lost, standing)
           or is_spent(report.shoots, report.available, pruned.form)
           or every branch in buds {
             report.shed.has(branch.id) or report.woke.has(Bud { branch: branch.id, kind: :side })
@@ -144,7 +146,7 @@ pub fn remembers_summer(tree: Tree, last: Season, steps: [Step], next: Season) -
     every carrier in report.shed { not (shoot.age == 0 and is_in_limb(summer, id, carrier)) }
   }
 
-  proof_only(keeps_carriers and report.gathered * 100 <= leaves * 4 * next.sunlight)
+  proof_only(keeps_carriers and is_within_yield(report.gathered, leaves, next.sunlight))
 }
 
 // A notch that's accepted grows a full shoot in the next season, whatever else is done that winter,
@@ -177,7 +179,7 @@ pub fn notch_takes(tree: Tree, id: Size, steps: [Step], next: Season) -> ProofOn
   spec winter = pruned.all_wood()
   spec notched = winter[id]
   proof pruning.revived_wood_is_current(pruned)
-  prove accepted.bare_seasons < 3 or tree.revived_wood().has(id)
+  prove not is_out_of_grace(accepted) or tree.revived_wood().has(id)
   prove notched.fate is not :living or not is_due(winter, id, pruned.first_new_id())
   report = pruned.grow(next)
   prove notched.fate is not :living or not report.died.has(Bud { branch: id, kind: :side })

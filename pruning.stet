@@ -175,6 +175,8 @@ pub fn Tree.branch(self, id: Int) -> Branch? {
 pub fn Tree.light(self) -> Map<BranchId, Percent> {
   claim never panics except [shading.coordinate_of]
   claim every id: BranchId { result.has(id) == woods.is_standing(@wood, id) }
+
+  // The shade's light is in thousandths.
   claim every id, branch in @wood {
     if branch.fate is :living {
       result[id] == cast_shade(@wood, @form).light_at(branch.end) / 10
@@ -204,8 +206,8 @@ pub fn Tree.grow(edit self, season: Season) -> Report {
   claim result.shoots.sum(shoot => shoot.share) <= result.available
 
   // Only leaves in the sun gather, and a shoot that was cut counts for just the one season.
-  claim result.gathered * 100
-    <= woods.leafy_length(old @wood, old @winter.first_new) * 4 * season.sunlight
+  spec leafy_length = woods.leafy_length(old @wood, old @winter.first_new)
+  claim sap.is_within_yield(result.gathered, leafy_length, season.sunlight)
   claim @winter.first_new == old @wood.size
   claim woods.is_standing(old @wood, 0) or result.gathered == 0
 
@@ -228,8 +230,9 @@ pub fn Tree.grow(edit self, season: Season) -> Report {
   }
 
   // Only wood that has long been bare is shed, and the report lists just that.
-  spec is_short =
-    (old self).missing() * 10 > woods.standing_length(old @wood) + (old self).missing()
+  spec missing = (old self).missing()
+  spec standing = woods.standing_length(old @wood)
+  spec is_short = regrowth.is_over_a_tenth(missing, standing)
   claim withering.sheds_by_rule(
     old @wood,
     @wood,
@@ -280,8 +283,7 @@ pub fn Tree.grow(edit self, season: Season) -> Report {
   }
 
   // Dormant buds grow an eighth of the loss that's over a tenth, unless buds or growth run out.
-  claim regrowth.woken_length(result.shoots) * 80
-      >= (old self).missing() * 9 - woods.standing_length(old @wood)
+  claim regrowth.covers_an_eighth(regrowth.woken_length(result.shoots), missing, standing)
     or regrowth.is_spent(result.shoots, result.available, @form)
     or every id, was in old @wood {
       if withering.has_bud_to_wake(was, @form) and @wood[id].fate is :living {
@@ -308,7 +310,7 @@ pub fn Tree.grow(edit self, season: Season) -> Report {
   }
 
   // Only wood makes up for what was cut.
-  claim @missing() == max((old self).missing() - (result.handed_out - result.crop), 0)
+  claim @missing() == max(missing - (result.handed_out - result.crop), 0)
 
   // Each blossom becomes one fruit or drops, and no fruit comes from anything else.
   claim fruit.is_in_order(result.fruits) and woods.is_rising(result.dropped)
@@ -321,7 +323,7 @@ pub fn Tree.grow(edit self, season: Season) -> Report {
   // The fruits share an allowance from what the shoots leave, and the best lit blossoms stay.
   claim result.crop == result.fruits.sum(each => each.size)
   claim if @form.fruiting is some(habit) {
-    allowance = (result.stored + result.crop) * season.sunlight / 200
+    allowance = fruit.allowance_from(result.stored + result.crop, season.sunlight)
     fruit.shares_fairly(result.fruits, result.dropped.size, allowance, habit.fruit_size)
   }
 

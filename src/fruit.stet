@@ -28,7 +28,7 @@ pub fn bear(
       and not (is_in_fruit(result.fruits, id) and result.dropped.has(id))
   }
 
-  claim shares_fairly(result.fruits, result.dropped.size, left * sunlight / 200, full_size)
+  claim shares_fairly(result.fruits, result.dropped.size, allowance_from(left, sunlight), full_size)
   claim every fruit in result.fruits {
     every id in result.dropped {
       goes_before(fruit.branch, light[fruit.branch], id, light[id])
@@ -59,6 +59,10 @@ pub spec fn is_in_order(fruits: [Fruit]) -> Bool {
     every earlier in 0..later { fruits[earlier].branch < fruits[later].branch }
   }
 }
+
+// The crop may have half of the growth that the shoots left, times the sunlight, which is in
+// percent. That's rounded down once.
+pub spec fn allowance_from(left: Int, sunlight: Int) -> Int { left * sunlight / (2 * 100) }
 
 // Each fruit has an equal share, from a quarter of the full size to all of it. A blossom drops only
 // if one more fruit would leave each with less than the quarter.

@@ -1,8 +1,8 @@
 // What notched buds are given, once the rest of a season's shoots are planned.
 
 import ./form { Form, Units }
-import ./regrowth { cost, woken_length }
-import ./shoots as sprouting { Plan, Shoot, fits }
+import ./regrowth { woken_length }
+import ./shoots as sprouting { Plan, Shoot, cost, fits, full_shoot }
 import ./wood { Branch, BranchId, Bud }
 
 // Tops each notched bud up to a full shoot for as long as the growth lasts, lowest ids first. A bud
@@ -143,8 +143,7 @@ spec fn has_all_it_can(
 
 spec fn is_full(shoots: [Shoot], id: BranchId, distance: Int, form: Form) -> Bool {
   any shoot in shoots {
-    shoot.bud == Bud { branch: id, kind: :side }
-      and shoot.length == min(form.longest_shoot, form.reach - distance)
+    shoot.bud == Bud { branch: id, kind: :side } and shoot.length == full_shoot(distance, form)
   }
 }
 

@@ -90,6 +90,8 @@ fn with_regrowth(
 ) -> Plan {
   proved require sprouting.fits(usual, wood, available, form)
   proved require woods.is_connected(wood) and every id in demands.loss.branches { id < wood.size }
+  claim never panics
+  claim sprouting.fits(result, wood, available, form)
 
   // The bud below a thick cut can draw nearly all the sap, which would leave none to regrow with.
   trimmed = usual.shoots.map(shoot => shoot.trimmed(form))

@@ -5,7 +5,7 @@
 
 import ./form { Form, Units }
 import ./sap
-import ./shoots as sprouting { Shoot }
+import ./shoots as sprouting { Shoot, cost }
 import ./wood as woods { Branch, BranchId, Bud }
 
 // A tree puts up with the loss of one part in this many. One new shoot on old wood can become a
@@ -56,8 +56,8 @@ pub fn Loss.make_up(edit self, grown: Units, was_short: Bool) {
 pub fn Loss.wanted(self, wood: [Branch]) -> Size {
   proved require woods.total_length(wood) <= woods.most_wood and @length <= woods.most_wood
   claim never panics
-  claim (result > 0) == (@length * 10 > woods.standing_length(wood) + @length)
-  claim result * 80 >= @length * 9 - woods.standing_length(wood)
+  claim (result > 0) == is_over_a_tenth(@length, woods.standing_length(wood))
+  claim covers_an_eighth(result, @length, woods.standing_length(wood))
 
   if @length == 0 { return 0 }
   tolerated = (woods.living_length(wood) + @length) / tolerated_part
@@ -183,6 +183,17 @@ fn find_pulls(wood: [Branch], cut: [BranchId]) -> List<F64> {
   pulls
 }
 
+// A loss's excess is the part of it that's over a tenth of the standing wood and the loss together.
+// This is ten times that, so that nothing is rounded.
+spec fn tenfold_excess(lost: Int, standing: Int) -> Int { lost * 10 - (standing + lost) }
+
+pub spec fn is_over_a_tenth(lost: Int, standing: Int) -> Bool { tenfold_excess(lost, standing) > 0 }
+
+// Whether a length is at least an eighth of a loss's excess, which is one season's regrowth.
+pub spec fn covers_an_eighth(length: Int, lost: Int, standing: Int) -> Bool {
+  length * 8 * 10 >= tenfold_excess(lost, standing)
+}
+
 // How much the dormant buds among these shoots grew.
 pub spec fn woken_length(shoots: [Shoot]) -> Int {
   shoots.filter(shoot => shoot.bud.kind is :side).sum(shoot => shoot.length)
@@ -193,13 +204,4 @@ pub spec fn woken_length(shoots: [Shoot]) -> Int {
 pub spec fn is_spent(shoots: [Shoot], available: Int, form: Form) -> Bool {
   held_back = if shoots.size == 0 { 0 } else { available / 4 }
   available - held_back - shoots.sum(shoot => cost(shoot, form)) <= form.wake_threshold
-}
-
-// A shoot costs its length, or the least share that its bud grows on if that's more. Whatever else
-// the bud was sent hasn't been spent.
-pub spec fn cost(shoot: Shoot, form: Form) -> Int {
-  match shoot.bud.kind {
-    :tip => max(shoot.length, min((form.bud_spacing + 1) / 2, form.longest_shoot))
-    :side => max(shoot.length, form.wake_threshold + 1)
-  }
 }

@@ -3,7 +3,7 @@
 // Wood that has long been bare is shed unless a new shoot has grown from it, and that counts even
 // if it's then cut. So the wood that a season revives is listed as it ends, and lasts the winter.
 
-import ./withering { grace_seasons, is_as_bare_as_parent }
+import ./withering { grace_seasons, is_as_bare_as_parent, is_out_of_grace }
 import ./wood as woods { Branch, BranchId, grew_out_of }
 
 // Returns the long bare wood that carries this season's shoots, which are the wood from `first_new`
@@ -36,7 +36,7 @@ pub fn find_revived(wood: [Branch], first_new: BranchId) -> Set<BranchId> {
 
   prove every first in 0..wood.size {
     every id in 0..wood.size {
-      if wood[first].bare_seasons >= 3
+      if is_out_of_grace(wood[first])
           and grew_out_of(wood, id, first)
           and woods.is_leafy(wood[id], first_new) {
         revived.has(first)
@@ -55,7 +55,7 @@ pub fn is_long_bare(branch: Branch) -> Bool { branch.bare_seasons >= grace_seaso
 // carrying leaves in the next.
 pub spec fn lists_revived(revived: Set<BranchId>, wood: [Branch], first_new: Int) -> Bool {
   (every id in revived { carries_new_wood(wood, id, first_new) }) and every id, branch in wood {
-    if branch.fate is :living and branch.bare_seasons >= 3 {
+    if branch.fate is :living and is_out_of_grace(branch) {
       revived.has(id) or not woods.carries_leaves(wood, id, first_new)
     }
   }
@@ -91,7 +91,7 @@ pub spec fn has_not_grown(before: [Branch], after: [Branch]) -> Bool {
 
 spec fn has_revived_parent(branch: Branch, wood: [Branch], revived: Set<BranchId>) -> Bool {
   if branch.origin is some(bud) and wood.get(bud.branch) is some(parent) {
-    parent.bare_seasons < 3 or revived.has(bud.branch)
+    not is_out_of_grace(parent) or revived.has(bud.branch)
   }
 }
 
@@ -118,8 +118,8 @@ proof fn revival_runs_down(
   decreases id
   claim if grew_out_of(wood, id, first)
       and wood[id].fate is :living
-      and wood[first].bare_seasons >= 3 {
-    (id >= first_new or wood[id].bare_seasons >= 3)
+      and is_out_of_grace(wood[first]) {
+    (id >= first_new or is_out_of_grace(wood[id]))
       and if id >= first_new or revived.has(id) { revived.has(first) }
   }
 

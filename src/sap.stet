@@ -123,10 +123,16 @@ pub fn harvest(trunk: Load, season: Season, stored: Units) -> Units {
   proved require trunk.light <= woods.most_wood * full_light
   claim never panics
   claim result == 0 or stored + result <= season.sap
-  claim result * 100 * full_light <= trunk.light * 4 * season.sunlight
+  claim is_within_yield(result * full_light, trunk.light, season.sunlight)
 
   from_light = trunk.light * leaf_yield * season.sunlight / (full_light * 100)
   min(from_light, max(season.sap - stored, 0))
+}
+
+// A millimetre of leafy shoot gathers 4 units in full light and a full season, and never more. The
+// sunlight is in percent.
+pub spec fn is_within_yield(gathered: Int, leafy_length: Int, sunlight: Int) -> Bool {
+  gathered * 100 <= leafy_length * 4 * sunlight
 }
 
 // Returns the part of what's available that isn't held back. A tree holds back a quarter, so that

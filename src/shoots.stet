@@ -220,14 +220,27 @@ fn clear_of_ground(direction: Point, start: Point, length: F64) -> Point {
   square_to(up, direction)
 }
 
+// The most that a bud this far from the ground can grow in a season.
+pub spec fn full_shoot(distance: Int, form: Form) -> Int {
+  min(form.longest_shoot, max(form.reach - distance, 0))
+}
+
+// A shoot costs its length, or the least share that its bud grows on if that's more. Whatever else
+// the bud was sent hasn't been spent.
+pub spec fn cost(shoot: Shoot, form: Form) -> Int {
+  match shoot.bud.kind {
+    :tip => max(shoot.length, min((form.bud_spacing + 1) / 2, form.longest_shoot))
+    :side => max(shoot.length, form.wake_threshold + 1)
+  }
+}
+
 // The shoot comes from a living bud on living wood, and uses all of its share that the form allows.
 // If the bud was dormant, its share passed the threshold, and a tip's was enough not to rest.
 pub spec fn is_allowed(shoot: Shoot, wood: [Branch], form: Form) -> Bool {
   branch = wood.get(shoot.bud.branch) else return false
-  most = min(form.longest_shoot, form.reach - branch.distance)
   branch.fate is :living
     and 0 < shoot.length
-    and shoot.length == min(shoot.share, most)
+    and shoot.length == min(shoot.share, full_shoot(branch.distance, form))
     and match shoot.bud.kind {
       :tip => branch.has_tip_bud
         and (shoot.share * 2 >= form.bud_spacing or shoot.share >= form.longest_shoot)

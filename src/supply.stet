@@ -46,7 +46,11 @@ pub fn Supply.gather(
   }
 
   claim result.available == stored + result.gathered
-  claim result.gathered * 100 <= woods.leafy_length(wood, winter.first_new) * 4 * season.sunlight
+  claim sap.is_within_yield(
+    result.gathered,
+    woods.leafy_length(wood, winter.first_new),
+    season.sunlight,
+  )
   claim woods.is_standing(wood, 0) or result.gathered == 0
 
   shade = cast_shade(wood, form)

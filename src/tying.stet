@@ -5,7 +5,7 @@
 
 import ./form { Form }
 import ./sap { Shares }
-import ./shoots as sprouting { Shoot }
+import ./shoots as sprouting { Shoot, full_shoot }
 import ./turning { Swing }
 import ./wood as woods { Branch, BranchId, Bud }
 
@@ -123,7 +123,8 @@ pub spec fn hits_ground(wood: [Branch], first: Int, swing: Swing) -> Bool {
 }
 
 spec fn is_halved(now: Shares, was: Shares, branch: Branch, form: Form) -> Bool {
-  now.tip == min(was.tip, full_shoot(branch, form)) / 2 and now.tip + now.side == was.tip + was.side
+  now.tip == min(was.tip, full_shoot(branch.distance, form)) / 2
+    and now.tip + now.side == was.tip + was.side
 }
 
 spec fn is_slowed(drops: Drops, id: BranchId) -> Bool {
@@ -134,11 +135,8 @@ spec fn is_slowed(drops: Drops, id: BranchId) -> Bool {
 pub spec fn holds_back(shoots: [Shoot], wood: [Branch], drops: Drops, form: Form) -> Bool {
   every shoot in shoots {
     if shoot.bud.kind is :tip and is_slowed(drops, shoot.bud.branch) {
-      wood.get(shoot.bud.branch) is some(branch) and shoot.length * 2 <= full_shoot(branch, form)
+      wood.get(shoot.bud.branch) is some(branch)
+        and shoot.length * 2 <= full_shoot(branch.distance, form)
     }
   }
-}
-
-spec fn full_shoot(branch: Branch, form: Form) -> Int {
-  min(form.longest_shoot, max(form.reach - branch.distance, 0))
 }

@@ -168,7 +168,7 @@ fn is_overdue(branch: Branch) -> Bool { branch.bare_seasons > grace_seasons }
 fn would_lose_last_buds(wood: [Branch], form: Form) -> Bool {
   claim result
     == (wood.any(branch => has_bud_to_wake(branch, form)) and every branch in wood {
-      if has_bud_to_wake(branch, form) { branch.bare_seasons >= 4 }
+      if has_bud_to_wake(branch, form) { is_long_enough_to_shed(branch.bare_seasons) }
     })
 
   var has_buds = false
@@ -231,8 +231,16 @@ spec fn next_bare_seasons(wood: [Branch], id: Int, first_new: Int) -> Int {
   if woods.carries_leaves(wood, id, first_new) { 0 } else { branch.bare_seasons + 1 }
 }
 
+// Wood is shed in its fourth bare season running.
+spec fn is_long_enough_to_shed(bare_seasons: Int) -> Bool { bare_seasons >= 4 }
+
+// Whether one more bare season would be enough to shed it.
+pub spec fn is_out_of_grace(branch: Branch) -> Bool {
+  is_long_enough_to_shed(branch.bare_seasons + 1)
+}
+
 pub spec fn is_due(wood: [Branch], id: Int, first_new: Int) -> Bool {
-  next_bare_seasons(wood, id, first_new) >= 4
+  is_long_enough_to_shed(next_bare_seasons(wood, id, first_new))
 }
 
 spec fn needs_bare_wood(wood: [Branch], first_new: Int, form: Form) -> Bool {
