@@ -3,20 +3,51 @@
 import ./pruning { Bud, Point, Season, Tree }
 import ./src/notching { is_served }
 import ./src/regrowth { covers_an_eighth, is_over_a_tenth, is_spent, woken_length }
+import ./src/revival { has_not_grown }
 import ./src/sap { is_within_yield }
 import ./src/withering { has_bud_to_wake, is_due, is_out_of_grace }
-import ./src/wood { carries_leaves, grew_out_of, is_in_limb, is_leafy, leafy_length }
+import ./src/wood { carries_leaves, endures, grew_out_of, is_in_limb, is_leafy, leafy_length }
 
-// `cut_where` and `thin_where` are proved for the functions that they're given here. A list of ids
-// stands for them all, since any function chooses some list of a tree's branches.
-pub type Step =
-  | grow(Season)
+// Each call that changes a tree between two seasons. `cut_where` and `thin_where` are proved for
+// the functions that they're given here. A list of ids stands for them all, since any function
+// chooses some list of a tree's branches.
+pub type Chore =
   | cut(Int)
   | clip(List<Int>)
   | tie(Int, Point)
   | thin(Int)
   | thin_all(List<Int>)
   | notch(Int)
+
+pub type Step = grow(Season) | tend(Chore)
+
+// Makes the call, which may be refused. Every proof below replays its chores by this, so a new call
+// only needs a case here.
+fn tend(edit tree: Tree, chore: Chore) {
+  // What's cut is counted as missing.
+  claim tree.missing() + wood_length(tree) == (old tree).missing() + wood_length(old tree)
+  claim wood_length(tree) <= wood_length(old tree)
+
+  // No season passes, and a notch stays for as long as its branch.
+  claim tree.age == old tree.age and identical(tree.form, old tree.form)
+  claim tree.first_new_id() == (old tree).first_new_id()
+  claim identical(tree.revived_wood(), (old tree).revived_wood())
+  claim endures((old tree).all_wood(), tree.all_wood())
+  claim has_not_grown((old tree).all_wood(), tree.all_wood())
+  claim every id, was in (old tree).all_wood() {
+    now = tree.all_wood()[id]
+    now.distance == was.distance and (now.is_notched or not was.is_notched or now.fate is :cut)
+  }
+
+  match chore {
+    :cut(id) => _ = tree.cut(id) catch _ { return }
+    :clip(ids) => _ = tree.cut_where(branch => ids.has(branch.id))
+    :tie(id, direction) => tree.tie(id, direction) catch _ {}
+    :thin(id) => tree.thin(id) catch _ {}
+    :thin_all(ids) => _ = tree.thin_where(branch => ids.has(branch.id))
+    :notch(id) => tree.notch(id) catch _ {}
+  }
+}
 
 // Whatever is done to a tree, and for however long, a branch never gets thinner or shorter, and a
 // removed one never changes again.
@@ -26,12 +57,7 @@ pub fn live_through(edit tree: Tree, steps: [Step], id: Int) {
   for step in steps {
     match step {
       :grow(season) => _ = tree.grow(season)
-      :cut(chosen) => _ = tree.cut(chosen) catch _ { continue }
-      :clip(chosen) => _ = tree.cut_where(branch => chosen.has(branch.id))
-      :tie(chosen, direction) => tree.tie(chosen, direction) catch _ { continue }
-      :thin(chosen) => tree.thin(chosen) catch _ { continue }
-      :thin_all(chosen) => _ = tree.thin_where(branch => chosen.has(branch.id))
-      :notch(chosen) => tree.notch(chosen) catch _ { continue }
+      :tend(chore) => tend(edit tree, chore)
     }
   }
 }
@@ -54,25 +80,17 @@ pub fn grows_back(tree: Tree, steps: [Step], season: Season) -> ProofOnly<Bool> 
   for step in steps {
     invariant 0 <= lost <= pruned.missing()
 
-    spec was = wood_length(pruned)
     match step {
       :grow(earlier) => {
         growth = pruned.grow(earlier)
         spec lost = max(lost - (growth.handed_out - growth.crop), 0)
-        continue
       }
-      :cut(chosen) => _ = pruned.cut(chosen) catch _ { continue }
-      :clip(chosen) => _ = pruned.cut_where(branch => chosen.has(branch.id))
-      :tie(chosen, direction) => {
-        pruned.tie(chosen, direction) catch _ {}
-        continue
+      :tend(chore) => {
+        spec was = wood_length(pruned)
+        tend(edit pruned, chore)
+        spec lost += was - wood_length(pruned)
       }
-      :thin(chosen) => pruned.thin(chosen) catch _ { continue }
-      :thin_all(chosen) => _ = pruned.thin_where(branch => chosen.has(branch.id))
-      :notch(chosen) => pruned.notch(chosen) catch _ { continue }
     }
-
-    spec lost += was - wood_length(pruned)
   }
 
   var grown = copy pruned
@@ -97,14 +115,19 @@ pub fn grows_back(tree: Tree, steps: [Step], season: Season) -> ProofOnly<Bool> 
 // Whatever is cut or tied between two seasons, the second sheds no wood that carried a new shoot
 // in the first. It gathers no more than the first's leaves could, so no shoot that was cut before
 // then feeds the tree again.
-pub fn remembers_summer(tree: Tree, last: Season, steps: [Step], next: Season) -> ProofOnly<Bool> {
+pub fn remembers_summer(
+  tree: Tree,
+  last: Season,
+  chores: [Chore],
+  next: Season,
+) -> ProofOnly<Bool> {
   claim result
 
   var pruned = copy tree
   _ = pruned.grow(last)
   spec summer = pruned.all_wood()
   spec first_new = pruned.first_new_id()
-  for step in steps {
+  for chore in chores {
     invariant pruned.first_new_id() == first_new and pruned.all_wood().size == summer.size
     invariant every id, now in pruned.all_wood() {
       now.origin == summer[id].origin
@@ -112,15 +135,7 @@ pub fn remembers_summer(tree: Tree, last: Season, steps: [Step], next: Season) -
         and (summer[id].has_leaves() or not is_leafy(now, first_new))
     }
 
-    match step {
-      :grow(_) => continue
-      :cut(chosen) => _ = pruned.cut(chosen) catch _ { continue }
-      :clip(chosen) => _ = pruned.cut_where(branch => chosen.has(branch.id))
-      :tie(chosen, direction) => pruned.tie(chosen, direction) catch _ { continue }
-      :thin(chosen) => pruned.thin(chosen) catch _ { continue }
-      :thin_all(chosen) => _ = pruned.thin_where(branch => chosen.has(branch.id))
-      :notch(chosen) => pruned.notch(chosen) catch _ { continue }
-    }
+    tend(edit pruned, chore)
   }
 
   spec winter = pruned.all_wood()
@@ -151,13 +166,13 @@ pub fn remembers_summer(tree: Tree, last: Season, steps: [Step], next: Season) -
 
 // A notch that's accepted grows a full shoot in the next season, whatever else is done that winter,
 // unless it's cut away or the growth runs short.
-pub fn notch_takes(tree: Tree, id: Size, steps: [Step], next: Season) -> ProofOnly<Bool> {
+pub fn notch_takes(tree: Tree, id: Size, chores: [Chore], next: Season) -> ProofOnly<Bool> {
   claim result
 
   var pruned = copy tree
   pruned.notch(id) catch _ { return proof_only(true) }
   spec accepted = pruned.all_wood()[id]
-  for step in steps {
+  for chore in chores {
     invariant pruned.age == tree.age and pruned.all_wood().size == tree.all_wood().size
     invariant identical((pruned.form, pruned.revived_wood()), (tree.form, tree.revived_wood()))
     invariant pruned.all_wood().get(id) is some(now)
@@ -165,15 +180,7 @@ pub fn notch_takes(tree: Tree, id: Size, steps: [Step], next: Season) -> ProofOn
       and (now.distance, now.age, now.bare_seasons)
         == (accepted.distance, accepted.age, accepted.bare_seasons)
 
-    match step {
-      :grow(_) => continue
-      :cut(chosen) => _ = pruned.cut(chosen) catch _ { continue }
-      :clip(chosen) => _ = pruned.cut_where(branch => chosen.has(branch.id))
-      :tie(chosen, direction) => pruned.tie(chosen, direction) catch _ { continue }
-      :thin(chosen) => pruned.thin(chosen) catch _ { continue }
-      :thin_all(chosen) => _ = pruned.thin_where(branch => chosen.has(branch.id))
-      :notch(chosen) => pruned.notch(chosen) catch _ { continue }
-    }
+    tend(edit pruned, chore)
   }
 
   spec winter = pruned.all_wood()
