@@ -8,7 +8,7 @@ import ./src/blossom
 import ./src/cutting
 import ./src/foliage { cast_shade }
 import ./src/form as forms
-import ./src/fruit { Crop }
+import ./src/fruit
 import ./src/notching
 import ./src/planning { Demands }
 import ./src/regrowth { Loss }
@@ -355,15 +355,13 @@ pub fn Tree.grow(edit self, season: Season) -> Report {
 
   // The blossoms come off first, so that nothing about the shoots can depend on them.
   blossoms = blossom.take_all(edit @wood, @form)
-  proof woods.measures_ignore_blossom(old @wood, @wood, @winter.first_new)
-  proof foliage.leaves_ignore_blossom(old @wood, @wood, @form)
-  spec thinned = @wood
-  prove woods.total_length(@wood) == @total_length and @loss.length <= @total_length
 
+  // The leaves gather light.
   supply = Supply.gather(@wood, @winter, @stored, season, @form)
   available = supply.available
   if @total_length + available > woods.most_wood or @age == Size.largest() { woods.outgrown() }
 
+  // Shaded and old buds die, and bare wood is shed.
   wanted = @loss.wanted(@wood)
   reprieve = Reprieve {
     has_waited: withering.is_waiting_seedling(@wood, @age),
@@ -373,62 +371,28 @@ pub fn Tree.grow(edit self, season: Season) -> Report {
   withered =
     withering.wither(edit @wood, supply.leaves, supply.light, @form, reprieve, @winter.first_new)
 
-  spec withered_wood = @wood
-  proof withering.shedding_ignores_blossom(
-    old @wood,
-    thinned,
-    @wood,
-    @winter.first_new,
-    @form,
-    reprieve.is_regrowing,
-  )
-
+  // The growth is shared among the buds that are left.
   demands = Demands { drops: @winter.drops, loss: @loss, wanted, may_have_notch: @was_ever_notched }
   Plan { shoots, unused } = planning.plan_season(@wood, supply, demands, @form)
-
-  prove every shoot in shoots {
-    woods.bears(@wood, shoot.bud) and not withered.buds.has(shoot.bud)
-  }
-
-  prove every id, was in old @wood {
-    if was.has_leaves() {
-      woods.grew_out_of(old @wood, id, id)
-        and woods.carries_leaves(old @wood, id, @winter.first_new)
-    }
-  }
-
-  woods.add_rings(edit @wood, supply.leaves)
-
-  // Each season has its own stream, so a caller may use one seed for them all.
-  var rng = random.stream(season.seed, @age)
-  first_new = @wood.size
-  sprouting.sprout_all(edit @wood, shoots, @form, supply.shade, edit rng)
-  prove every id, was in withered_wood { @wood[id].fate == was.fate }
-
-  prove 0 <= shoots.sum(shoot => shoot.length) <= available
   grown = shoots.sum(shoot => shoot.length)
 
-  spec grown_wood = @wood
-  var crop = Crop {}, blossomed = List<BranchId>()
-  if @form.fruiting is some(habit) {
-    crop = fruit.bear(blossoms, supply.light, unused, season.sunlight, habit.fruit_size)
-    prove every each in crop.fruits {
-      fruit.is_in_fruit(crop.fruits, each.branch) and blossoms.has(each.branch)
-    }
+  // The old wood thickens, and the shoots grow. Each season has its own stream, so a caller may use
+  // one seed for them all.
+  first_new = @wood.size
+  var rng = random.stream(season.seed, @age)
+  woods.add_rings(edit @wood, supply.leaves)
+  sprouting.sprout_all(edit @wood, shoots, @form, supply.shade, edit rng)
 
-    blossomed = blossom.set(edit @wood, crop.fruits, cast_shade(@wood, @form), habit)
-  }
-
-  proof woods.measures_ignore_blossom(grown_wood, @wood, first_new)
-  proof sprouting.lengths_ignore_blossom(grown_wood, @wood, first_new)
-  proof foliage.leaves_ignore_blossom(grown_wood, @wood, @form)
+  // The crop takes its part of what's left, and new blossoms are set.
+  crop = fruit.bear(blossoms, supply.light, unused, season.sunlight, @form)
+  blossomed = blossom.set_all(edit @wood, crop.fruits, @form)
 
   @age += 1
-  @winter = Winter.after(@wood, first_new)
   @stored = unused - crop.total
   @total_length += grown
-  proof woods.removed_wood_stays(old @wood, @wood)
   @loss.make_up(grown, was_short: wanted > 0)
+  @winter = Winter.after(@wood, first_new)
+  proof woods.removed_wood_stays(old @wood, @wood)
   Report {
     gathered: supply.gathered,
     available,

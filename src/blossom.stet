@@ -1,13 +1,38 @@
 // Which wood sets blossom, and how a blossom comes off.
 
+import ./foliage { cast_shade }
 import ./form { Form, Fruiting }
 import ./fruit { Fruit, is_in_fruit }
 import ./shade as shading { Shade }
-import ./wood as woods { Branch, BranchId }
+import ./shoots as sprouting
+import ./wood as woods { Branch, BranchId, Bud }
 
 // Sets a blossom on each branch that's fit for one and bore none of these fruits, and returns their
-// ids. The shade is that of the wood as it stands.
-pub fn set(edit wood: [Branch], fruits: [Fruit], shade: Shade, habit: Fruiting) -> List<BranchId> {
+// ids. A tree with no habit is spared the search.
+pub fn set_all(edit wood: [Branch], fruits: [Fruit], form: Form) -> List<BranchId> {
+  proved require every fruit in fruits { fruit.branch < wood.size }
+  proved require every branch in wood { not branch.has_blossom }
+  claim never panics except [shading.coordinate_of]
+  claim is_same_wood(old wood, wood)
+  claim woods.is_rising(result)
+    and every id: BranchId { result.has(id) == woods.is_in_blossom(wood, id) }
+  claim every id, now in wood {
+    now.has_blossom
+      == (form.fruiting is some(habit)
+        and now.fate is :living
+        and suits(now, cast_shade(wood, form).light_at(now.end), habit)
+        and not is_in_fruit(fruits, id))
+  }
+
+  habit = form.fruiting else return []
+  ids = set(edit wood, fruits, cast_shade(wood, form), habit)
+  proof changes_nothing_else(old wood, wood)
+  proof foliage.leaves_ignore_blossom(old wood, wood, form)
+  ids
+}
+
+// Does that for a habit. The shade is that of the wood as it stands.
+fn set(edit wood: [Branch], fruits: [Fruit], shade: Shade, habit: Fruiting) -> List<BranchId> {
   proved require every fruit in fruits { fruit.branch < wood.size }
   proved require every branch in wood { not branch.has_blossom }
   claim never panics except [shading.coordinate_of]
@@ -67,12 +92,17 @@ pub fn take_off(edit wood: [Branch], is_chosen: pure fn(Branch) -> Bool) -> List
 pub fn take_all(edit wood: [Branch], form: Form) -> List<BranchId> {
   proved require form.fruiting is not none or every branch in wood { not branch.has_blossom }
   claim never panics
-  claim woods.differs_only_in_blossom(old wood, wood)
-    and every branch in wood { not branch.has_blossom }
+  claim is_same_wood(old wood, wood) and every branch in wood { not branch.has_blossom }
+  claim form.fruiting is not none or result.is_empty()
+  claim identical(foliage.find_leaves(wood, form), foliage.find_leaves(old wood, form))
   claim woods.is_rising(result)
     and every id: BranchId { result.has(id) == woods.is_in_blossom(old wood, id) }
 
-  if form.fruiting is none { [] } else { take_off(edit wood, _ => true) }
+  if form.fruiting is none { return [] }
+  ids = take_off(edit wood, _ => true)
+  proof changes_nothing_else(old wood, wood)
+  proof foliage.leaves_ignore_blossom(old wood, wood, form)
+  ids
 }
 
 fn is_fit(branch: Branch, shade: Shade, habit: Fruiting) -> Bool {
@@ -89,4 +119,41 @@ pub spec fn suits(branch: Branch, light: Int, habit: Fruiting) -> Bool {
     and light >= habit.least_light * 10
     and branch.slope() <= habit.steepest
     and branch.bare_seasons == 0
+}
+
+// Only the blossom differs, and so no measure of the wood or its leaves does.
+pub spec fn is_same_wood(before: [Branch], after: [Branch]) -> Bool {
+  woods.differs_only_in_blossom(before, after)
+    and woods.total_length(after) == woods.total_length(before)
+    and woods.standing_length(after) == woods.standing_length(before)
+    and every first_new: Int {
+      woods.leafy_length(after, first_new) == woods.leafy_length(before, first_new)
+        and (every id in 0..before.size {
+          woods.carries_leaves(after, id, first_new) == woods.carries_leaves(before, id, first_new)
+        })
+        and every bud: Bud {
+          sprouting.length_from(bud, first_new, after)
+            == sprouting.length_from(bud, first_new, before)
+        }
+    }
+}
+
+proof fn changes_nothing_else(before: [Branch], after: [Branch]) {
+  require woods.differs_only_in_blossom(before, after)
+  claim is_same_wood(before, after)
+
+  woods.measures_ignore_blossom(before, after, 0)
+  prove every first_new: Int {
+    woods.leafy_length(after, first_new) == woods.leafy_length(before, first_new)
+      and (every id in 0..before.size {
+        woods.carries_leaves(after, id, first_new) == woods.carries_leaves(before, id, first_new)
+      })
+      and every bud: Bud {
+        sprouting.length_from(bud, first_new, after)
+          == sprouting.length_from(bud, first_new, before)
+      }
+  } by {
+    woods.measures_ignore_blossom(before, after, first_new)
+    sprouting.lengths_ignore_blossom(before, after, first_new)
+  }
 }

@@ -25,7 +25,7 @@ pub fn light_cut_shoots(edit light: [Light], wood: [Branch], summer: [Branch], f
   for branch in cut_shoots { light[branch.id] = shade.light_at(branch.end) }
 }
 
-fn find_leaves(wood: [Branch], form: Form) -> List<Leaves> {
+pub fn find_leaves(wood: [Branch], form: Form) -> List<Leaves> {
   claim never panics
   claim identical(
     result,

@@ -1,6 +1,6 @@
 // Which blossoms become fruit, and how large it grows.
 
-import ./form { FruitSize, Percent, Units }
+import ./form { Form, Percent, Units }
 import ./shade { Light, whole_percent }
 import ./wood { BranchId, is_rising }
 
@@ -17,9 +17,10 @@ pub fn bear(
   light: [Light],
   left: Units,
   sunlight: Percent,
-  full_size: FruitSize,
+  form: Form,
 ) -> Crop {
   proved require is_rising(blossoms) and every id in blossoms { id < light.size }
+  proved require form.fruiting is not none or blossoms.is_empty()
   claim never panics
   claim result.total == result.fruits.sum(fruit => fruit.size) and result.total * 2 <= left
   claim is_in_order(result.fruits) and is_rising(result.dropped)
@@ -28,13 +29,19 @@ pub fn bear(
       and not (is_in_fruit(result.fruits, id) and result.dropped.has(id))
   }
 
-  claim shares_fairly(result.fruits, result.dropped.size, allowance_from(left, sunlight), full_size)
+  claim every fruit in result.fruits { blossoms.has(fruit.branch) }
+  claim if form.fruiting is some(habit) {
+    allowance = allowance_from(left, sunlight)
+    shares_fairly(result.fruits, result.dropped.size, allowance, habit.fruit_size)
+  }
+
   claim every fruit in result.fruits {
     every id in result.dropped {
       goes_before(fruit.branch, light[fruit.branch], id, light[id])
     }
   }
 
+  full_size = form.fruiting?.fruit_size else return Crop {}
   allowance = left * sunlight / (2 * 100)
   count = min(blossoms.size, allowance / full_size.ceil_div(4))
   if count == 0 { return Crop { dropped: blossoms } }

@@ -124,6 +124,7 @@ pub fn sprout_all(
   claim grew_from(shoots, old wood.size, wood) and has_lengths_of(shoots, old wood.size, wood)
   claim only_adds_wood(old wood, wood) and uses_buds(shoots, old wood, wood)
   claim is_joined(wood) and has_one_shoot_per_bud(wood)
+  claim every id, was in old wood { wood[id].fate == was.fate }
   claim if shoots.is_empty() { identical(wood, old wood) }
 
   for at, shoot in shoots {

@@ -47,6 +47,11 @@ pub fn wither(
   claim sheds_by_rule(old wood, wood, first_new, form, reprieve.is_regrowing)
   claim woods.lists_lost_branches(result.branches, old wood, wood)
   claim woods.lists_lost_buds(result.buds, old wood, wood)
+  claim every bud in result.buds { not woods.bears(wood, bud) }
+  claim every id, was in old wood {
+    if was.has_leaves() { wood[id].fate is :living }
+  }
+
   claim every bud: Bud {
     woods.bears(wood, bud)
       == (woods.bears(old wood, bud)
@@ -81,6 +86,12 @@ pub fn wither(
 
   claim if reprieve.is_regrowing and (old wood).any(branch => has_bud_to_wake(branch, form)) {
     any id, was in old wood { has_bud_to_wake(was, form) and wood[id].fate is :living }
+  }
+
+  prove every id, branch in wood {
+    if branch.has_leaves() {
+      woods.grew_out_of(wood, id, id) and woods.carries_leaves(wood, id, first_new)
+    }
   }
 
   count_bare_seasons(edit wood, leaves, first_new)
@@ -289,6 +300,7 @@ spec fn without_doomed_buds(branch: Branch, light: Int, form: Form, has_waited: 
   }
 }
 
+// A season takes the blossoms off before it sheds. The prover applies this lemma by itself.
 pub proof fn shedding_ignores_blossom(
   before: [Branch],
   thinned: [Branch],
@@ -299,6 +311,9 @@ pub proof fn shedding_ignores_blossom(
 ) {
   require woods.differs_only_in_blossom(before, thinned)
   require sheds_by_rule(thinned, after, first_new, form, is_regrowing)
+
+  about woods.differs_only_in_blossom(before, thinned),
+    sheds_by_rule(thinned, after, first_new, form, is_regrowing)
   claim sheds_by_rule(before, after, first_new, form, is_regrowing)
 
   prove every id in 0..before.size {
