@@ -5,8 +5,10 @@ import ./src/notching { is_served }
 import ./src/regrowth { covers_an_eighth, is_over_a_tenth, is_spent, woken_length }
 import ./src/revival { has_not_grown }
 import ./src/sap { is_within_yield }
-import ./src/withering { has_bud_to_wake, is_due, is_out_of_grace }
-import ./src/wood { carries_leaves, endures, grew_out_of, is_in_limb, is_leafy, leafy_length }
+import ./src/withering { has_bud_to_wake, is_due, is_out_of_grace, leaves_no_bud_asleep }
+import ./src/wood {
+  carries_leaves, endures, grew_out_of, is_in_limb, is_leafy, leafy_length, standing_length,
+}
 
 // Each call that changes a tree between two seasons. `cut_where` and `thin_where` are proved for
 // the functions that they're given here. A list of ids stands for them all, since any function
@@ -98,6 +100,19 @@ pub fn grows_back(tree: Tree, steps: [Step], season: Season) -> ProofOnly<Bool> 
 
   spec standing = wood_length(pruned)
   spec buds = pruned.branches().filter(branch => has_bud_to_wake(branch, pruned.form))
+
+  // These steps take the season's claims from the tree's own loss and wood to what a caller counts.
+  prove standing == standing_length(pruned.all_wood())
+  prove if covers_an_eighth(woken_length(report.shoots), pruned.missing(), standing) {
+    covers_an_eighth(woken_length(report.shoots), lost, standing)
+  }
+
+  prove if leaves_no_bud_asleep(report.woke, pruned.all_wood(), grown.all_wood(), pruned.form) {
+    every branch in buds {
+      report.shed.has(branch.id) or report.woke.has(Bud { branch: branch.id, kind: :side })
+    }
+  }
+
   proof_only(
     if is_over_a_tenth(lost, standing)
         and report.available > pruned.form.wake_threshold

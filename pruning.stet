@@ -111,6 +111,7 @@ pub type Tree {
   loss: Loss = Loss {},
   // The length of all the wood that it has ever had.
   total_length: Size,
+  // What it remembers from the end of one season until the next.
   winter: Winter,
   // A tree that has never been notched is spared the search for notches.
   was_ever_notched: Bool = false,
@@ -223,11 +224,7 @@ pub fn Tree.grow(edit self, season: Season) -> Report {
     == result.shoots.filter(shoot => shoot.bud.kind is :side).map(shoot => shoot.bud)
 
   // A season moves no wood, and ages what's living by one.
-  claim @age == old @age + 1 and every id, was in old @wood {
-    now = @wood[id]
-    identical((now.start, now.end), (was.start, was.end))
-      and (now.fate is not :living or now.age == was.age + 1)
-  }
+  claim @age == old @age + 1 and woods.ages_in_place(old @wood, @wood)
 
   // Only wood that has long been bare is shed, and the report lists just that.
   spec missing = (old self).missing()
@@ -261,15 +258,7 @@ pub fn Tree.grow(edit self, season: Season) -> Report {
   }
 
   // Any bud that neither died nor grew is still there.
-  claim every bud: Bud {
-    if bud.branch < old @wood.size {
-      woods.bears(@wood, bud)
-        == (woods.bears(old @wood, bud)
-          and not result.died.has(bud)
-          and not sprouting.grows(result.shoots, bud))
-    }
-  }
-
+  claim sprouting.keeps_other_buds(result.shoots, result.died, old @wood, @wood)
   claim every shoot in result.shoots { not result.died.has(shoot.bud) }
 
   // A tree that's short of wood grows if it has a bud and the growth to wake one, and it doesn't
@@ -277,48 +266,30 @@ pub fn Tree.grow(edit self, season: Season) -> Report {
   claim if is_short
       and result.available > @form.wake_threshold
       and (old @wood).any(branch => withering.has_bud_to_wake(branch, @form)) {
-    result.handed_out > result.crop and any id, was in old @wood {
-      withering.has_bud_to_wake(was, @form) and @wood[id].fate is :living
-    }
+    result.handed_out > result.crop and withering.keeps_a_bud(old @wood, @wood, @form)
   }
 
   // Dormant buds grow an eighth of the loss that's over a tenth, unless buds or growth run out.
   claim regrowth.covers_an_eighth(regrowth.woken_length(result.shoots), missing, standing)
     or regrowth.is_spent(result.shoots, result.available, @form)
-    or every id, was in old @wood {
-      if withering.has_bud_to_wake(was, @form) and @wood[id].fate is :living {
-        result.woke.has(Bud { branch: id, kind: :side })
-      }
-    }
+    or withering.leaves_no_bud_asleep(result.woke, old @wood, @wood, @form)
 
   // A leader that the winter's ties lowered grows half a full shoot at most, for this one season.
   claim tying.holds_back(result.shoots, old @wood, old @winter.drops, @form)
     and @winter.drops.is_empty()
 
   // A notched bud within reach that doesn't die grows a full shoot, unless growth runs out.
-  claim every id, was in old @wood {
-    if was.is_notched
-        and was.distance < @form.reach
-        and not result.died.has(Bud { branch: id, kind: :side }) {
-      notching.is_served(result.shoots, id, was.distance, result.available, @form)
-    }
-  }
+  claim notching.serves_every_notch(result.shoots, result.died, old @wood, result.available, @form)
 
   // A notch stays for just as long as its bud, and a season adds none.
-  claim every id, now in @wood {
-    now.is_notched == (id < old @wood.size and (old @wood)[id].is_notched and now.has_bud(:side))
-  }
+  claim notching.keeps_notches_on_buds(old @wood, @wood)
 
   // Only wood makes up for what was cut.
   claim @missing() == max(missing - (result.handed_out - result.crop), 0)
 
   // Each blossom becomes one fruit or drops, and no fruit comes from anything else.
   claim fruit.is_in_order(result.fruits) and woods.is_rising(result.dropped)
-  claim every id: BranchId {
-    has_fruited = fruit.is_in_fruit(result.fruits, id)
-    woods.is_in_blossom(old @wood, id) == (has_fruited or result.dropped.has(id))
-      and not (has_fruited and result.dropped.has(id))
-  }
+  claim blossom.ends_each_once(old @wood, result.fruits, result.dropped)
 
   // The fruits share an allowance from what the shoots leave, and the best lit blossoms stay.
   claim result.crop == result.fruits.sum(each => each.size)
@@ -350,8 +321,7 @@ pub fn Tree.grow(edit self, season: Season) -> Report {
         and not fruit.is_in_fruit(result.fruits, id))
   }
 
-  claim woods.is_rising(result.blossomed)
-    and every id: BranchId { result.blossomed.has(id) == woods.is_in_blossom(@wood, id) }
+  claim blossom.lists_all(result.blossomed, @wood)
 
   // The blossoms come off first, so that nothing about the shoots can depend on them.
   blossoms = blossom.take_all(edit @wood, @form)
@@ -546,8 +516,7 @@ pub fn Tree.thin_where(edit self, is_chosen: pure fn(Branch) -> Bool) -> List<Br
 
   claim woods.lists_lost_blossoms(result, old @wood, @wood)
 
-  ids = blossom.take_off(edit @wood, is_chosen)
-  ids
+  blossom.take_off(edit @wood, is_chosen)
 }
 
 // Notches a branch's dormant bud, so that the next season gives it a full shoot, from the growth

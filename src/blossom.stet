@@ -4,7 +4,7 @@ import ./foliage { cast_shade }
 import ./form { Form, Fruiting }
 import ./fruit { Fruit, is_in_fruit }
 import ./shade as shading { Shade }
-import ./shoots as sprouting
+import ./shoots as sprouting { length_from }
 import ./wood as woods { Branch, BranchId, Bud }
 
 // Sets a blossom on each branch that's fit for one and bore none of these fruits, and returns their
@@ -14,8 +14,7 @@ pub fn set_all(edit wood: [Branch], fruits: [Fruit], form: Form) -> List<BranchI
   proved require every branch in wood { not branch.has_blossom }
   claim never panics except [shading.coordinate_of]
   claim is_same_wood(old wood, wood)
-  claim woods.is_rising(result)
-    and every id: BranchId { result.has(id) == woods.is_in_blossom(wood, id) }
+  claim lists_all(result, wood)
   claim every id, now in wood {
     now.has_blossom
       == (form.fruiting is some(habit)
@@ -37,8 +36,7 @@ fn set(edit wood: [Branch], fruits: [Fruit], shade: Shade, habit: Fruiting) -> L
   proved require every branch in wood { not branch.has_blossom }
   claim never panics except [shading.coordinate_of]
   claim woods.differs_only_in_blossom(old wood, wood)
-  claim woods.is_rising(result)
-    and every id: BranchId { result.has(id) == woods.is_in_blossom(wood, id) }
+  claim lists_all(result, wood)
   claim every id, now in wood {
     now.has_blossom
       == (now.fate is :living
@@ -95,8 +93,7 @@ pub fn take_all(edit wood: [Branch], form: Form) -> List<BranchId> {
   claim is_same_wood(old wood, wood) and every branch in wood { not branch.has_blossom }
   claim form.fruiting is not none or result.is_empty()
   claim identical(foliage.find_leaves(wood, form), foliage.find_leaves(old wood, form))
-  claim woods.is_rising(result)
-    and every id: BranchId { result.has(id) == woods.is_in_blossom(old wood, id) }
+  claim lists_all(result, old wood)
 
   if form.fruiting is none { return [] }
   ids = take_off(edit wood, _ => true)
@@ -121,20 +118,36 @@ pub spec fn suits(branch: Branch, light: Int, habit: Fruiting) -> Bool {
     and branch.bare_seasons == 0
 }
 
+// The ids are just those of the branches in blossom, in order.
+pub spec fn lists_all(ids: [BranchId], wood: [Branch]) -> Bool {
+  woods.is_rising(ids) and every id: BranchId { ids.has(id) == woods.is_in_blossom(wood, id) }
+}
+
+// Each blossom on the wood has either fruited or dropped, and nothing else has done either.
+pub spec fn ends_each_once(wood: [Branch], fruits: [Fruit], dropped: [BranchId]) -> Bool {
+  every id: BranchId {
+    has_fruited = is_in_fruit(fruits, id)
+    woods.is_in_blossom(wood, id) == (has_fruited or dropped.has(id))
+      and not (has_fruited and dropped.has(id))
+  }
+}
+
 // Only the blossom differs, and so no measure of the wood or its leaves does.
 pub spec fn is_same_wood(before: [Branch], after: [Branch]) -> Bool {
   woods.differs_only_in_blossom(before, after)
     and woods.total_length(after) == woods.total_length(before)
     and woods.standing_length(after) == woods.standing_length(before)
-    and every first_new: Int {
-      woods.leafy_length(after, first_new) == woods.leafy_length(before, first_new)
-        and (every id in 0..before.size {
-          woods.carries_leaves(after, id, first_new) == woods.carries_leaves(before, id, first_new)
-        })
-        and every bud: Bud {
-          sprouting.length_from(bud, first_new, after)
-            == sprouting.length_from(bud, first_new, before)
-        }
+    and every first_new: Int { has_same_growth(before, after, first_new) }
+}
+
+// With the wood from `first_new` on as the newest, the leaves and the shoots are the same.
+spec fn has_same_growth(before: [Branch], after: [Branch], first_new: Int) -> Bool {
+  woods.leafy_length(after, first_new) == woods.leafy_length(before, first_new)
+    and (every id in 0..before.size {
+      woods.carries_leaves(after, id, first_new) == woods.carries_leaves(before, id, first_new)
+    })
+    and every bud: Bud {
+      length_from(bud, first_new, after) == length_from(bud, first_new, before)
     }
 }
 
@@ -143,16 +156,7 @@ proof fn changes_nothing_else(before: [Branch], after: [Branch]) {
   claim is_same_wood(before, after)
 
   woods.measures_ignore_blossom(before, after, 0)
-  prove every first_new: Int {
-    woods.leafy_length(after, first_new) == woods.leafy_length(before, first_new)
-      and (every id in 0..before.size {
-        woods.carries_leaves(after, id, first_new) == woods.carries_leaves(before, id, first_new)
-      })
-      and every bud: Bud {
-        sprouting.length_from(bud, first_new, after)
-          == sprouting.length_from(bud, first_new, before)
-      }
-  } by {
+  prove every first_new: Int { has_same_growth(before, after, first_new) } by {
     woods.measures_ignore_blossom(before, after, first_new)
     sprouting.lengths_ignore_blossom(before, after, first_new)
   }

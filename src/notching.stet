@@ -119,6 +119,30 @@ spec fn serves_in_order(usual: [Shoot], shoots: [Shoot], wood: [Branch], form: F
   }
 }
 
+// A branch has a notch just if it had one before, and still has that bud.
+pub spec fn keeps_notches_on_buds(before: [Branch], after: [Branch]) -> Bool {
+  every id, now in after {
+    now.is_notched == (id < before.size and before[id].is_notched and now.has_bud(:side))
+  }
+}
+
+// Each notched bud within reach is served, unless it `died`.
+pub spec fn serves_every_notch(
+  shoots: [Shoot],
+  died: [Bud],
+  wood: [Branch],
+  available: Int,
+  form: Form,
+) -> Bool {
+  every id, branch in wood {
+    if branch.is_notched
+        and branch.distance < form.reach
+        and not died.has(Bud { branch: id, kind: :side }) {
+      is_served(shoots, id, branch.distance, available, form)
+    }
+  }
+}
+
 // A branch's dormant bud grows a full shoot, or these shoots leave nothing that it could use.
 pub spec fn is_served(
   shoots: [Shoot],

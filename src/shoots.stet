@@ -301,6 +301,20 @@ pub spec fn uses_buds(shoots: [Shoot], before: [Branch], after: [Branch]) -> Boo
   }
 }
 
+// The same goes for a whole season, in which some buds `died` as well.
+pub spec fn keeps_other_buds(
+  shoots: [Shoot],
+  died: [Bud],
+  before: [Branch],
+  after: [Branch],
+) -> Bool {
+  every bud: Bud {
+    if bud.branch < before.size {
+      bears(after, bud) == (bears(before, bud) and not died.has(bud) and not grows(shoots, bud))
+    }
+  }
+}
+
 pub spec fn has_no_bud_twice(shoots: [Shoot]) -> Bool {
   every later in 0..shoots.size {
     every earlier in 0..later { shoots[earlier].bud != shoots[later].bud }

@@ -85,7 +85,7 @@ pub fn wither(
   }
 
   claim if reprieve.is_regrowing and (old wood).any(branch => has_bud_to_wake(branch, form)) {
-    any id, was in old wood { has_bud_to_wake(was, form) and wood[id].fate is :living }
+    keeps_a_bud(old wood, wood, form)
   }
 
   prove every id, branch in wood {
@@ -266,6 +266,26 @@ pub spec fn has_bud_to_wake(branch: Branch, form: Form) -> Bool {
     and branch.has_side_bud
     and branch.distance < form.reach
     and not has_outlived_bud(branch, form)
+}
+
+// Some bud that could wake is on wood that wasn't shed.
+pub spec fn keeps_a_bud(before: [Branch], after: [Branch], form: Form) -> Bool {
+  after.size >= before.size
+    and any id, was in before { has_bud_to_wake(was, form) and after[id].fate is :living }
+}
+
+// Each bud that could wake either did or was shed.
+pub spec fn leaves_no_bud_asleep(
+  woke: [Bud],
+  before: [Branch],
+  after: [Branch],
+  form: Form,
+) -> Bool {
+  after.size >= before.size and every id, was in before {
+    if has_bud_to_wake(was, form) and after[id].fate is :living {
+      woke.has(Bud { branch: id, kind: :side })
+    }
+  }
 }
 
 // Whether a branch has reached the age at which dormant buds die.

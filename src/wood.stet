@@ -362,6 +362,15 @@ pub spec fn endures(before: [Branch], after: [Branch]) -> Bool {
   }
 }
 
+// No branch has moved, and each that's still living is a season older.
+pub spec fn ages_in_place(before: [Branch], after: [Branch]) -> Bool {
+  after.size >= before.size and every id, was in before {
+    now = after[id]
+    identical((now.start, now.end), (was.start, was.end))
+      and (now.fate is not :living or now.age == was.age + 1)
+  }
+}
+
 pub spec fn differs_only_in_blossom(before: [Branch], after: [Branch]) -> Bool {
   after.size == before.size and every id, was in before {
     identical(after[id], Branch { ..was, has_blossom: after[id].has_blossom })
