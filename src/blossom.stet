@@ -155,7 +155,6 @@ proof fn changes_nothing_else(before: [Branch], after: [Branch]) {
   require woods.differs_only_in_blossom(before, after)
   claim is_same_wood(before, after)
 
-  woods.measures_ignore_blossom(before, after, 0)
   prove every first_new: Int { has_same_growth(before, after, first_new) } by {
     woods.measures_ignore_blossom(before, after, first_new)
     sprouting.lengths_ignore_blossom(before, after, first_new)
